@@ -1,0 +1,40 @@
+// The engine knows fields and categories by their positions, so a record is a list of cells.
+import ../rational { Rational }
+
+pub type Cell = number(Rational) | category(Size)
+
+pub fn number_at(cells: [Cell], field: Size) -> read Rational {
+  claim result.numerator.value() == numerator_at(cells, field)
+  claim result.denominator.value() == denominator_at(cells, field)
+
+  :number(number) = cells[field] else panic("a linear rule only has numeric fields")
+  number
+}
+
+// Proofs have no fractions, so they multiply a record through by this common denominator.
+pub spec fn scale(cells: [Cell]) -> Int {
+  claim result > 0
+
+  if cells.size == 0 { return 1 }
+  scale(cells[..cells.size - 1]) * denominator_at(cells, cells.size - 1)
+}
+
+// A field's number times the record's scale.
+pub spec fn scaled(cells: [Cell], field: Int) -> Int {
+  claim result * denominator_at(cells, field) == numerator_at(cells, field) * scale(cells)
+
+  if not 0 <= field < cells.size { return 0 }
+  last = cells.size - 1
+  if field == last { return numerator_at(cells, last) * scale(cells[..last]) }
+  scaled(cells[..last], field) * denominator_at(cells, last)
+}
+
+pub spec fn numerator_at(cells: [Cell], field: Int) -> Int {
+  if cells.get(field) is some(:number(number)) { number.numerator.value() } else { 0 }
+}
+
+pub spec fn denominator_at(cells: [Cell], field: Int) -> Int {
+  claim result > 0
+
+  if cells.get(field) is some(:number(number)) { number.denominator.value() } else { 1 }
+}

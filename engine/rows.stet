@@ -1,0 +1,195 @@
+// Linear rules with whole coefficients, and how two of them imply a third.
+import big { Integer }
+import ../rational { Rational, divide_exactly }
+import ./cells { Cell, denominator_at, number_at, numerator_at, scale, scaled }
+
+// How a row's total compares with zero.
+pub type Relation = equal | at_most | below
+
+pub data Term { field: Size, coefficient: Integer }
+
+// The rule that the terms and the constant add up to zero, to at most zero or to less. The terms
+// are in order of their fields, and none has a coefficient of zero.
+pub data Row { terms: List<Term>, constant: Integer, relation: Relation }
+
+// What it means for a record to satisfy a row.
+pub spec fn Row.holds(self, cells: [Cell]) -> Bool {
+  is_met(@relation, scaled_sum(@terms, cells) + @constant.value() * scale(cells))
+}
+
+pub spec fn is_met(relation: Relation, total: Int) -> Bool {
+  match relation {
+    :equal => total == 0
+    :at_most => total <= 0
+    :below => total < 0
+  }
+}
+
+pub spec fn scaled_sum(terms: [Term], cells: [Cell]) -> Int {
+  terms.sum(term => term.coefficient.value() * scaled(cells, term.field))
+}
+
+pub fn Row.accepts(self, cells: [Cell]) -> Bool {
+  claim result == @holds(cells)
+
+  var total = Rational.whole(@constant)
+  for done, term in @terms {
+    invariant total.equals_ratio(
+      scaled_sum(@terms[..done], cells) + @constant.value() * scale(cells),
+      scale(cells),
+    )
+
+    part = number_at(cells, term.field).mul_integer(term.coefficient)
+    spec so_far = scaled_sum(@terms[..done], cells) + @constant.value() * scale(cells)
+    spec added = term.coefficient.value() * scaled(cells, term.field)
+    proof scales_product(part, term.coefficient.value(), cells, term.field)
+    proof scales_sum(total, part, total.add(part), so_far, added, scale(cells))
+    total = total.add(part)
+  }
+
+  sign = total.numerator.sign()
+  match @relation {
+    :equal => sign == 0
+    :at_most => sign <= 0
+    :below => sign < 0
+  }
+}
+
+pub fn Row.fields(self) -> List<Size> { @terms.map(term => term.field) }
+
+// Returns none if the row doesn't mention the field.
+pub fn Row.coefficient(self, field: Size) -> read Integer? {
+  term = try @terms.get(@terms.partition_point(each => each.field < field))
+  if term.field == field { term.coefficient } else { none }
+}
+
+// Returns the row without `field` that this one and `other` imply. Both have to mention the field,
+// and with opposite signs unless `other` is an equality.
+pub fn Row.cancel(self, other: Row, field: Size) -> Row {
+  claim every cells: List<Cell> {
+    if @holds(cells) and other.holds(cells) { result.holds(cells) }
+  }
+
+  ours = @coefficient(field) else panic("the row mentions the field")
+  theirs = other.coefficient(field) else panic("the other row mentions the field")
+  our_factor = theirs.abs()
+  their_factor = if theirs.sign() < 0 { copy ours } else { ours.neg() }
+  if our_factor.is_zero() or (their_factor.sign() <= 0 and other.relation != :equal) {
+    panic("an inequality can only be multiplied by a positive number")
+  }
+
+  relation = if other.relation == :equal or @relation == :below {
+    @relation
+  } else {
+    other.relation
+  }
+
+  sum = Row {
+    terms: add_multiples(@terms, our_factor, other.terms, their_factor),
+    constant: @constant.mul(our_factor).add(other.constant.mul(their_factor)),
+    relation,
+  }
+
+  sum.reduced()
+}
+
+fn add_multiples(
+  left: [Term],
+  left_factor: Integer,
+  right: [Term],
+  right_factor: Integer,
+) -> List<Term> {
+  claim every cells: List<Cell> {
+    scaled_sum(result, cells)
+      == left_factor.value() * scaled_sum(left, cells)
+        + right_factor.value() * scaled_sum(right, cells)
+  }
+
+  var terms = List<Term>(), i = 0, j = 0
+  while i < left.size or j < right.size {
+    invariant 0 <= i <= left.size, 0 <= j <= right.size
+    invariant every cells: List<Cell> {
+      scaled_sum(terms, cells)
+        == left_factor.value() * scaled_sum(left[..i], cells)
+          + right_factor.value() * scaled_sum(right[..j], cells)
+    }
+
+    if j == right.size or (i < left.size and left[i].field < right[j].field) {
+      terms.push(Term { field: left[i].field, coefficient: left[i].coefficient.mul(left_factor) })
+      i += 1
+    } else if i == left.size or right[j].field < left[i].field {
+      terms.push(Term {
+        field: right[j].field,
+        coefficient: right[j].coefficient.mul(right_factor),
+      })
+
+      j += 1
+    } else {
+      coefficient = left[i].coefficient.mul(left_factor).add(right[j].coefficient.mul(right_factor))
+      if not coefficient.is_zero() { terms.push(Term { field: left[i].field, coefficient }) }
+      i += 1
+      j += 1
+    }
+  }
+
+  terms
+}
+
+// Divides the row by its numbers' common factor, which would otherwise grow with each elimination.
+fn Row.reduced(take self) -> Row {
+  claim every cells: List<Cell> { result.holds(cells) == (old self).holds(cells) }
+
+  divisor = common_factor(@terms, @constant)
+  if divisor.to_int() is some(0 | 1) { return self }
+  Row {
+    terms: divide_terms(@terms, divisor),
+    constant: divide_exactly(@constant, divisor),
+    relation: @relation,
+  }
+}
+
+// Returns the greatest common divisor of `start` and the coefficients.
+pub fn common_factor(terms: [Term], start: Integer) -> Integer {
+  claim result.value() >= 0
+
+  var factor = copy start.magnitude
+  for term in terms {
+    if factor.to_u64() == 1 { break }
+    factor = factor.gcd(term.coefficient.magnitude)
+  }
+
+  factor.to_integer()
+}
+
+pub fn divide_terms(terms: [Term], divisor: Integer) -> List<Term> {
+  claim every cells: List<Cell> {
+    scaled_sum(result, cells) * divisor.value() == scaled_sum(terms, cells)
+  }
+
+  var divided = List<Term>()
+  for done, term in terms {
+    invariant every cells: List<Cell> {
+      scaled_sum(divided, cells) * divisor.value() == scaled_sum(terms[..done], cells)
+    }
+
+    divided.push(Term { field: term.field, coefficient: divide_exactly(term.coefficient, divisor) })
+  }
+
+  divided
+}
+
+proof fn scales_product(product: Rational, factor: Int, cells: [Cell], field: Int) {
+  require product.equals_ratio(numerator_at(cells, field) * factor, denominator_at(cells, field))
+
+  claim product.equals_ratio(factor * scaled(cells, field), scale(cells))
+}
+
+proof fn scales_sum(x: Rational, y: Rational, sum: Rational, a: Int, b: Int, common: Int) {
+  require x.equals_ratio(a, common), y.equals_ratio(b, common)
+  require sum.equals_ratio(
+    x.numerator.value() * y.denominator.value() + y.numerator.value() * x.denominator.value(),
+    x.denominator.value() * y.denominator.value(),
+  )
+
+  claim sum.equals_ratio(a + b, common)
+}
