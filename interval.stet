@@ -1,0 +1,60 @@
+// The numbers that a numeric field may take.
+import ./rational { Rational }
+
+pub data Bound { value: Rational, is_included: Bool }
+
+// An end that's none is unlimited.
+pub data Interval { lower: Bound? = none, upper: Bound? = none }
+
+pub Interval is Shown {
+  fn text(self) -> Text {
+    lower = @lower.map(bound => "{if bound.is_included { "[" } else { "(" }}{bound.value}")
+    upper = @upper.map(bound => "{bound.value}{if bound.is_included { "]" } else { ")" }}")
+    "{lower else "(-inf"}, {upper else "inf)"}"
+  }
+}
+
+pub fn Interval.has(self, number: Rational) -> Bool {
+  lets_in(@lower, number, 1) and lets_in(@upper, number, -1)
+}
+
+// Returns the member that's nearest to `target`, or none if the interval is empty. No member is
+// nearest beside an excluded end, so there it's the first whole number, or else the midpoint.
+pub fn Interval.nearest(self, target: Rational) -> Rational? {
+  claim if result is some(number) { @has(number) }
+
+  if @has(target) { return target }
+  (near, far, inward) = if lets_in(@lower, target, 1) {
+    (@upper, @lower, -1)
+  } else {
+    (@lower, @upper, 1)
+  }
+
+  end = near else panic("only a bound keeps a number out")
+  if @has(end.value) { return end.value }
+
+  whole = if inward > 0 { next_whole(end.value) } else { next_whole(end.value.neg()).neg() }
+  if @has(whole) { return whole }
+
+  midpoint = end.value.add((try far).value).mul(Rational(1, 2))
+  if @has(midpoint) { midpoint } else { none }
+}
+
+// Drops the members that are below the bound.
+pub fn Interval.raise_lower(edit self, take bound: Bound) {
+  if lets_in(@lower, bound.value, 1) { @lower = bound }
+}
+
+// Drops the members that are above the bound.
+pub fn Interval.reduce_upper(edit self, take bound: Bound) {
+  if lets_in(@upper, bound.value, -1) { @upper = bound }
+}
+
+// `inward` is 1 for a lower bound, and -1 for an upper one.
+fn lets_in(end: Bound?, number: Rational, inward: Int) -> Bool {
+  bound = end else return true
+  order = number.compare(bound.value)
+  order == inward or (order == 0 and bound.is_included)
+}
+
+fn next_whole(number: Rational) -> Rational { number.floor().add(Rational(1)) }
