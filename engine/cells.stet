@@ -3,6 +3,9 @@ import ../rational { Rational }
 
 pub type Cell = number(Rational) | category(Size)
 
+// A record in which the free fields may be given any value, and the others are fixed.
+pub data Draft { cells: List<Cell>, is_free: List<Bool> }
+
 pub fn number_at(cells: [Cell], field: Size) -> read Rational {
   claim result.numerator.value() == numerator_at(cells, field)
   claim result.denominator.value() == denominator_at(cells, field)

@@ -2,6 +2,7 @@
 import big { Integer }
 import ../rational { Rational, divide_exactly }
 import ./cells { Cell, denominator_at, number_at, numerator_at, scale, scaled }
+import ./positions
 
 // How a row's total compares with zero.
 pub type Relation = equal | at_most | below
@@ -10,7 +11,12 @@ pub data Term { field: Size, coefficient: Integer }
 
 // The rule that the terms and the constant add up to zero, to at most zero or to less. The terms
 // are in order of their fields, and none has a coefficient of zero.
-pub data Row { terms: List<Term>, constant: Integer, relation: Relation }
+pub data Row {
+  terms: List<Term>,
+  constant: Integer,
+  relation: Relation,
+  sources: List<Size> = [],  // The positions of the user's rules that it follows from.
+}
 
 // What it means for a record to satisfy a row.
 pub spec fn Row.holds(self, cells: [Cell]) -> Bool {
@@ -88,6 +94,7 @@ pub fn Row.cancel(self, other: Row, field: Size) -> Row {
     terms: add_multiples(@terms, our_factor, other.terms, their_factor),
     constant: @constant.mul(our_factor).add(other.constant.mul(their_factor)),
     relation,
+    sources: positions.union(@sources, other.sources),
   }
 
   sum.reduced()
@@ -145,6 +152,7 @@ fn Row.reduced(take self) -> Row {
     terms: divide_terms(@terms, divisor),
     constant: divide_exactly(@constant, divisor),
     relation: @relation,
+    sources: @sources,
   }
 }
 

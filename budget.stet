@@ -1,0 +1,23 @@
+// Limits the work of a call, since the search can take exponential time or worse.
+
+// The call gave up, and says nothing about whether a repair exists.
+pub type Undecided = out_of_work
+
+Undecided is Shown {
+  fn text(self) -> Text {
+    match self {
+      :out_of_work => "undecided: the work budget ran out, and a larger `work` may settle it"
+    }
+  }
+}
+
+// A step is about one look at a term of a rule, or one product of two 64-bit digits.
+pub data Budget { steps_left: Size }
+
+pub fn Budget.spend(edit self, steps: Size) fails Undecided {
+  claim fails == (steps > old @steps_left)
+  claim if succeeds { @steps_left == old @steps_left - steps }
+
+  if steps > @steps_left { fail :out_of_work }
+  @steps_left -= steps
+}

@@ -1,0 +1,224 @@
+// Eliminates numeric fields from linear rules: by substitution where there's an equality, and
+// otherwise by Fourier-Motzkin, which pairs each upper bound on a field with each lower bound.
+import big { Integer }
+import ../budget { Budget }
+import ../interval { Bound, Interval }
+import ../rational { Rational }
+import ./cells { Cell, Draft, number_at }
+import ./positions
+import ./rows { Row, Term, common_factor, divide_terms }
+
+// A field, and the rows that mentioned it when it was eliminated.
+pub data Step { field: Size, rows: List<Row> }
+
+// If nothing is broken, the free fields can be filled by going through the steps in reverse.
+pub data Elimination {
+  steps: List<Step> = [],
+  broken: List<Row> = [],  // Implied rows that have no free field, and that the record breaks.
+}
+
+// An inequality, as "direction + offset <= 0" once the record's fixed values are put in.
+data Limit {
+  row: Row,
+  offset: Rational,
+  history: List<Size>,  // The first limits that were added up to make it.
+}
+
+// The limits by their directions, which are their free terms in lowest terms. Of the limits that
+// share a direction, only the tightest matters.
+type Limits = Map<List<Term>, Limit>
+
+// Eliminates the free fields, and stops early once a row is broken.
+pub fn eliminate(rules: [Row], draft: Draft, edit budget: Budget) -> Elimination {
+  var elimination = Elimination {}, limits = Limits()
+  for row in take substitute_equalities(rules, draft, edit elimination.steps, edit budget) {
+    if has_free_field(row, draft) {
+      add_limit(edit limits, row, [], draft, edit budget)
+    } else if breaks(row, draft, edit budget) {
+      elimination.broken.push(row)
+    }
+  }
+
+  var count = 0
+  for _, edit limit in limits {
+    limit.history = [count]
+    count += 1
+  }
+
+  var pairings = 0
+  while elimination.broken.is_empty() and easiest_field(limits, edit budget) is some(field) {
+    (uppers, lowers) = remove_limits_on(edit limits, field)
+    if not uppers.is_empty() and not lowers.is_empty() { pairings += 1 }
+    for upper in uppers {
+      for lower in lowers {
+        // By Chernikov's rule, a sum of more limits than this follows from the shorter sums.
+        history = positions.union(upper.history, lower.history)
+        budget.spend(1 + history.size)
+        if history.size > pairings + 1 { continue }
+
+        row = cancel(upper.row, lower.row, field, edit budget)
+        if has_free_field(row, draft) {
+          add_limit(edit limits, row, history, draft, edit budget)
+        } else if breaks(row, draft, edit budget) {
+          elimination.broken.push(row)
+        }
+      }
+    }
+
+    elimination.steps.push(Step { field, rows: (uppers + lowers).map(limit => limit.row) })
+  }
+
+  elimination
+}
+
+// Returns the numbers that the step's field may take, with every other field as it is in `cells`.
+pub fn Step.interval(self, cells: [Cell], edit budget: Budget) -> Interval {
+  var interval = Interval {}
+  for row in @rows {
+    coefficient = row.coefficient(@field) else panic("a step's rows mention its field")
+    rest = partial_total(row, cells, field => field != @field, edit budget)
+    bound = Bound {
+      value: rest.neg().div_integer(coefficient),
+      is_included: row.relation != :below,
+    }
+
+    if row.relation == :equal or coefficient.sign() < 0 { interval.raise_lower(bound) }
+    if row.relation == :equal or coefficient.sign() > 0 { interval.reduce_upper(bound) }
+  }
+
+  interval
+}
+
+// Uses each equality to eliminate a field, and returns the rows that are left. Taking the shortest
+// first keeps the others short.
+fn substitute_equalities(
+  rules: [Row],
+  draft: Draft,
+  edit steps: List<Step>,
+  edit budget: Budget,
+) -> List<Row> {
+  var rows = copy rules
+  loop {
+    budget.spend(rows.size)
+    (at, field) = next_pivot(rows, draft) else return rows
+    equality = rows.swap_remove(at)
+    for edit row in rows {
+      if row.coefficient(field) is not none { row = cancel(row, equality, field, edit budget) }
+    }
+
+    steps.push(Step { field, rows: [equality] })
+  }
+}
+
+// Returns the position of the shortest equality that has a free field, and that field.
+fn next_pivot(rows: [Row], draft: Draft) -> (Size, Size)? {
+  var pivot: (Size, Size)? = none
+  for at, row in rows {
+    if row.relation != :equal { continue }
+    if pivot is some((best, _)) and rows[best].terms.size <= row.terms.size { continue }
+    if row.terms.first_where(term => draft.is_free[term.field]) is some(term) {
+      pivot = (at, term.field)
+    }
+  }
+
+  pivot
+}
+
+// Returns the field whose elimination adds the fewest limits.
+fn easiest_field(limits: Limits, edit budget: Budget) -> Size? {
+  var counts = Map<Size, (Int, Int)>()
+  for direction, _ in limits {
+    budget.spend(direction.size)
+    for term in direction {
+      edit count = counts.get_or_insert(term.field, (0, 0))
+      if term.coefficient.negative { count.0 += 1 } else { count.1 += 1 }
+    }
+  }
+
+  counts.entry_list().min_by(entry => (entry.value.0 - 1) * (entry.value.1 - 1))?.key
+}
+
+// Removes the upper and the lower limits on a field, and returns them in that order.
+fn remove_limits_on(edit limits: Limits, field: Size) -> (List<Limit>, List<Limit>) {
+  var uppers = List<Limit>(), lowers = List<Limit>()
+  for _, limit in limits {
+    coefficient = limit.row.coefficient(field) else continue
+    if coefficient.negative { lowers.push(limit) } else { uppers.push(limit) }
+  }
+
+  limits.retain((_, limit) => limit.row.coefficient(field) is none)
+  (uppers, lowers)
+}
+
+fn add_limit(
+  edit limits: Limits,
+  take row: Row,
+  take history: List<Size>,
+  draft: Draft,
+  edit budget: Budget,
+) {
+  free_terms = row.terms.filter(term => draft.is_free[term.field])
+  factor = common_factor(free_terms, Integer.from_int(0))
+  direction = divide_terms(free_terms, factor)
+  fixed = partial_total(row, draft.cells, field => not draft.is_free[field], edit budget)
+  var limit = Limit { row, offset: fixed.div_integer(factor), history }
+
+  if limits.get(direction) is some(rival) {
+    // The one that stays stands in for both, so Chernikov's rule mustn't drop any sum of it that it
+    // would have kept of either.
+    shared = positions.intersection(limit.history, rival.history)
+    if not limit.is_tighter_than(rival) { limit = rival }
+    limit.history = shared
+  }
+
+  limits[direction] = limit
+}
+
+// On a tie it prefers the shorter row, which blames fewer fields.
+fn Limit.is_tighter_than(self, other: Limit) -> Bool {
+  order = @offset.compare(other.offset)
+  if order != 0 { return order > 0 }
+  if @row.relation != other.row.relation { return @row.relation == :below }
+  @row.terms.size < other.row.terms.size
+}
+
+fn has_free_field(row: Row, draft: Draft) -> Bool {
+  row.terms.any(term => draft.is_free[term.field])
+}
+
+fn breaks(row: Row, draft: Draft, edit budget: Budget) -> Bool {
+  _ = partial_total(row, draft.cells, _ => true, edit budget)
+  not row.accepts(draft.cells)
+}
+
+fn cancel(row: Row, other: Row, field: Size, edit budget: Budget) -> Row {
+  for each in [row, other] {
+    budget.spend(each.sources.size + arithmetic_steps(each.constant))
+    for term in each.terms { budget.spend(arithmetic_steps(term.coefficient)) }
+  }
+
+  row.cancel(other, field)
+}
+
+// Adds up the row's constant and its terms for some of the fields.
+fn partial_total(
+  row: Row,
+  cells: [Cell],
+  counts: fn(Size) -> Bool,
+  edit budget: Budget,
+) -> Rational {
+  var total = Rational.whole(row.constant)
+  for term in row.terms {
+    if not counts(term.field) { continue }
+    total = total.add(number_at(cells, term.field).mul_integer(term.coefficient))
+    budget.spend(arithmetic_steps(total.numerator) + arithmetic_steps(total.denominator))
+  }
+
+  total
+}
+
+// Numbers can't overflow, so the budget is what stops them from growing without end.
+fn arithmetic_steps(number: Integer) -> Size {
+  digits = number.magnitude.limbs.size
+  10 + digits * digits
+}
