@@ -1,7 +1,9 @@
 // Short ways for the engine's tests to write rules and records.
 import big { Integer }
+import bitset { BitSet }
 import ../rational { Rational }
 import ./cells { Cell }
+import ./clauses { Clause, Option }
 import ./rows { Relation, Row, Term }
 
 // The rule that the fields, times these coefficients, compare so with `limit`.
@@ -17,3 +19,17 @@ pub fn row(coefficients: [Int], relation: Relation, limit: Int) -> Row {
 }
 
 pub fn numbers(values: [Int]) -> List<Cell> { values.map(value => Cell.number(Rational(value))) }
+
+// The rule that some field has one of its listed categories.
+pub fn clause(allowed: [List<Size>]) -> Clause {
+  var options = List<Option>()
+  for field, listed in allowed {
+    if not listed.is_empty() {
+      options.push(Option { field, categories: BitSet.of(listed) })
+    }
+  }
+
+  Clause { options }
+}
+
+pub fn categories(values: [Size]) -> List<Cell> { values.map(value => Cell.category(value)) }

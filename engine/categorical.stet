@@ -1,0 +1,141 @@
+// Eliminates categorical fields as Fellegi and Holt do: wherever some clauses together rule out
+// every category of a field, one of their other options has to be met.
+import bitset { BitSet }
+import ../budget { Budget }
+import ./cells { Cell, Draft }
+import ./clauses { Clause }
+
+// A field, and the clauses that mentioned it when it was eliminated.
+pub data Step { field: Size, clauses: List<Clause> }
+
+// If nothing is broken, the free fields can be filled by going through the steps in reverse.
+pub data Elimination {
+  steps: List<Step> = [],
+  // Implied clauses that have no free field, and that the record breaks.
+  broken: List<Clause> = [],
+}
+
+// Eliminates the free fields, and stops early once a clause is broken. `category_counts` has the
+// number of each field's categories.
+pub fn eliminate(
+  rules: [Clause],
+  draft: Draft,
+  category_counts: [Size],
+  edit budget: Budget,
+) -> Elimination {
+  // The fixed fields meet no option of the clauses that are left, nor of any that those imply.
+  var pool = rules.filter(
+    rule => not rule.options.any(
+      option => not draft.is_free[option.field] and option.is_met(draft.cells)
+    )
+  )
+  var steps = List<Step>()
+  loop {
+    broken = pool.filter(clause => not clause.options.any(option => draft.is_free[option.field]))
+    if not broken.is_empty() { return Elimination { steps, broken } }
+
+    field = rarest_field(pool, draft, edit budget) else return Elimination { steps }
+    step = Step { field, clauses: pool.filter(clause => clause.categories(field) is not none) }
+    pool.retain(clause => clause.categories(field) is none)
+    for clause in take step.implied_clauses(draft, category_counts, edit budget) {
+      add_unless_redundant(edit pool, clause, draft, edit budget)
+    }
+
+    steps.push(step)
+  }
+}
+
+// Returns the categories that the step's field may take, with every other field as it is in
+// `cells`.
+pub fn Step.categories(self, cells: [Cell], category_count: Size) -> BitSet {
+  var allowed = BitSet.new().complement(category_count)
+  for clause in @clauses {
+    if clause.options.any(option => option.field != @field and option.is_met(cells)) { continue }
+    allowed.retain_all(clause.categories(@field) else panic("a step's clauses mention its field"))
+  }
+
+  allowed
+}
+
+// Returns the clauses without the step's field that its clauses imply. It rules out one category at
+// a time, by resolving each clause that still allows it with each of the step's that doesn't.
+fn Step.implied_clauses(
+  self,
+  draft: Draft,
+  category_counts: [Size],
+  edit budget: Budget,
+) -> List<Clause> {
+  var partial = @clauses.filter(clause => not allows(clause, @field, 0))
+  for category in 1..category_counts[@field] {
+    if partial.is_empty() { break }
+
+    budget.spend(partial.size)
+    unfinished = partial.filter(clause => allows(clause, @field, category))
+    partial.retain(clause => not allows(clause, @field, category))
+    for clause in unfinished {
+      budget.spend(@clauses.size)
+      for other in @clauses {
+        if allows(other, @field, category) { continue }
+
+        budget.spend(copying_steps(clause) + copying_steps(other))
+        resolved = clause.resolve(other, @field)
+        if not is_always_met(resolved, category_counts) {
+          add_unless_redundant(edit partial, resolved, draft, edit budget)
+        }
+      }
+    }
+  }
+
+  partial
+}
+
+// Returns the free field that the fewest clauses mention.
+fn rarest_field(pool: [Clause], draft: Draft, edit budget: Budget) -> Size? {
+  var counts = Map<Size, Int>()
+  for clause in pool {
+    budget.spend(clause.options.size)
+    for option in clause.options {
+      if draft.is_free[option.field] { counts.increment(option.field) }
+    }
+  }
+
+  counts.entry_list().min_by(entry => entry.value)?.key
+}
+
+// Of two clauses that ask the same of the free fields, it keeps the shorter, which blames fewer.
+fn add_unless_redundant(
+  edit pool: List<Clause>,
+  take clause: Clause,
+  draft: Draft,
+  edit budget: Budget,
+) {
+  for other in pool {
+    budget.spend(1 + clause.options.size * other.options.size)
+    if subsumes(other, clause, draft) {
+      if other.options.size <= clause.options.size or not subsumes(clause, other, draft) { return }
+    }
+  }
+
+  pool.retain(other => not subsumes(clause, other, draft))
+  pool.push(clause)
+}
+
+// Whether every way for the free fields to satisfy `stronger` satisfies `weaker` too.
+fn subsumes(stronger: Clause, weaker: Clause, draft: Draft) -> Bool {
+  stronger.options.all(option => {
+    if not draft.is_free[option.field] { return true }
+    weaker.categories(option.field) is some(categories) and categories.has_all(option.categories)
+  })
+}
+
+fn allows(clause: Clause, field: Size, category: Size) -> Bool {
+  clause.categories(field) is some(categories) and categories.has(category)
+}
+
+fn is_always_met(clause: Clause, category_counts: [Size]) -> Bool {
+  clause.options.any(option => option.categories.count() == category_counts[option.field])
+}
+
+fn copying_steps(clause: Clause) -> Size {
+  clause.sources.size + clause.options.sum(option => 10 + option.categories.key().size)
+}
