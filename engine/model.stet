@@ -1,0 +1,108 @@
+// A whole set of rules, and how to fill a record's free fields so that it satisfies them.
+import ../budget { Budget }
+import ./categorical
+import ./cells { Cell, Draft, number_at }
+import ./clauses { Clause }
+import ./numeric
+import ./positions
+import ./rows { Row }
+
+pub data Model {
+  category_counts: List<Size>,  // For each field, and 0 for a numeric one.
+  rows: List<Row>,
+  clauses: List<Clause>,
+}
+
+// An implied rule that a record breaks. Every repair has to change one of its fields, so if it has
+// none, its sources contradict each other.
+pub data Conflict { fields: List<Size>, sources: List<Size> }
+
+// There's at least one conflict, and none of their fields is free.
+pub type Completion = filled(List<Cell>) | blocked(List<Conflict>)
+
+// What it means for a record to satisfy every rule.
+pub spec fn Model.holds(self, cells: [Cell]) -> Bool {
+  (every row in @rows { row.holds(cells) }) and every clause in @clauses { clause.holds(cells) }
+}
+
+pub fn Model.accepts(self, cells: [Cell]) -> Bool {
+  claim result == @holds(cells)
+
+  @rows.all(row => row.accepts(cells)) and @clauses.all(clause => clause.accepts(cells))
+}
+
+// Gives each free field an admissible value near its present one, or says why that can't be done.
+pub fn Model.complete(self, draft: Draft, edit budget: Budget) -> Completion {
+  claim if succeeds and result is :filled(cells) { @holds(cells) }
+
+  var cells = copy draft.cells, conflicts = List<Conflict>()
+  budget.spend(cells.size)
+  for block in blocks(@rows.map(row => row.fields()), draft, edit budget) {
+    conflicts.append(fill_numbers(block.map(at => @rows[at]), draft, edit cells, edit budget))
+  }
+
+  for block in blocks(@clauses.map(clause => clause.fields()), draft, edit budget) {
+    conflicts.append(
+      @fill_categories(block.map(at => @clauses[at]), draft, edit cells, edit budget)
+    )
+  }
+
+  if not conflicts.is_empty() { return :blocked(conflicts) }
+  if not @accepts(cells) {
+    panic("elimination leaves only values that satisfy the rules")
+  }
+
+  :filled(cells)
+}
+
+// Groups the rules that free fields link, given each rule's fields. No block affects another.
+fn blocks(fields: [List<Size>], draft: Draft, edit budget: Budget) -> List<List<Size>> {
+  budget.spend(fields.sum(of_rule => 10 * (1 + of_rule.size)))
+  positions.linked_groups(fields.map(of_rule => of_rule.filter(field => draft.is_free[field])))
+}
+
+// Fills the block's free fields in `cells`, or else returns its conflicts.
+fn fill_numbers(
+  block: [Row],
+  draft: Draft,
+  edit cells: List<Cell>,
+  edit budget: Budget,
+) -> List<Conflict> {
+  elimination = numeric.eliminate(block, draft, edit budget)
+  if not elimination.broken.is_empty() {
+    return elimination.broken.map(row => Conflict { fields: row.fields(), sources: row.sources })
+  }
+
+  for step in reverse elimination.steps {
+    nearest = step.interval(cells, edit budget).nearest(number_at(cells, step.field))
+    cells[step.field] = :number(nearest else panic("elimination leaves each field a number"))
+  }
+
+  []
+}
+
+// Fills the block's free fields in `cells`, or else returns its conflicts.
+fn Model.fill_categories(
+  self,
+  block: [Clause],
+  draft: Draft,
+  edit cells: List<Cell>,
+  edit budget: Budget,
+) -> List<Conflict> {
+  elimination = categorical.eliminate(block, draft, @category_counts, edit budget)
+  if not elimination.broken.is_empty() {
+    return elimination.broken.map(clause => Conflict {
+      fields: clause.fields(),
+      sources: clause.sources,
+    })
+  }
+
+  for step in reverse elimination.steps {
+    allowed = step.categories(cells, @category_counts[step.field])
+    if cells[step.field] is :category(present) and allowed.has(present) { continue }
+    cells[step.field] =
+      :category(allowed.first_from(0) else panic("elimination leaves each field a category"))
+  }
+
+  []
+}
