@@ -1,12 +1,14 @@
 // Limits the work of a call, since the search can take exponential time or worse.
 
 // The call gave up, and says nothing about whether a repair exists.
-pub type Undecided = out_of_work
+pub type Undecided = out_of_work | overflow | too_deep
 
 Undecided is Shown {
   fn text(self) -> Text {
     match self {
       :out_of_work => "undecided: the work budget ran out, and a larger `work` may settle it"
+      :overflow => "undecided: the fields to change weigh more than an Int holds"
+      :too_deep => "undecided: the search went too deep for the stack"
     }
   }
 }
