@@ -41,12 +41,12 @@ pub fn Interval.nearest(self, target: Rational) -> Rational? {
 }
 
 // Drops the members that are below the bound.
-pub fn Interval.raise_lower(edit self, take bound: Bound) {
+internal fn Interval.raise_lower(edit self, take bound: Bound) {
   if lets_in(@lower, bound.value, 1) { @lower = bound }
 }
 
 // Drops the members that are above the bound.
-pub fn Interval.reduce_upper(edit self, take bound: Bound) {
+internal fn Interval.reduce_upper(edit self, take bound: Bound) {
   if lets_in(@upper, bound.value, -1) { @upper = bound }
 }
 

@@ -79,28 +79,28 @@ pub fn Schema.position(self, name: Str) -> Size fails InvalidInput {
 }
 
 // It's 0 for a numeric field.
-pub fn Field.category_count(self) -> Size {
+internal fn Field.category_count(self) -> Size {
   if @kind is :category(categories) { categories.size } else { 0 }
 }
 
-pub fn Field.category_position(self, category: Str) -> Size fails InvalidInput {
+internal fn Field.category_position(self, category: Str) -> Size fails InvalidInput {
   :category(categories) = @kind else fail :not_categorical(@name)
   categories.find_where(each => each == category) else fail :unknown_category(@name, category)
 }
 
-pub fn Field.category_name(self, position: Size) -> Text {
+internal fn Field.category_name(self, position: Size) -> Text {
   :category(categories) = @kind else panic("only a categorical field is given a category")
   categories[position]
 }
 
-pub fn Field.cell(self, value: Value) -> Cell fails InvalidInput {
+internal fn Field.cell(self, value: Value) -> Cell fails InvalidInput {
   match value {
     :number(number) => if @kind is :number { :number(number) } else { fail :not_numeric(@name) }
     :category(category) => :category(@category_position(category))
   }
 }
 
-pub fn Field.value(self, cell: Cell) -> Value {
+internal fn Field.value(self, cell: Cell) -> Value {
   match cell {
     :number(number) => :number(number)
     :category(position) => :category(@category_name(position))
@@ -108,15 +108,14 @@ pub fn Field.value(self, cell: Cell) -> Value {
 }
 
 // A missing field starts as 0, or as its first category.
+pub fn Schema.blank_cells(self) -> List<Cell> {
+  @fields.map(field => if field.kind is :number { Cell.number(Rational(0)) } else { :category(0) })
+}
+
 pub fn Schema.cells(self, record: Record) -> List<Cell> fails InvalidInput {
   claim if succeeds { result.size == @fields.size }
 
-  var cells = @fields.map(field => if field.kind is :number {
-    Cell.number(Rational(0))
-  } else {
-    :category(0)
-  })
-
+  var cells = @blank_cells()
   for name, value in record {
     position = @position(name)
     cells[position] = @fields[position].cell(value)

@@ -24,9 +24,16 @@ pub fn cheapest_repair(
   weights: [Weight],
   edit budget: Budget,
 ) -> Solution {
+  is_missing = weights.map(weight => weight == 0)
+
+  // This takes nothing from the budget, so a valid record is never undecided.
+  if model.accepts(cells) {
+    return Solution { draft: Draft { cells, is_free: is_missing }, weight: 0 }
+  }
+
   var conflicts = List<cover.Fields>(), chosen = Cover { fields: [], weight: 0 }
   loop {
-    var is_free = weights.map(weight => weight == 0)
+    var is_free = copy is_missing
     for field in chosen.fields { is_free[field] = true }
 
     match take model.complete(Draft { cells, is_free }, edit budget) {

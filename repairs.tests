@@ -1,0 +1,116 @@
+fn number(value: Int) -> Value { :number(Rational(value)) }
+
+fn numbers(values: [(Text, Int)]) -> Record {
+  Map.of(values, ((name, value)) => (name, number(value)))
+}
+
+fn invoice_rules() -> Rules {
+  Rules(
+    [Field.number("parts", 2), Field.number("labor", 1), Field.number("total", 3)],
+    [
+      Sum.of(["parts", "labor"]).equals(Sum.field("total")),
+      Sum.field("parts").at_least(Sum.constant(Rational(0))),
+      Sum.field("labor").at_least(Sum.constant(Rational(0))),
+    ],
+  )
+}
+
+fn census_rules() -> Rules {
+  fields = [
+    Field.category("age", ["child", "adult"], 5),
+    Field.category("status", ["single", "married", "widowed"], 2),
+    Field.category("relation", ["head", "spouse", "other"], 2),
+  ]
+
+  Rules(fields, [
+    Rule.forbid([("age", ["child"]), ("status", ["married", "widowed"])]),
+    Rule.forbid([("relation", ["spouse"]), ("status", ["single", "widowed"])]),
+  ])
+}
+
+fn person(age: Text, status: Text, relation: Text) -> Record {
+  Record.of_pairs([
+    ("age", :category(age)),
+    ("status", :category(status)),
+    ("relation", :category(relation)),
+  ])
+}
+
+test "the least trusted field is blamed" {
+  repair = invoice_rules().repair(numbers([("parts", 30), ("labor", 20), ("total", 70)]))
+  expect repair.blamed == ["labor"] and repair.missing == [] and repair.weight == 1
+  expect repair.record() == numbers([("parts", 30), ("labor", 40), ("total", 70)])
+}
+
+test "a complete, valid record comes back untouched, even with no budget" {
+  record = numbers([("parts", 30), ("labor", 40), ("total", 70)])
+  repair = invoice_rules().repair(record, work: 0)
+  expect repair.record() == record and repair.blamed == [] and repair.missing == []
+  expect repair.weight == 0
+}
+
+test "a missing field is filled, and others change if that takes it" {
+  repair = invoice_rules().repair(numbers([("parts", 90), ("total", 70)]))
+  expect repair.blamed == ["parts"] and repair.missing == ["labor"] and repair.weight == 2
+  expect repair.record() == numbers([("parts", 70), ("labor", 0), ("total", 70)])
+}
+
+test "a field that no rule mentions is filled too" {
+  repair = Rules([Field.number("n"), Field.category("c", ["x", "y"])], []).repair(Record())
+  expect repair.record() == Record.of_pairs([("n", number(0)), ("c", :category("x"))])
+  expect Rules([], []).repair(Record()).record().is_empty()
+}
+
+// This is Fellegi and Holt's example. Making the child single would break the other rule.
+test "a married child who is a spouse needs more than a new status" {
+  repair = census_rules().repair(person("child", "married", "spouse"))
+  expect repair.blamed == ["status", "relation"] and repair.weight == 4
+  expect repair.record() == person("child", "single", "head")
+}
+
+test "contradictory rules are reported, whatever the record" {
+  (x, y) = (Sum.field("x"), Sum.field("y"))
+  rules =
+    Rules([Field.number("x"), Field.number("y")], [x.at_most(y), x.above(Sum.of([])), y.below(x)])
+  expect rules.check() fails Contradiction { rules: [0, 2] }
+  expect rules.repair(numbers([("x", each(1, 2)), ("y", 1)])) fails Contradiction { rules: [0, 2] }
+
+  no_color = Rules(
+    [Field.category("c", ["red", "blue"])],
+    [Rule.forbid([("c", ["red"])]), Rule.forbid([("c", ["blue"])])],
+  )
+  expect no_color.check() fails Contradiction { rules: [0, 1] }
+  expect invoice_rules().check() succeeds
+}
+
+test "a rule with no fields can be a contradiction by itself" {
+  impossible = each(Rule.forbid([]), Sum.constant(Rational(1)).equals(Sum.of([])))
+  expect Rules([], [impossible]).repair(Record()) fails Contradiction { rules: [0] }
+}
+
+test "too small a budget gives no answer, and never a different one" {
+  record = numbers([("parts", 90), ("labor", 20), ("total", 70)])
+  var decided = 0
+  for work in 0..3000 by 7 {
+    repair = invoice_rules().repair(record, work) catch :out_of_work {
+      expect decided == 0
+      continue
+    }
+
+    expect work > 0 and repair.blamed == ["parts"]
+    decided += 1
+  }
+
+  expect decided > 0
+}
+
+test "a repair is exact far beyond 64 bits" {
+  names = List.filled_by(5, i => "x{i}")
+  factor = Rational(Int.max_value(), 7)
+  rules = Rules(
+    names.map(name => Field.number(name)),
+    List.filled_by(4, i => Sum.field(names[i + 1]).equals(Sum.field(names[i]).times(factor))),
+  )
+  square = factor.mul(factor)
+  expect rules.repair(numbers([("x0", 1)])).record()["x4"] == :number(square.mul(square))
+}
