@@ -14,6 +14,7 @@ import ./engine/cells { Draft }
 import ./engine/cover { Weight }
 import ./engine/model { Model }
 import ./engine/search
+import ./interval
 import ./rational
 import ./rule
 import ./schema { Schema }
@@ -25,6 +26,8 @@ pub type Value = schema.Value
 pub type Record = schema.Record
 pub type Sum = rule.Sum
 pub type Rule = rule.Rule
+pub type Interval = interval.Interval
+pub type Bound = interval.Bound
 
 pub type InvalidInput = schema.InvalidInput
 pub type Contradiction = search.Contradiction
@@ -75,6 +78,7 @@ fn Rules.weights(self, record: Record) -> List<Weight> {
   @schema.fields.map(field => if record.has(field.name) { Weight(field.weight) } else { 0 })
 }
 
+// A complete repair, in which the user may choose other values for the blamed and missing fields.
 // Lists of fields are in the order that `Rules.new` was given them.
 pub type Repair {
   pub readonly blamed: List<Text>,  // The fields whose recorded values change.
@@ -86,3 +90,81 @@ pub type Repair {
 
 // Returns the repaired record, which has every field and satisfies every rule.
 pub fn Repair.record(self) -> Record { @rules.schema.record(@draft.cells) }
+
+// Returns the blamed and missing fields that haven't been given a value by `choose`.
+pub fn Repair.open_fields(self) -> List<Text> {
+  var names = List<Text>()
+  for position, field in @rules.schema.fields {
+    if @draft.is_free[position] { names.push(field.name) }
+  }
+
+  names
+}
+
+// Returns every value of an open field that lets the other open fields be filled. A choice can
+// narrow what's admissible for the others, so ask again after each one.
+pub fn Repair.admissible(self, name: Str, work: Size = default_work) -> Admissible
+    fails InvalidChoice | Undecided {
+  var allowance = Budget { steps_left: work }
+  position = @open_position(name)
+  field = @rules.schema.fields[position]
+  if field.kind is :number {
+    return :numbers(@rules.model.admissible_numbers(@draft, position, edit allowance))
+  }
+
+  categories = @rules.model.admissible_categories(@draft, position, edit allowance)
+  :categories(categories.list().map(category => field.category_name(category)))
+}
+
+// Settles an open field, and adjusts the other open fields to fit. If it fails, nothing changes.
+pub fn Repair.choose(edit self, name: Str, value: Value, work: Size = default_work)
+    fails InvalidChoice | Undecided {
+  var allowance = Budget { steps_left: work }
+  position = @open_position(name)
+
+  var draft = copy @draft
+  draft.cells[position] = @rules.schema.fields[position].cell(value) catch _ {
+    fail InvalidChoice.not_admissible(name)
+  }
+
+  draft.is_free[position] = false
+  :filled(filled) =
+    @rules.model.complete(draft, edit allowance) else fail InvalidChoice.not_admissible(name)
+  @draft = Draft { cells: filled, is_free: draft.is_free }
+}
+
+fn Repair.open_position(self, name: Str) -> Size fails InvalidChoice {
+  position = @rules.schema.position(name) catch _ { fail :not_open(name) }
+  if @draft.is_free[position] { position } else { fail :not_open(name) }
+}
+
+// It's never empty.
+pub type Admissible = numbers(Interval) | categories(List<Text>)
+
+pub Admissible is Shown {
+  fn text(self) -> Text {
+    match self {
+      :numbers(numbers) => "{numbers}"
+      :categories(categories) => categories.join(" or ")
+    }
+  }
+}
+
+pub fn Admissible.has(self, value: Value) -> Bool {
+  match self {
+    :numbers(numbers) => value is :number(number) and numbers.has(number)
+    :categories(categories) => value is :category(category) and categories.has(category)
+  }
+}
+
+// Each case holds the field's name.
+pub type InvalidChoice = not_open(Text) | not_admissible(Text)
+
+InvalidChoice is Shown {
+  fn text(self) -> Text {
+    match self {
+      :not_open(name) => "{name} isn't one of the repair's open fields"
+      :not_admissible(name) => "that value isn't admissible for {name}"
+    }
+  }
+}

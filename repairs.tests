@@ -114,3 +114,37 @@ test "a repair is exact far beyond 64 bits" {
   square = factor.mul(factor)
   expect rules.repair(numbers([("x0", 1)])).record()["x4"] == :number(square.mul(square))
 }
+
+test "each choice narrows what the next field may take" {
+  var repair = invoice_rules().repair(numbers([("total", 70)]))
+  expect repair.open_fields() == ["parts", "labor"]
+  expect "{repair.admissible(each("parts", "labor"))}" == "[0, 70]"
+
+  repair.choose("labor", :number(Rational(51, 2)))
+  expect repair.open_fields() == ["parts"] and "{repair.admissible("parts")}" == "[89/2, 89/2]"
+  expect repair.record()["parts"] == :number(Rational(89, 2))
+}
+
+test "a category is offered only if the other open fields can follow" {
+  var repair = census_rules().repair(Record.of_pairs([("age", :category("child"))]))
+  expect repair.admissible("relation") == :categories(["head", "other"])
+  expect repair.choose("relation", :category("spouse")) fails :not_admissible("relation")
+  repair.choose("relation", :category("other"))
+  expect repair.record() == person("child", "single", "other")
+}
+
+test "a field that no rule mentions may take any value" {
+  repair = Rules([Field.number("n"), Field.category("c", ["x", "y"])], []).repair(Record())
+  expect "{repair.admissible("n")}; {repair.admissible("c")}" == "(-inf, inf); x or y"
+}
+
+test "a choice that's refused or undecided changes nothing" {
+  var repair = invoice_rules().repair(numbers([("total", 70)]))
+  before = repair.record()
+  expect repair.choose("parts", each(number(71), :category("x"))) fails :not_admissible("parts")
+  expect repair.choose("total", number(70)) fails :not_open("total")
+  expect repair.admissible("tax") fails :not_open("tax")
+  expect repair.choose("parts", number(5), work: 1) fails :out_of_work
+  expect repair.admissible("parts", work: 1) fails :out_of_work
+  expect repair.record() == before and repair.open_fields() == ["parts", "labor"]
+}

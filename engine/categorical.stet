@@ -13,28 +13,27 @@ pub data Elimination {
   steps: List<Step> = [],
   // Implied clauses that have no free field, and that the record breaks.
   broken: List<Clause> = [],
+  // Implied clauses whose only free field is the spared one.
+  remaining: List<Clause> = [],
 }
 
-// Eliminates the free fields, and stops early once a clause is broken. `category_counts` has the
-// number of each field's categories.
+// Eliminates the free fields other than `spared`, and stops early once a clause is broken.
+// `category_counts` has the number of each field's categories.
 pub fn eliminate(
   rules: [Clause],
   draft: Draft,
   category_counts: [Size],
   edit budget: Budget,
+  spared: Size? = none,
 ) -> Elimination {
   // The fixed fields meet no option of the clauses that are left, nor of any that those imply.
-  var pool = rules.filter(
-    rule => not rule.options.any(
-      option => not draft.is_free[option.field] and option.is_met(draft.cells)
-    )
-  )
-  var steps = List<Step>()
+  var pool = rules.filter(rule => not is_met_by_fixed_field(rule, draft)), steps = List<Step>()
   loop {
     broken = pool.filter(clause => not clause.options.any(option => draft.is_free[option.field]))
     if not broken.is_empty() { return Elimination { steps, broken } }
 
-    field = rarest_field(pool, draft, edit budget) else return Elimination { steps }
+    field = rarest_field(pool, draft, spared, edit budget)
+      else return Elimination { steps, remaining: pool }
     step = Step { field, clauses: pool.filter(clause => clause.categories(field) is not none) }
     pool.retain(clause => clause.categories(field) is none)
     for clause in take step.implied_clauses(draft, category_counts, edit budget) {
@@ -43,6 +42,19 @@ pub fn eliminate(
 
     steps.push(step)
   }
+}
+
+// Returns the categories for a free field that let the others be filled. There have to be some.
+pub fn admissible(
+  rules: [Clause],
+  draft: Draft,
+  category_counts: [Size],
+  field: Size,
+  edit budget: Budget,
+) -> BitSet {
+  elimination = eliminate(rules, draft, category_counts, edit budget, spared: field)
+  if not elimination.broken.is_empty() { panic("the draft can be completed") }
+  Step { field, clauses: elimination.remaining }.categories(draft.cells, category_counts[field])
 }
 
 // Returns the categories that the step's field may take, with every other field as it is in
@@ -90,12 +102,12 @@ fn Step.implied_clauses(
 }
 
 // Returns the free field that the fewest clauses mention.
-fn rarest_field(pool: [Clause], draft: Draft, edit budget: Budget) -> Size? {
+fn rarest_field(pool: [Clause], draft: Draft, spared: Size?, edit budget: Budget) -> Size? {
   var counts = Map<Size, Int>()
   for clause in pool {
     budget.spend(clause.options.size)
     for option in clause.options {
-      if draft.is_free[option.field] { counts.increment(option.field) }
+      if draft.is_free[option.field] and option.field != spared { counts.increment(option.field) }
     }
   }
 
@@ -126,6 +138,10 @@ fn subsumes(stronger: Clause, weaker: Clause, draft: Draft) -> Bool {
     if not draft.is_free[option.field] { return true }
     weaker.categories(option.field) is some(categories) and categories.has_all(option.categories)
   })
+}
+
+fn is_met_by_fixed_field(clause: Clause, draft: Draft) -> Bool {
+  clause.options.any(option => not draft.is_free[option.field] and option.is_met(draft.cells))
 }
 
 fn allows(clause: Clause, field: Size, category: Size) -> Bool {

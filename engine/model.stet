@@ -1,5 +1,7 @@
 // A whole set of rules, and how to fill a record's free fields so that it satisfies them.
+import bitset { BitSet }
 import ../budget { Budget }
+import ../interval { Interval }
 import ./categorical
 import ./cells { Cell, Draft, number_at }
 import ./clauses { Clause }
@@ -55,10 +57,28 @@ pub fn Model.complete(self, draft: Draft, edit budget: Budget) -> Completion {
   :filled(cells)
 }
 
+// Returns the numbers for a free field that let the others be filled. There have to be some.
+pub fn Model.admissible_numbers(self, draft: Draft, field: Size, edit budget: Budget) -> Interval {
+  block = block_of(field, @rows.map(row => row.fields()), draft, edit budget)
+  numeric.admissible(block.map(at => @rows[at]), draft, field, edit budget)
+}
+
+// Returns the categories for a free field that let the others be filled. There have to be some.
+pub fn Model.admissible_categories(self, draft: Draft, field: Size, edit budget: Budget) -> BitSet {
+  block = block_of(field, @clauses.map(clause => clause.fields()), draft, edit budget)
+  categorical.admissible(block.map(at => @clauses[at]), draft, @category_counts, field, edit budget)
+}
+
 // Groups the rules that free fields link, given each rule's fields. No block affects another.
 fn blocks(fields: [List<Size>], draft: Draft, edit budget: Budget) -> List<List<Size>> {
   budget.spend(fields.sum(of_rule => 10 * (1 + of_rule.size)))
   positions.linked_groups(fields.map(of_rule => of_rule.filter(field => draft.is_free[field])))
+}
+
+// It's empty if no rule mentions the free field.
+fn block_of(field: Size, fields: [List<Size>], draft: Draft, edit budget: Budget) -> List<Size> {
+  blocks(fields, draft, edit budget).first_where(block => block.any(at => fields[at].has(field)))
+    else []
 }
 
 // Fills the block's free fields in `cells`, or else returns its conflicts.

@@ -14,7 +14,8 @@ pub data Step { field: Size, rows: List<Row> }
 // If nothing is broken, the free fields can be filled by going through the steps in reverse.
 pub data Elimination {
   steps: List<Step> = [],
-  broken: List<Row> = [],  // Implied rows that have no free field, and that the record breaks.
+  broken: List<Row> = [],     // Implied rows that have no free field, and that the record breaks.
+  remaining: List<Row> = [],  // Implied rows whose only free field is the spared one.
 }
 
 // An inequality, as "direction + offset <= 0" once the record's fixed values are put in.
@@ -28,14 +29,21 @@ data Limit {
 // share a direction, only the tightest matters.
 type Limits = Map<List<Term>, Limit>
 
-// Eliminates the free fields, and stops early once a row is broken.
-pub fn eliminate(rules: [Row], draft: Draft, edit budget: Budget) -> Elimination {
+// Eliminates the free fields other than `spared`, and stops early once a row is broken.
+pub fn eliminate(
+  rules: [Row],
+  draft: Draft,
+  edit budget: Budget,
+  spared: Size? = none,
+) -> Elimination {
   var elimination = Elimination {}, limits = Limits()
-  for row in take substitute_equalities(rules, draft, edit elimination.steps, edit budget) {
-    if has_free_field(row, draft) {
+  for row in take substitute_equalities(rules, draft, spared, edit elimination.steps, edit budget) {
+    if not has_free_field(row, draft) {
+      if breaks(row, draft, edit budget) { elimination.broken.push(row) }
+    } else if row.relation == :equal {
+      elimination.remaining.push(row)
+    } else {
       add_limit(edit limits, row, [], draft, edit budget)
-    } else if breaks(row, draft, edit budget) {
-      elimination.broken.push(row)
     }
   }
 
@@ -46,7 +54,8 @@ pub fn eliminate(rules: [Row], draft: Draft, edit budget: Budget) -> Elimination
   }
 
   var pairings = 0
-  while elimination.broken.is_empty() and easiest_field(limits, edit budget) is some(field) {
+  while elimination.broken.is_empty()
+      and easiest_field(limits, spared, edit budget) is some(field) {
     (uppers, lowers) = remove_limits_on(edit limits, field)
     if not uppers.is_empty() and not lowers.is_empty() { pairings += 1 }
     for upper in uppers {
@@ -68,7 +77,15 @@ pub fn eliminate(rules: [Row], draft: Draft, edit budget: Budget) -> Elimination
     elimination.steps.push(Step { field, rows: (uppers + lowers).map(limit => limit.row) })
   }
 
+  for _, limit in limits { elimination.remaining.push(limit.row) }
   elimination
+}
+
+// Returns the numbers for a free field that let the others be filled. There have to be some.
+pub fn admissible(rules: [Row], draft: Draft, field: Size, edit budget: Budget) -> Interval {
+  elimination = eliminate(rules, draft, edit budget, spared: field)
+  if not elimination.broken.is_empty() { panic("the draft can be completed") }
+  Step { field, rows: elimination.remaining }.interval(draft.cells, edit budget)
 }
 
 // Returns the numbers that the step's field may take, with every other field as it is in `cells`.
@@ -94,13 +111,14 @@ pub fn Step.interval(self, cells: [Cell], edit budget: Budget) -> Interval {
 fn substitute_equalities(
   rules: [Row],
   draft: Draft,
+  spared: Size?,
   edit steps: List<Step>,
   edit budget: Budget,
 ) -> List<Row> {
   var rows = copy rules
   loop {
     budget.spend(rows.size)
-    (at, field) = next_pivot(rows, draft) else return rows
+    (at, field) = next_pivot(rows, draft, spared) else return rows
     equality = rows.swap_remove(at)
     for edit row in rows {
       if row.coefficient(field) is not none { row = cancel(row, equality, field, edit budget) }
@@ -110,13 +128,14 @@ fn substitute_equalities(
   }
 }
 
-// Returns the position of the shortest equality that has a free field, and that field.
-fn next_pivot(rows: [Row], draft: Draft) -> (Size, Size)? {
+// Returns the position of the shortest equality that has a field to eliminate, and that field.
+fn next_pivot(rows: [Row], draft: Draft, spared: Size?) -> (Size, Size)? {
   var pivot: (Size, Size)? = none
   for at, row in rows {
     if row.relation != :equal { continue }
     if pivot is some((best, _)) and rows[best].terms.size <= row.terms.size { continue }
-    if row.terms.first_where(term => draft.is_free[term.field]) is some(term) {
+    if row.terms.first_where(term => draft.is_free[term.field] and term.field != spared)
+        is some(term) {
       pivot = (at, term.field)
     }
   }
@@ -125,11 +144,12 @@ fn next_pivot(rows: [Row], draft: Draft) -> (Size, Size)? {
 }
 
 // Returns the field whose elimination adds the fewest limits.
-fn easiest_field(limits: Limits, edit budget: Budget) -> Size? {
+fn easiest_field(limits: Limits, spared: Size?, edit budget: Budget) -> Size? {
   var counts = Map<Size, (Int, Int)>()
   for direction, _ in limits {
     budget.spend(direction.size)
     for term in direction {
+      if term.field == spared { continue }
       edit count = counts.get_or_insert(term.field, (0, 0))
       if term.coefficient.negative { count.0 += 1 } else { count.1 += 1 }
     }
