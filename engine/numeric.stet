@@ -187,7 +187,7 @@ fn add_limit(
     // The one that stays stands in for both, so Chernikov's rule mustn't drop any sum of it that it
     // would have kept of either.
     shared = positions.intersection(limit.history, rival.history)
-    if not limit.is_tighter_than(rival) { limit = rival }
+    if not limit.is_tighter_than(rival) { limit = copy rival }
     limit.history = shared
   }
 

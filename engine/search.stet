@@ -36,7 +36,7 @@ pub fn cheapest_repair(
     var is_free = copy is_missing
     for field in chosen.fields { is_free[field] = true }
 
-    match take model.complete(Draft { cells, is_free }, edit budget) {
+    match take model.complete(Draft { cells: copy cells, is_free }, edit budget) {
       :filled(filled) => return Solution {
         draft: Draft { cells: filled, is_free },
         weight: Weight(chosen.weight),

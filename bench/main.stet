@@ -1,0 +1,142 @@
+// Times repairs of records that were valid until a few of their fields were spoiled or removed.
+// It exits with 1 if a repair weighs more than undoing the damage would.
+import random { Rng }
+import repairs { Field, Rational, Record, Rule, Rules, Sum, Undecided, Value }
+
+// Some rules, and a record that satisfies them.
+data World { fields: List<Field> = [], rules: List<Rule> = [], truth: Record = Record() }
+
+fn World.add_amount(edit self, name: Text, amount: Int, edit rng: Rng) {
+  @fields.push(Field.number(name, 1 + rng.below(5)))
+  @rules.push(Sum.field(name).at_least(Sum.constant(Rational(0))))
+  @truth[name] = :number(Rational(amount))
+}
+
+// Each item has a balance, and each aisle has a total that links its items.
+fn warehouse(aisles: Int, items: Size, edit rng: Rng) -> World {
+  var world = World {}
+  for aisle in 0..aisles {
+    var total = 0
+    names = List.filled_by(items, item => "{aisle}.{item}")
+    for item in names {
+      (opening, received, shipped) = (100 + rng.below(900), rng.below(500), rng.below(100))
+      world.add_amount("opening {item}", opening, edit rng)
+      world.add_amount("received {item}", received, edit rng)
+      world.add_amount("shipped {item}", shipped, edit rng)
+      world.add_amount("closing {item}", opening + received - shipped, edit rng)
+      total += opening + received - shipped
+      inflow = Sum.of(["opening {item}", "received {item}"])
+      world.rules.push(inflow.equals(Sum.of(["shipped {item}", "closing {item}"])))
+    }
+
+    world.add_amount("total {aisle}", total, edit rng)
+    world.rules.push(Sum.of(names.map(item => "closing {item}")).equals(Sum.field("total {aisle}")))
+  }
+
+  world
+}
+
+// Accounts that are each the sum of three others, with limits on the ratios of some pairs.
+fn survey(accounts: Size, edit rng: Rng) -> World {
+  var world = World {}, amounts = List.filled(accounts, 0)
+  for at in reverse 0..accounts {
+    parts = [3 * at + 1, 3 * at + 2, 3 * at + 3].filter(part => part < accounts)
+    amounts[at] = if parts.is_empty() {
+      1 + rng.below(1000)
+    } else {
+      parts.sum(part => amounts[part])
+    }
+
+    world.add_amount("{at}", amounts[at], edit rng)
+    if not parts.is_empty() {
+      world.rules.push(Sum.of(parts.map(part => "{part}")).equals(Sum.field("{at}")))
+    }
+  }
+
+  for _ in 0..accounts / 2 {
+    (a, b) = (rng.below(accounts), rng.below(accounts))
+    ratio = Rational(amounts[a] * 15 / amounts[b] + 1, 10)
+    world.rules.push(Sum.field("{a}").at_most(Sum.field("{b}").times(ratio)))
+  }
+
+  world
+}
+
+const answers: List<Text> = ["a", "b", "c", "d", "e"]
+
+// Each question forbids some combinations with the few questions that follow it.
+fn census(questions: Int, edit rng: Rng) -> World {
+  var world = World {}
+  for at in 0..questions {
+    world.fields.push(Field.category("{at}", answers, 1 + rng.below(5)))
+    world.truth["{at}"] = :category(answers[rng.below(5)])
+  }
+
+  while world.rules.size < 5 * questions {
+    first = rng.below(questions - 8)
+    combination = List.filled_by(
+      2 + rng.below(2),
+      _ => ("{first + rng.below(8)}", answers.filter(_ => rng.below(2) == 0)),
+    )
+    if not combination.all(((name, listed)) => listed.has("{world.truth[name]}")) {
+      world.rules.push(Rule.forbid(combination))
+    }
+  }
+
+  world
+}
+
+// Returns false if a repair is heavier than the damage.
+fn time(title: Str, world: World, records: Int, errors: Int, gaps: Int, edit rng: Rng) -> Bool {
+  rules = Rules(world.fields, world.rules)
+  start = Clock.monotonic()
+  var undecided = 0, is_sound = true
+  for _ in 0..records {
+    var record = copy world.truth, damage = 0
+    for _ in 0..errors {
+      field = world.fields[rng.below(world.fields.size)]
+      damage += field.weight
+      record[field.name] = match field.kind {
+        :number => Value.number(Rational(rng.below(3000) - 200))
+        :category(_) => :category(answers[rng.below(5)])
+      }
+    }
+
+    for _ in 0..gaps {
+      _ = record.swap_remove(world.fields[rng.below(world.fields.size)].name)
+    }
+
+    repair = rules.repair(record) catch Undecided(_) {
+      undecided += 1
+      continue
+    }
+
+    if repair.weight > damage { is_sound = false }
+  }
+
+  each = (Clock.monotonic() - start) / records
+  Console.print(
+    "{title}: {world.fields.size} fields, {world.rules.size} rules, {errors} errors, {gaps} gaps: {each} a record, {undecided} of {records} undecided"
+  )
+  is_sound
+}
+
+fn main() -> u8 {
+  var rng = random.new(1)
+  results = [
+    time("census", census(60, edit rng), 200, 5, 5, edit rng),
+    time("census", census(60, edit rng), 20, 20, 30, edit rng),
+    time("survey", survey(100, edit rng), 100, 3, 5, edit rng),
+    time("survey", survey(100, edit rng), 20, 10, 10, edit rng),
+    time("survey", survey(100, edit rng), 20, 20, 10, edit rng),
+    time("survey", survey(100, edit rng), 20, 2, 100, edit rng),
+    time("warehouse", warehouse(1, 20, edit rng), 20, 5, 5, edit rng),
+    time("warehouse", warehouse(1, 50, edit rng), 20, 5, 5, edit rng),
+    time("warehouse", warehouse(1, 200, edit rng), 20, 5, 5, edit rng),
+    time("warehouse", warehouse(1, 1000, edit rng), 10, 5, 5, edit rng),
+    time("warehouse", warehouse(50, 20, edit rng), 10, 50, 50, edit rng),
+    time("warehouse", warehouse(500, 20, edit rng), 3, 200, 200, edit rng),
+  ]
+
+  if results.has(false) { 1 } else { 0 }
+}
