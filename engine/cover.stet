@@ -9,6 +9,9 @@ pub type Weight = Int where it >= 0
 
 pub data Cover { fields: List<Size>, weight: i128 }
 
+// Every cover weighs at least `total`, plus the spare weight of each of its fields.
+data LowerBound { total: i128, spare: List<Weight> }
+
 // Returns the lightest cover, or none if every cover weighs at least `limit`.
 pub fn lightest(
   conflicts: [Fields],
@@ -18,57 +21,78 @@ pub fn lightest(
 ) -> Cover? {
   max_depth 4096
 
-  budget.spend(conflicts.sum(fields => 10 * (1 + fields.size)))
-  if conflicts.any(fields => fields.is_empty()) { return none }
-  if lower_bound(conflicts, weights) >= limit { return none }
+  budget.spend(weights.size / 4 + conflicts.sum(fields => 10 * (1 + fields.size)))
+  bound = lower_bound(conflicts, weights)
+  if bound.total >= limit { return none }
   if conflicts.is_empty() { return Cover { fields: [], weight: 0 } }
 
-  groups = positions.linked_groups(conflicts)
-  if groups.size > 1 {
-    var on_left = Set<Size>()
-    for group in groups[..groups.size / 2] {
-      for at in group { on_left.extend(conflicts[at]) }
-    }
+  affordable = without_fields(conflicts, field => bound.total + bound.spare[field] >= limit)
+  if affordable.any(fields => fields.is_empty()) { return none }
 
-    left = conflicts.filter(fields => fields.all(field => on_left.has(field)))
-    right = conflicts.filter(fields => not fields.any(field => on_left.has(field)))
-    first = try lightest(left, weights, limit - lower_bound(right, weights), edit budget)
+  // Conflicts that share no field are covered apart.
+  if split(affordable, weights.size) is some((left, right)) {
+    first = try lightest(left, weights, limit - lower_bound(right, weights).total, edit budget)
     second = try lightest(right, weights, limit - first.weight, edit budget)
     return Cover { fields: first.fields + second.fields, weight: first.weight + second.weight }
   }
 
-  field = most_promising(conflicts, weights)
-  uncovered = conflicts.filter(fields => not fields.has(field))
+  // Otherwise a field is either in the cover or not.
+  field = most_promising(affordable, weights)
+  uncovered = affordable.filter(fields => not fields.has(field))
   rest = lightest(uncovered, weights, limit - weights[field], edit budget)
   with_field = rest.map(cover => Cover {
     fields: cover.fields + [field],
     weight: cover.weight + weights[field],
   })
 
-  narrowed = conflicts.map(fields => fields.filter(other => other != field))
+  narrowed = without_fields(affordable, other => other == field)
   lightest(narrowed, weights, with_field?.weight else limit, edit budget) else with_field
 }
 
-// Each conflict in turn takes as much weight as all of its fields have left, from each of them. A
+// Each conflict in turn takes as much weight as all of its fields can spare, from each of them. A
 // cover has a field from every conflict, so it weighs at least what they took.
-fn lower_bound(conflicts: [Fields], weights: [Weight]) -> i128 {
-  var weight_left = Map<Size, Int>(), bound: i128 = 0
+fn lower_bound(conflicts: [Fields], weights: [Weight]) -> LowerBound {
+  var spare = copy weights, total: i128 = 0
   for fields in conflicts {
-    least = fields.map(field => weight_left.get(field) else weights[field]).min() else continue
-    for field in fields { weight_left.get_or_insert(field, weights[field]) -= least }
-    bound += least
+    least = fields.map(field => spare[field]).min() else continue
+    for field in fields { spare[field] -= least }
+    total += least
   }
 
-  bound
+  LowerBound { total, spare }
 }
 
-// Of the shortest conflict's fields, returns the one that covers the most conflicts for its weight.
-fn most_promising(conflicts: [Fields], weights: [Weight]) -> Size {
-  var counts = Map<Size, Int>()
-  for fields in conflicts {
-    for field in fields { counts.increment(field) }
+// The shortest conflicts come first in the result, since that gives a better lower bound.
+fn without_fields(conflicts: [Fields], is_left_out: fn(Size) -> Bool) -> List<Fields> {
+  var narrowed = conflicts.map(fields => fields.filter(field => not is_left_out(field)))
+  narrowed.sort_by(fields => fields.size)
+  narrowed
+}
+
+// Divides the conflicts in two so that no field is on both sides, if that can be done.
+fn split(conflicts: [Fields], field_count: Size) -> (List<Fields>, List<Fields>)? {
+  groups = positions.linked_groups(conflicts)
+  if groups.size < 2 { return none }
+
+  var is_left = List.filled(field_count, false)
+  for group in groups[..groups.size / 2] {
+    for at in group {
+      for field in conflicts[at] { is_left[field] = true }
+    }
   }
 
-  shortest = conflicts.min_by(fields => fields.size) else panic("there is a conflict")
-  shortest.min_by(field => F64(weights[field]) / F64(counts[field])) else panic("it has a field")
+  left = conflicts.filter(fields => fields.all(field => is_left[field]))
+  right = conflicts.filter(fields => fields.all(field => not is_left[field]))
+  (left, right)
+}
+
+// Of the first conflict's fields, returns the one that covers the most conflicts for its weight.
+fn most_promising(conflicts: [Fields], weights: [Weight]) -> Size {
+  var counts = List.filled(weights.size, 0)
+  for fields in conflicts {
+    for field in fields { counts[field] += 1 }
+  }
+
+  conflicts[0].min_by(field => F64(weights[field]) / F64(counts[field]))
+    else panic("it has a field")
 }
