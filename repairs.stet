@@ -11,13 +11,12 @@ pub module
 
 import ./budget { Budget }
 import ./engine/cells { Draft }
-import ./engine/cover { Weight }
-import ./engine/model { Model }
 import ./engine/search
 import ./interval
+import ./parts { Partition, Place }
 import ./rational
 import ./rule
-import ./schema { Schema }
+import ./schema
 
 pub type Rational = rational.Rational
 pub type Field = schema.Field
@@ -37,45 +36,40 @@ pub type Undecided = budget.Undecided
 pub const default_work = 100_000_000
 
 // Some fields and their rules, ready to repair any number of records.
-pub type Rules { schema: Frozen<Schema>, model: Frozen<Model> }
+pub type Rules { partition: Frozen<Partition> }
 
 // This doesn't look for contradictions, since that can take exponential time. `check` does.
 pub fn Rules.new(fields: [Field], rules: [Rule]) -> Rules fails InvalidInput {
-  named = Schema(fields)
-  model = rule.translate(rules, named)
-  Rules { schema: Frozen.of(named), model: Frozen.of(model) }
+  Rules { partition: Frozen.of(parts.partition(fields, rules)) }
 }
 
 // Succeeds if some record can satisfy all the rules.
 pub fn Rules.check(self, work: Size = default_work) fails Contradiction | Undecided {
-  var allowance = Budget { steps_left: work }
-  nothing_known: List<Weight> = List.filled(@schema.fields.size, 0)
-  _ = search.cheapest_repair(@model, @schema.blank_cells(), nothing_known, edit allowance)
+  _ = @repair(Record(), work) catch InvalidInput(_) { panic("an empty record fits any fields") }
 }
 
 // Finds the fields of least total weight whose change makes the record satisfy every rule, and
 // values for them and for the missing fields.
 pub fn Rules.repair(self, record: Record, work: Size = default_work) -> Repair
     fails InvalidInput | Contradiction | Undecided {
-  var allowance = Budget { steps_left: work }
-  weights = @weights(record)
-  solution = search.cheapest_repair(@model, @schema.cells(record), weights, edit allowance)
-
-  var blamed = List<Text>(), missing = List<Text>()
-  for position, field in @schema.fields {
-    if weights[position] == 0 {
-      missing.push(field.name)
-    } else if solution.draft.is_free[position] {
-      blamed.push(field.name)
-    }
+  // Bad input is refused before any search can give up.
+  for name, value in record {
+    place = @partition.places.get(name) else fail InvalidInput.unknown_field(name)
+    _ = @partition.field(place).cell(value)
   }
 
-  Repair { blamed, missing, weight: solution.weight, rules: self, draft: solution.draft }
-}
+  var allowance = Budget { steps_left: work }, drafts = List<Draft>(), weight = 0
+  for part in @partition.parts {
+    cells = part.schema.cells(record)
+    solution = search.cheapest_repair(part.model, cells, part.weights(record), edit allowance)
+    weight = weight.checked_add(solution.weight) else fail Undecided.overflow
+    drafts.push(solution.draft)
+  }
 
-// What it costs to change each field. Every repair fills the missing ones, so those cost nothing.
-fn Rules.weights(self, record: Record) -> List<Weight> {
-  @schema.fields.map(field => if record.has(field.name) { Weight(field.weight) } else { 0 })
+  open = free_fields(@partition, drafts)
+  blamed = open.filter(name => record.has(name))
+  missing = open.filter(name => not record.has(name))
+  Repair { blamed, missing, weight, partition: @partition, drafts }
 }
 
 // A complete repair, in which the user may choose other values for the blamed and missing fields.
@@ -84,35 +78,37 @@ pub type Repair {
   pub readonly blamed: List<Text>,  // The fields whose recorded values change.
   pub readonly missing: List<Text>,
   pub readonly weight: Int,  // The total for the blamed fields.
-  rules: Rules,
-  draft: Draft,
+  partition: Frozen<Partition>,
+  drafts: List<Draft>,  // One for each part.
 }
 
 // Returns the repaired record, which has every field and satisfies every rule.
-pub fn Repair.record(self) -> Record { @rules.schema.record(@draft.cells) }
-
-// Returns the blamed and missing fields that haven't been given a value by `choose`.
-pub fn Repair.open_fields(self) -> List<Text> {
-  var names = List<Text>()
-  for position, field in @rules.schema.fields {
-    if @draft.is_free[position] { names.push(field.name) }
+pub fn Repair.record(self) -> Record {
+  var record = Record()
+  for name, place in @partition.places {
+    record[name] = @partition.field(place).value(@drafts[place.part].cells[place.position])
   }
 
-  names
+  record
 }
+
+// Returns the blamed and missing fields that haven't been given a value by `choose`.
+pub fn Repair.open_fields(self) -> List<Text> { free_fields(@partition, @drafts) }
 
 // Returns every value of an open field that lets the other open fields be filled. A choice can
 // narrow what's admissible for the others, so ask again after each one.
 pub fn Repair.admissible(self, name: Str, work: Size = default_work) -> Admissible
     fails InvalidChoice | Undecided {
   var allowance = Budget { steps_left: work }
-  position = @open_position(name)
-  field = @rules.schema.fields[position]
+  place = @open_place(name)
+  field = @partition.field(place)
+  model = @partition.parts[place.part].model
+  draft = @drafts[place.part]
   if field.kind is :number {
-    return :numbers(@rules.model.admissible_numbers(@draft, position, edit allowance))
+    return :numbers(model.admissible_numbers(draft, place.position, edit allowance))
   }
 
-  categories = @rules.model.admissible_categories(@draft, position, edit allowance)
+  categories = model.admissible_categories(draft, place.position, edit allowance)
   :categories(categories.list().map(category => field.category_name(category)))
 }
 
@@ -120,22 +116,29 @@ pub fn Repair.admissible(self, name: Str, work: Size = default_work) -> Admissib
 pub fn Repair.choose(edit self, name: Str, value: Value, work: Size = default_work)
     fails InvalidChoice | Undecided {
   var allowance = Budget { steps_left: work }
-  position = @open_position(name)
+  place = @open_place(name)
+  cell = @partition.field(place).cell(value) catch _ { fail InvalidChoice.not_admissible(name) }
 
-  var draft = copy @draft
-  draft.cells[position] = @rules.schema.fields[position].cell(value) catch _ {
-    fail InvalidChoice.not_admissible(name)
-  }
-
-  draft.is_free[position] = false
-  :filled(filled) =
-    @rules.model.complete(draft, edit allowance) else fail InvalidChoice.not_admissible(name)
-  @draft = Draft { cells: filled, is_free: draft.is_free }
+  var draft = copy @drafts[place.part]
+  draft.cells[place.position] = cell
+  draft.is_free[place.position] = false
+  completion = @partition.parts[place.part].model.complete(draft, edit allowance)
+  :filled(cells) = completion else fail InvalidChoice.not_admissible(name)
+  @drafts[place.part] = Draft { cells, is_free: draft.is_free }
 }
 
-fn Repair.open_position(self, name: Str) -> Size fails InvalidChoice {
-  position = @rules.schema.position(name) catch _ { fail :not_open(name) }
-  if @draft.is_free[position] { position } else { fail :not_open(name) }
+fn Repair.open_place(self, name: Str) -> Place fails InvalidChoice {
+  place = @partition.places.get(name) else fail :not_open(name)
+  if @drafts[place.part].is_free[place.position] { place } else { fail :not_open(name) }
+}
+
+fn free_fields(partition: Partition, drafts: [Draft]) -> List<Text> {
+  var names = List<Text>()
+  for name, place in partition.places {
+    if drafts[place.part].is_free[place.position] { names.push(name) }
+  }
+
+  names
 }
 
 // It's never empty.

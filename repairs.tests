@@ -148,3 +148,28 @@ test "a choice that's refused or undecided changes nothing" {
   expect repair.admissible("parts", work: 1) fails :out_of_work
   expect repair.record() == before and repair.open_fields() == ["parts", "labor"]
 }
+
+test "fields that no rule links are repaired apart, and listed in the order given" {
+  fields = [Field.number("a", 2), Field.category("c", ["x", "y"], 3), Field.number("b", 1)]
+  rules = Rules(fields, [Rule.forbid([("c", ["x"])]), Sum.field("b").equals(Sum.field("a"))])
+  repair =
+    rules.repair(Record.of_pairs([("b", number(1)), ("c", :category("x")), ("a", number(2))]))
+  expect repair.blamed == ["c", "b"] and repair.weight == 4
+  expect repair.record().keys() == ["a", "c", "b"] and repair.record()["b"] == number(2)
+}
+
+test "weights that overflow only when the parts are added are undecided" {
+  fields = [Field.number("a", Int.max_value()), Field.number("b", 1)]
+  rules = Rules(fields, fields.map(field => Sum.field(field.name).above(Sum.of([]))))
+  expect rules.repair(numbers([("a", 0), ("b", 1)])).weight == Int.max_value()
+  expect rules.repair(numbers([("a", 0), ("b", 0)])) fails :overflow
+}
+
+test "bad input is refused, even with no budget" {
+  expect invoice_rules().repair(numbers([("tax", 1)]), work: 0) fails :unknown_field("tax")
+  expect census_rules().repair(person("child", "wed", "head"), work: 0) fails :unknown_category(
+    "status",
+    "wed",
+  )
+  expect Rules([], [Sum.field("x").above(Sum.of([]))]) fails :unknown_field("x")
+}

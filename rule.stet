@@ -49,11 +49,19 @@ pub fn Rule.forbid(combination: [(Text, List<Text>)]) -> Rule {
   Rule { form: :forbidden(combination) }
 }
 
-pub fn translate(rules: [Rule], schema: Schema) -> Model fails InvalidInput {
+internal fn Rule.field_names(self) -> List<Text> {
+  match @form {
+    :linear(sum, _) => sum.terms.map(term => term.0)
+    :forbidden(combination) => combination.map(condition => condition.0)
+  }
+}
+
+// Translates the rules at the chosen positions.
+pub fn translate(rules: [Rule], chosen: [Size], schema: Schema) -> Model fails InvalidInput {
   category_counts: List<Size> = schema.fields.map(field => field.category_count())
   var model = Model { category_counts, rows: [], clauses: [] }
-  for position, rule in rules {
-    match rule.form {
+  for position in chosen {
+    match rules[position].form {
       :linear(sum, relation) =>
         model.rows.push(Row { ..to_row(sum, relation, schema), sources: [position] })
       :forbidden(combination) =>

@@ -8,7 +8,7 @@ fn translated(rule: Rule) -> Model {
     Field.number("x"),
     Field.number("y"),
   ]
-  translate([rule], Schema(fields))
+  translate([rule], [0], Schema(fields))
 }
 
 test "a linear rule becomes a row of whole numbers" {

@@ -107,25 +107,13 @@ internal fn Field.value(self, cell: Cell) -> Value {
   }
 }
 
-// A missing field starts as 0, or as its first category.
-pub fn Schema.blank_cells(self) -> List<Cell> {
-  @fields.map(field => if field.kind is :number { Cell.number(Rational(0)) } else { :category(0) })
-}
-
+// Returns the record's values for these fields. A missing one starts as 0, or as its first
+// category.
 pub fn Schema.cells(self, record: Record) -> List<Cell> fails InvalidInput {
   claim if succeeds { result.size == @fields.size }
 
-  var cells = @blank_cells()
-  for name, value in record {
-    position = @position(name)
-    cells[position] = @fields[position].cell(value)
-  }
-
-  cells
-}
-
-pub fn Schema.record(self, cells: [Cell]) -> Record {
-  var record = Record()
-  for position, field in @fields { record[field.name] = field.value(cells[position]) }
-  record
+  @fields.map(field => {
+    if record.get(field.name) is some(value) { return field.cell(value) }
+    if field.kind is :number { Cell.number(Rational(0)) } else { :category(0) }
+  })
 }
