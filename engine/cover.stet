@@ -21,7 +21,7 @@ pub fn lightest(
 ) -> Cover? {
   max_depth 4096
 
-  budget.spend(weights.size / 4 + conflicts.sum(fields => 10 * (1 + fields.size)))
+  budget.spend(steps_to_scan(conflicts, weights.size))
   bound = lower_bound(conflicts, weights)
   if bound.total >= limit { return none }
   if conflicts.is_empty() { return Cover { fields: [], weight: 0 } }
@@ -37,7 +37,7 @@ pub fn lightest(
   }
 
   // Otherwise a field is either in the cover or not.
-  field = most_promising(affordable, weights)
+  field = most_promising(affordable[0], weights, conflict_counts(affordable, weights.size))
   uncovered = affordable.filter(fields => not fields.has(field))
   rest = lightest(uncovered, weights, limit - weights[field], edit budget)
   with_field = rest.map(cover => Cover {
@@ -47,6 +47,17 @@ pub fn lightest(
 
   narrowed = without_fields(affordable, other => other == field)
   lightest(narrowed, weights, with_field?.weight else limit, edit budget) else with_field
+}
+
+// Chooses more fields, greedily, until the chosen ones are a cover. No conflict may be empty.
+pub fn extend(edit is_chosen: [Bool], conflicts: [Fields], weights: [Weight], edit budget: Budget) {
+  budget.spend(steps_to_scan(conflicts, weights.size))
+  counts = conflict_counts(conflicts, weights.size)
+  for fields in conflicts {
+    if not fields.any(field => is_chosen[field]) {
+      is_chosen[most_promising(fields, weights, counts)] = true
+    }
+  }
 }
 
 // Each conflict in turn takes as much weight as all of its fields can spare, from each of them. A
@@ -86,13 +97,21 @@ fn split(conflicts: [Fields], field_count: Size) -> (List<Fields>, List<Fields>)
   (left, right)
 }
 
-// Of the first conflict's fields, returns the one that covers the most conflicts for its weight.
-fn most_promising(conflicts: [Fields], weights: [Weight]) -> Size {
-  var counts = List.filled(weights.size, 0)
+// Returns the field that covers the most conflicts for its weight.
+fn most_promising(fields: Fields, weights: [Weight], counts: [Int]) -> Size {
+  fields.min_by(field => F64(weights[field]) / F64(counts[field])) else panic("it has a field")
+}
+
+// How many conflicts have each field.
+fn conflict_counts(conflicts: [Fields], field_count: Size) -> List<Int> {
+  var counts = List.filled(field_count, 0)
   for fields in conflicts {
     for field in fields { counts[field] += 1 }
   }
 
-  conflicts[0].min_by(field => F64(weights[field]) / F64(counts[field]))
-    else panic("it has a field")
+  counts
+}
+
+fn steps_to_scan(conflicts: [Fields], field_count: Size) -> Size {
+  field_count / 4 + conflicts.sum(fields => 10 * (1 + fields.size))
 }

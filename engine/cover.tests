@@ -45,3 +45,9 @@ test "conflicts that share no field are searched apart" {
 
   expect searched(conflicts, List.filled(600, 1))?.weight == 400
 }
+
+test "a greedy cover keeps what was chosen, and adds only for uncovered conflicts" {
+  var is_chosen = [true, false, false, false], budget = Budget { steps_left: 1000 }
+  extend(edit is_chosen, [[0, 1], [1, 2], [2, 3]], [9, 2, 3, 2], edit budget)
+  expect is_chosen == [true, true, true, false]
+}
