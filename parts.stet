@@ -40,9 +40,7 @@ pub fn partition(fields: [Field], rules: [Rule]) -> Partition fails InvalidInput
   }
 }
 
-pub fn Partition.field(self, place: Place) -> read Field {
-  @parts[place.part].schema.fields[place.position]
-}
+pub fn Partition.schema(self, place: Place) -> read Schema { @parts[place.part].schema }
 
 // What it costs to change each field. Every repair fills the missing ones, so those cost nothing.
 pub fn Part.weights(self, record: Record) -> List<Weight> {

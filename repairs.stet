@@ -55,7 +55,7 @@ pub fn Rules.repair(self, record: Record, work: Size = default_work) -> Repair
   // Bad input is refused before any search can give up.
   for name, value in record {
     place = @partition.places.get(name) else fail InvalidInput.unknown_field(name)
-    _ = @partition.field(place).cell(value)
+    _ = @partition.schema(place).cell(place.position, value)
   }
 
   var allowance = Budget { steps_left: work }, drafts = List<Draft>(), weight = 0
@@ -86,7 +86,8 @@ pub type Repair {
 pub fn Repair.record(self) -> Record {
   var record = Record()
   for name, place in @partition.places {
-    record[name] = @partition.field(place).value(@drafts[place.part].cells[place.position])
+    cell = @drafts[place.part].cells[place.position]
+    record[name] = @partition.schema(place).value(place.position, cell)
   }
 
   record
@@ -101,15 +102,16 @@ pub fn Repair.admissible(self, name: Str, work: Size = default_work) -> Admissib
     fails InvalidChoice | Undecided {
   var allowance = Budget { steps_left: work }
   place = @open_place(name)
-  field = @partition.field(place)
-  model = @partition.parts[place.part].model
+  part = @partition.parts[place.part]
   draft = @drafts[place.part]
-  if field.kind is :number {
-    return :numbers(model.admissible_numbers(draft, place.position, edit allowance))
+  if part.schema.fields[place.position].kind is :number {
+    return :numbers(part.model.admissible_numbers(draft, place.position, edit allowance))
   }
 
-  categories = model.admissible_categories(draft, place.position, edit allowance)
-  :categories(categories.list().map(category => field.category_name(category)))
+  categories = part.model.admissible_categories(draft, place.position, edit allowance)
+  :categories(
+    categories.list().map(category => part.schema.category_name(place.position, category))
+  )
 }
 
 // Settles an open field, and adjusts the other open fields to fit. If it fails, nothing changes.
@@ -117,7 +119,9 @@ pub fn Repair.choose(edit self, name: Str, value: Value, work: Size = default_wo
     fails InvalidChoice | Undecided {
   var allowance = Budget { steps_left: work }
   place = @open_place(name)
-  cell = @partition.field(place).cell(value) catch _ { fail InvalidChoice.not_admissible(name) }
+  cell = @partition.schema(place).cell(place.position, value) catch _ {
+    fail InvalidChoice.not_admissible(name)
+  }
 
   var draft = copy @drafts[place.part]
   draft.cells[place.position] = cell

@@ -173,3 +173,12 @@ test "bad input is refused, even with no budget" {
   )
   expect Rules([], [Sum.field("x").above(Sum.of([]))]) fails :unknown_field("x")
 }
+
+test "a field may have tens of thousands of categories" {
+  codes = List.filled_by(20_000, n => "{n}")
+  fields = [Field.category("postcode", codes), Field.category("region", ["north", "south"], 2)]
+  rules = Rules(fields, [Rule.forbid([("postcode", codes[..19_998]), ("region", ["south"])])])
+  repair =
+    rules.repair(Record.of_pairs([("postcode", :category("7")), ("region", :category("south"))]))
+  expect repair.admissible("postcode") == :categories(["19998", "19999"])
+}

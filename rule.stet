@@ -58,7 +58,8 @@ internal fn Rule.field_names(self) -> List<Text> {
 
 // Translates the rules at the chosen positions.
 pub fn translate(rules: [Rule], chosen: [Size], schema: Schema) -> Model fails InvalidInput {
-  category_counts: List<Size> = schema.fields.map(field => field.category_count())
+  category_counts: List<Size> =
+    List.filled_by(schema.fields.size, field => schema.category_count(field))
   var model = Model { category_counts, rows: [], clauses: [] }
   for position in chosen {
     match rules[position].form {
@@ -104,13 +105,12 @@ fn whole_multiple(number: Rational, common_denominator: Integer) -> Integer {
 fn to_clause(combination: [(Text, List<Text>)], schema: Schema) -> Clause fails InvalidInput {
   var clause = Clause { options: [] }
   for (name, listed) in combination {
-    position = schema.position(name)
-    field = schema.fields[position]
-    if field.kind is :number { fail :not_categorical(name) }
+    field = schema.position(name)
+    if schema.fields[field].kind is :number { fail :not_categorical(name) }
 
-    forbidden = BitSet.of(listed.map(category => field.category_position(category)))
-    others = forbidden.complement(field.category_count())
-    if not others.is_empty() { clause.allow(Option { field: position, categories: others }) }
+    forbidden = BitSet.of(listed.map(category => schema.category_position(field, category)))
+    others = forbidden.complement(schema.category_count(field))
+    if not others.is_empty() { clause.allow(Option { field, categories: others }) }
   }
 
   clause

@@ -51,24 +51,33 @@ InvalidInput is Shown {
   }
 }
 
-pub type Schema { pub readonly fields: List<Field>, positions: Map<Text, Size> }
+pub type Schema {
+  pub readonly fields: List<Field>,
+  positions: Map<Text, Size>,
+  category_positions: List<Map<Text, Size>>,  // For each field, and empty for a numeric one.
+}
   claim every field in @fields { field.weight > 0 }
 
 pub fn Schema.new(fields: [Field]) -> Schema fails InvalidInput {
-  var schema = Schema { fields: [], positions: Map() }
+  var schema = Schema { fields: [], positions: Map(), category_positions: [] }
   for field in fields {
     if schema.positions.has(field.name) { fail :duplicate_field(field.name) }
     if field.weight <= 0 { fail :weight_not_positive(field.name) }
     if field.kind == :category([]) { fail :no_categories(field.name) }
 
     // A category that's listed twice is still one category.
-    kind: Kind = match field.kind {
-      :number => :number
-      :category(categories) => :category(Set.of(categories).keys())
+    var categories = Map<Text, Size>()
+    if field.kind is :category(listed) {
+      for category in listed {
+        next = categories.size
+        _ = categories.get_or_insert(category, next)
+      }
     }
 
+    kind: Kind = if field.kind is :number { :number } else { :category(categories.keys()) }
     schema.positions[field.name] = schema.fields.size
     schema.fields.push(Field { ..field, kind })
+    schema.category_positions.push(categories)
   }
 
   schema
@@ -79,31 +88,31 @@ pub fn Schema.position(self, name: Str) -> Size fails InvalidInput {
 }
 
 // It's 0 for a numeric field.
-internal fn Field.category_count(self) -> Size {
-  if @kind is :category(categories) { categories.size } else { 0 }
+pub fn Schema.category_count(self, field: Size) -> Size { @category_positions[field].size }
+
+pub fn Schema.category_position(self, field: Size, category: Str) -> Size fails InvalidInput {
+  name = @fields[field].name
+  if @fields[field].kind is :number { fail :not_categorical(name) }
+  @category_positions[field].get(category) else fail :unknown_category(name, category)
 }
 
-internal fn Field.category_position(self, category: Str) -> Size fails InvalidInput {
-  :category(categories) = @kind else fail :not_categorical(@name)
-  categories.find_where(each => each == category) else fail :unknown_category(@name, category)
-}
-
-internal fn Field.category_name(self, position: Size) -> Text {
-  :category(categories) = @kind else panic("only a categorical field is given a category")
+pub fn Schema.category_name(self, field: Size, position: Size) -> Text {
+  :category(categories) = @fields[field].kind else panic("only a categorical field has a category")
   categories[position]
 }
 
-internal fn Field.cell(self, value: Value) -> Cell fails InvalidInput {
+pub fn Schema.cell(self, field: Size, value: Value) -> Cell fails InvalidInput {
   match value {
-    :number(number) => if @kind is :number { :number(number) } else { fail :not_numeric(@name) }
-    :category(category) => :category(@category_position(category))
+    :number(number) if @fields[field].kind is :number => :number(number)
+    :number(_) => fail :not_numeric(@fields[field].name)
+    :category(category) => :category(@category_position(field, category))
   }
 }
 
-internal fn Field.value(self, cell: Cell) -> Value {
+pub fn Schema.value(self, field: Size, cell: Cell) -> Value {
   match cell {
     :number(number) => :number(number)
-    :category(position) => :category(@category_name(position))
+    :category(position) => :category(@category_name(field, position))
   }
 }
 
@@ -112,8 +121,8 @@ internal fn Field.value(self, cell: Cell) -> Value {
 pub fn Schema.cells(self, record: Record) -> List<Cell> fails InvalidInput {
   claim if succeeds { result.size == @fields.size }
 
-  @fields.map(field => {
-    if record.get(field.name) is some(value) { return field.cell(value) }
-    if field.kind is :number { Cell.number(Rational(0)) } else { :category(0) }
+  List.filled_by(@fields.size, field => {
+    if record.get(@fields[field].name) is some(value) { return @cell(field, value) }
+    if @fields[field].kind is :number { Cell.number(Rational(0)) } else { :category(0) }
   })
 }

@@ -5,7 +5,7 @@ fn household() -> Schema {
 test "a record comes back from its cells" {
   record = Record.of_pairs([("rooms", :number(Rational(7, 2))), ("tenure", :category("free"))])
   expect household().cells(record) == [Cell.number(Rational(7, 2)), :category(2)]
-  expect household().fields[1].value(:category(2)) == record["tenure"]
+  expect household().value(1, :category(2)) == record["tenure"]
 }
 
 test "fields that make no sense are refused" {

@@ -89,7 +89,7 @@ fn Step.implied_clauses(
       for other in @clauses {
         if allows(other, @field, category) { continue }
 
-        budget.spend(copying_steps(clause) + copying_steps(other))
+        budget.spend(10 * comparing_steps(clause, other) + clause.sources.size + other.sources.size)
         resolved = clause.resolve(other, @field)
         if not is_always_met(resolved, category_counts) {
           add_unless_redundant(edit partial, resolved, draft, edit budget)
@@ -122,7 +122,7 @@ fn add_unless_redundant(
   edit budget: Budget,
 ) {
   for other in pool {
-    budget.spend(1 + clause.options.size * other.options.size)
+    budget.spend(comparing_steps(clause, other))
     if subsumes(other, clause, draft) {
       if other.options.size <= clause.options.size or not subsumes(clause, other, draft) { return }
     }
@@ -152,6 +152,6 @@ fn is_always_met(clause: Clause, category_counts: [Size]) -> Bool {
   clause.options.any(option => option.categories.count() == category_counts[option.field])
 }
 
-fn copying_steps(clause: Clause) -> Size {
-  clause.sources.size + clause.options.sum(option => 10 + option.categories.key().size)
+fn comparing_steps(clause: Clause, other: Clause) -> Size {
+  1 + clause.options.sum(option => other.options.size + option.categories.key().size)
 }

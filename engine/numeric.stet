@@ -207,7 +207,7 @@ fn has_free_field(row: Row, draft: Draft) -> Bool {
 }
 
 fn breaks(row: Row, draft: Draft, edit budget: Budget) -> Bool {
-  _ = partial_total(row, draft.cells, _ => true, edit budget)
+  _ = partial_total(row, draft.cells, _ => true, edit budget)  // This pays for the test.
   not row.accepts(draft.cells)
 }
 
