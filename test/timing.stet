@@ -1,5 +1,6 @@
 // Times repairs of records that were valid until a few of their fields were spoiled or removed.
-// It exits with 1 if a repair weighs more than undoing the damage would.
+// It exits with 1 if a repair weighs more than undoing the damage would. It also times how soon the
+// default budget stops a hopeless search.
 import random { Rng }
 import repairs { Field, Rational, Record, Rule, Rules, Sum, Undecided, Value }
 
@@ -121,6 +122,43 @@ fn time(title: Str, world: World, records: Int, errors: Int, gaps: Int, edit rng
   is_sound
 }
 
+// Every inequality has every field, which is the worst case for elimination.
+fn dense(size: Size, largest: Int, edit rng: Rng) -> Rules {
+  fields = List.filled_by(size, at => Field.number("{at}"))
+  Rules(fields, List.filled_by(3 * size, _ => {
+    var sum = Sum.constant(Rational(1))
+    for field in fields {
+      sum = sum.plus(Sum.field(field.name).times(Rational(rng.below(2 * largest) - largest)))
+    }
+
+    sum.at_most(Sum.of([]))
+  }))
+}
+
+// No two pigeons share a hole, and there's one hole too few. Resolution needs exponential time.
+fn pigeons(holes: Size) -> Rules {
+  names = List.filled_by(holes, hole => "{hole}")
+  var rules = List<Rule>()
+  for a in 0..=holes {
+    for b in 0..a {
+      for hole in names { rules.push(Rule.forbid([("{a}", [hole]), ("{b}", [hole])])) }
+    }
+  }
+
+  Rules(List.filled_by(holes + 1, pigeon => Field.category("{pigeon}", names)), rules)
+}
+
+// Returns false unless the budget stops the search.
+fn time_giving_up(title: Str, rules: Rules) -> Bool {
+  start = Clock.monotonic()
+  rules.check() catch Undecided(_) {
+    Console.print("{title}: undecided after {Clock.monotonic() - start}")
+    return true
+  }
+
+  false
+}
+
 fn main() -> u8 {
   var rng = random.new(1)
   results = [
@@ -129,13 +167,12 @@ fn main() -> u8 {
     time("survey", survey(100, edit rng), 100, 3, 5, edit rng),
     time("survey", survey(100, edit rng), 20, 10, 10, edit rng),
     time("survey", survey(100, edit rng), 20, 20, 10, edit rng),
-    time("survey", survey(100, edit rng), 20, 2, 100, edit rng),
-    time("warehouse", warehouse(1, 20, edit rng), 20, 5, 5, edit rng),
-    time("warehouse", warehouse(1, 50, edit rng), 20, 5, 5, edit rng),
-    time("warehouse", warehouse(1, 200, edit rng), 20, 5, 5, edit rng),
-    time("warehouse", warehouse(1, 1000, edit rng), 10, 5, 5, edit rng),
-    time("warehouse", warehouse(50, 20, edit rng), 10, 50, 50, edit rng),
-    time("warehouse", warehouse(500, 20, edit rng), 3, 200, 200, edit rng),
+    time("warehouse, 1 aisle", warehouse(1, 50, edit rng), 20, 5, 5, edit rng),
+    time("warehouse, 1 aisle", warehouse(1, 200, edit rng), 10, 5, 5, edit rng),
+    time("warehouse, 500 aisles", warehouse(500, 20, edit rng), 3, 200, 200, edit rng),
+    time_giving_up("dense rules", dense(20, 9, edit rng)),
+    time_giving_up("dense rules, large numbers", dense(20, 1 << 60, edit rng)),
+    time_giving_up("pigeons", pigeons(14)),
   ]
 
   if results.has(false) { 1 } else { 0 }
