@@ -3,7 +3,7 @@
 import bitset { BitSet }
 import ../budget { Budget }
 import ./cells { Cell, Draft }
-import ./clauses { Clause }
+import ./clauses { Clause, rules_follow }
 
 // A field, and the clauses that mentioned it when it was eliminated.
 pub data Step { field: Size, clauses: List<Clause> }
@@ -17,6 +17,10 @@ pub data Elimination {
   remaining: List<Clause> = [],
 }
 
+spec fn all_follow(clauses: [Clause], rules: [Clause]) -> Bool {
+  every clause in clauses { clause.follows_from(rules) }
+}
+
 // Eliminates the free fields other than `spared`, and stops early once a clause is broken.
 // `category_counts` has the number of each field's categories.
 pub fn eliminate(
@@ -26,9 +30,17 @@ pub fn eliminate(
   edit budget: Budget,
   spared: Size? = none,
 ) -> Elimination {
+  claim if succeeds {
+    every clause in result.broken { clause.follows_from(rules) }
+  }
+
+  proof rules_follow(rules)
+
   // The fixed fields meet no option of the clauses that are left, nor of any that those imply.
   var pool = rules.filter(rule => not is_met_by_fixed_field(rule, draft)), steps = List<Step>()
   loop {
+    invariant all_follow(pool, rules)
+
     broken = pool.filter(clause => not clause.options.any(option => draft.is_free[option.field]))
     if not broken.is_empty() { return Elimination { steps, broken } }
 
@@ -36,7 +48,11 @@ pub fn eliminate(
       else return Elimination { steps, remaining: pool }
     step = Step { field, clauses: pool.filter(clause => clause.categories(field) is not none) }
     pool.retain(clause => clause.categories(field) is none)
-    for clause in take step.implied_clauses(draft, category_counts, edit budget) {
+    implied = step.implied_clauses(draft, category_counts, edit budget)
+    prove all_follow(step.clauses, rules) and all_follow(implied, rules)
+    for clause in take implied {
+      invariant all_follow(pool, rules)
+
       add_unless_redundant(edit pool, clause, draft, edit budget)
     }
 
@@ -77,16 +93,34 @@ fn Step.implied_clauses(
   category_counts: [Size],
   edit budget: Budget,
 ) -> List<Clause> {
+  claim if succeeds {
+    every rules: List<Clause> {
+      if all_follow(@clauses, rules) { all_follow(result, rules) }
+    }
+  }
+
   var partial = @clauses.filter(clause => not allows(clause, @field, 0))
   for category in 1..category_counts[@field] {
+    invariant every rules: List<Clause> {
+      if all_follow(@clauses, rules) { all_follow(partial, rules) }
+    }
+
     if partial.is_empty() { break }
 
     budget.spend(partial.size)
     unfinished = partial.filter(clause => allows(clause, @field, category))
     partial.retain(clause => not allows(clause, @field, category))
     for clause in unfinished {
+      invariant every rules: List<Clause> {
+        if all_follow(@clauses, rules) { all_follow(partial, rules) }
+      }
+
       budget.spend(@clauses.size)
       for other in @clauses {
+        invariant every rules: List<Clause> {
+          if all_follow(@clauses, rules) { all_follow(partial, rules) }
+        }
+
         if allows(other, @field, category) { continue }
 
         budget.spend(10 * comparing_steps(clause, other) + clause.sources.size + other.sources.size)
@@ -121,6 +155,10 @@ fn add_unless_redundant(
   draft: Draft,
   edit budget: Budget,
 ) {
+  claim every rules: List<Clause> {
+    if all_follow(old pool, rules) and (old clause).follows_from(rules) { all_follow(pool, rules) }
+  }
+
   for other in pool {
     budget.spend(comparing_steps(clause, other))
     if subsumes(other, clause, draft) {

@@ -23,6 +23,15 @@ pub spec fn Clause.holds(self, cells: [Cell]) -> Bool {
   any option in @options { option.is_met(cells) }
 }
 
+// Every record that satisfies the rules satisfies this clause.
+pub spec fn Clause.follows_from(self, rules: [Clause]) -> Bool {
+  opaque
+
+  every cells: List<Cell> {
+    if every rule in rules { rule.holds(cells) } { @holds(cells) }
+  }
+}
+
 pub fn Clause.accepts(self, cells: [Cell]) -> Bool {
   claim result == @holds(cells)
 
@@ -37,31 +46,60 @@ pub fn Clause.categories(self, field: Size) -> read BitSet? {
 }
 
 // Returns a clause that the two imply: either `field` satisfies both, or another field satisfies
-// one.
+// one. Both have to mention the field.
 pub fn Clause.resolve(self, other: Clause, field: Size) -> Clause {
-  var clause = Clause { options: [], sources: positions.union(@sources, other.sources) }
-  for option in @options {
-    if option.field != field {
-      clause.allow(option)
-    } else if other.categories(field) is some(theirs) {
-      var shared = copy option
-      shared.categories.retain_all(theirs)
-      if not shared.categories.is_empty() { clause.allow(shared) }
-    }
+  claim every cells: List<Cell> {
+    if @holds(cells) and other.holds(cells) { result.holds(cells) }
   }
 
-  for option in other.options {
-    if option.field != field { clause.allow(option) }
+  var clause = Clause { options: [], sources: positions.union(@sources, other.sources) }
+  for done, theirs in other.options {
+    invariant every cells: List<Cell> {
+      if @holds(cells) and any each in other.options[..done] { each.is_met(cells) } {
+        clause.holds(cells)
+      }
+    }
+
+    if theirs.field != field { clause.allow(theirs) } else { clause.allow_together(self, theirs) }
   }
 
   clause
 }
 
+// Adds the ways to satisfy `other` while `option` is met.
+fn Clause.allow_together(edit self, other: Clause, option: Option) {
+  claim every cells: List<Cell> {
+    if (old self).holds(cells) or (other.holds(cells) and option.is_met(cells)) { @holds(cells) }
+  }
+
+  for done, each in other.options {
+    invariant every cells: List<Cell> {
+      if (old self).holds(cells)
+          or (option.is_met(cells)
+            and any earlier in other.options[..done] { earlier.is_met(cells) }) {
+        @holds(cells)
+      }
+    }
+
+    var narrowed = copy each
+    if each.field == option.field { narrowed.categories.retain_all(option.categories) }
+    if narrowed.categories.first_from(0) is not none { @allow(narrowed) }
+  }
+}
+
 // Adds another way to satisfy the clause.
 pub fn Clause.allow(edit self, option: Option) {
+  claim every cells: List<Cell> {
+    if (old self).holds(cells) or option.is_met(cells) { @holds(cells) }
+  }
+
   if @options.find_where(each => each.field == option.field) is some(at) {
     @options[at].categories.add_all(option.categories)
   } else {
     @options.push(option)
   }
+}
+
+pub proof fn rules_follow(rules: [Clause]) {
+  claim every rule in rules { rule.follows_from(rules) }
 }

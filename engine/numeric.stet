@@ -6,7 +6,7 @@ import ../interval { Bound, Interval }
 import ../rational { Rational }
 import ./cells { Cell, Draft, number_at }
 import ./positions
-import ./rows { Row, Term, common_factor, divide_terms }
+import ./rows { Row, Term, common_factor, divide_terms, rules_follow }
 
 // A field, and the rows that mentioned it when it was eliminated.
 pub data Step { field: Size, rows: List<Row> }
@@ -29,6 +29,15 @@ data Limit {
 // share a direction, only the tightest matters.
 type Limits = Map<List<Term>, Limit>
 
+spec fn all_follow(limits: Limits, rules: [Row]) -> Bool {
+  every _, limit in limits { limit.row.follows_from(rules) }
+}
+
+// The rules imply each of the rows, and the record breaks each.
+pub spec fn are_evidence(rows: [Row], rules: [Row], cells: [Cell]) -> Bool {
+  every row in rows { row.follows_from(rules) and not row.holds(cells) }
+}
+
 // Eliminates the free fields other than `spared`, and stops early once a row is broken.
 pub fn eliminate(
   rules: [Row],
@@ -36,8 +45,13 @@ pub fn eliminate(
   edit budget: Budget,
   spared: Size? = none,
 ) -> Elimination {
+  claim if succeeds { are_evidence(result.broken, rules, draft.cells) }
+
   var elimination = Elimination {}, limits = Limits()
-  for row in take substitute_equalities(rules, draft, spared, edit elimination.steps, edit budget) {
+  rows = substitute_equalities(rules, draft, spared, edit elimination.steps, edit budget)
+  for row in take rows {
+    invariant all_follow(limits, rules), are_evidence(elimination.broken, rules, draft.cells)
+
     if not has_free_field(row, draft) {
       if breaks(row, draft, edit budget) { elimination.broken.push(row) }
     } else if row.relation == :equal {
@@ -49,6 +63,8 @@ pub fn eliminate(
 
   var count = 0
   for _, edit limit in limits {
+    invariant all_follow(limits, rules)
+
     limit.history = [count]
     count += 1
   }
@@ -56,16 +72,23 @@ pub fn eliminate(
   var pairings = 0
   while elimination.broken.is_empty()
       and easiest_field(limits, spared, edit budget) is some(field) {
+    invariant all_follow(limits, rules), are_evidence(elimination.broken, rules, draft.cells)
+
     (uppers, lowers) = remove_limits_on(edit limits, field)
     if not uppers.is_empty() and not lowers.is_empty() { pairings += 1 }
     for upper in uppers {
+      invariant all_follow(limits, rules), are_evidence(elimination.broken, rules, draft.cells)
+
       for lower in lowers {
+        invariant all_follow(limits, rules), are_evidence(elimination.broken, rules, draft.cells)
+
         // By Chernikov's rule, a sum of more limits than this follows from the shorter sums.
         history = positions.union(upper.history, lower.history)
         budget.spend(1 + history.size)
         if history.size > pairings + 1 { continue }
 
         row = cancel(upper.row, lower.row, field, edit budget)
+        prove row.follows_from(rules)
         if has_free_field(row, draft) {
           add_limit(edit limits, row, history, draft, edit budget)
         } else if breaks(row, draft, edit budget) {
@@ -115,12 +138,21 @@ fn substitute_equalities(
   edit steps: List<Step>,
   edit budget: Budget,
 ) -> List<Row> {
+  claim if succeeds {
+    every row in result { row.follows_from(rules) }
+  }
+
   var rows = copy rules
+  proof rules_follow(rules)
   loop {
+    invariant every row in rows { row.follows_from(rules) }
+
     budget.spend(rows.size)
     (at, field) = next_pivot(rows, draft, spared) else return rows
     equality = rows.swap_remove(at)
     for edit row in rows {
+      invariant every each in rows { each.follows_from(rules) }
+
       if row.coefficient(field) is not none { row = cancel(row, equality, field, edit budget) }
     }
 
@@ -160,6 +192,13 @@ fn easiest_field(limits: Limits, spared: Size?, edit budget: Budget) -> Size? {
 
 // Removes the upper and the lower limits on a field, and returns them in that order.
 fn remove_limits_on(edit limits: Limits, field: Size) -> (List<Limit>, List<Limit>) {
+  claim every rules: List<Row> {
+    if all_follow(old limits, rules) {
+      all_follow(limits, rules)
+        and every limit in result.0 + result.1 { limit.row.follows_from(rules) }
+    }
+  }
+
   var uppers = List<Limit>(), lowers = List<Limit>()
   for _, limit in limits {
     coefficient = limit.row.coefficient(field) else continue
@@ -177,6 +216,10 @@ fn add_limit(
   draft: Draft,
   edit budget: Budget,
 ) {
+  claim every rules: List<Row> {
+    if all_follow(old limits, rules) and (old row).follows_from(rules) { all_follow(limits, rules) }
+  }
+
   free_terms = row.terms.filter(term => draft.is_free[term.field])
   factor = common_factor(free_terms, Integer.from_int(0))
   direction = divide_terms(free_terms, factor)
@@ -212,6 +255,12 @@ fn breaks(row: Row, draft: Draft, edit budget: Budget) -> Bool {
 }
 
 fn cancel(row: Row, other: Row, field: Size, edit budget: Budget) -> Row {
+  claim if succeeds {
+    every rules: List<Row> {
+      if row.follows_from(rules) and other.follows_from(rules) { result.follows_from(rules) }
+    }
+  }
+
   for each in [row, other] {
     budget.spend(each.sources.size + arithmetic_steps(each.constant))
     for term in each.terms { budget.spend(arithmetic_steps(term.coefficient)) }

@@ -35,6 +35,15 @@ pub spec fn scaled_sum(terms: [Term], cells: [Cell]) -> Int {
   terms.sum(term => term.coefficient.value() * scaled(cells, term.field))
 }
 
+// Every record that satisfies the rules satisfies this row.
+pub spec fn Row.follows_from(self, rules: [Row]) -> Bool {
+  opaque
+
+  every cells: List<Cell> {
+    if every rule in rules { rule.holds(cells) } { @holds(cells) }
+  }
+}
+
 pub fn Row.accepts(self, cells: [Cell]) -> Bool {
   claim result == @holds(cells)
 
@@ -200,4 +209,8 @@ proof fn scales_sum(x: Rational, y: Rational, sum: Rational, a: Int, b: Int, com
   )
 
   claim sum.equals_ratio(a + b, common)
+}
+
+pub proof fn rules_follow(rules: [Row]) {
+  claim every rule in rules { rule.follows_from(rules) }
 }
