@@ -31,7 +31,7 @@ pub fn eliminate(
   spared: Size? = none,
 ) -> Elimination {
   claim if succeeds {
-    every clause in result.broken { clause.follows_from(rules) }
+    every clause in result.broken { clause.follows_from(rules) and not clause.holds(draft.cells) }
   }
 
   proof rules_follow(rules)
@@ -42,6 +42,7 @@ pub fn eliminate(
     invariant all_follow(pool, rules)
 
     broken = pool.filter(clause => not clause.options.any(option => draft.is_free[option.field]))
+    if broken.any(clause => clause.accepts(draft.cells)) { panic("no fixed field meets an option") }
     if not broken.is_empty() { return Elimination { steps, broken } }
 
     field = rarest_field(pool, draft, spared, edit budget)

@@ -14,6 +14,10 @@ pub fn number_at(cells: [Cell], field: Size) -> read Rational {
   number
 }
 
+pub spec fn differ_at(left: [Cell], right: [Cell], field: Int) -> Bool {
+  left.get(field) != right.get(field)
+}
+
 // Proofs have no fractions, so they multiply a record through by this common denominator.
 pub spec fn scale(cells: [Cell]) -> Int {
   claim result > 0

@@ -3,11 +3,11 @@ import bitset { BitSet }
 import ../budget { Budget }
 import ../interval { Interval }
 import ./categorical
-import ./cells { Cell, Draft, number_at }
+import ./cells { Cell, Draft, differ_at, number_at }
 import ./clauses { Clause }
 import ./numeric
 import ./positions
-import ./rows { Row }
+import ./rows { Row, mending_changes_a_term }
 
 pub data Model {
   category_counts: List<Size>,  // For each field, and 0 for a numeric one.
@@ -27,6 +27,21 @@ pub spec fn Model.holds(self, cells: [Cell]) -> Bool {
   (every row in @rows { row.holds(cells) }) and every clause in @clauses { clause.holds(cells) }
 }
 
+// Every record that satisfies the rules differs from `cells` in one of these fields.
+pub spec fn Model.needs_change(self, cells: [Cell], fields: [Size]) -> Bool {
+  opaque
+
+  every other: List<Cell> {
+    if @holds(other) {
+      any field in fields { differ_at(cells, other, field) }
+    }
+  }
+}
+
+pub spec fn Model.are_conflicts(self, cells: [Cell], conflicts: [Conflict]) -> Bool {
+  every conflict in conflicts { @needs_change(cells, conflict.fields) }
+}
+
 pub fn Model.accepts(self, cells: [Cell]) -> Bool {
   claim result == @holds(cells)
 
@@ -35,18 +50,24 @@ pub fn Model.accepts(self, cells: [Cell]) -> Bool {
 
 // Gives each free field an admissible value near its present one, or says why that can't be done.
 pub fn Model.complete(self, draft: Draft, edit budget: Budget) -> Completion {
-  claim if succeeds and result is :filled(cells) { @holds(cells) }
+  claim if succeeds and result is :filled(cells) {
+    @holds(cells) and cells.size == draft.cells.size
+  }
+
+  claim if succeeds and result is :blocked(conflicts) { @are_conflicts(draft.cells, conflicts) }
 
   var cells = copy draft.cells, conflicts = List<Conflict>()
   budget.spend(cells.size)
   for block in blocks(@rows.map(row => row.fields()), draft, edit budget) {
-    conflicts.append(fill_numbers(block.map(at => @rows[at]), draft, edit cells, edit budget))
+    invariant @are_conflicts(draft.cells, conflicts), cells.size == draft.cells.size
+
+    conflicts.append(@fill_numbers(block, draft, edit cells, edit budget))
   }
 
   for block in blocks(@clauses.map(clause => clause.fields()), draft, edit budget) {
-    conflicts.append(
-      @fill_categories(block.map(at => @clauses[at]), draft, edit cells, edit budget)
-    )
+    invariant @are_conflicts(draft.cells, conflicts), cells.size == draft.cells.size
+
+    conflicts.append(@fill_categories(block, draft, edit cells, edit budget))
   }
 
   if not conflicts.is_empty() { return :blocked(conflicts) }
@@ -82,14 +103,24 @@ fn block_of(field: Size, fields: [List<Size>], draft: Draft, edit budget: Budget
 }
 
 // Fills the block's free fields in `cells`, or else returns its conflicts.
-fn fill_numbers(
-  block: [Row],
+fn Model.fill_numbers(
+  self,
+  block: [Size],
   draft: Draft,
   edit cells: List<Cell>,
   edit budget: Budget,
 ) -> List<Conflict> {
-  elimination = numeric.eliminate(block, draft, edit budget)
+  claim if succeeds {
+    @are_conflicts(draft.cells, result) and cells.size == old cells.size
+  }
+
+  rules = block.map(at => @rows[at])
+  elimination = numeric.eliminate(rules, draft, edit budget)
   if not elimination.broken.is_empty() {
+    prove every row in elimination.broken { @needs_change(draft.cells, row.fields()) } by {
+      row_is_conflict(self, rules, row, draft.cells)
+    }
+
     return elimination.broken.map(row => Conflict { fields: row.fields(), sources: row.sources })
   }
 
@@ -104,13 +135,22 @@ fn fill_numbers(
 // Fills the block's free fields in `cells`, or else returns its conflicts.
 fn Model.fill_categories(
   self,
-  block: [Clause],
+  block: [Size],
   draft: Draft,
   edit cells: List<Cell>,
   edit budget: Budget,
 ) -> List<Conflict> {
-  elimination = categorical.eliminate(block, draft, @category_counts, edit budget)
+  claim if succeeds {
+    @are_conflicts(draft.cells, result) and cells.size == old cells.size
+  }
+
+  rules = block.map(at => @clauses[at])
+  elimination = categorical.eliminate(rules, draft, @category_counts, edit budget)
   if not elimination.broken.is_empty() {
+    prove every clause in elimination.broken { @needs_change(draft.cells, clause.fields()) } by {
+      clause_is_conflict(self, rules, clause, draft.cells)
+    }
+
     return elimination.broken.map(clause => Conflict {
       fields: clause.fields(),
       sources: clause.sources,
@@ -125,4 +165,44 @@ fn Model.fill_categories(
   }
 
   []
+}
+
+proof fn row_is_conflict(model: Model, rules: [Row], row: Row, cells: [Cell]) {
+  require every rule in rules {
+    any own in model.rows { identical(own, rule) }
+  }
+
+  require row.follows_from(rules), not row.holds(cells)
+
+  claim model.needs_change(cells, row.fields())
+
+  prove every other: List<Cell> {
+    if model.holds(other) {
+      any field in row.fields() { differ_at(cells, other, field) }
+    }
+  } by {
+    prove every rule in rules { rule.holds(other) }
+    prove row.holds(other)
+    mending_changes_a_term(row, cells, other)
+  }
+}
+
+proof fn clause_is_conflict(model: Model, rules: [Clause], clause: Clause, cells: [Cell]) {
+  require every rule in rules {
+    any own in model.clauses { identical(own, rule) }
+  }
+
+  require clause.follows_from(rules), not clause.holds(cells)
+
+  claim model.needs_change(cells, clause.fields())
+
+  prove every other: List<Cell> {
+    if model.holds(other) {
+      any field in clause.fields() { differ_at(cells, other, field) }
+    }
+  } by {
+    prove every rule in rules { rule.holds(other) }
+    prove clause.holds(other)
+    prove any option in clause.options { differ_at(cells, other, option.field) }
+  }
 }

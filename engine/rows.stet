@@ -1,7 +1,7 @@
 // Linear rules with whole coefficients, and how two of them imply a third.
 import big { Integer }
 import ../rational { Rational, divide_exactly }
-import ./cells { Cell, denominator_at, number_at, numerator_at, scale, scaled }
+import ./cells { Cell, differ_at, denominator_at, number_at, numerator_at, scale, scaled }
 import ./positions
 
 // How a row's total compares with zero.
@@ -213,4 +213,47 @@ proof fn scales_sum(x: Rational, y: Rational, sum: Rational, a: Int, b: Int, com
 
 pub proof fn rules_follow(rules: [Row]) {
   claim every rule in rules { rule.follows_from(rules) }
+}
+
+// Only a change to one of a row's own fields can mend it.
+pub proof fn mending_changes_a_term(row: Row, broken: [Cell], mended: [Cell]) {
+  require not row.holds(broken), row.holds(mended)
+
+  claim any term in row.terms { differ_at(broken, mended, term.field) }
+
+  if every term in row.terms { not differ_at(broken, mended, term.field) } {
+    sums_scale_alike(row.terms, broken, mended)
+    signs_agree(
+      scaled_sum(row.terms, broken) + row.constant.value() * scale(broken),
+      scaled_sum(row.terms, mended) + row.constant.value() * scale(mended),
+      scale(broken),
+      scale(mended),
+    )
+  }
+}
+
+proof fn sums_scale_alike(terms: [Term], left: [Cell], right: [Cell]) {
+  require every term in terms { not differ_at(left, right, term.field) }
+
+  claim scaled_sum(terms, left) * scale(right) == scaled_sum(terms, right) * scale(left)
+
+  if terms.last() is some(last) {
+    sums_scale_alike(terms[..terms.size - 1], left, right)
+    fields_scale_alike(left, right, last.field)
+  }
+}
+
+proof fn fields_scale_alike(left: [Cell], right: [Cell], field: Int) {
+  require not differ_at(left, right, field)
+
+  claim scaled(left, field) * scale(right) == scaled(right, field) * scale(left)
+
+  prove numerator_at(left, field) == numerator_at(right, field)
+  prove denominator_at(left, field) == denominator_at(right, field)
+}
+
+proof fn signs_agree(a: Int, b: Int, a_scale: Int, b_scale: Int) {
+  require a * b_scale == b * a_scale, a_scale > 0, b_scale > 0
+
+  claim (a < 0) == (b < 0), (a == 0) == (b == 0)
 }
