@@ -4,7 +4,7 @@
 // or derives a broken rule that the cover missed. It ends when no cover is lighter than the best
 // repair so far.
 import ../budget { Budget, Undecided }
-import ./cells { Cell, Draft }
+import ./cells { Cell, Draft, differ_at }
 import ./cover { Fields, Weight }
 import ./model { Model }
 
@@ -18,6 +18,35 @@ Contradiction is Shown {
 // `draft` satisfies the rules. Its free fields are the missing ones and those that it changes.
 pub data Solution { draft: Draft, weight: Weight }
 
+// The total weight of the fields in which two records differ.
+pub spec fn cost(cells: [Cell], other: [Cell], weights: [Weight]) -> Int {
+  claim result >= 0
+
+  range_list(0, weights.size)
+    .sum(field => if differ_at(cells, other, field) { weights[field] } else { 0 })
+}
+
+// The solution satisfies the rules, and says truly what it changes and what that weighs.
+pub spec fn Solution.repairs(self, model: Model, cells: [Cell], weights: [Weight]) -> Bool {
+  model.holds(@draft.cells) and @describes(cells, weights)
+}
+
+pub spec fn Solution.describes(self, cells: [Cell], weights: [Weight]) -> Bool {
+  @weight == cost(cells, @draft.cells, weights)
+    and @draft.cells.size == weights.size
+    and @draft.is_free.size == weights.size
+    and every field, is_free in @draft.is_free {
+      is_free == (weights[field] == 0 or differ_at(cells, @draft.cells, field))
+    }
+}
+
+// No record that satisfies the rules can be reached for less than `least`.
+pub spec fn costs_at_least(least: Int, model: Model, cells: [Cell], weights: [Weight]) -> Bool {
+  every other: List<Cell> {
+    if other.size == cells.size and model.holds(other) { cost(cells, other, weights) >= least }
+  }
+}
+
 // A missing field has a weight of 0, and any cell of its kind.
 pub fn cheapest_repair(
   model: Model,
@@ -25,6 +54,18 @@ pub fn cheapest_repair(
   weights: [Weight],
   edit budget: Budget,
 ) -> Solution {
+  require cells.size == weights.size
+
+  claim if succeeds { result.repairs(model, cells, weights) }
+  claim if succeeds { costs_at_least(result.weight, model, cells, weights) }
+  claim if model.holds(cells) {
+    succeeds and result.draft.cells == cells and result.weight == 0
+  }
+
+  claim if fails Contradiction(_) {
+    every other: List<Cell> { not model.holds(other) }
+  }
+
   // This takes nothing from the budget, so a valid record is never undecided.
   if model.accepts(cells) {
     return Solution { draft: Draft { cells, is_free: missing_or([], weights) }, weight: 0 }
@@ -34,6 +75,10 @@ pub fn cheapest_repair(
   var conflicts = List<Fields>(), best: Solution? = none
   var eliminating_steps = 0, covering_steps = 0
   loop {
+    invariant attempt.cells == cells
+    invariant every fields in conflicts { model.needs_change(cells, fields) }
+    invariant if best is some(solution) { solution.repairs(model, cells, weights) }
+
     before_eliminating = budget.steps_left
     completion = model.complete(attempt, edit budget)
     eliminating_steps += before_eliminating - budget.steps_left
@@ -44,6 +89,8 @@ pub fn cheapest_repair(
       }
       :blocked(found) => {
         for conflict in take found {
+          invariant every fields in conflicts { model.needs_change(cells, fields) }
+
           if conflict.fields.is_empty() { fail Contradiction { rules: conflict.sources } }
           conflicts.push(conflict.fields)
         }
@@ -64,6 +111,13 @@ pub fn cheapest_repair(
 
     covering_steps += before_covering - budget.steps_left
 
+    proof floor_bounds_cost(
+      cover.floor_of(lighter, limit_of(best)),
+      conflicts,
+      model,
+      cells,
+      weights,
+    )
     chosen = lighter else { return best else fail Undecided.overflow }
     attempt.is_free = missing_or(chosen.fields, weights)
   }
@@ -76,6 +130,11 @@ fn limit_of(best: Solution?) -> i128 {
 
 // Marks the missing fields and the chosen ones.
 fn missing_or(chosen: [Size], weights: [Weight]) -> List<Bool> {
+  claim result.size == weights.size
+  claim if chosen.size == 0 {
+    every field, is_marked in result { is_marked == (weights[field] == 0) }
+  }
+
   var is_marked = weights.map(weight => weight == 0)
   for field in chosen { is_marked[field] = true }
   is_marked
@@ -83,6 +142,12 @@ fn missing_or(chosen: [Size], weights: [Weight]) -> List<Bool> {
 
 // Returns none if the weight of the changed fields doesn't fit in an Int.
 fn solution_of(filled: [Cell], original: [Cell], weights: [Weight]) -> Solution? {
+  require filled.size == weights.size, original.size == weights.size
+
+  claim if result is some(solution) {
+    solution.draft.cells == filled and solution.describes(original, weights)
+  }
+
   is_free =
     List.filled_by(weights.size, field => weights[field] == 0 or filled[field] != original[field])
   var weight = 0
@@ -91,4 +156,33 @@ fn solution_of(filled: [Cell], original: [Cell], weights: [Weight]) -> Solution?
   }
 
   Solution { draft: Draft { cells: filled, is_free }, weight }
+}
+
+// The fields that a valid record changes are a cover, so it costs at least what covers weigh.
+proof fn floor_bounds_cost(
+  least: Int,
+  conflicts: [Fields],
+  model: Model,
+  cells: [Cell],
+  weights: [Weight],
+) {
+  require cells.size == weights.size,
+    cells.size <= Size.max_items(),
+    cover.is_floor(least, conflicts, weights)
+  require every fields in conflicts { model.needs_change(cells, fields) }
+
+  claim costs_at_least(least, model, cells, weights)
+
+  prove every other: List<Cell> {
+    if other.size == cells.size and model.holds(other) { cost(cells, other, weights) >= least }
+  } by {
+    spec is_changed = range_list(0, cells.size).map(field => differ_at(cells, other, field))
+    prove every fields in conflicts {
+      any field in fields { differ_at(cells, other, field) }
+    }
+
+    prove cover.covers(is_changed, conflicts)
+    prove cover.share(conflicts, weights, is_changed) >= least
+    prove cover.share(conflicts, weights, is_changed) <= cost(cells, other, weights)
+  }
 }
