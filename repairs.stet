@@ -45,6 +45,14 @@ pub fn Rules.new(fields: [Field], rules: [Rule]) -> Rules fails InvalidInput {
 
 // Succeeds if some record can satisfy all the rules.
 pub fn Rules.check(self, work: Size = default_work) fails Contradiction | Undecided {
+  claim if succeeds {
+    any drafts: List<Draft> { @partition.holds(drafts) }
+  }
+
+  claim if fails Contradiction(_) {
+    every drafts: List<Draft> { not @partition.holds(drafts) }
+  }
+
   _ = @repair(Record(), work) catch InvalidInput(_) { panic("an empty record fits any fields") }
 }
 
@@ -52,20 +60,26 @@ pub fn Rules.check(self, work: Size = default_work) fails Contradiction | Undeci
 // values for them and for the missing fields.
 pub fn Rules.repair(self, record: Record, work: Size = default_work) -> Repair
     fails InvalidInput | Contradiction | Undecided {
-  // Bad input is refused before any search can give up.
-  for name, value in record {
-    place = @partition.places.get(name) else fail InvalidInput.unknown_field(name)
-    _ = @partition.schema(place).cell(place.position, value)
+  // No repair weighs less. That this one satisfies the rules is a claim of every Repair.
+  claim if succeeds and @partition.readings(record) returns readings {
+    result.weight == parts.total_cost(readings, result.drafts)
+      and @partition.costs_at_least(result.weight, readings)
   }
 
-  var allowance = Budget { steps_left: work }, drafts = List<Draft>(), weight = 0
-  for part in @partition.parts {
-    cells = part.schema.cells(record)
-    solution = search.cheapest_repair(part.model, cells, part.weights(record), edit allowance)
-    weight = weight.checked_add(solution.weight) else fail Undecided.overflow
-    drafts.push(solution.draft)
+  claim if succeeds { identical(result.partition, @partition) }
+
+  // A valid record comes back untouched, whatever the budget.
+  claim if @partition.readings(record) returns readings and @partition.holds_already(readings) {
+    succeeds and parts.are_untouched(result.drafts, readings) and result.weight == 0
   }
 
+  // Rules that some record satisfies are never called contradictory.
+  claim if fails Contradiction(_) {
+    every drafts: List<Draft> { not @partition.holds(drafts) }
+  }
+
+  var allowance = Budget { steps_left: work }
+  (drafts, weight) = @partition.repair(@partition.readings(record), edit allowance)
   open = free_fields(@partition, drafts)
   blamed = open.filter(name => record.has(name))
   missing = open.filter(name => not record.has(name))
@@ -81,6 +95,8 @@ pub type Repair {
   partition: Frozen<Partition>,
   drafts: List<Draft>,  // One for each part.
 }
+  // It satisfies every rule when it's suggested, and after each choice.
+  claim @partition.holds(@drafts)
 
 // Returns the repaired record, which has every field and satisfies every rule.
 pub fn Repair.record(self) -> Record {
@@ -117,6 +133,8 @@ pub fn Repair.admissible(self, name: Str, work: Size = default_work) -> Admissib
 // Settles an open field, and adjusts the other open fields to fit. If it fails, nothing changes.
 pub fn Repair.choose(edit self, name: Str, value: Value, work: Size = default_work)
     fails InvalidChoice | Undecided {
+  claim if fails { identical(self, old self) }
+
   var allowance = Budget { steps_left: work }
   place = @open_place(name)
   cell = @partition.schema(place).cell(place.position, value) catch _ {
