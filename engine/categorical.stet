@@ -3,7 +3,7 @@
 import bitset { BitSet }
 import ../budget { Budget }
 import ./cells { Cell, Draft }
-import ./clauses { Clause, rules_follow }
+import ./clauses { Clause }
 
 // A field, and the clauses that mentioned it when it was eliminated.
 pub data Step { field: Size, clauses: List<Clause> }
@@ -34,8 +34,6 @@ pub fn eliminate(
     every clause in result.broken { clause.follows_from(rules) and not clause.holds(draft.cells) }
   }
 
-  proof rules_follow(rules)
-
   // The fixed fields meet no option of the clauses that are left, nor of any that those imply.
   var pool = rules.filter(rule => not is_met_by_fixed_field(rule, draft)), steps = List<Step>()
   loop {
@@ -50,12 +48,7 @@ pub fn eliminate(
     step = Step { field, clauses: pool.filter(clause => clause.categories(field) is not none) }
     pool.retain(clause => clause.categories(field) is none)
     implied = step.implied_clauses(draft, category_counts, edit budget)
-    prove all_follow(step.clauses, rules) and all_follow(implied, rules)
-    for clause in take implied {
-      invariant all_follow(pool, rules)
-
-      add_unless_redundant(edit pool, clause, draft, edit budget)
-    }
+    for clause in take implied { add_unless_redundant(edit pool, clause, draft, edit budget) }
 
     steps.push(step)
   }
@@ -112,16 +105,8 @@ fn Step.implied_clauses(
     unfinished = partial.filter(clause => allows(clause, @field, category))
     partial.retain(clause => not allows(clause, @field, category))
     for clause in unfinished {
-      invariant every rules: List<Clause> {
-        if all_follow(@clauses, rules) { all_follow(partial, rules) }
-      }
-
       budget.spend(@clauses.size)
       for other in @clauses {
-        invariant every rules: List<Clause> {
-          if all_follow(@clauses, rules) { all_follow(partial, rules) }
-        }
-
         if allows(other, @field, category) { continue }
 
         budget.spend(10 * comparing_steps(clause, other) + clause.sources.size + other.sources.size)

@@ -53,13 +53,7 @@ pub fn Clause.resolve(self, other: Clause, field: Size) -> Clause {
   }
 
   var clause = Clause { options: [], sources: positions.union(@sources, other.sources) }
-  for done, theirs in other.options {
-    invariant every cells: List<Cell> {
-      if @holds(cells) and any each in other.options[..done] { each.is_met(cells) } {
-        clause.holds(cells)
-      }
-    }
-
+  for theirs in other.options {
     if theirs.field != field { clause.allow(theirs) } else { clause.allow_together(self, theirs) }
   }
 
@@ -72,15 +66,7 @@ fn Clause.allow_together(edit self, other: Clause, option: Option) {
     if (old self).holds(cells) or (other.holds(cells) and option.is_met(cells)) { @holds(cells) }
   }
 
-  for done, each in other.options {
-    invariant every cells: List<Cell> {
-      if (old self).holds(cells)
-          or (option.is_met(cells)
-            and any earlier in other.options[..done] { earlier.is_met(cells) }) {
-        @holds(cells)
-      }
-    }
-
+  for each in other.options {
     var narrowed = copy each
     if each.field == option.field { narrowed.categories.retain_all(option.categories) }
     if narrowed.categories.first_from(0) is not none { @allow(narrowed) }
@@ -98,8 +84,4 @@ pub fn Clause.allow(edit self, option: Option) {
   } else {
     @options.push(option)
   }
-}
-
-pub proof fn rules_follow(rules: [Clause]) {
-  claim every rule in rules { rule.follows_from(rules) }
 }

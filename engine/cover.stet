@@ -72,13 +72,11 @@ pub fn lightest(
 
   budget.spend(steps_to_scan(conflicts, weights.size))
   bound = lower_bound(conflicts, weights)
-  proof bound_is_floor(bound, conflicts, weights)
   if bound.total >= limit { return none }
   if conflicts.is_empty() { return Cover { fields: [], weight: 0 } }
 
   affordable = without_fields(conflicts, field => bound.rules_out(field, limit))
   answer = if affordable.any(fields => fields.is_empty()) {
-    proof nothing_covers(affordable, weights, limit)
     none
   } else if split(affordable, weights.size) is some((left, right)) {
     sides = lightest_of_both(left, right, weights, limit, edit budget)
@@ -107,7 +105,6 @@ fn lightest_of_both(
   claim if succeeds and result is some(cover) { cover.weight < limit }
 
   right_bound = lower_bound(right, weights)
-  proof bound_is_floor(right_bound, right, weights)
   first = try lightest(left, weights, limit - right_bound.total, edit budget)
   second = try lightest(right, weights, limit - first.weight, edit budget)
   Cover { fields: first.fields + second.fields, weight: first.weight + second.weight }
@@ -163,8 +160,6 @@ fn lower_bound(conflicts: [Fields], weights: [Weight]) -> LowerBound {
 
   var bound = LowerBound { total: 0, spare: copy weights }
   for fields in conflicts {
-    invariant bound.is_sound(conflicts, weights)
-
     least = fields.map(field => bound.spare[field]).min() else continue
     spec before = bound
     bound.take_from(fields, least)

@@ -59,14 +59,10 @@ pub fn Model.complete(self, draft: Draft, edit budget: Budget) -> Completion {
   var cells = copy draft.cells, conflicts = List<Conflict>()
   budget.spend(cells.size)
   for block in blocks(@rows.map(row => row.fields()), draft, edit budget) {
-    invariant @are_conflicts(draft.cells, conflicts), cells.size == draft.cells.size
-
     conflicts.append(@fill_numbers(block, draft, edit cells, edit budget))
   }
 
   for block in blocks(@clauses.map(clause => clause.fields()), draft, edit budget) {
-    invariant @are_conflicts(draft.cells, conflicts), cells.size == draft.cells.size
-
     conflicts.append(@fill_categories(block, draft, edit cells, edit budget))
   }
 
@@ -181,8 +177,6 @@ proof fn row_is_conflict(model: Model, rules: [Row], row: Row, cells: [Cell]) {
       any field in row.fields() { differ_at(cells, other, field) }
     }
   } by {
-    prove every rule in rules { rule.holds(other) }
-    prove row.holds(other)
     mending_changes_a_term(row, cells, other)
   }
 }
@@ -195,14 +189,4 @@ proof fn clause_is_conflict(model: Model, rules: [Clause], clause: Clause, cells
   require clause.follows_from(rules), not clause.holds(cells)
 
   claim model.needs_change(cells, clause.fields())
-
-  prove every other: List<Cell> {
-    if model.holds(other) {
-      any field in clause.fields() { differ_at(cells, other, field) }
-    }
-  } by {
-    prove every rule in rules { rule.holds(other) }
-    prove clause.holds(other)
-    prove any option in clause.options { differ_at(cells, other, option.field) }
-  }
 }

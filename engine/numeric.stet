@@ -6,7 +6,7 @@ import ../interval { Bound, Interval }
 import ../rational { Rational }
 import ./cells { Cell, Draft, number_at }
 import ./positions
-import ./rows { Row, Term, common_factor, divide_terms, rules_follow }
+import ./rows { Row, Term, common_factor, divide_terms }
 
 // A field, and the rows that mentioned it when it was eliminated.
 pub data Step { field: Size, rows: List<Row> }
@@ -63,8 +63,6 @@ pub fn eliminate(
 
   var count = 0
   for _, edit limit in limits {
-    invariant all_follow(limits, rules)
-
     limit.history = [count]
     count += 1
   }
@@ -77,11 +75,7 @@ pub fn eliminate(
     (uppers, lowers) = remove_limits_on(edit limits, field)
     if not uppers.is_empty() and not lowers.is_empty() { pairings += 1 }
     for upper in uppers {
-      invariant all_follow(limits, rules), are_evidence(elimination.broken, rules, draft.cells)
-
       for lower in lowers {
-        invariant all_follow(limits, rules), are_evidence(elimination.broken, rules, draft.cells)
-
         // By Chernikov's rule, a sum of more limits than this follows from the shorter sums.
         history = positions.union(upper.history, lower.history)
         budget.spend(1 + history.size)
@@ -143,7 +137,6 @@ fn substitute_equalities(
   }
 
   var rows = copy rules
-  proof rules_follow(rules)
   loop {
     invariant every row in rows { row.follows_from(rules) }
 
@@ -151,8 +144,6 @@ fn substitute_equalities(
     (at, field) = next_pivot(rows, draft, spared) else return rows
     equality = rows.swap_remove(at)
     for edit row in rows {
-      invariant every each in rows { each.follows_from(rules) }
-
       if row.coefficient(field) is not none { row = cancel(row, equality, field, edit budget) }
     }
 

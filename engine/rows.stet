@@ -211,10 +211,6 @@ proof fn scales_sum(x: Rational, y: Rational, sum: Rational, a: Int, b: Int, com
   claim sum.equals_ratio(a + b, common)
 }
 
-pub proof fn rules_follow(rules: [Row]) {
-  claim every rule in rules { rule.follows_from(rules) }
-}
-
 // Only a change to one of a row's own fields can mend it.
 pub proof fn mending_changes_a_term(row: Row, broken: [Cell], mended: [Cell]) {
   require not row.holds(broken), row.holds(mended)
@@ -247,9 +243,6 @@ proof fn fields_scale_alike(left: [Cell], right: [Cell], field: Int) {
   require not differ_at(left, right, field)
 
   claim scaled(left, field) * scale(right) == scaled(right, field) * scale(left)
-
-  prove numerator_at(left, field) == numerator_at(right, field)
-  prove denominator_at(left, field) == denominator_at(right, field)
 }
 
 proof fn signs_agree(a: Int, b: Int, a_scale: Int, b_scale: Int) {

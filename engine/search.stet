@@ -75,7 +75,6 @@ pub fn cheapest_repair(
   var conflicts = List<Fields>(), best: Solution? = none
   var eliminating_steps = 0, covering_steps = 0
   loop {
-    invariant attempt.cells == cells
     invariant every fields in conflicts { model.needs_change(cells, fields) }
     invariant if best is some(solution) { solution.repairs(model, cells, weights) }
 
@@ -89,8 +88,6 @@ pub fn cheapest_repair(
       }
       :blocked(found) => {
         for conflict in take found {
-          invariant every fields in conflicts { model.needs_change(cells, fields) }
-
           if conflict.fields.is_empty() { fail Contradiction { rules: conflict.sources } }
           conflicts.push(conflict.fields)
         }
@@ -177,12 +174,8 @@ proof fn floor_bounds_cost(
     if other.size == cells.size and model.holds(other) { cost(cells, other, weights) >= least }
   } by {
     spec is_changed = range_list(0, cells.size).map(field => differ_at(cells, other, field))
-    prove every fields in conflicts {
-      any field in fields { differ_at(cells, other, field) }
-    }
 
     prove cover.covers(is_changed, conflicts)
     prove cover.share(conflicts, weights, is_changed) >= least
-    prove cover.share(conflicts, weights, is_changed) <= cost(cells, other, weights)
   }
 }

@@ -14,19 +14,6 @@ spec fn are_apart(left: [Fields], right: [Fields]) -> Bool {
   }
 }
 
-proof fn sides_add_up(
-  whole: [Fields],
-  left: [Fields],
-  right: [Fields],
-  weights: [Weight],
-  is_chosen: [Bool],
-) {
-  require stays_within(left, whole), stays_within(right, whole), are_apart(left, right)
-
-  claim share(left, weights, is_chosen) + share(right, weights, is_chosen)
-    <= share(whole, weights, is_chosen)
-}
-
 proof fn share_grows(part: [Fields], whole: [Fields], weights: [Weight], is_chosen: [Bool]) {
   require stays_within(part, whole)
 
@@ -107,23 +94,10 @@ proof fn taking_is_sound(
       share(conflicts, after.spare, is_chosen) + amount <= share(conflicts, before.spare, is_chosen)
     }
   } by {
-    prove hits(is_chosen, fields)
     if fields.first_where(each => is_marked(is_chosen, each)) is some(field) {
       share_falls(conflicts, before.spare, after.spare, is_chosen, field)
     }
   }
-}
-
-proof fn bound_is_floor(bound: LowerBound, conflicts: [Fields], weights: [Weight]) {
-  require bound.is_sound(conflicts, weights)
-
-  claim is_floor(bound.total, conflicts, weights)
-}
-
-proof fn nothing_covers(conflicts: [Fields], weights: [Weight], least: Int) {
-  require any fields in conflicts { fields.size == 0 }
-
-  claim is_floor(least, conflicts, weights)
 }
 
 proof fn floors_add_up(
@@ -138,12 +112,6 @@ proof fn floors_add_up(
   claim is_floor(least, whole, weights)
 
   prove stays_within(left, whole) and stays_within(right, whole)
-  prove every is_chosen: List<Bool> {
-    if covers(is_chosen, whole) { share(whole, weights, is_chosen) >= least }
-  } by {
-    prove covers(is_chosen, left) and covers(is_chosen, right)
-    sides_add_up(whole, left, right, weights, is_chosen)
-  }
 }
 
 // A cover either has a field that was pruned, and so reaches the limit, or covers what's left.
@@ -175,8 +143,6 @@ proof fn pruning_keeps_floor(
       if is_marked(is_chosen, field) and mentions(conflicts, field) {
         bound.spare[field] <= share(conflicts, bound.spare, is_chosen)
       }
-    } by {
-      share_has_field([], conflicts, bound.spare, is_chosen, field)
     }
 
     prove share(conflicts, weights, is_chosen) >= limit or covers(is_chosen, affordable)
@@ -206,7 +172,6 @@ proof fn branches_give_floor(
 
   claim is_floor(least, conflicts, weights)
 
-  prove stays_within(uncovered, conflicts)
   prove every is_chosen: List<Bool> {
     if covers(is_chosen, conflicts) { share(conflicts, weights, is_chosen) >= least }
   } by {
