@@ -182,3 +182,12 @@ test "a field may have tens of thousands of categories" {
     rules.repair(Record.of_pairs([("postcode", :category("7")), ("region", :category("south"))]))
   expect repair.admissible("postcode") == :categories(["19998", "19999"])
 }
+
+test "each failure says what went wrong" {
+  expect "{Contradiction { rules: [0, 2] }}"
+    == "no record can satisfy the rules at positions [0, 2]"
+  expect "{Undecided.out_of_work}".contains("`work`")
+  expect "{each(Undecided.all)}".starts_with("undecided: ")
+  expect "{InvalidInput.unknown_category("status", "wed")}" == "status has no category wed"
+  expect "{InvalidChoice.not_admissible("age")}" == "that value isn't admissible for age"
+}

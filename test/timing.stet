@@ -148,6 +148,18 @@ fn pigeons(holes: Size) -> Rules {
   Rules(List.filled_by(holes + 1, pigeon => Field.category("{pigeon}", names)), rules)
 }
 
+// Each field or the next has to change, which makes the search as deep as the chain is long.
+fn is_long_chain_too_deep() -> Bool {
+  fields = List.filled_by(4500, at => Field.number("{at}"))
+  rules = List.filled_by(4499, at => Sum.of(["{at}", "{at + 1}"]).above(Sum.of([])))
+  zeros = Map.of(fields, field => (field.name, Value.number(Rational(0))))
+  _ = Rules(fields, rules).repair(zeros, work: 10_000_000_000) catch Undecided(reason) {
+    return reason == :too_deep
+  }
+
+  false
+}
+
 // Returns false unless the budget stops the search.
 fn time_giving_up(title: Str, rules: Rules) -> Bool {
   start = Clock.monotonic()
@@ -173,6 +185,7 @@ fn main() -> u8 {
     time_giving_up("dense rules", dense(20, 9, edit rng)),
     time_giving_up("dense rules, large numbers", dense(20, 1 << 60, edit rng)),
     time_giving_up("pigeons", pigeons(14)),
+    is_long_chain_too_deep(),
   ]
 
   if results.has(false) { 1 } else { 0 }

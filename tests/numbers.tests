@@ -166,3 +166,34 @@ test "repairs and admissible values agree with the plain model" (seed: u64) {
 
   expect repair.record() == settled and is_solvable(plain, fractions(settled))
 }
+
+// These problems are too large for the plain model, and large enough for elimination to prune. If
+// it pruned too much, an interval would be too wide, and `choose` would refuse one of its ends.
+test "whichever end of an interval is chosen, the other fields can be filled" (seed: u64) {
+  var rng = random.new(seed)
+  fields = List.filled_by(6, at => Field.number("{at}"))
+  hidden = List.filled_by(6, _ => rng.below(7) - 3)
+  rules = List.filled_by(8 + rng.below(10), _ => {
+    var sum = Sum.of([]), total = 0
+    for _ in 0..2 + rng.below(3) {
+      (at, coefficient) = (rng.below(6), [-2, -1, -1, 1, 1, 2][rng.below(6)])
+      sum = sum.plus(Sum.field("{at}").times(Rational(coefficient)))
+      total += coefficient * hidden[at]
+    }
+
+    match rng.below(16) {
+      0 => sum.equals(Sum.constant(Rational(total)))
+      1..=3 => sum.below(Sum.constant(Rational(total + 1)))
+      else => sum.at_most(Sum.constant(Rational(total + rng.below(4))))
+    }
+  })
+
+  var repair = Rules(fields, rules).repair(Record())
+  while rng.choice(repair.open_fields()) is some(name) {
+    :numbers(interval) = repair.admissible(name) else panic("every field is numeric")
+    far_away = Rational(rng.below(2) * 2000 - 1000)
+    choice = Value.number(interval.nearest(far_away) else panic("some value is admissible"))
+    repair.choose(name, choice)
+    expect repair.record()[name] == choice
+  }
+}
