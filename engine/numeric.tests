@@ -28,7 +28,7 @@ test "a step gives its field's interval" {
 }
 
 // If pruning dropped a limit that mattered, a field would be left with no value, or a rule broken.
-test "rules that a hidden record satisfies can be solved, step by step" (seed: u64) {
+fn expect_solvable(seed: u64) {
   var rng = random.new(seed), rules = List<Row>()
   hidden = List.filled_by(5, _ => rng.below(9) - 4)
   for _ in 0..12 {
@@ -52,6 +52,15 @@ test "rules that a hidden record satisfies can be solved, step by step" (seed: u
   }
 
   expect rules.all(rule => rule.accepts(cells))
+}
+
+test "rules that a hidden record satisfies can be solved, step by step" (seed: u64) {
+  expect_solvable(seed)
+}
+
+// Few problems show this. This one goes wrong if the tighter limit just keeps its own history.
+test "a limit that replaces a parallel one stands in for both" {
+  expect_solvable(12825673341288129370)
 }
 
 test "elimination stops when the budget runs out" {
