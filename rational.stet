@@ -46,15 +46,18 @@ pub fn Rational.ratio(numerator: Integer, denominator: Integer) -> Rational {
 // Reads a whole number, a decimal or a fraction, such as "-3", "2.75" or "11/4".
 pub fn Rational.parse(text: Str) -> Rational? {
   if text.cut('/') is (top, some(bottom)) {
-    denominator = try big.Nat.parse_decimal(bottom)
+    denominator = try big.Nat.parse_decimal(bottom, text.size)
     if denominator.is_zero() { return none }
-    return Rational.ratio(try Integer.parse_decimal(top), denominator.to_integer())
+    return Rational.ratio(try Integer.parse_decimal(top, text.size), denominator.to_integer())
   }
 
   (whole, after_point) = text.cut('.')
   places = after_point else ""
   if not places.bytes.all(byte => byte.is_digit()) { return none }
-  Rational.ratio(try Integer.parse_decimal(whole + places), Integer.from_int(10).pow(places.size))
+  Rational.ratio(
+    try Integer.parse_decimal(whole + places, text.size),
+    Integer.from_int(10).pow(places.size),
+  )
 }
 
 pub fn Rational.add(self, other: Rational) -> Rational {

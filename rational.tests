@@ -37,3 +37,9 @@ test "numbers outgrow 64 bits without overflowing" {
   expect "{Rational(Int.min_value(), -1)}" == "9223372036854775808"
   expect largest.add(Rational(1)).to_int() is none
 }
+
+test "a number of any length reads back" {
+  digits = "7".repeat(6000)
+  text = each("{digits}", "1/{digits}")
+  expect Rational.parse(text).map(number => "{number}") == text
+}
