@@ -13,3 +13,14 @@
 4. Whichever offered value I choose, the remaining fields can still be filled.
 5. If my rules contradict each other I'm told so, and I'm never told so when they don't.
 6. When the work runs out or a number overflows, I'm told that it's undecided, and never given a guess.
+
+## Other rules that a user would notice
+- A missing field adds nothing to a repair's weight, and isn't among the blamed fields.
+- Among repairs of the same weight, the same input always gives the same one, but which one isn't promised.
+- Each suggested number is the admissible one nearest to the recorded value, or to 0 if it's missing, given the fields filled before it. Beside a strict bound it's the first whole number inside, or else the midpoint. After a choice, the other open fields start from their last suggestions.
+- A missing or blamed category becomes the first admissible one in its field's list.
+- A field that has been chosen can't be chosen again. To go back, keep a copy of the Repair.
+- The rules that a contradiction names aren't always the fewest that clash.
+- `Rule.forbid([])` forbids every record, so it's a contradiction. A combination that lists no category for a field forbids nothing.
+- A category that a field lists twice counts once.
+- Testing whether a record is already valid takes nothing from the work budget.
