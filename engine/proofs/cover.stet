@@ -94,6 +94,8 @@ proof fn taking_is_sound(
       share(conflicts, after.spare, is_chosen) + amount <= share(conflicts, before.spare, is_chosen)
     }
   } by {
+    // The cover has one of this conflict's fields, and that field gave up the amount.
+    prove hits(is_chosen, fields)
     if fields.first_where(each => is_marked(is_chosen, each)) is some(field) {
       share_falls(conflicts, before.spare, after.spare, is_chosen, field)
     }
