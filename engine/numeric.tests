@@ -63,6 +63,112 @@ test "a limit that replaces a parallel one stands in for both" {
   expect_solvable(12825673341288129370)
 }
 
+fn eliminated_fully(rules: [Row], field_count: Size) -> Elimination {
+  eliminated(rules, List.filled(field_count, 0), List.filled(field_count, true))
+}
+
+// A broken row is proved to follow from the rules, so no slip in pruning can make this say yes.
+fn is_implied(limit: Row, rules: [Row], field_count: Size) -> Bool {
+  opposite = Row {
+    terms: limit.terms.map(term => Term { ..term, coefficient: term.coefficient.neg() }),
+    constant: limit.constant.neg(),
+    relation: if limit.relation == :below { :at_most } else { :below },
+  }
+
+  rules.has(limit) or not eliminated_fully(rules + [opposite], field_count).broken.is_empty()
+}
+
+// The steps imply every rule, and each step's bounds meet wherever the later steps are satisfied.
+// So no values at all for the later fields leave an earlier one without any.
+fn expect_nothing_lost(rules: [Row], field_count: Size) {
+  elimination = eliminated_fully(rules, field_count)
+  expect elimination.broken.is_empty()
+
+  kept = elimination.steps.flat_map(step => step.rows)
+  for rule in rules { expect is_implied(rule, kept, field_count) }
+
+  for at, step in elimination.steps {
+    later = elimination.steps[at + 1..].flat_map(each => each.rows)
+    for upper in step.rows.filter(each => each.coefficient(step.field)?.negative == false) {
+      for lower in step.rows.filter(each => each.coefficient(step.field)?.negative == true) {
+        expect is_implied(upper.cancel(lower, step.field), later, field_count)
+      }
+    }
+  }
+}
+
+// With such small numbers, many of the sums are parallel, and many of those tie.
+test "every sum that's pruned follows from those that are kept" (seed: u64) {
+  var rng = random.new(seed)
+  rules = List.filled_by(12, _ => {
+    var coefficients = List.filled_by(5, at => if at < 3 { rng.below(2) * 2 - 1 } else { 0 })
+    rng.shuffle(edit coefficients)
+    if rng.below(5) == 0 {
+      row(coefficients, :below, 1)
+    } else {
+      row(coefficients, :at_most, rng.below(2))
+    }
+  })
+
+  expect_nothing_lost(rules, 5)
+}
+
+// Each of these loses a limit unless parallel limits share their history, which about one random
+// problem in 400 does. A row has four coefficients, and then what they add up to at most.
+const tied_problems: List<List<[Int; 5]>> = [
+  [
+    [1, 1, 1, -1, 0],
+    [-1, -1, -1, 1, 1],
+    [-1, -1, 1, 1, 0],
+    [1, -1, 0, 1, 0],
+    [0, 1, -1, -1, 0],
+    [1, -1, 1, -1, 0],
+    [1, 0, 1, 1, 0],
+    [-1, 1, -1, -1, 0],
+  ],
+  [
+    [1, 0, 1, -1, 1],
+    [1, -1, -1, 1, 0],
+    [-1, 1, -1, 1, 1],
+    [-1, 1, 1, 1, 1],
+    [1, 1, 1, 1, 1],
+    [-1, -1, -1, 1, 1],
+    [-1, 1, 1, -1, 1],
+    [-1, -1, 0, -1, 1],
+    [1, -1, -1, 0, 1],
+  ],
+  [
+    [-1, -1, -1, 1, 0],
+    [1, 1, -1, 1, 0],
+    [1, -1, -1, -1, 1],
+    [1, 0, -1, -1, 0],
+    [-1, -1, 1, -1, 1],
+    [1, -1, 1, -1, 0],
+    [-1, 1, 1, 0, 0],
+    [-1, 0, 1, 1, 0],
+    [-1, 1, 0, 1, 1],
+  ],
+]
+
+// Reordering, stretching and shifting keep the ties, so this doesn't rest on which field goes
+// first.
+test "tied parallel limits lose nothing, in any order and any units" (seed: u64) {
+  var rng = random.new(seed), order: List<Size> = [0, 1, 2, 3]
+  rng.shuffle(edit order)
+  units = List.filled_by(4, _ => [-3, -1, 1, 2][rng.below(4)])
+  shifts = List.filled_by(4, _ => rng.below(7) - 3)
+
+  for problem in tied_problems {
+    var rules = problem.map(given => {
+      coefficients = order.map(field => given[field] * units[field])
+      row(coefficients, :at_most, given[4] + order.sum(field => given[field] * shifts[field]))
+    })
+
+    rng.shuffle(edit rules)
+    expect_nothing_lost(rules, 4)
+  }
+}
+
 test "elimination stops when the budget runs out" {
   var budget = Budget { steps_left: 5 }
   draft = Draft { cells: numbers([0]), is_free: [true] }

@@ -105,3 +105,27 @@ test "whichever end of an interval is chosen, the other fields can be filled" (s
     expect repair.record()[name] == choice
   }
 }
+
+// The small numbers make many limits parallel, and every end is tried with all the others open.
+test "both ends of every field's interval can be chosen, where many limits tie" (seed: u64) {
+  var rng = random.new(seed)
+  fields = List.filled_by(5, at => Field.number("{at}"))
+  rules = List.filled_by(14, _ => {
+    var sum = Sum.of([])
+    for field in rng.sample(fields, 3) {
+      sum = sum.plus(Sum.field(field.name).times(Rational(rng.below(2) * 2 - 1)))
+    }
+
+    sum.at_most(Sum.constant(Rational(1)))
+  })
+
+  repair = Rules(fields, rules).repair(Record())
+  for field in fields {
+    :numbers(interval) = repair.admissible(field.name) else panic("every field is numeric")
+    for far_away in [-1000, 1000] {
+      var attempt = copy repair
+      end = interval.nearest(Rational(far_away)) else panic("0 is admissible")
+      expect attempt.choose(field.name, :number(end)) succeeds
+    }
+  }
+}
