@@ -24,3 +24,4 @@
 - `Rule.forbid([])` forbids every record, so it's a contradiction. A combination that lists no category for a field forbids nothing.
 - A category that a field lists twice counts once.
 - Testing whether a record is already valid takes nothing from the work budget.
+- A call may hold about 2 bytes at once for each step of its work budget. If it needs more, it's undecided, as when the steps run out.

@@ -14,7 +14,15 @@ Undecided is Shown {
 }
 
 // A step is about one look at a term of a rule, or one product of two 64-bit digits.
-pub data Budget { steps_left: Size }
+// Steps alone would bound memory only loosely, since a single one can keep several bytes. So the
+// budget also has room for what the search holds at one time, which it gets back afterward.
+pub data Budget { steps_left: Size, bytes_left: Int }
+
+const bytes_per_step = 2
+
+pub fn Budget.new(work: Size) -> Budget {
+  Budget { steps_left: work, bytes_left: work * bytes_per_step }
+}
 
 pub fn Budget.spend(edit self, steps: Size) fails Undecided {
   claim fails == (steps > old @steps_left)
@@ -22,4 +30,14 @@ pub fn Budget.spend(edit self, steps: Size) fails Undecided {
 
   if steps > @steps_left { fail :out_of_work }
   @steps_left -= steps
+}
+
+// Takes room for some more bytes, or gives it back if `bytes` is negative.
+pub fn Budget.hold(edit self, bytes: Int) fails Undecided {
+  claim fails == (bytes > old @bytes_left)
+  claim if succeeds { @bytes_left == old @bytes_left - bytes }
+  claim @steps_left == old @steps_left
+
+  if bytes > @bytes_left { fail :out_of_work }
+  @bytes_left -= bytes
 }

@@ -78,7 +78,7 @@ pub fn Rules.repair(self, record: Record, work: Size = default_work) -> Repair
     every drafts: List<Draft> { not @partition.holds(drafts) }
   }
 
-  var allowance = Budget { steps_left: work }
+  var allowance = Budget(work)
   (drafts, weight) = @partition.repair(@partition.readings(record), edit allowance)
   open = free_fields(@partition, drafts)
   blamed = open.filter(name => record.has(name))
@@ -116,7 +116,7 @@ pub fn Repair.open_fields(self) -> List<Text> { free_fields(@partition, @drafts)
 // narrow what's admissible for the others, so ask again after each one.
 pub fn Repair.admissible(self, name: Str, work: Size = default_work) -> Admissible
     fails InvalidChoice | Undecided {
-  var allowance = Budget { steps_left: work }
+  var allowance = Budget(work)
   place = @open_place(name)
   part = @partition.parts[place.part]
   draft = @drafts[place.part]
@@ -135,7 +135,7 @@ pub fn Repair.choose(edit self, name: Str, value: Value, work: Size = default_wo
     fails InvalidChoice | Undecided {
   claim if fails { identical(self, old self) }
 
-  var allowance = Budget { steps_left: work }
+  var allowance = Budget(work)
   place = @open_place(name)
   cell = @partition.schema(place).cell(place.position, value) catch _ {
     fail InvalidChoice.not_admissible(name)

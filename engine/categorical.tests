@@ -2,7 +2,7 @@ import random
 import ./samples { categories, clause }
 
 fn eliminated(rules: [Clause], values: [Size], is_free: [Bool]) -> Elimination {
-  var budget = Budget { steps_left: 100_000_000 }
+  var budget = Budget(100_000_000)
   draft = Draft { cells: categories(values), is_free }
   eliminate(rules, draft, List.filled(values.size, 3), edit budget)
 }

@@ -70,11 +70,15 @@ pub fn lightest(
   claim if succeeds { is_floor(floor_of(result, limit), conflicts, weights) }
   claim if succeeds and result is some(cover) { cover.weight < limit }
 
-  budget.spend(steps_to_scan(conflicts, weights.size))
+  steps = steps_to_scan(conflicts, weights.size)
+  budget.spend(steps)
   bound = lower_bound(conflicts, weights)
   if bound.total >= limit { return none }
   if conflicts.is_empty() { return Cover { fields: [], weight: 0 } }
 
+  // Each level of the search holds its own copies of the conflicts and the weights.
+  held = 4 * steps + 8 * weights.size
+  budget.hold(held)
   affordable = without_fields(conflicts, field => bound.rules_out(field, limit))
   answer = if affordable.any(fields => fields.is_empty()) {
     none
@@ -86,6 +90,7 @@ pub fn lightest(
     lightest_by_branching(affordable, weights, limit, edit budget)
   }
 
+  budget.hold(-held)
   proof pruning_keeps_floor(conflicts, affordable, weights, bound, limit, floor_of(answer, limit))
   answer
 }

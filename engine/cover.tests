@@ -1,7 +1,7 @@
 import random
 
 fn searched(conflicts: [Fields], weights: [Weight], limit: i128 = 1_000_000) -> Cover? {
-  var budget = Budget { steps_left: 10_000_000 }
+  var budget = Budget(10_000_000)
   lightest(conflicts, weights, limit, edit budget)
 }
 
@@ -47,7 +47,18 @@ test "conflicts that share no field are searched apart" {
 }
 
 test "a greedy cover keeps what was chosen, and adds only for uncovered conflicts" {
-  var is_chosen = [true, false, false, false], budget = Budget { steps_left: 1000 }
+  var is_chosen = [true, false, false, false], budget = Budget(1000)
   extend(edit is_chosen, [[0, 1], [1, 2], [2, 3]], [9, 2, 3, 2], edit budget)
   expect is_chosen == [true, true, true, false]
+}
+
+// The search goes about 100 levels deep, and each level holds copies of up to 200 conflicts.
+test "the search stops when its levels outgrow the room, and gives the room back when it's done" {
+  chain: List<Fields> = List.filled_by(200, at => [at, at + 1])
+  weights: List<Weight> = List.filled(201, 1)
+  var cramped = Budget { steps_left: 100_000_000, bytes_left: 500_000 }
+  expect lightest(chain, weights, 1000, edit cramped) fails :out_of_work
+
+  var roomy = Budget { steps_left: 100_000_000, bytes_left: 5_000_000 }
+  expect lightest(chain, weights, 1000, edit roomy)?.weight == 100 and roomy.bytes_left == 5_000_000
 }

@@ -8,7 +8,7 @@ fn completed(cells: [Cell], is_free: [Bool]) -> Completion {
     clauses: [clause([[1], [1, 2]])],
   }
 
-  var budget = Budget { steps_left: 10_000 }
+  var budget = Budget(10_000)
   model.complete(Draft { cells, is_free }, edit budget)
 }
 

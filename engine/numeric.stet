@@ -47,6 +47,7 @@ pub fn eliminate(
 ) -> Elimination {
   claim if succeeds { are_evidence(result.broken, rules, draft.cells) }
 
+  room = budget.bytes_left
   var elimination = Elimination {}, limits = Limits()
   rows = substitute_equalities(rules, draft, spared, edit elimination.steps, edit budget)
   for row in take rows {
@@ -73,6 +74,10 @@ pub fn eliminate(
     invariant all_follow(limits, rules), are_evidence(elimination.broken, rules, draft.cells)
 
     (uppers, lowers) = remove_limits_on(edit limits, field)
+    budget.hold(
+      -uppers.sum(limit => limit_bytes(limit.row, draft))
+        - lowers.sum(limit => limit_bytes(limit.row, draft))
+    )
     if not uppers.is_empty() and not lowers.is_empty() { pairings += 1 }
     for upper in uppers {
       for lower in lowers {
@@ -86,6 +91,7 @@ pub fn eliminate(
         if has_free_field(row, draft) {
           add_limit(edit limits, row, history, draft, edit budget)
         } else if breaks(row, draft, edit budget) {
+          budget.hold(row_bytes(row))
           elimination.broken.push(row)
         }
       }
@@ -95,6 +101,7 @@ pub fn eliminate(
   }
 
   for _, limit in limits { elimination.remaining.push(limit.row) }
+  budget.bytes_left = room
   elimination
 }
 
@@ -144,7 +151,10 @@ fn substitute_equalities(
     (at, field) = next_pivot(rows, draft, spared) else return rows
     equality = rows.swap_remove(at)
     for edit row in rows {
-      if row.coefficient(field) is not none { row = cancel(row, equality, field, edit budget) }
+      if row.coefficient(field) is none { continue }
+      before = row_bytes(row)
+      row = cancel(row, equality, field, edit budget)
+      budget.hold(row_bytes(row) - before)
     }
 
     steps.push(Step { field, rows: [equality] })
@@ -223,6 +233,9 @@ fn add_limit(
     shared = positions.intersection(limit.history, rival.history)
     if not limit.is_tighter_than(rival) { limit = copy rival }
     limit.history = shared
+    budget.hold(row_bytes(limit.row) - row_bytes(rival.row))
+  } else {
+    budget.hold(row_bytes(limit.row) + limit_bytes(limit.row, draft))
   }
 
   limits[direction] = limit
@@ -282,3 +295,13 @@ fn arithmetic_steps(number: Integer) -> Size {
   digits = number.magnitude.limbs.size
   10 + digits * digits
 }
+
+// These three estimate memory, with a share for the allocator and for lists that have room to grow.
+fn row_bytes(row: Row) -> Int { 160 + 16 * row.sources.size + row.terms.sum(term_bytes) }
+
+// What a limit takes besides its row, which stays in a step once the limit is removed.
+fn limit_bytes(row: Row, draft: Draft) -> Int {
+  400 + row.terms.sum(term => if draft.is_free[term.field] { term_bytes(term) } else { 0 })
+}
+
+fn term_bytes(term: Term) -> Int { 64 + 8 * term.coefficient.magnitude.limbs.size }

@@ -3,7 +3,7 @@ import ./rows { Relation }
 import ./samples { numbers, row }
 
 fn eliminated(rules: [Row], values: [Int], is_free: [Bool]) -> Elimination {
-  var budget = Budget { steps_left: 100_000_000 }
+  var budget = Budget(100_000_000)
   eliminate(rules, Draft { cells: numbers(values), is_free }, edit budget)
 }
 
@@ -23,7 +23,7 @@ test "bounds that touch leave room only if both include the point" {
 test "a step gives its field's interval" {
   rules = [row([2, 1], :below, 8), row([1, 0], :at_most, 9), row([-1, 1], :at_most, 0)]
   [step] = eliminated(rules, [0, 1], [true, false]).steps else panic("one field is free")
-  var budget = Budget { steps_left: 1000 }
+  var budget = Budget(1000)
   expect "{step.interval(numbers([0, 1]), edit budget)}" == "[1, 7/2)"
 }
 
@@ -44,7 +44,7 @@ fn expect_solvable(seed: u64) {
   elimination = eliminated(rules, [0; 5], [true; 5])
   expect elimination.broken.is_empty()
 
-  var cells = numbers([0; 5]), budget = Budget { steps_left: 100_000_000 }
+  var cells = numbers([0; 5]), budget = Budget(100_000_000)
   for step in reverse elimination.steps {
     far_away = Rational(rng.below(2) * 200 - 100)
     number = step.interval(cells, edit budget).nearest(far_away) else panic("no value is left")
@@ -170,11 +170,45 @@ test "tied parallel limits lose nothing, in any order and any units" (seed: u64)
 }
 
 test "elimination stops when the budget runs out" {
-  var budget = Budget { steps_left: 5 }
+  var budget = Budget(5)
   draft = Draft { cells: numbers([0]), is_free: [true] }
   expect eliminate(
     [row([1], :at_most, 1), row([-1], :at_most, 1)],
     draft,
+    edit budget,
+  ) fails :out_of_work
+}
+
+// Each of 60 fields is at least 0, and together they make 1.
+fn shares() -> List<Row> {
+  List.filled_by(60, at => row(List.filled(at, 0) + [-1], :at_most, 0)) + [row([1; 60], :equal, 1)]
+}
+
+// The first field is above each of the others, so substituting for it makes every row long.
+fn largest_share() -> List<Row> {
+  List.filled_by(59, at => row([-1] + List.filled(at, 0) + [1], :below, 0))
+    + [row([1; 60], :equal, 1)]
+}
+
+// In both problems, the rows that are held at once have over 1,700 terms of about 60 bytes.
+test "elimination stops when its rows outgrow the room, and gives the room back when it's done" {
+  rules = each(shares(), largest_share())
+  draft = Draft { cells: numbers([0; 60]), is_free: [true; 60] }
+  var cramped = Budget { steps_left: 100_000_000, bytes_left: 100_000 }
+  expect eliminate(rules, draft, edit cramped) fails :out_of_work
+
+  var roomy = Budget { steps_left: 100_000_000, bytes_left: 1_000_000 }
+  expect eliminate(rules, draft, edit roomy).broken.is_empty() and roomy.bytes_left == 1_000_000
+}
+
+test "substitution alone can outgrow the room" {
+  draft = Draft { cells: numbers([0; 60]), is_free: [true; 60] }
+  var steps = List<Step>(), budget = Budget { steps_left: 100_000_000, bytes_left: 100_000 }
+  expect substitute_equalities(
+    largest_share(),
+    draft,
+    none,
+    edit steps,
     edit budget,
   ) fails :out_of_work
 }

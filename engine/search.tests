@@ -6,7 +6,7 @@ fn solved(rules: [Row], values: [Int], weights: [Weight]) -> Solution {
   var model = Model { category_counts: List.filled(values.size, 0), rows: rules, clauses: [] }
   for at, edit rule in model.rows { rule.sources = [at] }
 
-  var budget = Budget { steps_left: 100_000_000 }
+  var budget = Budget(100_000_000)
   cheapest_repair(model, numbers(values), weights, edit budget)
 }
 
@@ -35,7 +35,7 @@ test "a total weight that doesn't fit an Int is undecided" {
 
 // These records are spoiled enough that the search turns to greedy covers along the way.
 test "the search agrees with trying every set of fields" (seed: u64) {
-  var rng = random.new(seed), budget = Budget { steps_left: 1_000_000_000 }
+  var rng = random.new(seed), budget = Budget(1_000_000_000)
   rules = List.filled_by(
     5,
     at => row(List.filled_by(8, _ => rng.below(3) - 1), if at < 3 { :equal } else { :at_most }, 0),
