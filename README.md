@@ -64,7 +64,9 @@ demo/main.stet reconciles a stock count and cleans a census form.
 | `InvalidChoice` | The field isn't open, or the value isn't admissible. |
 
 ## Work
-The search can take exponential time or worse. So `check`, `repair`, `admissible` and `choose` take a budget of steps, as in `rules.repair(record, work: 1_000_000)`. The default of 100 million stopped our hardest cases in about a second and 250 MB. Values have no limit on their size, and large ones cost more steps.
+The search can take exponential time or worse. So `check`, `repair`, `admissible` and `choose` take a budget of steps, as in `rules.repair(record, work: 1_000_000)`. A call also gives up if its search would hold more than about 2 bytes at once for each step of the budget. Values have no limit on their size, and large ones cost more steps.
+
+The default is 100 million steps. It stopped each of the ten cases in test/hard_cases.stet within 2.5 s and 300 MB. Those are measurements, and another problem could take more. The budget doesn't cover `Rules(…)`, or the first test of whether a record is valid as it is. That test is quick unless the fractions are huge: one sum over 20,000 different denominators took 7 s.
 
 | From test/timing.stet | Errors | Time for a record |
 |-|-|-|

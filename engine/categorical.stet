@@ -125,7 +125,7 @@ fn Step.implied_clauses(
 fn rarest_field(pool: [Clause], draft: Draft, spared: Size?, edit budget: Budget) -> Size? {
   var counts = Map<Size, Int>()
   for clause in pool {
-    budget.spend(clause.options.size)
+    budget.spend(2 + clause.options.size)  // This also pays for `eliminate` to go through the pool.
     for option in clause.options {
       if draft.is_free[option.field] and option.field != spared { counts.increment(option.field) }
     }

@@ -51,3 +51,12 @@ test "elimination agrees with trying every record" (seed: u64) {
 
   expect valid.has(cells)
 }
+
+// Each field's turn goes through all the clauses that are left, which makes 20,000 visits in all.
+// A visit takes as long as about 4 steps do elsewhere.
+test "going through the clauses is paid for" {
+  chain = List.filled_by(200, at => clause(List.filled(at, List<Size>()) + [[1, 2], [2]]))
+  var budget = Budget(4 * 20_000)
+  draft = Draft { cells: categories([0; 201]), is_free: [true; 201] }
+  expect eliminate(chain, draft, List.filled(201, 3), edit budget) fails :out_of_work
+}

@@ -180,7 +180,7 @@ fn next_pivot(rows: [Row], draft: Draft, spared: Size?) -> (Size, Size)? {
 fn easiest_field(limits: Limits, spared: Size?, edit budget: Budget) -> Size? {
   var counts = Map<Size, (Int, Int)>()
   for direction, _ in limits {
-    budget.spend(direction.size)
+    budget.spend(4 + direction.size)  // This also pays for `remove_limits_on` to go through them.
     for term in direction {
       if term.field == spared { continue }
       edit count = counts.get_or_insert(term.field, (0, 0))

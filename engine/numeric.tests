@@ -212,3 +212,12 @@ test "substitution alone can outgrow the room" {
     edit budget,
   ) fails :out_of_work
 }
+
+// Each field's turn goes through all the limits that are left, which makes 20,000 visits in all.
+// A visit takes as long as about 6 steps do elsewhere.
+test "going through the limits is paid for" {
+  chain = List.filled_by(200, at => row(List.filled(at, 0) + [1, -1], :below, 0))
+  var budget = Budget { steps_left: 6 * 20_000, bytes_left: 10_000_000 }
+  draft = Draft { cells: numbers([0; 201]), is_free: [true; 201] }
+  expect eliminate(chain, draft, edit budget) fails :out_of_work
+}

@@ -1,6 +1,5 @@
 // Times repairs of records that were valid until a few of their fields were spoiled or removed.
-// It exits with 1 if a repair weighs more than undoing the damage would. It also times how soon the
-// default budget stops a hopeless search.
+// It exits with 1 if a repair weighs more than undoing the damage would.
 import random { Rng }
 import repairs { Field, Rational, Record, Rule, Rules, Sum, Undecided, Value }
 
@@ -122,32 +121,6 @@ fn time(title: Str, world: World, records: Int, errors: Int, gaps: Int, edit rng
   is_sound
 }
 
-// Every inequality has every field, which is the worst case for elimination.
-fn dense(size: Size, largest: Int, edit rng: Rng) -> Rules {
-  fields = List.filled_by(size, at => Field.number("{at}"))
-  Rules(fields, List.filled_by(3 * size, _ => {
-    var sum = Sum.constant(Rational(1))
-    for field in fields {
-      sum = sum.plus(Sum.field(field.name).times(Rational(rng.below(2 * largest) - largest)))
-    }
-
-    sum.at_most(Sum.of([]))
-  }))
-}
-
-// No two pigeons share a hole, and there's one hole too few. Resolution needs exponential time.
-fn pigeons(holes: Size) -> Rules {
-  names = List.filled_by(holes, hole => "{hole}")
-  var rules = List<Rule>()
-  for a in 0..=holes {
-    for b in 0..a {
-      for hole in names { rules.push(Rule.forbid([("{a}", [hole]), ("{b}", [hole])])) }
-    }
-  }
-
-  Rules(List.filled_by(holes + 1, pigeon => Field.category("{pigeon}", names)), rules)
-}
-
 // Each field or the next has to change, which makes the search as deep as the chain is long.
 fn is_long_chain_too_deep() -> Bool {
   fields = List.filled_by(4500, at => Field.number("{at}"))
@@ -155,17 +128,6 @@ fn is_long_chain_too_deep() -> Bool {
   zeros = Map.of(fields, field => (field.name, Value.number(Rational(0))))
   _ = Rules(fields, rules).repair(zeros, work: 10_000_000_000) catch Undecided(reason) {
     return reason == :too_deep
-  }
-
-  false
-}
-
-// Returns false unless the budget stops the search.
-fn time_giving_up(title: Str, rules: Rules) -> Bool {
-  start = Clock.monotonic()
-  rules.check() catch Undecided(_) {
-    Console.print("{title}: undecided after {Clock.monotonic() - start}")
-    return true
   }
 
   false
@@ -182,9 +144,6 @@ fn main() -> u8 {
     time("warehouse, 1 aisle", warehouse(1, 50, edit rng), 20, 5, 5, edit rng),
     time("warehouse, 1 aisle", warehouse(1, 200, edit rng), 10, 5, 5, edit rng),
     time("warehouse, 500 aisles", warehouse(500, 20, edit rng), 3, 200, 200, edit rng),
-    time_giving_up("dense rules", dense(20, 9, edit rng)),
-    time_giving_up("dense rules, large numbers", dense(20, 1 << 60, edit rng)),
-    time_giving_up("pigeons", pigeons(14)),
     is_long_chain_too_deep(),
   ]
 

@@ -1,0 +1,110 @@
+// Gives the default budget problems that are too hard for it, each in a different way, and exits
+// with 1 unless it stops them all. It prints the time that each took, for README.md. To measure one
+// case's memory, give its name as the argument and run it under /usr/bin/time.
+import random { Rng }
+import repairs { Field, Rational, Record, Rule, Rules, Sum, Undecided, Value }
+
+type Case =
+  | dense
+  | large_numbers
+  | pigeons
+  | chain
+  | shares
+  | largest_share
+  | ratios
+  | differences
+  | zeros
+  | category_chain
+
+fn Case.rules(self) -> Rules {
+  var rng = random.new(1)
+  match self {
+    :dense => dense(20, 9, edit rng)
+    :large_numbers => dense(20, 1 << 60, edit rng)
+    :pigeons => pigeons(14)
+    :chain => Rules(numbers(20_000), List.filled_by(19_999, at => x(at).below(x(at + 1))))
+    :shares => under_one_sum(20_000, at => x(at).at_least(constant(0)))
+    :largest_share => under_one_sum(5000, at => x(at).at_most(x(0)))
+    :ratios => linked_pairs(300, edit rng, (other, n) => other.times(Rational(n, 7)))
+    :differences => linked_pairs(300, edit rng, (other, n) => other.plus(constant(n)))
+    :zeros =>
+      Rules(numbers(20_000), List.filled_by(19_999, at => x(at).plus(x(at + 1)).above(constant(0))))
+    :category_chain => category_chain(20_000)
+  }
+}
+
+// Every field is missing, except in the case that makes the cover search go deep.
+fn Case.record(self) -> Record {
+  if self is not :zeros { return Record() }
+  Map.of(numbers(20_000), field => (field.name, Value.number(Rational(0))))
+}
+
+fn numbers(count: Size) -> List<Field> { List.filled_by(count, at => Field.number("{at}")) }
+fn x(at: Int) -> Sum { Sum.field("{at}") }
+fn constant(number: Int) -> Sum { Sum.constant(Rational(number)) }
+
+// Every inequality has every field, which is the worst case for elimination.
+fn dense(size: Size, largest: Int, edit rng: Rng) -> Rules {
+  fields = List.filled_by(size, at => Field.number("{at}"))
+  Rules(fields, List.filled_by(3 * size, _ => {
+    var sum = Sum.constant(Rational(1))
+    for field in fields {
+      sum = sum.plus(Sum.field(field.name).times(Rational(rng.below(2 * largest) - largest)))
+    }
+
+    sum.at_most(Sum.of([]))
+  }))
+}
+
+// No two pigeons share a hole, and there's one hole too few. Resolution needs exponential time.
+fn pigeons(holes: Size) -> Rules {
+  names = List.filled_by(holes, hole => "{hole}")
+  var rules = List<Rule>()
+  for a in 0..=holes {
+    for b in 0..a {
+      for hole in names { rules.push(Rule.forbid([("{a}", [hole]), ("{b}", [hole])])) }
+    }
+  }
+
+  Rules(List.filled_by(holes + 1, pigeon => Field.category("{pigeon}", names)), rules)
+}
+
+// The fields add up to 1, and each has a rule of its own.
+fn under_one_sum(count: Size, rule_for: fn(Int) -> Rule) -> Rules {
+  total = Sum.of(List.filled_by(count, at => "{at}")).equals(constant(1))
+  Rules(numbers(count), List.filled_by(count, at => rule_for(at)) + [total])
+}
+
+// Each field is positive, and is limited by about 20 others.
+fn linked_pairs(count: Size, edit rng: Rng, limit: fn(Sum, Int) -> Sum) -> Rules {
+  var rules = List.filled_by(count, at => x(at).above(constant(0)))
+  for _ in 0..20 * count {
+    rules.push(x(rng.below(count)).at_most(limit(x(rng.below(count)), 7 + rng.below(50))))
+  }
+
+  Rules(numbers(count), rules)
+}
+
+fn category_chain(count: Size) -> Rules {
+  Rules(
+    List.filled_by(count, at => Field.category("{at}", ["a", "b", "c"])),
+    List.filled_by(count - 1, at => Rule.forbid([("{at}", ["a"]), ("{at + 1}", ["a", "b"])])),
+  )
+}
+
+fn Case.is_stopped(self) -> Bool {
+  (rules, record) = (@rules(), @record())
+  start = Clock.monotonic()
+  _ = rules.repair(record) catch Undecided(reason) {
+    Console.print("{@name}: {reason.name} after {Clock.monotonic() - start}")
+    return reason == :out_of_work
+  }
+
+  Console.print("{@name}: decided")
+  false
+}
+
+fn main() -> u8 {
+  chosen = Case.all.filter(case => Env.args().all(name => name.utf8_lossy() == case.name))
+  if chosen.is_empty() or chosen.map(case => case.is_stopped()).has(false) { 1 } else { 0 }
+}
