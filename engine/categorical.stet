@@ -31,7 +31,15 @@ pub fn eliminate(
   spared: Size? = none,
 ) -> Elimination {
   claim if succeeds {
-    every clause in result.broken { clause.follows_from(rules) and not clause.holds(draft.cells) }
+    every clause in result.broken {
+      clause.follows_from(rules)
+        and not clause.holds(draft.cells)
+        and every option in clause.options { not draft.frees(option.field) }
+    }
+  }
+
+  claim if succeeds {
+    every step in result.steps { draft.frees(step.field) }
   }
 
   // The fixed fields meet no option of the clauses that are left, nor of any that those imply.
@@ -70,6 +78,10 @@ pub fn admissible(
 // Returns the categories that the step's field may take, with every other field as it is in
 // `cells`.
 pub fn Step.categories(self, cells: [Cell], category_count: Size) -> BitSet {
+  claim every category: Int {
+    if result.has(category) { category < category_count }
+  }
+
   var allowed = BitSet.new().complement(category_count)
   for clause in @clauses {
     if clause.options.any(option => option.field != @field and option.is_met(cells)) { continue }
@@ -123,6 +135,8 @@ fn Step.implied_clauses(
 
 // Returns the free field that the fewest clauses mention.
 fn rarest_field(pool: [Clause], draft: Draft, spared: Size?, edit budget: Budget) -> Size? {
+  claim if succeeds and result is some(field) { draft.frees(field) }
+
   var counts = Map<Size, Int>()
   for clause in pool {
     budget.spend(2 + clause.options.size)  // This also pays for `eliminate` to go through the pool.

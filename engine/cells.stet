@@ -6,7 +6,24 @@ pub type Cell = number(Rational) | category(Size)
 // A record in which the free fields may be given any value, and the others are fixed.
 pub data Draft { cells: List<Cell>, is_free: List<Bool> }
 
+pub spec fn Draft.frees(self, field: Int) -> Bool { 0 <= field < @is_free.size and @is_free[field] }
+
+// The cells have the draft's values in all of its fixed fields.
+pub spec fn Draft.allows(self, cells: [Cell]) -> Bool {
+  cells.size == @cells.size
+    and every field, cell in cells { @frees(field) or cell == @cells[field] }
+}
+
+// A field with no categories holds a number, and any other holds one of its categories.
+pub spec fn Cell.fits(self, category_count: Int) -> Bool {
+  match self {
+    :number(_) => category_count == 0
+    :category(category) => category < category_count
+  }
+}
+
 pub fn number_at(cells: [Cell], field: Size) -> read Rational {
+  claim cells.get(field) is some(:number(_))
   claim result.numerator.value() == numerator_at(cells, field)
   claim result.denominator.value() == denominator_at(cells, field)
 

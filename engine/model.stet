@@ -27,6 +27,12 @@ pub spec fn Model.holds(self, cells: [Cell]) -> Bool {
   (every row in @rows { row.holds(cells) }) and every clause in @clauses { clause.holds(cells) }
 }
 
+// Each field has a cell of its own kind.
+pub spec fn Model.fits(self, cells: [Cell]) -> Bool {
+  cells.size == @category_counts.size
+    and every field, cell in cells { cell.fits(@category_counts[field]) }
+}
+
 // Every record that satisfies the rules differs from `cells` in one of these fields.
 pub spec fn Model.needs_change(self, cells: [Cell], fields: [Size]) -> Bool {
   opaque
@@ -38,8 +44,16 @@ pub spec fn Model.needs_change(self, cells: [Cell], fields: [Size]) -> Bool {
   }
 }
 
-pub spec fn Model.are_conflicts(self, cells: [Cell], conflicts: [Conflict]) -> Bool {
-  every conflict in conflicts { @needs_change(cells, conflict.fields) }
+pub spec fn Model.are_conflicts(self, draft: Draft, conflicts: [Conflict]) -> Bool {
+  every conflict in conflicts {
+    @needs_change(draft.cells, conflict.fields)
+      and every field in conflict.fields { not draft.frees(field) }
+  }
+}
+
+// The cells differ from the draft only in its free fields, and those keep their kinds.
+pub spec fn Model.is_filling(self, cells: [Cell], draft: Draft) -> Bool {
+  draft.allows(cells) and if @fits(draft.cells) { @fits(cells) }
 }
 
 pub fn Model.accepts(self, cells: [Cell]) -> Bool {
@@ -50,11 +64,12 @@ pub fn Model.accepts(self, cells: [Cell]) -> Bool {
 
 // Gives each free field an admissible value near its present one, or says why that can't be done.
 pub fn Model.complete(self, draft: Draft, edit budget: Budget) -> Completion {
-  claim if succeeds and result is :filled(cells) {
-    @holds(cells) and cells.size == draft.cells.size
-  }
+  claim if succeeds and result is :filled(cells) { @holds(cells) and @is_filling(cells, draft) }
 
-  claim if succeeds and result is :blocked(conflicts) { @are_conflicts(draft.cells, conflicts) }
+  claim if succeeds and result is :blocked(conflicts) { @are_conflicts(draft, conflicts) }
+  claim if succeeds and result is :blocked(_) {
+    every cells: List<Cell> { not (draft.allows(cells) and @holds(cells)) }
+  }
 
   var cells = copy draft.cells, conflicts = List<Conflict>()
   budget.spend(cells.size)
@@ -106,9 +121,8 @@ fn Model.fill_numbers(
   edit cells: List<Cell>,
   edit budget: Budget,
 ) -> List<Conflict> {
-  claim if succeeds {
-    @are_conflicts(draft.cells, result) and cells.size == old cells.size
-  }
+  claim if succeeds { @are_conflicts(draft, result) }
+  claim if succeeds and @is_filling(old cells, draft) { @is_filling(cells, draft) }
 
   rules = block.map(at => @rows[at])
   elimination = numeric.eliminate(rules, draft, edit budget)
@@ -121,6 +135,8 @@ fn Model.fill_numbers(
   }
 
   for step in reverse elimination.steps {
+    invariant if @is_filling(old cells, draft) { @is_filling(cells, draft) }
+
     nearest = step.interval(cells, edit budget).nearest(number_at(cells, step.field))
     cells[step.field] = :number(nearest else panic("elimination leaves each field a number"))
   }
@@ -136,9 +152,8 @@ fn Model.fill_categories(
   edit cells: List<Cell>,
   edit budget: Budget,
 ) -> List<Conflict> {
-  claim if succeeds {
-    @are_conflicts(draft.cells, result) and cells.size == old cells.size
-  }
+  claim if succeeds { @are_conflicts(draft, result) }
+  claim if succeeds and @is_filling(old cells, draft) { @is_filling(cells, draft) }
 
   rules = block.map(at => @clauses[at])
   elimination = categorical.eliminate(rules, draft, @category_counts, edit budget)
@@ -154,6 +169,8 @@ fn Model.fill_categories(
   }
 
   for step in reverse elimination.steps {
+    invariant if @is_filling(old cells, draft) { @is_filling(cells, draft) }
+
     allowed = step.categories(cells, @category_counts[step.field])
     if cells[step.field] is :category(present) and allowed.has(present) { continue }
     cells[step.field] =

@@ -33,9 +33,19 @@ spec fn all_follow(limits: Limits, rules: [Row]) -> Bool {
   every _, limit in limits { limit.row.follows_from(rules) }
 }
 
-// The rules imply each of the rows, and the record breaks each.
-pub spec fn are_evidence(rows: [Row], rules: [Row], cells: [Cell]) -> Bool {
-  every row in rows { row.follows_from(rules) and not row.holds(cells) }
+spec fn are_free(limits: Limits, draft: Draft) -> Bool {
+  every direction, _ in limits {
+    every term in direction { draft.frees(term.field) }
+  }
+}
+
+// The rules imply each of the rows, and the draft's fixed fields break each.
+pub spec fn are_evidence(rows: [Row], rules: [Row], draft: Draft) -> Bool {
+  every row in rows {
+    row.follows_from(rules)
+      and not row.holds(draft.cells)
+      and every term in row.terms { not draft.frees(term.field) }
+  }
 }
 
 // Eliminates the free fields other than `spared`, and stops early once a row is broken.
@@ -45,13 +55,17 @@ pub fn eliminate(
   edit budget: Budget,
   spared: Size? = none,
 ) -> Elimination {
-  claim if succeeds { are_evidence(result.broken, rules, draft.cells) }
+  claim if succeeds { are_evidence(result.broken, rules, draft) }
+  claim if succeeds {
+    every step in result.steps { draft.frees(step.field) }
+  }
 
   room = budget.bytes_left
   var elimination = Elimination {}, limits = Limits()
   rows = substitute_equalities(rules, draft, spared, edit elimination.steps, edit budget)
   for row in take rows {
-    invariant all_follow(limits, rules), are_evidence(elimination.broken, rules, draft.cells)
+    invariant all_follow(limits, rules), are_evidence(elimination.broken, rules, draft)
+    invariant are_free(limits, draft), every step in elimination.steps { draft.frees(step.field) }
 
     if not has_free_field(row, draft) {
       if breaks(row, draft, edit budget) { elimination.broken.push(row) }
@@ -71,7 +85,8 @@ pub fn eliminate(
   var pairings = 0
   while elimination.broken.is_empty()
       and easiest_field(limits, spared, edit budget) is some(field) {
-    invariant all_follow(limits, rules), are_evidence(elimination.broken, rules, draft.cells)
+    invariant all_follow(limits, rules), are_evidence(elimination.broken, rules, draft)
+    invariant are_free(limits, draft), every step in elimination.steps { draft.frees(step.field) }
 
     (uppers, lowers) = remove_limits_on(edit limits, field)
     budget.hold(
@@ -143,6 +158,10 @@ fn substitute_equalities(
     every row in result { row.follows_from(rules) }
   }
 
+  claim if every step in old steps { draft.frees(step.field) } {
+    every step in steps { draft.frees(step.field) }
+  }
+
   var rows = copy rules
   loop {
     invariant every row in rows { row.follows_from(rules) }
@@ -163,6 +182,8 @@ fn substitute_equalities(
 
 // Returns the position of the shortest equality that has a field to eliminate, and that field.
 fn next_pivot(rows: [Row], draft: Draft, spared: Size?) -> (Size, Size)? {
+  claim if result is some((_, field)) { draft.frees(field) }
+
   var pivot: (Size, Size)? = none
   for at, row in rows {
     if row.relation != :equal { continue }
@@ -178,6 +199,12 @@ fn next_pivot(rows: [Row], draft: Draft, spared: Size?) -> (Size, Size)? {
 
 // Returns the field whose elimination adds the fewest limits.
 fn easiest_field(limits: Limits, spared: Size?, edit budget: Budget) -> Size? {
+  claim if succeeds and result is some(field) {
+    any direction, _ in limits {
+      any term in direction { term.field == field }
+    }
+  }
+
   var counts = Map<Size, (Int, Int)>()
   for direction, _ in limits {
     budget.spend(4 + direction.size)  // This also pays for `remove_limits_on` to go through them.
@@ -200,6 +227,8 @@ fn remove_limits_on(edit limits: Limits, field: Size) -> (List<Limit>, List<Limi
     }
   }
 
+  claim every direction, _ in limits { (old limits).has(direction) }
+
   var uppers = List<Limit>(), lowers = List<Limit>()
   for _, limit in limits {
     coefficient = limit.row.coefficient(field) else continue
@@ -220,6 +249,8 @@ fn add_limit(
   claim every rules: List<Row> {
     if all_follow(old limits, rules) and (old row).follows_from(rules) { all_follow(limits, rules) }
   }
+
+  claim if are_free(old limits, draft) { are_free(limits, draft) }
 
   free_terms = row.terms.filter(term => draft.is_free[term.field])
   factor = common_factor(free_terms, Integer.from_int(0))

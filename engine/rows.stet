@@ -183,6 +183,8 @@ pub fn divide_terms(terms: [Term], divisor: Integer) -> List<Term> {
     scaled_sum(result, cells) * divisor.value() == scaled_sum(terms, cells)
   }
 
+  claim result.size == terms.size and every at, term in result { term.field == terms[at].field }
+
   var divided = List<Term>()
   for done, term in terms {
     invariant every cells: List<Cell> {

@@ -28,7 +28,9 @@ pub spec fn cost(cells: [Cell], other: [Cell], weights: [Weight]) -> Int {
 
 // The solution satisfies the rules, and says truly what it changes and what that weighs.
 pub spec fn Solution.repairs(self, model: Model, cells: [Cell], weights: [Weight]) -> Bool {
-  model.holds(@draft.cells) and @describes(cells, weights)
+  model.holds(@draft.cells)
+    and @describes(cells, weights)
+    and if model.fits(cells) { model.fits(@draft.cells) }
 }
 
 pub spec fn Solution.describes(self, cells: [Cell], weights: [Weight]) -> Bool {
@@ -75,6 +77,7 @@ pub fn cheapest_repair(
   var conflicts = List<Fields>(), best: Solution? = none
   var eliminating_steps = 0, covering_steps = 0
   loop {
+    invariant attempt.cells == cells
     invariant every fields in conflicts { model.needs_change(cells, fields) }
     invariant if best is some(solution) { solution.repairs(model, cells, weights) }
 
