@@ -1,5 +1,6 @@
 // Exact fractions of any size.
 import big { Integer }
+import ./ratio { Ratio }
 
 // Always in lowest terms, so that `==` compares values.
 pub type Rational { pub readonly numerator: Integer, pub readonly denominator: Integer }
@@ -78,6 +79,8 @@ pub fn Rational.neg(self) -> Rational { Rational { ..self, numerator: @numerator
 pub fn Rational.sub(self, other: Rational) -> Rational { @add(other.neg()) }
 
 pub fn Rational.mul(self, other: Rational) -> Rational {
+  claim result.as_ratio().equals(@as_ratio().times(other.as_ratio()))
+
   Rational.ratio(@numerator.mul(other.numerator), @denominator.mul(other.denominator))
 }
 
@@ -108,6 +111,10 @@ pub fn Rational.is_whole(self) -> Bool { @denominator.to_int() == 1 }
 // Returns none unless the number is whole and fits in an Int.
 pub fn Rational.to_int(self) -> Int? {
   if @is_whole() { @numerator.to_int() } else { none }
+}
+
+internal spec fn Rational.as_ratio(self) -> Ratio {
+  Ratio { top: @numerator.value(), bottom: @denominator.value() }
 }
 
 pub spec fn Rational.equals_ratio(self, numerator: Int, denominator: Int) -> Bool {

@@ -3,49 +3,201 @@ import big { Integer }
 import bitset { BitSet }
 import ./engine/clauses { Clause, Option }
 import ./engine/model { Model }
-import ./engine/rows { Relation, Row, Term }
+import ./engine/rows { Relation, Row, Term, is_met }
+import ./ratio { Ratio }
 import ./rational { Rational, divide_exactly }
-import ./schema { InvalidInput, Schema }
+import ./schema { InvalidInput, Record, Schema }
+
+part proofs/rule
 
 // One side of a linear rule: multiples of numeric fields, and a constant.
 pub type Sum { terms: List<(Text, Rational)>, offset: Rational }
 
-pub fn Sum.of(fields: [Text]) -> Sum {
-  Sum { terms: fields.map(name => (name, Rational(1))), offset: Rational(0) }
+// What the sum comes to in a record.
+internal spec fn Sum.value(self, record: Record) -> Ratio {
+  claim result.bottom > 0
+
+  total(@terms, record).plus(@offset.as_ratio())
 }
 
-pub fn Sum.field(name: Text) -> Sum { Sum.of([name]) }
+spec fn total(terms: [(Text, Rational)], record: Record) -> Ratio {
+  claim result.bottom > 0
 
-pub fn Sum.constant(number: Rational) -> Sum { Sum { terms: [], offset: number } }
-
-pub fn Sum.plus(take self, other: Sum) -> Sum {
-  @terms.extend(other.terms)
-  @offset = @offset.add(other.offset)
-  self
+  (name, coefficient) = terms.last() else return Ratio { top: 0, bottom: 1 }
+  total(terms[..terms.size - 1], record).plus(coefficient.as_ratio().times(number_in(record, name)))
 }
 
-pub fn Sum.minus(take self, other: Sum) -> Sum { @plus(other.times(Rational(-1))) }
+// A rule is only accepted if its fields are numeric, so the 0 never counts in a complete record.
+spec fn number_in(record: Record, name: Str) -> Ratio {
+  claim result.bottom > 0
 
-pub fn Sum.times(self, factor: Rational) -> Sum {
-  Sum {
-    terms: @terms.map(((name, coefficient)) => (name, coefficient.mul(factor))),
-    offset: @offset.mul(factor),
+  if record.get(name) is some(:number(number)) {
+    number.as_ratio()
+  } else {
+    Ratio { top: 0, bottom: 1 }
   }
 }
 
-pub fn Sum.equals(self, other: Sum) -> Rule { Rule { form: :linear(@minus(other), :equal) } }
-pub fn Sum.at_most(self, other: Sum) -> Rule { Rule { form: :linear(@minus(other), :at_most) } }
-pub fn Sum.below(self, other: Sum) -> Rule { Rule { form: :linear(@minus(other), :below) } }
-pub fn Sum.at_least(self, other: Sum) -> Rule { other.at_most(self) }
-pub fn Sum.above(self, other: Sum) -> Rule { other.below(self) }
+pub fn Sum.of(fields: [Text]) -> Sum {
+  // Each field counts once for each time that it's listed, and nothing else is added.
+  claim result.offset.as_ratio().top == 0 and result.terms.size == fields.size
+  claim every at, term in result.terms { term.0 == fields[at] and term.1.equals_ratio(1, 1) }
+
+  one = Rational(1)
+  Sum { terms: fields.map(name => (name, one)), offset: Rational(0) }
+}
+
+pub fn Sum.field(name: Text) -> Sum {
+  claim every record: Record { result.value(record).equals(number_in(record, name)) }
+
+  Sum.of([name])
+}
+
+pub fn Sum.constant(number: Rational) -> Sum {
+  claim every record: Record { result.value(record).equals(number.as_ratio()) }
+
+  Sum { terms: [], offset: number }
+}
+
+pub fn Sum.plus(take self, other: Sum) -> Sum {
+  claim every record: Record {
+    result.value(record).equals((old self).value(record).plus(other.value(record)))
+  }
+
+  spec before = self
+  @terms.extend(other.terms)
+  @offset = @offset.add(other.offset)
+  prove every record: Record {
+    @value(record).equals(before.value(record).plus(other.value(record)))
+  } by {
+    totals_add_up(before.terms, other.terms, record)
+    ratio.sums_regroup(
+      total(before.terms, record),
+      before.offset.as_ratio(),
+      total(other.terms, record),
+      other.offset.as_ratio(),
+      total(@terms, record),
+      @offset.as_ratio(),
+    )
+  }
+
+  self
+}
+
+pub fn Sum.minus(take self, other: Sum) -> Sum {
+  claim every record: Record {
+    result.value(record).equals((old self).value(record).plus(other.value(record).neg()))
+  }
+
+  opposite = other.times(Rational(-1))
+  prove every record: Record { opposite.value(record).equals(other.value(record).neg()) }
+  spec before = self
+  difference = @plus(opposite)
+  prove every record: Record {
+    difference.value(record).equals(before.value(record).plus(other.value(record).neg()))
+  } by {
+    ratio.addend_swaps(
+      difference.value(record),
+      before.value(record),
+      opposite.value(record),
+      other.value(record).neg(),
+    )
+  }
+
+  difference
+}
+
+pub fn Sum.times(self, factor: Rational) -> Sum {
+  claim every record: Record {
+    result.value(record).equals(@value(record).times(factor.as_ratio()))
+  }
+
+  product = Sum {
+    terms: @terms.map(((name, coefficient)) => (name, coefficient.mul(factor))),
+    offset: @offset.mul(factor),
+  }
+
+  prove every record: Record {
+    product.value(record).equals(@value(record).times(factor.as_ratio()))
+  } by {
+    totals_multiply(@terms, product.terms, factor.as_ratio(), record)
+    ratio.factor_distributes(
+      total(@terms, record),
+      @offset.as_ratio(),
+      factor.as_ratio(),
+      total(product.terms, record),
+      product.offset.as_ratio(),
+    )
+  }
+
+  product
+}
+
+pub fn Sum.equals(self, other: Sum) -> Rule {
+  claim every record: Record {
+    result.holds(record) == @value(record).equals(other.value(record))
+  }
+
+  Rule { form: :linear(@minus(other), :equal) }
+}
+
+pub fn Sum.at_most(self, other: Sum) -> Rule {
+  claim every record: Record {
+    result.holds(record) == not other.value(record).is_below(@value(record))
+  }
+
+  Rule { form: :linear(@minus(other), :at_most) }
+}
+
+pub fn Sum.below(self, other: Sum) -> Rule {
+  claim every record: Record {
+    result.holds(record) == @value(record).is_below(other.value(record))
+  }
+
+  Rule { form: :linear(@minus(other), :below) }
+}
+
+pub fn Sum.at_least(self, other: Sum) -> Rule {
+  claim every record: Record {
+    result.holds(record) == not @value(record).is_below(other.value(record))
+  }
+
+  other.at_most(self)
+}
+
+pub fn Sum.above(self, other: Sum) -> Rule {
+  claim every record: Record {
+    result.holds(record) == other.value(record).is_below(@value(record))
+  }
+
+  other.below(self)
+}
 
 pub type Rule { form: Form }
 
 // A linear rule compares its sum with zero.
 type Form = linear(Sum, Relation) | forbidden(List<(Text, List<Text>)>)
 
+// What it means for a record to satisfy a rule.
+pub spec fn Rule.holds(self, record: Record) -> Bool {
+  match @form {
+    :linear(sum, relation) => is_met(relation, sum.value(record).top)
+    :forbidden(combination) => not has_combination(record, combination)
+  }
+}
+
+spec fn has_combination(record: Record, combination: [(Text, List<Text>)]) -> Bool {
+  every condition in combination {
+    record.get(condition.0) is some(:category(category)) and condition.1.has(category)
+  }
+}
+
 // A record breaks this rule if every one of these fields has one of the categories beside it.
 pub fn Rule.forbid(combination: [(Text, List<Text>)]) -> Rule {
+  claim every record: Record {
+    result.holds(record) == not has_combination(record, combination)
+  }
+
   Rule { form: :forbidden(combination) }
 }
 
