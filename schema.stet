@@ -27,6 +27,20 @@ pub Value is Shown {
 // The values by their fields' names. A field that isn't there is missing.
 pub type Record = Map<Text, Value>
 
+internal spec fn Field.allows(self, value: Value) -> Bool {
+  match value {
+    :number(_) => @kind is :number
+    :category(category) => @kind is :category(listed) and listed.has(category)
+  }
+}
+
+// The record has a value for each field, and it's one that the field allows.
+pub spec fn is_complete(record: Record, fields: [Field]) -> Bool {
+  every field in fields {
+    record.get(field.name) is some(value) and field.allows(value)
+  }
+}
+
 // Each case starts with a field's name.
 pub type InvalidInput =
   | duplicate_field(Text)
@@ -52,56 +66,96 @@ InvalidInput is Shown {
 }
 
 pub type Schema {
-  pub readonly fields: List<Field>,
-  positions: Map<Text, Size>,
-  category_positions: List<Map<Text, Size>>,  // For each field, and empty for a numeric one.
+  pub readonly fields: List<Field> = [],
+  positions: Map<Text, Size> = Map(),
+  categories: List<Set<Text>> = [],  // For each field, and empty for a numeric one.
 }
-  claim every field in @fields { field.weight > 0 }
+  claim every at, field in @fields { field.weight > 0 and @positions.get(field.name) == at }
+  claim every name, at in @positions { at < @fields.size and @fields[at].name == name }
+  claim @categories.size == @fields.size
+    and every at, field in @fields { field.has_categories(@categories[at]) }
+
+spec fn Field.has_categories(self, categories: Set<Text>) -> Bool {
+  match @kind {
+    :number => categories.size == 0
+    :category(listed) => categories.size > 0
+      and every category: Text { categories.has(category) == listed.has(category) }
+  }
+}
+
+// It's 0 for a numeric field.
+pub fn Schema.category_count(self, field: Size) -> Size { @categories[field].size }
+
+// The cell is how the engine writes this value of the field.
+pub spec fn Schema.stands_for(self, field: Int, cell: Cell, value: Value) -> Bool {
+  0 <= field < @fields.size and match cell {
+    :number(number) =>
+      @fields[field].kind is :number and value is :number(given) and given == number
+    :category(at) => value is :category(category) and @categories[field].position(category) == at
+  }
+}
+
+// The cells are how the engine writes the record's values for these fields.
+pub spec fn Schema.encodes(self, cells: [Cell], record: Record) -> Bool {
+  cells.size == @fields.size and every at, field in @fields {
+    record.get(field.name) is some(value) and @stands_for(at, cells[at], value)
+  }
+}
+
+// Each cell stands for some value of its field.
+pub spec fn Schema.fits(self, cells: [Cell]) -> Bool {
+  cells.size == @fields.size and every at, cell in cells { cell.fits(@categories[at].size) }
+}
 
 pub fn Schema.new(fields: [Field]) -> Schema fails InvalidInput {
-  var schema = Schema { fields: [], positions: Map(), category_positions: [] }
-  for field in fields {
-    if schema.positions.has(field.name) { fail :duplicate_field(field.name) }
-    if field.weight <= 0 { fail :weight_not_positive(field.name) }
-    if field.kind == :category([]) { fail :no_categories(field.name) }
+  claim if succeeds { result.fields == fields }
 
-    // A category that's listed twice is still one category.
-    var categories = Map<Text, Size>()
-    if field.kind is :category(listed) {
-      for category in listed {
-        next = categories.size
-        _ = categories.get_or_insert(category, next)
-      }
-    }
+  var schema = Schema {}
+  for done, field in fields {
+    invariant schema.fields == fields[..done]
 
-    kind: Kind = if field.kind is :number { :number } else { :category(categories.keys()) }
-    schema.positions[field.name] = schema.fields.size
-    schema.fields.push(Field { ..field, kind })
-    schema.category_positions.push(categories)
+    schema.add(field)
   }
 
   schema
 }
 
-pub fn Schema.position(self, name: Str) -> Size fails InvalidInput {
-  @positions.get(name) else fail :unknown_field(name)
+pub fn Schema.add(edit self, field: Field) fails InvalidInput {
+  claim if succeeds { @fields == old @fields + [field] }
+
+  if @positions.has(field.name) { fail :duplicate_field(field.name) }
+  if field.weight <= 0 { fail :weight_not_positive(field.name) }
+  if field.kind == :category([]) { fail :no_categories(field.name) }
+
+  // A category that's listed twice is still one category.
+  categories = if field.kind is :category(listed) { Set.of(listed) } else { Set<Text>() }
+  @positions[field.name] = @fields.size
+  @fields.push(field)
+  @categories.push(categories)
 }
 
-// It's 0 for a numeric field.
-pub fn Schema.category_count(self, field: Size) -> Size { @category_positions[field].size }
+pub fn Schema.position(self, name: Str) -> Size fails InvalidInput {
+  claim if succeeds { result < @fields.size and @fields[result].name == name }
+
+  @positions.get(name) else fail :unknown_field(name)
+}
 
 pub fn Schema.category_position(self, field: Size, category: Str) -> Size fails InvalidInput {
   name = @fields[field].name
   if @fields[field].kind is :number { fail :not_categorical(name) }
-  @category_positions[field].get(category) else fail :unknown_category(name, category)
+  @categories[field].position(category) else fail :unknown_category(name, category)
 }
 
 pub fn Schema.category_name(self, field: Size, position: Size) -> Text {
-  :category(categories) = @fields[field].kind else panic("only a categorical field has a category")
-  categories[position]
+  @categories[field].key_at(position)
 }
 
 pub fn Schema.cell(self, field: Size, value: Value) -> Cell fails InvalidInput {
+  require field < @fields.size
+
+  claim succeeds == @fields[field].allows(value)
+  claim if succeeds { @stands_for(field, result, value) }
+
   match value {
     :number(number) if @fields[field].kind is :number => :number(number)
     :number(_) => fail :not_numeric(@fields[field].name)
@@ -110,19 +164,67 @@ pub fn Schema.cell(self, field: Size, value: Value) -> Cell fails InvalidInput {
 }
 
 pub fn Schema.value(self, field: Size, cell: Cell) -> Value {
+  require field < @fields.size
+
+  claim if cell.fits(@category_count(field)) { @stands_for(field, cell, result) }
+
   match cell {
     :number(number) => :number(number)
     :category(position) => :category(@category_name(field, position))
   }
 }
 
+// The cells fit, and stand for whatever values the record has for these fields.
+pub spec fn Schema.reads(self, cells: [Cell], record: Record) -> Bool {
+  @fits(cells) and every at, field in @fields {
+    if record.get(field.name) is some(value) { @stands_for(at, cells[at], value) }
+  }
+}
+
 // Returns the record's values for these fields. A missing one starts as 0, or as its first
 // category.
 pub fn Schema.cells(self, record: Record) -> List<Cell> fails InvalidInput {
-  claim if succeeds { result.size == @fields.size }
+  claim succeeds == every field in @fields {
+    if record.get(field.name) is some(value) { field.allows(value) }
+  }
 
-  List.filled_by(@fields.size, field => {
-    if record.get(@fields[field].name) is some(value) { return @cell(field, value) }
-    if @fields[field].kind is :number { Cell.number(Rational(0)) } else { :category(0) }
-  })
+  claim if succeeds { @reads(result, record) }
+
+  var cells = List<Cell>()
+  for at, field in @fields {
+    invariant cells.size == at
+    invariant every done, cell in cells {
+      cell.fits(@categories[done].size)
+        and if record.get(@fields[done].name) is some(value) {
+          @stands_for(done, cell, value) and @fields[done].allows(value)
+        }
+    }
+
+    cells.push(
+      if record.get(field.name) is some(value) {
+        @cell(at, value)
+      } else if field.kind is :number {
+        :number(Rational(0))
+      } else {
+        :category(0)
+      }
+    )
+  }
+
+  cells
+}
+
+// A value has just one cell, and a cell has just one value, which its field allows.
+pub proof fn cells_match_values(
+  schema: Schema,
+  field: Int,
+  cell: Cell,
+  value: Value,
+  other_cell: Cell,
+  other_value: Value,
+) {
+  require schema.stands_for(field, cell, value), schema.stands_for(field, other_cell, other_value)
+
+  claim (cell == other_cell) == (value == other_value)
+  claim schema.fields[field].allows(value)
 }
