@@ -1,9 +1,10 @@
 // Rules as the user writes them, and their translation to the engine's rows and clauses.
 import big { Integer }
 import bitset { BitSet }
+import ./engine/cells { Cell, scale, scaled }
 import ./engine/clauses { Clause, Option }
 import ./engine/model { Model }
-import ./engine/rows { Relation, Row, Term, is_met }
+import ./engine/rows { Relation, Row, Term, is_met, scaled_sum }
 import ./ratio { Ratio }
 import ./rational { Rational, divide_exactly }
 import ./schema { InvalidInput, Record, Schema }
@@ -187,9 +188,11 @@ pub spec fn Rule.holds(self, record: Record) -> Bool {
 }
 
 spec fn has_combination(record: Record, combination: [(Text, List<Text>)]) -> Bool {
-  every condition in combination {
-    record.get(condition.0) is some(:category(category)) and condition.1.has(category)
-  }
+  every condition in combination { has_one_of(record, condition.0, condition.1) }
+}
+
+spec fn has_one_of(record: Record, name: Str, listed: [Text]) -> Bool {
+  record.get(name) is some(:category(category)) and listed.has(category)
 }
 
 // A record breaks this rule if every one of these fields has one of the categories beside it.
@@ -208,12 +211,33 @@ internal fn Rule.field_names(self) -> List<Text> {
   }
 }
 
+// A record satisfies the rules at the chosen positions.
+pub spec fn all_hold(rules: [Rule], chosen: [Size], record: Record) -> Bool {
+  every at in chosen { at < rules.size and rules[at].holds(record) }
+}
+
+// The model accepts just the records that the chosen rules do.
+pub spec fn translates(model: Model, rules: [Rule], chosen: [Size], schema: Schema) -> Bool {
+  opaque
+
+  every cells: List<Cell>, record: Record {
+    if schema.encodes(cells, record) { model.holds(cells) == all_hold(rules, chosen, record) }
+  }
+}
+
 // Translates the rules at the chosen positions.
 pub fn translate(rules: [Rule], chosen: [Size], schema: Schema) -> Model fails InvalidInput {
+  claim if succeeds { translates(result, rules, chosen, schema) }
+  claim if succeeds {
+    every cells: List<Cell> { result.fits(cells) == schema.fits(cells) }
+  }
+
   category_counts: List<Size> =
     List.filled_by(schema.fields.size, field => schema.category_count(field))
   var model = Model { category_counts, rows: [], clauses: [] }
-  for position in chosen {
+  for done, position in chosen {
+    invariant translates(model, rules, chosen[..done], schema)
+
     match rules[position].form {
       :linear(sum, relation) =>
         model.rows.push(Row { ..to_row(sum, relation, schema), sources: [position] })
@@ -225,45 +249,136 @@ pub fn translate(rules: [Rule], chosen: [Size], schema: Schema) -> Model fails I
   model
 }
 
-// Gathers each field's terms, and multiplies through by a common denominator.
+// Multiplies through by a common denominator, and gathers each field's terms.
 fn to_row(sum: Sum, relation: Relation, schema: Schema) -> Row fails InvalidInput {
-  var coefficients = Map<Size, Rational>()
-  for (name, coefficient) in sum.terms {
-    field = schema.position(name)
-    if schema.fields[field].kind is not :number { fail :not_numeric(name) }
-    edit total = coefficients.get_or_insert(field, Rational(0))
-    total = total.add(coefficient)
+  claim if succeeds {
+    every cells: List<Cell>, record: Record {
+      if schema.encodes(cells, record) {
+        result.holds(cells) == is_met(relation, sum.value(record).top)
+      }
+    }
   }
 
+  common = common_denominator(sum)
+  row = Row {
+    terms: gathered(whole_terms(sum.terms, common, schema)),
+    constant: whole_multiple(sum.offset, common),
+    relation,
+  }
+
+  prove every cells: List<Cell>, record: Record {
+    if schema.encodes(cells, record) { row.holds(cells) == is_met(relation, sum.value(record).top) }
+  } by {
+    multiple_keeps_sign(
+      total(sum.terms, record),
+      sum.offset.as_ratio(),
+      scaled_sum(row.terms, cells),
+      row.constant.value(),
+      common.value(),
+      scale(cells),
+    )
+  }
+
+  row
+}
+
+fn common_denominator(sum: Sum) -> Integer {
+  claim result.value() > 0
+
   var common = copy sum.offset.denominator
-  for _, coefficient in coefficients {
+  for (_, coefficient) in sum.terms {
+    invariant common.value() > 0
+
     common = common.mul(coefficient.mul_integer(common).denominator)
   }
 
-  var terms = coefficients.map((field, coefficient) => Term {
-    field,
-    coefficient: whole_multiple(coefficient, common),
-  })
-
-  terms.retain(term => not term.coefficient.is_zero())
-  terms.sort_by(term => term.field)
-  Row { terms, constant: whole_multiple(sum.offset, common), relation }
+  common
 }
 
-fn whole_multiple(number: Rational, common_denominator: Integer) -> Integer {
-  divide_exactly(number.numerator.mul(common_denominator), number.denominator)
+fn whole_terms(named: [(Text, Rational)], common: Integer, schema: Schema) -> List<Term>
+    fails InvalidInput {
+  claim if succeeds { are_multiples(result, named, common.value(), schema) }
+
+  var terms = List<Term>()
+  for done, (name, coefficient) in named {
+    invariant are_multiples(terms, named[..done], common.value(), schema)
+
+    field = schema.position(name)
+    if schema.fields[field].kind is not :number { fail :not_numeric(name) }
+    term = Term { field, coefficient: whole_multiple(coefficient, common) }
+    proof multiples_extend(terms, term, named[..done + 1], common.value(), schema)
+    terms.push(term)
+  }
+
+  terms
+}
+
+// Returns a term for each field whose coefficients don't cancel, in the order of the fields.
+fn gathered(take terms: List<Term>) -> List<Term> {
+  claim every cells: List<Cell> { scaled_sum(result, cells) == scaled_sum(old terms, cells) }
+
+  terms.sort_by(term => term.field)
+  var totals = List<Term>()
+  for done, term in terms {
+    invariant every cells: List<Cell> {
+      scaled_sum(totals, cells) == scaled_sum(terms[..done], cells)
+    }
+
+    var coefficient = copy term.coefficient
+    if totals.last() is some(last) and last.field == term.field {
+      coefficient = coefficient.add(last.coefficient)
+      _ = totals.pop()
+    }
+
+    if not coefficient.is_zero() { totals.push(Term { field: term.field, coefficient }) }
+  }
+
+  totals
+}
+
+fn whole_multiple(number: Rational, common: Integer) -> Integer {
+  claim result.value() * number.denominator.value() == number.numerator.value() * common.value()
+
+  divide_exactly(number.numerator.mul(common), number.denominator)
 }
 
 fn to_clause(combination: [(Text, List<Text>)], schema: Schema) -> Clause fails InvalidInput {
-  var clause = Clause { options: [] }
-  for (name, listed) in combination {
-    field = schema.position(name)
-    if schema.fields[field].kind is :number { fail :not_categorical(name) }
+  claim if succeeds {
+    every cells: List<Cell>, record: Record {
+      if schema.encodes(cells, record) {
+        result.holds(cells) == not has_combination(record, combination)
+      }
+    }
+  }
 
-    forbidden = BitSet.of(listed.map(category => schema.category_position(field, category)))
-    others = forbidden.complement(schema.category_count(field))
-    if not others.is_empty() { clause.allow(Option { field, categories: others }) }
+  var clause = Clause { options: [] }
+  for done, (name, listed) in combination {
+    invariant every cells: List<Cell>, record: Record {
+      if schema.encodes(cells, record) {
+        clause.holds(cells) == not has_combination(record, combination[..done])
+      }
+    }
+
+    option = other_than(name, listed, schema)
+    if option.categories.first_from(0) is not none { clause.allow(option) }
   }
 
   clause
+}
+
+// Returns the option that the field has a category that isn't listed.
+fn other_than(name: Text, listed: [Text], schema: Schema) -> Option fails InvalidInput {
+  claim if succeeds {
+    every cells: List<Cell>, record: Record {
+      if schema.encodes(cells, record) {
+        result.is_met(cells) == not has_one_of(record, name, listed)
+      }
+    }
+  }
+
+  field = schema.position(name)
+  if schema.fields[field].kind is :number { fail :not_categorical(name) }
+
+  forbidden = BitSet.of(listed.map(category => schema.category_position(field, category)))
+  Option { field, categories: forbidden.complement(schema.category_count(field)) }
 }

@@ -141,6 +141,11 @@ pub fn Schema.position(self, name: Str) -> Size fails InvalidInput {
 }
 
 pub fn Schema.category_position(self, field: Size, category: Str) -> Size fails InvalidInput {
+  require field < @fields.size
+
+  claim succeeds == @fields[field].allows(:category(category))
+  claim if succeeds { @stands_for(field, :category(result), :category(category)) }
+
   name = @fields[field].name
   if @fields[field].kind is :number { fail :not_categorical(name) }
   @categories[field].position(category) else fail :unknown_category(name, category)

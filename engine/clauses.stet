@@ -76,7 +76,7 @@ fn Clause.allow_together(edit self, other: Clause, option: Option) {
 // Adds another way to satisfy the clause.
 pub fn Clause.allow(edit self, option: Option) {
   claim every cells: List<Cell> {
-    if (old self).holds(cells) or option.is_met(cells) { @holds(cells) }
+    @holds(cells) == ((old self).holds(cells) or option.is_met(cells))
   }
 
   if @options.find_where(each => each.field == option.field) is some(at) {

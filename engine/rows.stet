@@ -247,7 +247,7 @@ proof fn fields_scale_alike(left: [Cell], right: [Cell], field: Int) {
   claim scaled(left, field) * scale(right) == scaled(right, field) * scale(left)
 }
 
-proof fn signs_agree(a: Int, b: Int, a_scale: Int, b_scale: Int) {
+pub proof fn signs_agree(a: Int, b: Int, a_scale: Int, b_scale: Int) {
   require a * b_scale == b * a_scale, a_scale > 0, b_scale > 0
 
   claim (a < 0) == (b < 0), (a == 0) == (b == 0)
