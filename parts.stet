@@ -7,40 +7,139 @@ import ./engine/model { Model }
 import ./engine/positions
 import ./engine/search { Contradiction }
 import ./rule { Rule }
-import ./schema { Field, InvalidInput, Record, Schema }
+import ./schema { Field, InvalidInput, Record, Schema, weight_of }
 
-pub data Part { schema: Schema, model: Model }
+pub data Part {
+  schema: Schema,
+  model: Model,
+  rules: List<Size>,  // The positions of the user's rules that the model was made from.
+}
 
 // Which part has a field, and where it is in that part.
 pub data Place { part: Size, position: Size }
 
 // The places are in the order that the user gave the fields.
-pub data Partition { parts: List<Part>, places: Map<Text, Place> }
+pub type Partition {
+  pub readonly parts: List<Part>,
+  pub readonly places: Map<Text, Place>,
+  // What the user gave.
+  pub readonly fields: ProofOnly<List<Field>>,
+  pub readonly rules: ProofOnly<List<Rule>>,
+}
+  // No field is dropped, changed or added.
+  claim are_placed(@fields, @parts.map(part => part.schema.fields), @places)
+  // Nor is any rule.
+  claim every at in 0..@rules.size {
+    any part in @parts {
+      any own in part.rules { own == at }
+    }
+  }
+  claim every part in @parts { part.is_translated(@rules) }
+
+// Each field is among the members of just one part, and `places` says where.
+spec fn are_placed(fields: [Field], members: [List<Field>], places: Map<Text, Place>) -> Bool {
+  (every name, place in places {
+    place.part < members.size
+      and place.position < members[place.part].size
+      and members[place.part][place.position].name == name
+  })
+    and (every field in fields {
+      places.get(field.name) is some(place) and members[place.part][place.position] == field
+    })
+    and (every part, own in members {
+      every position, field in own {
+        fields.has(field)
+          and places.get(field.name) is some(place)
+          and place.part == part
+          and place.position == position
+      }
+    })
+    and every names: List<Text> {
+      members.sum(own => weight_of(names, own)) == weight_of(names, fields)
+    }
+}
+
+spec fn Part.is_translated(self, rules: [Rule]) -> Bool {
+  rule.translates(@model, rules, @rules, @schema)
+    and (every at in @rules { at < rules.size })
+    and every cells: List<Cell> { @model.fits(cells) == @schema.fits(cells) }
+}
 
 pub fn partition(fields: [Field], rules: [Rule]) -> Partition fails InvalidInput {
-  whole = Schema(fields)
+  claim if succeeds { result.fields == fields and result.rules == rules }
 
-  // A set for each field, followed by a set for each rule.
-  var sets: List<List<Size>> = List.filled_by(fields.size, position => [position])
+  whole = Schema(fields)
+  (part_of, count) = part_numbers(whole, rules)
+  (members, places) = place_fields(whole, part_of[..fields.size], count)
+
+  var chosen = List.filled(count, List<Size>())
+  for at in 0..rules.size {
+    invariant chosen.size == count
+    invariant every done in 0..at {
+      any own in chosen[part_of[fields.size + done]] { own == done }
+    }
+
+    invariant every own in chosen {
+      every each in own { each < at }
+    }
+
+    chosen[part_of[fields.size + at]].push(at)
+  }
+
+  var parts = List<Part>()
+  for at, own in chosen {
+    invariant parts.size == at
+    invariant every done, part in parts {
+      part.schema.fields == members[done]
+        and part.rules == chosen[done]
+        and part.is_translated(rules)
+    }
+
+    named = Schema(members[at])
+    model = rule.translate(rules, own, named)
+    parts.push(Part { schema: named, model, rules: own })
+  }
+
+  prove parts.map(part => part.schema.fields) == members
+  Partition { parts, places, fields: proof_only(fields), rules: proof_only(rules) }
+}
+
+// Returns the part for each field and then for each rule, and the number of parts. No claim relies
+// on this: a rule that was put apart from one of its fields would be refused as it's translated.
+fn part_numbers(whole: Schema, rules: [Rule]) -> (List<Size>, Size) fails InvalidInput {
+  var sets: List<List<Size>> = List.filled_by(whole.fields.size, position => [position])
   for each in rules {
     sets.push(each.field_names().map(name => whole.position(name)))
   }
 
-  var parts = List<Part>(), places = List.filled(fields.size, Place { part: 0, position: 0 })
-  for group in positions.linked_groups(sets) {
-    members = group.filter(at => at < fields.size)
-    for position, at in members { places[at] = Place { part: parts.size, position } }
-
-    named = Schema(members.map(at => fields[at]))
-    chosen: List<Size> = group[members.size..].map(at => at - fields.size)
-    model = rule.translate(rules, chosen, named)
-    parts.push(Part { schema: named, model })
+  groups = positions.linked_groups(sets)
+  var part_of: List<Size> = List.filled(sets.size, 0)
+  for part, group in groups {
+    for at in group { part_of[at] = part }
   }
 
-  Partition {
-    parts,
-    places: Map.of_pairs(List.filled_by(fields.size, at => (fields[at].name, places[at]))),
+  (part_of, groups.size)
+}
+
+// Returns each part's fields, and the place of each field.
+fn place_fields(
+  whole: Schema,
+  part_of: [Size],
+  count: Size,
+) -> (List<List<Field>>, Map<Text, Place>) {
+  claim result.0.size == count and are_placed(whole.fields, result.0, result.1)
+
+  var members = List.filled(count, List<Field>()), places = Map<Text, Place>()
+  for at, field in whole.fields {
+    invariant members.size == count, are_placed(whole.fields[..at], members, places)
+
+    part = part_of[at]
+    prove not places.has(field.name)
+    places[field.name] = Place { part, position: members[part].size }
+    members[part].push(field)
   }
+
+  (members, places)
 }
 
 pub fn Partition.schema(self, place: Place) -> read Schema { @parts[place.part].schema }

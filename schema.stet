@@ -41,6 +41,11 @@ pub spec fn is_complete(record: Record, fields: [Field]) -> Bool {
   }
 }
 
+// The total weight of the named fields.
+pub spec fn weight_of(names: [Text], fields: [Field]) -> Int {
+  fields.sum(field => if names.has(field.name) { field.weight } else { 0 })
+}
+
 // Each case starts with a field's name.
 pub type InvalidInput =
   | duplicate_field(Text)
@@ -120,7 +125,7 @@ pub fn Schema.new(fields: [Field]) -> Schema fails InvalidInput {
   schema
 }
 
-pub fn Schema.add(edit self, field: Field) fails InvalidInput {
+fn Schema.add(edit self, field: Field) fails InvalidInput {
   claim if succeeds { @fields == old @fields + [field] }
 
   if @positions.has(field.name) { fail :duplicate_field(field.name) }
