@@ -1,13 +1,17 @@
 // Sorts fields and rules into parts that no rule links. Each part is repaired by itself, so the
 // work adds up over the parts where it would otherwise multiply.
 import ./budget { Budget, Undecided }
-import ./engine/cells { Cell, Draft }
+import ./engine/cells { Cell, Draft, differ_at }
 import ./engine/cover { Weight }
 import ./engine/model { Model }
 import ./engine/positions
 import ./engine/search { Contradiction }
 import ./rule { Rule }
-import ./schema { Field, InvalidInput, Record, Schema, weight_of }
+import ./schema {
+  Field, InvalidInput, Record, Schema, Value, allows_values, is_complete, is_readable, weight_of,
+}
+
+part proofs/parts
 
 pub data Part {
   schema: Schema,
@@ -147,28 +151,109 @@ pub fn Partition.schema(self, place: Place) -> read Schema { @parts[place.part].
 // One part of a record, with what it costs to change each field.
 pub data Reading { cells: List<Cell>, weights: List<Weight> } where cells.size == weights.size
 
+// The record is complete, and satisfies every rule that the user gave.
+pub spec fn Partition.is_valid(self, record: Record) -> Bool {
+  is_complete(record, @fields) and every each in @rules { each.holds(record) }
+}
+
+// The readings have the record's values, and the weights of the fields that it has.
+pub spec fn Partition.reads(self, readings: [Reading], record: Record) -> Bool {
+  readings.size == @parts.size
+    and every at, part in @parts { readings[at].is_of(record, part.schema) }
+}
+
+spec fn Reading.is_of(self, record: Record, schema: Schema) -> Bool {
+  schema.reads(@cells, record) and every position, field in schema.fields {
+    @weights[position] == if record.has(field.name) { field.weight } else { 0 }
+  }
+}
+
 // Returns a reading for each part.
 pub fn Partition.readings(self, record: Record) -> List<Reading> fails InvalidInput {
-  claim if succeeds { result.size == @parts.size }
+  claim succeeds == is_readable(record, @fields)
+  claim if succeeds { @reads(result, record) }
 
   for name, _ in record {
     if not @places.has(name) { fail :unknown_field(name) }
   }
 
-  @parts.map(part => Reading {
-    cells: part.schema.cells(record),
+  var readings = List<Reading>()
+  for at, part in @parts {
+    invariant readings.size == at
+    invariant every done, reading in readings { reading.is_of(record, @parts[done].schema) }
+    invariant every done in 0..at { allows_values(@parts[done].schema.fields, record) }
+
+    readings.push(Reading(record, part.schema))
+  }
+
+  readings
+}
+
+fn Reading.new(record: Record, named: Schema) -> Reading fails InvalidInput {
+  claim succeeds == allows_values(named.fields, record)
+  claim if succeeds { result.is_of(record, named) }
+
+  Reading {
+    cells: named.cells(record),
     // Every repair fills the missing fields, so those cost nothing.
-    weights: part.schema.fields.map(field => if record.has(field.name) {
+    weights: named.fields.map(field => if record.has(field.name) {
       Weight(field.weight)
     } else {
       0
     }),
-  })
+  }
 }
 
 // The drafts, one for each part, satisfy every rule.
 pub spec fn Partition.holds(self, drafts: [Draft]) -> Bool {
   drafts.size == @parts.size and every at, part in @parts { part.model.holds(drafts[at].cells) }
+}
+
+// Each draft has a cell of the right kind for each of its part's fields.
+pub spec fn Partition.fits(self, drafts: [Draft]) -> Bool {
+  drafts.size == @parts.size and every at, part in @parts {
+    part.schema.fits(drafts[at].cells) and drafts[at].is_free.size == drafts[at].cells.size
+  }
+}
+
+// The drafts give the named field this value.
+pub spec fn Partition.gives(self, drafts: [Draft], name: Str, value: Value) -> Bool {
+  @places.get(name) is some(place)
+    and place.part < drafts.size
+    and drafts[place.part].cells.get(place.position) is some(cell)
+    and @parts[place.part].schema.stands_for(place.position, cell, value)
+}
+
+// The drafts leave the named field open.
+pub spec fn Partition.frees(self, drafts: [Draft], name: Str) -> Bool {
+  @places.get(name) is some(place)
+    and place.part < drafts.size
+    and drafts[place.part].frees(place.position)
+}
+
+// The record has the drafts' value for each field, and nothing else.
+pub spec fn Partition.shows(self, drafts: [Draft], record: Record) -> Bool {
+  (every name, _ in @places { record.has(name) })
+    and every name, value in record { @gives(drafts, name, value) }
+}
+
+// Puts the drafts together as one record.
+pub fn Partition.record(self, drafts: [Draft]) -> Record {
+  proved require @fits(drafts)
+
+  claim @shows(drafts, result)
+  claim if @holds(drafts) { @is_valid(result) }
+
+  var record = Record()
+  for name, place in @places {
+    invariant every done, value in record { @gives(drafts, done, value) }
+    invariant every done, _ in @places { _rest.has(done) or record.has(done) }
+
+    record[name] = @schema(place).value(place.position, drafts[place.part].cells[place.position])
+  }
+
+  proof shown_record_is_valid(self, drafts, record)
+  record
 }
 
 // The record that was read satisfies every rule as it is.
@@ -206,6 +291,10 @@ pub fn Partition.repair(self, readings: [Reading], edit budget: Budget) -> (List
   }
 
   claim if succeeds { @costs_at_least(result.1, readings) }
+  claim if succeeds {
+    every at, draft in result.0 { draft_describes(draft, @parts[at].model, readings[at]) }
+  }
+
   claim if @holds_already(readings) {
     succeeds and are_untouched(result.0, readings) and result.1 == 0
   }
@@ -220,6 +309,7 @@ pub fn Partition.repair(self, readings: [Reading], edit budget: Budget) -> (List
     invariant every done, draft in drafts {
       @parts[done].model.holds(draft.cells)
         and is_cheapest(draft, @parts[done].model, readings[done])
+        and draft_describes(draft, @parts[done].model, readings[done])
     }
 
     invariant if @holds_already(readings) {
@@ -233,6 +323,15 @@ pub fn Partition.repair(self, readings: [Reading], edit budget: Budget) -> (List
 
   proof cheapest_parts_are_cheapest(self, readings, drafts)
   (drafts, weight)
+}
+
+// The draft's cells keep their kinds, and its free fields are the missing and the changed ones.
+pub spec fn draft_describes(draft: Draft, model: Model, reading: Reading) -> Bool {
+  (if model.fits(reading.cells) { model.fits(draft.cells) })
+    and draft.is_free.size == reading.cells.size
+    and every field, is_free in draft.is_free {
+      is_free == (reading.weights[field] == 0 or differ_at(reading.cells, draft.cells, field))
+    }
 }
 
 spec fn is_cheapest(draft: Draft, model: Model, reading: Reading) -> Bool {

@@ -40,6 +40,10 @@ pub type Rules { partition: Frozen<Partition> }
 
 // This doesn't look for contradictions, since that can take exponential time. `check` does.
 pub fn Rules.new(fields: [Field], rules: [Rule]) -> Rules fails InvalidInput {
+  claim if succeeds {
+    result.partition.fields == fields and result.partition.rules == rules
+  }
+
   Rules { partition: Frozen.of(parts.partition(fields, rules)) }
 }
 
@@ -96,17 +100,13 @@ pub type Repair {
   drafts: List<Draft>,  // One for each part.
 }
   // It satisfies every rule when it's suggested, and after each choice.
-  claim @partition.holds(@drafts)
+  claim @partition.holds(@drafts) and @partition.fits(@drafts)
 
 // Returns the repaired record, which has every field and satisfies every rule.
 pub fn Repair.record(self) -> Record {
-  var record = Record()
-  for name, place in @partition.places {
-    cell = @drafts[place.part].cells[place.position]
-    record[name] = @partition.schema(place).value(place.position, cell)
-  }
+  claim @partition.is_valid(result) and @partition.shows(@drafts, result)
 
-  record
+  @partition.record(@drafts)
 }
 
 // Returns the blamed and missing fields that haven't been given a value by `choose`.

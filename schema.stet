@@ -41,6 +41,20 @@ pub spec fn is_complete(record: Record, fields: [Field]) -> Bool {
   }
 }
 
+// Each field allows whatever value the record has for it.
+pub spec fn allows_values(fields: [Field], record: Record) -> Bool {
+  every field in fields {
+    if record.get(field.name) is some(value) { field.allows(value) }
+  }
+}
+
+// Each of the record's values belongs to a field that allows it. Fields may be missing.
+pub spec fn is_readable(record: Record, fields: [Field]) -> Bool {
+  every name, value in record {
+    any field in fields { field.name == name and field.allows(value) }
+  }
+}
+
 // The total weight of the named fields.
 pub spec fn weight_of(names: [Text], fields: [Field]) -> Int {
   fields.sum(field => if names.has(field.name) { field.weight } else { 0 })
@@ -194,10 +208,7 @@ pub spec fn Schema.reads(self, cells: [Cell], record: Record) -> Bool {
 // Returns the record's values for these fields. A missing one starts as 0, or as its first
 // category.
 pub fn Schema.cells(self, record: Record) -> List<Cell> fails InvalidInput {
-  claim succeeds == every field in @fields {
-    if record.get(field.name) is some(value) { field.allows(value) }
-  }
-
+  claim succeeds == allows_values(@fields, record)
   claim if succeeds { @reads(result, record) }
 
   var cells = List<Cell>()
@@ -237,4 +248,16 @@ pub proof fn cells_match_values(
 
   claim (cell == other_cell) == (value == other_value)
   claim schema.fields[field].allows(value)
+}
+
+// The cells for a complete record.
+pub spec fn Schema.cells_of(self, record: Record) -> [Cell] {
+  claim result.size == @fields.size
+  claim if is_complete(record, @fields) { @encodes(result, record) }
+
+  range_list(0, @fields.size).map(at => match record.get(@fields[at].name) {
+    some(:number(number)) => Cell.number(number)
+    some(:category(category)) => Cell.category(@categories[at].position(category) else 0)
+    none => Cell.category(0)
+  })
 }
