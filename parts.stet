@@ -156,6 +156,22 @@ pub spec fn Partition.is_valid(self, record: Record) -> Bool {
   is_complete(record, @fields) and every each in @rules { each.holds(record) }
 }
 
+// The other record has each of this one's values, except in the changed fields.
+pub spec fn keeps_all_but(changed: [Text], record: Record, other: Record) -> Bool {
+  every name, value in record { changed.has(name) or other.get(name) == value }
+}
+
+// No set of fields that weighs less than `least` can be changed to make the record valid.
+pub spec fn Partition.needs_weight(self, least: Int, record: Record) -> Bool {
+  opaque
+
+  every changed: List<Text>, other: Record {
+    if @is_valid(other) and keeps_all_but(changed, record, other) {
+      weight_of(changed, @fields) >= least
+    }
+  }
+}
+
 // The readings have the record's values, and the weights of the fields that it has.
 pub spec fn Partition.reads(self, readings: [Reading], record: Record) -> Bool {
   readings.size == @parts.size
@@ -282,8 +298,65 @@ pub spec fn are_untouched(drafts: [Draft], readings: [Reading]) -> Bool {
   drafts.size == readings.size and every at, draft in drafts { draft.cells == readings[at].cells }
 }
 
+// The drafts' free fields are the missing ones and the blamed ones. The others keep their values.
+pub spec fn Partition.blames(self, drafts: [Draft], blamed: [Text], record: Record) -> Bool {
+  (every name, _ in @places {
+    @frees(drafts, name) == (blamed.has(name) or not record.has(name))
+  })
+    and (every name in blamed { record.has(name) })
+    and every name, value in record { blamed.has(name) or @gives(drafts, name, value) }
+}
+
+// A draft for each part, and the fields that they change, with their total weight.
+pub data Suggestion { drafts: List<Draft>, blamed: List<Text>, weight: Int }
+
+// Returns a cheapest repair of the record.
+pub fn Partition.repair(self, record: Record, edit budget: Budget) -> Suggestion {
+  claim if succeeds {
+    @holds(result.drafts) and @fits(result.drafts) and @blames(result.drafts, result.blamed, record)
+  }
+
+  claim if succeeds {
+    result.weight == weight_of(result.blamed, @fields) and @needs_weight(result.weight, record)
+  }
+
+  claim (fails InvalidInput(_)) == not is_readable(record, @fields)
+  claim if is_readable(record, @fields) and @is_valid(record) {
+    succeeds and result.weight == 0 and result.blamed.is_empty()
+  }
+
+  claim if fails Contradiction(_) {
+    every other: Record { not @is_valid(other) }
+  }
+
+  readings = @readings(record)
+  proof valid_record_holds_already(self, record, readings)
+  proof valid_records_have_drafts(self)
+  (drafts, weight) = @repair_parts(readings, edit budget)
+  blamed = @free_fields(drafts).filter(name => record.has(name))
+  proof changed_fields_are_blamed(self, record, readings, drafts, blamed)
+  proof cheapest_drafts_bound_records(self, record, readings, weight)
+  Suggestion { drafts, blamed, weight }
+}
+
+// Returns the fields that the drafts leave open.
+pub fn Partition.free_fields(self, drafts: [Draft]) -> List<Text> {
+  claim every name: Text { result.has(name) == @frees(drafts, name) }
+
+  var names = List<Text>()
+  for name, place in @places {
+    invariant every done: Text {
+      names.has(done) == (@frees(drafts, done) and not _rest.has(done))
+    }
+
+    if drafts[place.part].is_free[place.position] { names.push(name) }
+  }
+
+  names
+}
+
 // Returns the cheapest repair of each part, and their total weight.
-pub fn Partition.repair(self, readings: [Reading], edit budget: Budget) -> (List<Draft>, Int) {
+fn Partition.repair_parts(self, readings: [Reading], edit budget: Budget) -> (List<Draft>, Int) {
   require readings.size == @parts.size
 
   claim if succeeds {

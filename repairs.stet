@@ -13,10 +13,10 @@ import ./budget { Budget }
 import ./engine/cells { Draft }
 import ./engine/search
 import ./interval
-import ./parts { Partition, Place }
+import ./parts { Partition, Place, Suggestion }
 import ./rational
 import ./rule
-import ./schema
+import ./schema { is_readable, weight_of }
 
 pub type Rational = rational.Rational
 pub type Field = schema.Field
@@ -50,44 +50,60 @@ pub fn Rules.new(fields: [Field], rules: [Rule]) -> Rules fails InvalidInput {
 // Succeeds if some record can satisfy all the rules.
 pub fn Rules.check(self, work: Size = default_work) fails Contradiction | Undecided {
   claim if succeeds {
-    any drafts: List<Draft> { @partition.holds(drafts) }
+    any record: Record { @partition.is_valid(record) }
   }
 
   claim if fails Contradiction(_) {
-    every drafts: List<Draft> { not @partition.holds(drafts) }
+    every record: Record { not @partition.is_valid(record) }
   }
 
-  _ = @repair(Record(), work) catch InvalidInput(_) { panic("an empty record fits any fields") }
+  repair = @repair(Record(), work) catch InvalidInput(_) {
+    panic("an empty record fits any fields")
+  }
+
+  _ = repair.record()  // This is the record that the first claim says exists.
 }
 
 // Finds the fields of least total weight whose change makes the record satisfy every rule, and
 // values for them and for the missing fields.
 pub fn Rules.repair(self, record: Record, work: Size = default_work) -> Repair
     fails InvalidInput | Contradiction | Undecided {
-  // No repair weighs less. That this one satisfies the rules is a claim of every Repair.
-  claim if succeeds and @partition.readings(record) returns readings {
-    result.weight == parts.total_cost(readings, result.drafts)
-      and @partition.costs_at_least(result.weight, readings)
+  // The claims of Repair and of `record` then say that it's a cheapest repair of this record.
+  claim if succeeds {
+    identical(result.partition, @partition) and identical(result.recorded, record)
   }
 
-  claim if succeeds { identical(result.partition, @partition) }
+  claim if succeeds {
+    every name: Text {
+      result.is_open(name) == (result.blamed.has(name) or result.missing.has(name))
+    }
+  }
 
   // A valid record comes back untouched, whatever the budget.
-  claim if @partition.readings(record) returns readings and @partition.holds_already(readings) {
-    succeeds and parts.are_untouched(result.drafts, readings) and result.weight == 0
+  claim if is_readable(record, @partition.fields) and @partition.is_valid(record) {
+    succeeds
+      and result.record() == record
+      and result.weight == 0
+      and result.blamed.is_empty()
+      and result.missing.is_empty()
   }
 
-  // Rules that some record satisfies are never called contradictory.
+  // A record is refused only for a value that no field allows, and rules are called contradictory
+  // only if no record satisfies them.
+  claim (fails InvalidInput(_)) == not is_readable(record, @partition.fields)
   claim if fails Contradiction(_) {
-    every drafts: List<Draft> { not @partition.holds(drafts) }
+    every other: Record { not @partition.is_valid(other) }
   }
 
   var allowance = Budget(work)
-  (drafts, weight) = @partition.repair(@partition.readings(record), edit allowance)
-  open = free_fields(@partition, drafts)
-  blamed = open.filter(name => record.has(name))
-  missing = open.filter(name => not record.has(name))
-  Repair { blamed, missing, weight, partition: @partition, drafts }
+  Suggestion { drafts, blamed, weight } = @partition.repair(record, edit allowance)
+  missing = @partition.free_fields(drafts).filter(name => not record.has(name))
+  prove if @partition.is_valid(record) {
+    every name, _ in @partition.places { record.has(name) }
+  }
+
+  prove if @partition.is_valid(record) { missing.is_empty() }
+  Repair { blamed, missing, weight, partition: @partition, drafts, recorded: proof_only(record) }
 }
 
 // A complete repair, in which the user may choose other values for the blamed and missing fields.
@@ -97,20 +113,50 @@ pub type Repair {
   pub readonly missing: List<Text>,
   pub readonly weight: Int,  // The total for the blamed fields.
   partition: Frozen<Partition>,
-  drafts: List<Draft>,  // One for each part.
+  drafts: List<Draft>,          // One for each part.
+  recorded: ProofOnly<Record>,  // The record that was given.
 }
-  // It satisfies every rule when it's suggested, and after each choice.
+  // These hold when it's suggested, and after each choice. It satisfies every rule,
   claim @partition.holds(@drafts) and @partition.fits(@drafts)
+  // no set of fields that weighs less than the blamed ones could have repaired the record,
+  claim @weight == weight_of(@blamed, @partition.fields)
+    and @partition.needs_weight(@weight, @recorded)
+  // the other recorded values are kept and can't be chosen,
+  claim every name, value in @recorded {
+    @blamed.has(name)
+      or (@partition.gives(@drafts, name, value) and not @partition.frees(@drafts, name))
+  }
+
+  // and the missing fields are just those that the record lacked.
+  claim every name in @blamed { @partition.places.has(name) and @recorded.has(name) }
+  claim every name: Text {
+    @missing.has(name) == (@partition.places.has(name) and not @recorded.has(name))
+  }
+
+spec fn Repair.is_open(self, name: Str) -> Bool { @partition.frees(@drafts, name) }
 
 // Returns the repaired record, which has every field and satisfies every rule.
 pub fn Repair.record(self) -> Record {
   claim @partition.is_valid(result) and @partition.shows(@drafts, result)
+  claim every name, value in @recorded { @blamed.has(name) == (result.get(name) != value) }
+  claim if @blamed.is_empty() and @missing.is_empty() { result == @recorded }
 
-  @partition.record(@drafts)
+  repaired = @partition.record(@drafts)
+  prove every name, value in @recorded { @blamed.has(name) or repaired.get(name) == value }
+  prove every name: Text {
+    if @blamed.is_empty() and @missing.is_empty() { repaired.get(name) == @recorded.get(name) }
+  }
+
+  proof parts.blamed_fields_differ(@partition, @recorded, @blamed, repaired)
+  repaired
 }
 
 // Returns the blamed and missing fields that haven't been given a value by `choose`.
-pub fn Repair.open_fields(self) -> List<Text> { free_fields(@partition, @drafts) }
+pub fn Repair.open_fields(self) -> List<Text> {
+  claim every name: Text { result.has(name) == @is_open(name) }
+
+  @partition.free_fields(@drafts)
+}
 
 // Returns every value of an open field that lets the other open fields be filled. A choice can
 // narrow what's admissible for the others, so ask again after each one.
@@ -152,15 +198,6 @@ pub fn Repair.choose(edit self, name: Str, value: Value, work: Size = default_wo
 fn Repair.open_place(self, name: Str) -> Place fails InvalidChoice {
   place = @partition.places.get(name) else fail :not_open(name)
   if @drafts[place.part].is_free[place.position] { place } else { fail :not_open(name) }
-}
-
-fn free_fields(partition: Partition, drafts: [Draft]) -> List<Text> {
-  var names = List<Text>()
-  for name, place in partition.places {
-    if drafts[place.part].is_free[place.position] { names.push(name) }
-  }
-
-  names
 }
 
 // It's never empty.

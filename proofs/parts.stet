@@ -18,3 +18,188 @@ proof fn shown_record_is_valid(whole: Partition, drafts: [Draft], record: Record
     if whole.holds(drafts) { rule.all_hold(whole.rules, part.rules, record) }
   }
 }
+
+// A valid record satisfies each part's model, however it's encoded.
+proof fn valid_record_holds(whole: Partition, record: Record) {
+  require whole.is_valid(record)
+
+  claim every part in whole.parts { is_complete(record, part.schema.fields) }
+  claim every part in whole.parts {
+    every cells: List<Cell> {
+      if part.schema.encodes(cells, record) { part.model.holds(cells) }
+    }
+  }
+
+  prove every part in whole.parts { rule.all_hold(whole.rules, part.rules, record) }
+}
+
+proof fn valid_record_holds_already(whole: Partition, record: Record, readings: [Reading]) {
+  require whole.reads(readings, record)
+
+  claim if whole.is_valid(record) { whole.holds_already(readings) }
+
+  if whole.is_valid(record) {
+    valid_record_holds(whole, record)
+    prove every at, part in whole.parts { part.schema.encodes(readings[at].cells, record) }
+  }
+}
+
+spec fn drafts_of(whole: Partition, record: Record) -> [Draft] {
+  claim result.size == whole.parts.size
+  claim every at, draft in result { draft.cells == whole.parts[at].schema.cells_of(record) }
+
+  whole.parts.map(part => Draft { cells: part.schema.cells_of(record), is_free: [] })
+}
+
+proof fn drafts_of_valid_record_hold(whole: Partition, record: Record) {
+  require whole.is_valid(record)
+
+  claim whole.holds(drafts_of(whole, record))
+  claim every at, part in whole.parts {
+    part.schema.encodes(drafts_of(whole, record)[at].cells, record)
+  }
+
+  valid_record_holds(whole, record)
+}
+
+proof fn valid_records_have_drafts(whole: Partition) {
+  claim every record: Record {
+    if whole.is_valid(record) {
+      any drafts: List<Draft> { whole.holds(drafts) }
+    }
+  } by {
+    drafts_of_valid_record_hold(whole, record)
+  }
+}
+
+// Cells cost what the named fields weigh, if those are the recorded fields in which they differ.
+proof fn cost_is_weight(
+  reading: Reading,
+  cells: [Cell],
+  record: Record,
+  named: Schema,
+  names: [Text],
+) {
+  require reading.is_of(record, named)
+  require every at, field in named.fields {
+    if record.has(field.name) and differ_at(reading.cells, cells, at) { names.has(field.name) }
+  }
+
+  claim search.cost(reading.cells, cells, reading.weights) <= weight_of(names, named.fields)
+  claim if every at, field in named.fields {
+    if names.has(field.name) {
+      record.has(field.name) and differ_at(reading.cells, cells, at)
+    }
+  } {
+    search.cost(reading.cells, cells, reading.weights) == weight_of(names, named.fields)
+  }
+}
+
+proof fn weights_add_up(whole: Partition) {
+  claim every names: List<Text> {
+    range_list(0, whole.parts.size).sum(at => weight_of(names, whole.parts[at].schema.fields))
+      == weight_of(names, whole.fields)
+  } by {
+    spec members = whole.parts.map(part => part.schema.fields)
+    prove members.sum(own => weight_of(names, own)) == weight_of(names, whole.fields)
+    prove members.sum(own => weight_of(names, own))
+      == range_list(0, members.size).sum(at => weight_of(names, members[at]))
+    prove every at in 0..members.size {
+      weight_of(names, members[at]) == weight_of(names, whole.parts[at].schema.fields)
+    }
+  }
+}
+
+proof fn changed_fields_are_blamed(
+  whole: Partition,
+  record: Record,
+  readings: [Reading],
+  drafts: [Draft],
+  blamed: List<Text>,
+) {
+  require is_readable(record, whole.fields),
+    whole.reads(readings, record),
+    drafts.size == whole.parts.size
+  require every at, draft in drafts { draft_describes(draft, whole.parts[at].model, readings[at]) }
+  require every name: Text {
+    blamed.has(name) == (whole.frees(drafts, name) and record.has(name))
+  }
+
+  claim whole.fits(drafts), whole.blames(drafts, blamed, record)
+  claim total_cost(readings, drafts) == weight_of(blamed, whole.fields)
+  claim if are_untouched(drafts, readings) { blamed.size == 0 }
+
+  prove whole.fits(drafts)
+  prove every at, part in whole.parts {
+    every position, field in part.schema.fields {
+      blamed.has(field.name)
+        == (record.has(field.name) and differ_at(readings[at].cells, drafts[at].cells, position))
+    }
+  }
+
+  prove every at, part in whole.parts {
+    search.cost(readings[at].cells, drafts[at].cells, readings[at].weights)
+      == weight_of(blamed, part.schema.fields)
+  } by {
+    cost_is_weight(readings[at], drafts[at].cells, record, part.schema, blamed)
+  }
+
+  weights_add_up(whole)
+}
+
+proof fn cheapest_drafts_bound_records(
+  whole: Partition,
+  record: Record,
+  readings: [Reading],
+  least: Int,
+) {
+  require whole.reads(readings, record), whole.costs_at_least(least, readings)
+
+  claim whole.needs_weight(least, record)
+
+  prove every changed: List<Text>, other: Record {
+    if whole.is_valid(other) and keeps_all_but(changed, record, other) {
+      weight_of(changed, whole.fields) >= least
+    }
+  } by {
+    drafts_of_valid_record_hold(whole, other)
+    spec rivals = drafts_of(whole, other)
+    prove total_cost(readings, rivals) >= least
+    prove every at, part in whole.parts {
+      search.cost(readings[at].cells, rivals[at].cells, readings[at].weights)
+        <= weight_of(changed, part.schema.fields)
+    } by {
+      cost_is_weight(readings[at], rivals[at].cells, record, part.schema, changed)
+    }
+
+    weights_add_up(whole)
+  }
+}
+
+// If a blamed field had its recorded value, the other blamed fields would be a lighter repair.
+pub proof fn blamed_fields_differ(
+  whole: Partition,
+  record: Record,
+  blamed: List<Text>,
+  repaired: Record,
+) {
+  require whole.is_valid(repaired), keeps_all_but(blamed, record, repaired)
+  require whole.needs_weight(weight_of(blamed, whole.fields), record)
+  require every name in blamed { whole.places.has(name) }
+
+  claim every name in blamed { repaired.get(name) != record.get(name) } by {
+    spec others = blamed.filter(other => other != name)
+    dropping_lightens(whole.fields, blamed, others, name)
+    prove not keeps_all_but(others, record, repaired)
+  }
+}
+
+proof fn dropping_lightens(fields: [Field], names: [Text], others: [Text], dropped: Text) {
+  require every field in fields {
+    field.weight > 0 and others.has(field.name) == (names.has(field.name) and field.name != dropped)
+  }
+
+  require names.has(dropped), any field in fields { field.name == dropped }
+
+  claim weight_of(others, fields) < weight_of(names, fields)
+}
