@@ -253,6 +253,13 @@ pub spec fn Partition.shows(self, drafts: [Draft], record: Record) -> Bool {
     and every name, value in record { @gives(drafts, name, value) }
 }
 
+// The record is valid, and has the drafts' value for each field that they don't leave open.
+pub spec fn Partition.completes(self, drafts: [Draft], record: Record) -> Bool {
+  @is_valid(record) and every name, _ in @places {
+    @frees(drafts, name) or (record.get(name) is some(value) and @gives(drafts, name, value))
+  }
+}
+
 // Puts the drafts together as one record.
 pub fn Partition.record(self, drafts: [Draft]) -> Record {
   proved require @fits(drafts)
@@ -337,6 +344,64 @@ pub fn Partition.repair(self, record: Record, edit budget: Budget) -> Suggestion
   proof changed_fields_are_blamed(self, record, readings, drafts, blamed)
   proof cheapest_drafts_bound_records(self, record, readings, weight)
   Suggestion { drafts, blamed, weight }
+}
+
+// Returns a new draft for an open field's part, in which the field is settled with this value.
+// Returns none if the other open fields can't then be filled.
+pub fn Partition.chosen(
+  self,
+  drafts: [Draft],
+  name: Str,
+  value: Value,
+  edit budget: Budget,
+) -> Draft? {
+  proved require @fits(drafts) and @frees(drafts, name)
+
+  claim if succeeds and result is some(draft) {
+    @settles(drafts.with_item_at(@places[name].part, draft), drafts, name, value)
+  }
+
+  claim if succeeds and result is none {
+    every other: Record { not (other.get(name) == value and @completes(drafts, other)) }
+  }
+
+  place = @places[name]
+  part = @parts[place.part]
+  var draft = copy drafts[place.part]
+  draft.cells[place.position] = part.schema.cell(place.position, value) catch _ { return none }
+  draft.is_free[place.position] = false
+
+  :filled(cells) = part.model.complete(draft, edit budget) else {
+    prove every other: Record { not (other.get(name) == value and @completes(drafts, other)) } by {
+      if other.get(name) == value and @completes(drafts, other) {
+        completion_is_allowed(self, drafts, place.part, other)
+        prove draft.allows(part.schema.cells_of(other))
+      }
+    }
+
+    return none
+  }
+
+  Draft { cells, is_free: draft.is_free }
+}
+
+// After the choice, the field has the value and isn't open, and the settled fields are as before.
+pub spec fn Partition.settles(
+  self,
+  after: [Draft],
+  before: [Draft],
+  name: Str,
+  value: Value,
+) -> Bool {
+  @fits(after)
+    and (if @holds(before) { @holds(after) })
+    and @gives(after, name, value)
+    and (every other: Text {
+      @frees(after, other) == (@frees(before, other) and other != name)
+    })
+    and every other: Text, kept: Value {
+      @frees(before, other) or @gives(after, other, kept) == @gives(before, other, kept)
+    }
 }
 
 // Returns the fields that the drafts leave open.

@@ -135,6 +135,13 @@ pub type Repair {
 
 spec fn Repair.is_open(self, name: Str) -> Bool { @partition.frees(@drafts, name) }
 
+// Some valid record has this value in the named field, and this repair's in each settled field.
+spec fn Repair.can_take(self, name: Str, value: Value) -> Bool {
+  any other: Record {
+    other.get(name) == value and @partition.completes(@drafts, other)
+  }
+}
+
 // Returns the repaired record, which has every field and satisfies every rule.
 pub fn Repair.record(self) -> Record {
   claim @partition.is_valid(result) and @partition.shows(@drafts, result)
@@ -181,21 +188,41 @@ pub fn Repair.choose(edit self, name: Str, value: Value, work: Size = default_wo
     fails InvalidChoice | Undecided {
   claim if fails { identical(self, old self) }
 
-  var allowance = Budget(work)
-  place = @open_place(name)
-  cell = @partition.schema(place).cell(place.position, value) catch _ {
-    fail InvalidChoice.not_admissible(name)
+  // The field gets the value, and only the other open fields may change with it.
+  claim if succeeds { @record().get(name) == value }
+  claim if succeeds {
+    every other: Text {
+      (old self).is_open(other) or @record().get(other) == (old self).record().get(other)
+    }
   }
 
-  var draft = copy @drafts[place.part]
-  draft.cells[place.position] = cell
-  draft.is_free[place.position] = false
-  completion = @partition.parts[place.part].model.complete(draft, edit allowance)
-  :filled(cells) = completion else fail InvalidChoice.not_admissible(name)
-  @drafts[place.part] = Draft { cells, is_free: draft.is_free }
+  claim if succeeds {
+    every other: Text {
+      @is_open(other) == ((old self).is_open(other) and other != name)
+    }
+  }
+
+  // So by Repair's claims, it's still a cheapest repair of the same record.
+  claim identical(self, Repair { ..old self, drafts: @drafts })
+
+  // A choice is only refused if it has to be.
+  claim (fails InvalidChoice.not_open(_)) == not (old self).is_open(name)
+  claim if fails InvalidChoice.not_admissible(_) { not (old self).can_take(name, value) }
+
+  var allowance = Budget(work)
+  place = @open_place(name)
+  draft = @partition.chosen(@drafts, name, value, edit allowance)
+    else fail InvalidChoice.not_admissible(name)
+  @drafts[place.part] = draft
 }
 
 fn Repair.open_place(self, name: Str) -> Place fails InvalidChoice {
+  claim if @is_open(name) {
+    succeeds and @partition.places.get(name) == result
+  } else {
+    fails :not_open(_)
+  }
+
   place = @partition.places.get(name) else fail :not_open(name)
   if @drafts[place.part].is_free[place.position] { place } else { fail :not_open(name) }
 }

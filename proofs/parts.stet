@@ -203,3 +203,15 @@ proof fn dropping_lightens(fields: [Field], names: [Text], others: [Text], dropp
 
   claim weight_of(others, fields) < weight_of(names, fields)
 }
+
+// A record that completes the drafts is one way to fill each part's draft.
+proof fn completion_is_allowed(whole: Partition, drafts: [Draft], at: Int, record: Record) {
+  require whole.fits(drafts), whole.completes(drafts, record), 0 <= at < drafts.size
+
+  spec part = whole.parts[at]
+  claim part.schema.encodes(part.schema.cells_of(record), record)
+  claim part.model.holds(part.schema.cells_of(record))
+  claim drafts[at].allows(part.schema.cells_of(record))
+
+  drafts_of_valid_record_hold(whole, record)
+}
