@@ -97,6 +97,15 @@ pub fn Rational.div_integer(self, divisor: Integer) -> Rational {
 
 // Returns -1, 0 or 1, as this number is less than, equal to or greater than `other`.
 pub fn Rational.compare(self, other: Rational) -> Int {
+  claim result
+    == if @as_ratio().is_below(other.as_ratio()) {
+      -1
+    } else if @as_ratio().equals(other.as_ratio()) {
+      0
+    } else {
+      1
+    }
+
   if @denominator == other.denominator { return @numerator.compare(other.numerator) }
   @numerator.mul(other.denominator).compare(other.numerator.mul(@denominator))
 }

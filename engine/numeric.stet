@@ -39,6 +39,17 @@ spec fn are_free(limits: Limits, draft: Draft) -> Bool {
   }
 }
 
+// Pruning by history is right because every sum of limits follows from those that can't be split
+// into shorter sums, and each of those adds up at most `pairings + 1` first limits. For each
+// such sum there has to be a limit that's as tight, and whose history is within the sum's. So a
+// limit may only be dropped for a parallel one that stands in for it in both ways.
+spec fn Limit.stands_in_for(self, other: Limit) -> Bool {
+  (every first in @history { other.history.has(first) })
+    and (other.offset.as_ratio().is_below(@offset.as_ratio())
+      or (@offset.as_ratio().equals(other.offset.as_ratio())
+        and (@row.relation == :below or other.row.relation != :below)))
+}
+
 // The rules imply each of the rows, and the draft's fixed fields break each.
 pub spec fn are_evidence(rows: [Row], rules: [Row], draft: Draft) -> Bool {
   every row in rows {
@@ -256,11 +267,34 @@ fn add_limit(
   factor = common_factor(free_terms, Integer.from_int(0))
   direction = divide_terms(free_terms, factor)
   fixed = partial_total(row, draft.cells, field => not draft.is_free[field], edit budget)
-  var limit = Limit { row, offset: fixed.div_integer(factor), history }
+  keep_limit(
+    edit limits,
+    direction,
+    Limit { row, offset: fixed.div_integer(factor), history },
+    draft,
+    edit budget,
+  )
+}
+
+// Stores the limit, or merges it with a parallel one.
+fn keep_limit(
+  edit limits: Limits,
+  take direction: List<Term>,
+  take limit: Limit,
+  draft: Draft,
+  edit budget: Budget,
+) {
+  claim if succeeds {
+    limits.get(old direction) is some(kept) and kept.stands_in_for(old limit)
+  }
+
+  claim if succeeds {
+    every each, before in old limits {
+      limits.get(each) is some(kept) and kept.stands_in_for(before)
+    }
+  }
 
   if limits.get(direction) is some(rival) {
-    // The one that stays stands in for both, so Chernikov's rule mustn't drop any sum of it that it
-    // would have kept of either.
     shared = positions.intersection(limit.history, rival.history)
     if not limit.is_tighter_than(rival) { limit = copy rival }
     limit.history = shared
@@ -276,7 +310,7 @@ fn add_limit(
 fn Limit.is_tighter_than(self, other: Limit) -> Bool {
   order = @offset.compare(other.offset)
   if order != 0 { return order > 0 }
-  if @row.relation != other.row.relation { return @row.relation == :below }
+  if (@row.relation == :below) != (other.row.relation == :below) { return @row.relation == :below }
   @row.terms.size < other.row.terms.size
 }
 

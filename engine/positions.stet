@@ -10,6 +10,8 @@ pub fn union(left: [Size], right: [Size]) -> List<Size> {
 }
 
 pub fn intersection(left: [Size], right: [Size]) -> List<Size> {
+  claim every position in result { left.has(position) and right.has(position) }
+
   left.filter(position => contains(right, position))
 }
 
