@@ -195,3 +195,46 @@ test "a record of both kinds gets a cheapest repair, which stays one after each 
   again = rules.repair(settled, work: 0)
   expect again.record() == settled and again.open_fields().is_empty() and again.weight == 0
 }
+
+// Returns none if the budget runs out. Otherwise it repairs the record and chooses a value for
+// each open field, and describes every answer on the way.
+fn answers_within(rules: Rules, record: Record, work: Size) -> Text? {
+  {
+    var repair = rules.repair(record, work) catch Contradiction(contradiction) {
+      return "{contradiction}"
+    }
+
+    var answers = "{repair.blamed} {repair.record()}"
+    for name in repair.open_fields() {
+      admissible = repair.admissible(name, work)
+      choice = values_to_try(admissible).first_where(value => admissible.has(value))
+        else repair.record()[name]
+      repair.choose(name, choice, work)
+      answers += " {admissible} {repair.record()}"
+    }
+
+    return answers
+  } catch :out_of_work {
+    none
+  }
+}
+
+test "a budget of any size gives the same answers, or none" (seed: u64) {
+  var rng = random.new(seed)
+  problem = random_problem(edit rng)
+  rules =
+    Rules(problem.fields, problem.constraints.map(constraint => written(constraint, edit rng)))
+  record = random_record(problem.fields, edit rng)
+  expected =
+    answers_within(rules, record, repairs.default_work) else panic("the problems are small")
+
+  var work: Size = 0
+  loop {
+    if answers_within(rules, record, work) is some(answers) {
+      expect answers == expected
+      return
+    }
+
+    work += 1 + rng.below(50 + work / 4)
+  }
+}
