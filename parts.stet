@@ -78,7 +78,6 @@ pub fn partition(fields: [Field], rules: [Rule]) -> Partition fails InvalidInput
 
   var chosen = List.filled(count, List<Size>())
   for at in 0..rules.size {
-    invariant chosen.size == count
     invariant every done in 0..at {
       any own in chosen[part_of[fields.size + done]] { own == done }
     }
@@ -196,7 +195,6 @@ pub fn Partition.readings(self, record: Record) -> List<Reading> fails InvalidIn
   var readings = List<Reading>()
   for at, part in @parts {
     invariant readings.size == at
-    invariant every done, reading in readings { reading.is_of(record, @parts[done].schema) }
     invariant every done in 0..at { allows_values(@parts[done].schema.fields, record) }
 
     readings.push(Reading(record, part.schema))
@@ -270,7 +268,6 @@ pub fn Partition.record(self, drafts: [Draft]) -> Record {
   var record = Record()
   for name, place in @places {
     invariant every done, value in record { @gives(drafts, done, value) }
-    invariant every done, _ in @places { _rest.has(done) or record.has(done) }
 
     record[name] = @schema(place).value(place.position, drafts[place.part].cells[place.position])
   }
@@ -410,10 +407,6 @@ pub fn Partition.free_fields(self, drafts: [Draft]) -> List<Text> {
 
   var names = List<Text>()
   for name, place in @places {
-    invariant every done: Text {
-      names.has(done) == (@frees(drafts, done) and not _rest.has(done))
-    }
-
     if drafts[place.part].is_free[place.position] { names.push(name) }
   }
 

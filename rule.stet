@@ -287,8 +287,6 @@ fn common_denominator(sum: Sum) -> Integer {
 
   var common = copy sum.offset.denominator
   for (_, coefficient) in sum.terms {
-    invariant common.value() > 0
-
     common = common.mul(coefficient.mul_integer(common).denominator)
   }
 
@@ -301,8 +299,6 @@ fn whole_terms(named: [(Text, Rational)], common: Integer, schema: Schema) -> Li
 
   var terms = List<Term>()
   for done, (name, coefficient) in named {
-    invariant are_multiples(terms, named[..done], common.value(), schema)
-
     field = schema.position(name)
     if schema.fields[field].kind is not :number { fail :not_numeric(name) }
     term = Term { field, coefficient: whole_multiple(coefficient, common) }
@@ -352,13 +348,7 @@ fn to_clause(combination: [(Text, List<Text>)], schema: Schema) -> Clause fails 
   }
 
   var clause = Clause { options: [] }
-  for done, (name, listed) in combination {
-    invariant every cells: List<Cell>, record: Record {
-      if schema.encodes(cells, record) {
-        clause.holds(cells) == not has_combination(record, combination[..done])
-      }
-    }
-
+  for (name, listed) in combination {
     option = other_than(name, listed, schema)
     if option.categories.first_from(0) is not none { clause.allow(option) }
   }

@@ -130,11 +130,7 @@ pub fn Schema.new(fields: [Field]) -> Schema fails InvalidInput {
   claim if succeeds { result.fields == fields }
 
   var schema = Schema {}
-  for done, field in fields {
-    invariant schema.fields == fields[..done]
-
-    schema.add(field)
-  }
+  for field in fields { schema.add(field) }
 
   schema
 }

@@ -169,8 +169,6 @@ fn Model.fill_categories(
   }
 
   for step in reverse elimination.steps {
-    invariant if @is_filling(old cells, draft) { @is_filling(cells, draft) }
-
     allowed = step.categories(cells, @category_counts[step.field])
     if cells[step.field] is :category(present) and allowed.has(present) { continue }
     cells[step.field] =

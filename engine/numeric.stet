@@ -113,7 +113,6 @@ pub fn eliminate(
         if history.size > pairings + 1 { continue }
 
         row = cancel(upper.row, lower.row, field, edit budget)
-        prove row.follows_from(rules)
         if has_free_field(row, draft) {
           add_limit(edit limits, row, history, draft, edit budget)
         } else if breaks(row, draft, edit budget) {

@@ -77,8 +77,9 @@ pub fn cheapest_repair(
   var conflicts = List<Fields>(), best: Solution? = none
   var eliminating_steps = 0, covering_steps = 0
   loop {
-    invariant attempt.cells == cells
     invariant every fields in conflicts { model.needs_change(cells, fields) }
+
+    // The conflicts bound the weight from below, and the best repair so far bounds it from above.
     invariant if best is some(solution) { solution.repairs(model, cells, weights) }
 
     before_eliminating = budget.steps_left

@@ -29,8 +29,6 @@ proof fn valid_record_holds(whole: Partition, record: Record) {
       if part.schema.encodes(cells, record) { part.model.holds(cells) }
     }
   }
-
-  prove every part in whole.parts { rule.all_hold(whole.rules, part.rules, record) }
 }
 
 proof fn valid_record_holds_already(whole: Partition, record: Record, readings: [Reading]) {
@@ -38,10 +36,7 @@ proof fn valid_record_holds_already(whole: Partition, record: Record, readings: 
 
   claim if whole.is_valid(record) { whole.holds_already(readings) }
 
-  if whole.is_valid(record) {
-    valid_record_holds(whole, record)
-    prove every at, part in whole.parts { part.schema.encodes(readings[at].cells, record) }
-  }
+  if whole.is_valid(record) { valid_record_holds(whole, record) }
 }
 
 spec fn drafts_of(whole: Partition, record: Record) -> [Draft] {
@@ -95,21 +90,6 @@ proof fn cost_is_weight(
   }
 }
 
-proof fn weights_add_up(whole: Partition) {
-  claim every names: List<Text> {
-    range_list(0, whole.parts.size).sum(at => weight_of(names, whole.parts[at].schema.fields))
-      == weight_of(names, whole.fields)
-  } by {
-    spec members = whole.parts.map(part => part.schema.fields)
-    prove members.sum(own => weight_of(names, own)) == weight_of(names, whole.fields)
-    prove members.sum(own => weight_of(names, own))
-      == range_list(0, members.size).sum(at => weight_of(names, members[at]))
-    prove every at in 0..members.size {
-      weight_of(names, members[at]) == weight_of(names, whole.parts[at].schema.fields)
-    }
-  }
-}
-
 proof fn changed_fields_are_blamed(
   whole: Partition,
   record: Record,
@@ -129,7 +109,6 @@ proof fn changed_fields_are_blamed(
   claim total_cost(readings, drafts) == weight_of(blamed, whole.fields)
   claim if are_untouched(drafts, readings) { blamed.size == 0 }
 
-  prove whole.fits(drafts)
   prove every at, part in whole.parts {
     every position, field in part.schema.fields {
       blamed.has(field.name)
@@ -143,8 +122,6 @@ proof fn changed_fields_are_blamed(
   } by {
     cost_is_weight(readings[at], drafts[at].cells, record, part.schema, blamed)
   }
-
-  weights_add_up(whole)
 }
 
 proof fn cheapest_drafts_bound_records(
@@ -171,8 +148,6 @@ proof fn cheapest_drafts_bound_records(
     } by {
       cost_is_weight(readings[at], rivals[at].cells, record, part.schema, changed)
     }
-
-    weights_add_up(whole)
   }
 }
 

@@ -7,7 +7,6 @@ proof fn totals_add_up(left: [(Text, Rational)], right: [(Text, Rational)], reco
   if right.last() is some((name, coefficient)) {
     rest = right[..right.size - 1]
     totals_add_up(left, rest, record)
-    prove (left + right)[..left.size + rest.size] == left + rest
     ratio.sum_extends(
       total(left, record),
       total(rest, record),

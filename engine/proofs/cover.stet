@@ -147,6 +147,7 @@ proof fn pruning_keeps_floor(
       }
     }
 
+    // These are the two cases: the cover has a pruned field, or it has none.
     prove share(conflicts, weights, is_chosen) >= limit or covers(is_chosen, affordable)
   }
 }
