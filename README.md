@@ -78,15 +78,23 @@ The default is 100 million steps. It stopped each of the ten cases in test/hard_
 As the last row shows, one equality that links hundreds of fields is hard for it.
 
 ## What's proved
-The proofs are about rules and records once they've been translated: names looked up, denominators cleared, and fields sorted into parts that no rule links. That translation, and the one back to names, are only tested.
-- No values satisfy the rules at a lower weight than a repair's, and its weight is that of the fields that it changes.
-- A complete, valid record comes back untouched, whatever the budget.
+The proofs are about the fields, rules and record that you give, and the answers that you read. They hold for any budget, and cover the calls that return or fail, but not one that panics.
+- A rule means what you wrote: each way of building a sum or a rule has its usual value in exact arithmetic. No field or rule is dropped or changed on the way to the search.
+- `record()` has just your fields, each with a number or one of its own categories.
+- `blamed` has just the fields whose recorded values `record()` changes, `missing` has just those that your record lacked, and `weight` is the total for the blamed ones.
+- No set of fields that weighs less could have repaired your record.
+- A complete, valid record comes back untouched, even with no budget.
+- A choice gives its field the value and settles it, and only the other open fields may change with it. The repair is still a cheapest one, with the same `blamed`, `missing` and `weight`.
+- A choice is only refused if the field isn't open, or if no valid record has that value together with the settled ones. A choice that fails changes nothing.
 - Rules are only called contradictory if no record satisfies them, and `check` only succeeds if one does.
-- A choice that fails changes nothing.
+- A record is refused as invalid input just when it has an unknown field, or a value that its field doesn't allow.
 
-**Checked on every call:** a repair satisfies every rule in exact arithmetic, when it's suggested and after each choice. The check itself is proved.
+**Checked on every call:** a repair satisfies every rule in exact arithmetic, when it's suggested and after each choice. The check is proved to test your own rules, and a failed one would panic.
 
 **Only tested,** mostly against plain models that try every set of fields or every record:
-- The values that are offered are exactly those that leave the rest solvable. `choose` accepts those, and changes only open fields.
+- The values that `admissible` offers are exactly those that leave the rest solvable. For numbers, that rests on elimination pruning only limits that others imply. One step of this is proved, that a limit which replaces a parallel one stands in for both. If a wrong value were offered, `choose` still couldn't make an invalid repair of it.
 - The rules that a `Contradiction` names do clash.
-- The search finds an answer when it has the budget, and stops when it hasn't.
+- The search finds an answer when it has the budget, without a panic, and stops when it hasn't. Its time and memory are measured by hand.
+- `Rules(…)` accepts fields and rules that make sense, and refuses others.
+- Lists of fields are in the order that you gave them, and each suggested value is the one that NOTES.md describes.
+- `Rational.parse` reads the number that's written. Fractions are kept in lowest terms, which the proofs need for a "changed" value to mean a different number.
