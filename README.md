@@ -97,4 +97,4 @@ The proofs are about the fields, rules and record that you give, and the answers
 - The search finds an answer when it has the budget, without a panic, and stops when it hasn't. Its time and memory are measured by hand.
 - `Rules(…)` accepts fields and rules that make sense, and refuses others.
 - Lists of fields are in the order that you gave them, and each suggested value is the one that NOTES.md describes.
-- `Rational.parse` reads the number that's written. Fractions are kept in lowest terms, which the proofs need for a "changed" value to mean a different number.
+- `Rational.parse` reads the number that's written. Fractions are kept in lowest terms. The proofs compare them as they're stored, so it's this that makes a changed value a different number.
