@@ -148,9 +148,7 @@ fn expect_cheapest(repair: Repair, problem: Problem, record: Record, least: Int?
   expect repair.weight == problem.weight_of(repair.blamed) and repair.weight == least
 }
 
-test "a record of both kinds gets a cheapest repair, which stays one after each choice" (
-  seed: u64,
-) {
+fn expect_agreement(seed: u64) {
   var rng = random.new(seed)
   problem = random_problem(edit rng)
   rules =
@@ -194,6 +192,16 @@ test "a record of both kinds gets a cheapest repair, which stays one after each 
 
   again = rules.repair(settled, work: 0)
   expect again.record() == settled and again.open_fields().is_empty() and again.weight == 0
+}
+
+test "a record of both kinds gets a cheapest repair, which stays one after each choice" (
+  seed: u64,
+) {
+  expect_agreement(seed)
+}
+
+test "the plain model follows choices that build up long fractions" {
+  expect_agreement(1068223090132383787)
 }
 
 // Returns none if the budget runs out. Otherwise it repairs the record and chooses a value for

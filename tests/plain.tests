@@ -51,13 +51,29 @@ fn without_field(bounds: [PlainRule], field: Size) -> List<PlainRule> {
 }
 
 fn added(x: PlainRule, x_times: i128, y: PlainRule, y_times: i128) -> PlainRule {
-  PlainRule {
+  in_lowest_terms(PlainRule {
     coefficients: List.filled_by(
       x.coefficients.size,
       at => x.coefficients[at] * x_times + y.coefficients[at] * y_times,
     ),
     comparison: if y.comparison == :below { :below } else { x.comparison },
     limit: x.limit * x_times + y.limit * y_times,
+  })
+}
+
+// Without this, each sum would double the numbers' length, and they'd outgrow an i128.
+fn in_lowest_terms(rule: PlainRule) -> PlainRule {
+  var divisor = rule.limit
+  for coefficient in rule.coefficients {
+    var rest = coefficient
+    while rest != 0 { (divisor, rest) = (rest, divisor % rest) }
+  }
+
+  if divisor == 0 { return rule }
+  PlainRule {
+    coefficients: rule.coefficients.map(coefficient => coefficient / divisor.abs()),
+    comparison: rule.comparison,
+    limit: rule.limit / divisor.abs(),
   }
 }
 
