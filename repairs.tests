@@ -68,6 +68,27 @@ test "a married child who is a spouse needs more than a new status" {
   expect repair.record() == person("child", "single", "head")
 }
 
+// On its way here, the search tries changing e too, which would let a be anything above 0.
+test "a field that isn't blamed doesn't push a suggestion further from the record" {
+  (a, b, c) = (Sum.field("a"), Sum.field("b"), Sum.field("c"))
+  (d, e, one) = (Sum.field("d"), Sum.field("e"), Sum.constant(Rational(1)))
+  fields =
+    ["a", "b", "c", "d", "e"].map(name => Field.number(name, if name == "a" { 2 } else { 1 }))
+  rules = Rules(fields, [
+    b.plus(c).plus(one).equals(Sum.of([])),
+    c.plus(one).at_most(e),
+    b.equals(one),
+    a.plus(a).plus(e).at_least(one),
+    c.below(d),
+    d.below(Sum.of([])),
+    e.below(one),
+  ])
+
+  repair = rules.repair(Map.of(fields, field => (field.name, number(0))))
+  expect repair.blamed == ["a", "b", "c", "d"] and "{repair.admissible("a")}" == "[1/2, inf)"
+  expect repair.record()["a"] == :number(Rational(1, 2))
+}
+
 test "contradictory rules are reported, whatever the record" {
   (x, y) = (Sum.field("x"), Sum.field("y"))
   rules =
