@@ -42,6 +42,14 @@ pub spec fn Solution.describes(self, cells: [Cell], weights: [Weight]) -> Bool {
     }
 }
 
+// Its values are the ones that the record is filled with when just its open fields may change. So
+// they don't depend on what else the search tried.
+spec fn Solution.fills_only_open_fields(self, cells: [Cell]) -> Bool {
+  any Model.complete(_, attempt, _) returned :filled(filled) {
+    attempt.cells == cells and attempt.is_free == @draft.is_free and filled == @draft.cells
+  }
+}
+
 // No record that satisfies the rules can be reached for less than `least`.
 pub spec fn costs_at_least(least: Int, model: Model, cells: [Cell], weights: [Weight]) -> Bool {
   every other: List<Cell> {
@@ -68,6 +76,8 @@ pub fn cheapest_repair(
     every other: List<Cell> { not model.holds(other) }
   }
 
+  claim if succeeds and not model.holds(cells) { result.fills_only_open_fields(cells) }
+
   // This takes nothing from the budget, so a valid record is never undecided.
   if model.accepts(cells) {
     return Solution { draft: Draft { cells, is_free: missing_or([], weights) }, weight: 0 }
@@ -81,6 +91,7 @@ pub fn cheapest_repair(
 
     // The conflicts bound the weight from below, and the best repair so far bounds it from above.
     invariant if best is some(solution) { solution.repairs(model, cells, weights) }
+    invariant if best is some(solution) { solution.fills_only_open_fields(cells) }
 
     before_eliminating = budget.steps_left
     completion = model.complete(attempt, edit budget)
