@@ -18,7 +18,7 @@
 - A missing field adds nothing to a repair's weight, and isn't among the blamed fields.
 - Among repairs of the same weight, the same input always gives the same one, but which one isn't promised.
 - Each suggested number is the admissible one nearest to the recorded value, or to 0 if it's missing, given the fields filled before it. Beside a strict bound it's the first whole number inside, or else the midpoint. After a choice, the other open fields start from their last suggestions.
-- A missing or blamed category becomes the first admissible one in its field's list.
+- A missing or blamed category becomes the first admissible one in its field's list, given the fields filled before it. After a choice, it stays as it is if it can.
 - A field that has been chosen can't be chosen again. To go back, keep a copy of the Repair.
 - The rules that a contradiction names aren't always the fewest that clash.
 - `Rule.forbid([])` forbids every record, so it's a contradiction. A combination that lists no category for a field forbids nothing.

@@ -98,8 +98,16 @@ pub fn cheapest_repair(
     eliminating_steps += before_eliminating - budget.steps_left
 
     match take completion {
-      :filled(filled) => if solution_of(filled, cells, weights) is some(solution) {
-        if solution.weight < limit_of(best) { best = solution }
+      :filled(filled) => if solution_of(filled, cells, weights) is some(solution)
+          and solution.weight < limit_of(best) {
+        // A greedy cover can free a field that needn't change. The others' values were then picked
+        // as if it could, so they're picked again with that field fixed.
+        if solution.draft.is_free != attempt.is_free {
+          attempt.is_free = solution.draft.is_free
+          continue
+        }
+
+        best = solution
       }
       :blocked(found) => {
         for conflict in take found {
