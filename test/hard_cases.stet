@@ -1,8 +1,12 @@
 // Gives the default budget problems that are too hard for it, each in a different way, and exits
-// with 1 unless it stops them all. It prints the time that each took, for README.md. To measure one
-// case's memory, give its name as the argument and run it under /usr/bin/time.
+// with 1 unless it stops them all in time. It prints the time that each took, for README.md. To
+// measure one case's memory, give its name as the argument and run it under /usr/bin/time.
 import random { Rng }
 import repairs { Field, Rational, Record, Rule, Rules, Sum, Undecided, Value }
+import tasks
+
+// This is ten times what the slowest case takes, to leave room for a slow machine.
+const limits = tasks.Limits { cpu: :total(25s) }
 
 type Case =
   | dense
@@ -15,6 +19,7 @@ type Case =
   | differences
   | zeros
   | category_chain
+  | denominators
 
 fn Case.rules(self) -> Rules {
   var rng = random.new(1)
@@ -30,13 +35,20 @@ fn Case.rules(self) -> Rules {
     :zeros =>
       Rules(numbers(20_000), List.filled_by(19_999, at => x(at).plus(x(at + 1)).above(constant(0))))
     :category_chain => category_chain(20_000)
+    :denominators => under_one_sum(10_000, at => x(at).at_least(constant(0)))
   }
 }
 
-// Every field is missing, except in the case that makes the cover search go deep.
 fn Case.record(self) -> Record {
-  if self is not :zeros { return Record() }
-  Map.of(numbers(20_000), field => (field.name, Value.number(Rational(0))))
+  match self {
+    :zeros => recorded(20_000, _ => Rational(0))
+    :denominators => recorded(10_000, at => Rational(1, (1 << 60) + at))
+    else => Record()
+  }
+}
+
+fn recorded(count: Size, value_of: fn(Int) -> Rational) -> Record {
+  Record.of_pairs(List.filled_by(count, at => ("{at}", Value.number(value_of(at)))))
 }
 
 fn numbers(count: Size) -> List<Field> { List.filled_by(count, at => Field.number("{at}")) }
@@ -95,13 +107,15 @@ fn category_chain(count: Size) -> Rules {
 fn Case.is_stopped(self) -> Bool {
   (rules, record) = (@rules(), @record())
   start = Clock.monotonic()
-  _ = rules.repair(record) catch Undecided(reason) {
-    Console.print("{@name}: {reason.name} after {Clock.monotonic() - start}")
-    return reason == :out_of_work
+  outcome = tasks.isolated(limits, () => {
+    _ = rules.repair(record) catch Undecided(reason) { return "{reason.name}" }
+    "decided"
+  }) catch tasks.StopReport(report) {
+    "{report}"
   }
 
-  Console.print("{@name}: decided")
-  false
+  Console.print("{@name}: {outcome} after {Clock.monotonic() - start}")
+  outcome == "out_of_work"
 }
 
 fn main() -> u8 {
