@@ -66,7 +66,7 @@ demo/main.stet reconciles a stock count and cleans a census form.
 ## Work
 The search can take exponential time or worse. So `check`, `repair`, `admissible` and `choose` take a budget of steps, as in `rules.repair(record, work: 1_000_000)`. A call also gives up if its search would hold more than about 2 bytes at once for each step of the budget. Values have no limit on their size, and large ones cost more steps.
 
-The default is 100 million steps. It stopped each of the ten cases in test/hard_cases.stet within 2.5 s and 300 MB. Those are measurements, and another problem could take more. The budget doesn't cover `Rules(…)`, or the first test of whether a record is valid as it is. That test is quick unless the fractions are huge: one sum over 20,000 different denominators took 7 s.
+The default is 100 million steps. It stopped each of the cases in test/hard_cases.stet within 2.5 s and 300 MB. Those are measurements, and another problem could take more. The budget doesn't cover `Rules(…)`, or the first test of whether a record is valid as it is. That test's time grows a little faster than the length of the numbers that it adds: one sum over 50,000 different denominators of 18 digits took 0.2 s.
 
 | From test/timing.stet | Errors | Time for a record |
 |-|-|-|

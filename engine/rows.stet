@@ -1,7 +1,8 @@
 // Linear rules with whole coefficients, and how two of them imply a third.
 import big { Integer }
-import ../rational { Rational, divide_exactly }
+import ../rational { divide_exactly }
 import ./cells { Cell, differ_at, denominator_at, number_at, numerator_at, scale, scaled }
+import ./fraction { Fraction }
 import ./positions
 
 // How a row's total compares with zero.
@@ -47,27 +48,40 @@ pub spec fn Row.follows_from(self, rules: [Row]) -> Bool {
 pub fn Row.accepts(self, cells: [Cell]) -> Bool {
   claim result == @holds(cells)
 
-  var total = Rational.whole(@constant)
-  for done, term in @terms {
-    invariant total.equals_ratio(
-      scaled_sum(@terms[..done], cells) + @constant.value() * scale(cells),
-      scale(cells),
-    )
-
-    part = number_at(cells, term.field).mul_integer(term.coefficient)
-    spec so_far = scaled_sum(@terms[..done], cells) + @constant.value() * scale(cells)
-    spec added = term.coefficient.value() * scaled(cells, term.field)
-    proof scales_product(part, term.coefficient.value(), cells, term.field)
-    proof scales_sum(total, part, total.add(part), so_far, added, scale(cells))
-    total = total.add(part)
-  }
-
-  sign = total.numerator.sign()
+  (sum, constant) = (total_of(@terms, cells), Fraction.whole(@constant))
+  total = sum.plus(constant)
+  spec scaled_constant = @constant.value() * scale(cells)
+  proof scales_sum(sum, constant, total, scaled_sum(@terms, cells), scaled_constant, scale(cells))
+  sign = total.top.sign()
   match @relation {
     :equal => sign == 0
     :at_most => sign <= 0
     :below => sign < 0
   }
+}
+
+// Adding by halves keeps most of the fractions short.
+fn total_of(terms: [Term], cells: [Cell]) -> Fraction {
+  claim result.equals(scaled_sum(terms, cells), scale(cells))
+  decreases terms.size
+
+  if terms.is_empty() { return Fraction.whole(Integer.from_int(0)) }
+  if terms is [term] {
+    return Fraction.product(number_at(cells, term.field), term.coefficient)
+  }
+
+  half = terms.size / 2
+  (left, right) = (total_of(terms[..half], cells), total_of(terms[half..], cells))
+  total = left.plus(right)
+  proof scales_sum(
+    left,
+    right,
+    total,
+    scaled_sum(terms[..half], cells),
+    scaled_sum(terms[half..], cells),
+    scale(cells),
+  )
+  total
 }
 
 pub fn Row.fields(self) -> List<Size> { @terms.map(term => term.field) }
@@ -197,20 +211,14 @@ pub fn divide_terms(terms: [Term], divisor: Integer) -> List<Term> {
   divided
 }
 
-proof fn scales_product(product: Rational, factor: Int, cells: [Cell], field: Int) {
-  require product.equals_ratio(numerator_at(cells, field) * factor, denominator_at(cells, field))
-
-  claim product.equals_ratio(factor * scaled(cells, field), scale(cells))
-}
-
-proof fn scales_sum(x: Rational, y: Rational, sum: Rational, a: Int, b: Int, common: Int) {
-  require x.equals_ratio(a, common), y.equals_ratio(b, common)
-  require sum.equals_ratio(
-    x.numerator.value() * y.denominator.value() + y.numerator.value() * x.denominator.value(),
-    x.denominator.value() * y.denominator.value(),
+proof fn scales_sum(x: Fraction, y: Fraction, sum: Fraction, a: Int, b: Int, common: Int) {
+  require x.equals(a, common), y.equals(b, common)
+  require sum.equals(
+    x.top.value() * y.bottom.value() + y.top.value() * x.bottom.value(),
+    x.bottom.value() * y.bottom.value(),
   )
 
-  claim sum.equals_ratio(a + b, common)
+  claim sum.equals(a + b, common)
 }
 
 // Only a change to one of a row's own fields can mend it.

@@ -1,3 +1,5 @@
+import random
+import ../rational { Rational }
 import ./samples { numbers, row }
 
 test "a row is tested exactly, where floats would round" {
@@ -12,6 +14,25 @@ test "a row agrees with plain arithmetic" (a: i8, b: i8, x: i8, y: i8, relation:
   limit = Int(a) * x + Int(b) * y + slack
   expected = slack == 0 and relation != :below or slack == 1 and relation != :equal
   expect row([Int(a), Int(b)], relation, limit).accepts(numbers([Int(x), Int(y)])) == expected
+}
+
+// Half of the denominators are shared, and the others soon make the total too long to reduce.
+test "a long row's total is exact" (seed: u64) {
+  var rng = random.new(seed), total = Rational(0)
+  coefficients = List.filled_by(rng.below(120), _ => rng.below(7) - 3)
+  values = coefficients.map(
+    _ => Rational(
+      rng.below(201) - 100,
+      if rng.below(2) == 0 { 100 } else { 1 + rng.below(1 << 62) },
+    )
+  )
+  for at, value in values { total = total.add(value.mul(Rational(coefficients[at]))) }
+
+  for slack in -1..=1 {
+    cells = (values + [total.add(Rational(slack, 1 << 62))]).map(value => Cell.number(value))
+    expect row(coefficients + [-1], :at_most, 0).accepts(cells) == (slack >= 0)
+    expect row(coefficients + [-1], :below, 0).accepts(cells) == (slack > 0)
+  }
 }
 
 test "an equality is substituted, whichever its sign" {
