@@ -60,3 +60,11 @@ test "going through the clauses is paid for" {
   draft = Draft { cells: categories([0; 201]), is_free: [true; 201] }
   expect eliminate(chain, draft, List.filled(201, 3), edit budget) fails :out_of_work
 }
+
+// The resolved clause gets 3,000 options, and each is compared with those before it.
+test "building a wide clause is paid for" {
+  rules = [clause([[1, 2]]), clause(List.filled(3001, [0]))]
+  var budget = Budget(200_000)
+  draft = Draft { cells: categories([1; 3001]), is_free: [true] + List.filled(3000, false) }
+  expect eliminate(rules, draft, List.filled(3001, 3), edit budget) fails :out_of_work
+}

@@ -20,6 +20,7 @@ type Case =
   | zeros
   | category_chain
   | denominators
+  | wide_combinations
 
 fn Case.rules(self) -> Rules {
   var rng = random.new(1)
@@ -35,20 +36,22 @@ fn Case.rules(self) -> Rules {
     :zeros =>
       Rules(numbers(20_000), List.filled_by(19_999, at => x(at).plus(x(at + 1)).above(constant(0))))
     :category_chain => category_chain(20_000)
+    :wide_combinations => wide_combinations(10_000, 100_000)
     :denominators => under_one_sum(10_000, at => x(at).at_least(constant(0)))
   }
 }
 
 fn Case.record(self) -> Record {
   match self {
-    :zeros => recorded(20_000, _ => Rational(0))
-    :denominators => recorded(10_000, at => Rational(1, (1 << 60) + at))
+    :zeros => recorded(20_000, _ => :number(Rational(0)))
+    :denominators => recorded(10_000, at => :number(Rational(1, (1 << 60) + at)))
+    :wide_combinations => recorded(10_000, _ => :category("a"))
     else => Record()
   }
 }
 
-fn recorded(count: Size, value_of: fn(Int) -> Rational) -> Record {
-  Record.of_pairs(List.filled_by(count, at => ("{at}", Value.number(value_of(at)))))
+fn recorded(count: Size, value_of: fn(Int) -> Value) -> Record {
+  Record.of_pairs(List.filled_by(count, at => ("{at}", value_of(at))))
 }
 
 fn numbers(count: Size) -> List<Field> { List.filled_by(count, at => Field.number("{at}")) }
@@ -102,6 +105,15 @@ fn category_chain(count: Size) -> Rules {
     List.filled_by(count, at => Field.category("{at}", ["a", "b", "c"])),
     List.filled_by(count - 1, at => Rule.forbid([("{at}", ["a"]), ("{at + 1}", ["a", "b"])])),
   )
+}
+
+// Each rule names every field, and forbids all but the last of a missing field's many codes.
+fn wide_combinations(width: Size, code_count: Size) -> Rules {
+  codes = List.filled_by(code_count, at => "{at}")
+  fields = List.filled_by(width, at => Field.category("{at}", ["a", "b"]))
+  combination: List<(Text, List<Text>)> = fields.map(field => (field.name, ["a"]))
+  rule = Rule.forbid(combination + [("code", copy codes[..code_count - 1])])
+  Rules(fields + [Field.category("code", codes)], List.filled(40, rule))
 }
 
 fn Case.is_stopped(self) -> Bool {
