@@ -1,14 +1,16 @@
-// Checks that a call's time stays in proportion to its budget and its input. The problems are all
-// of about the same length, which they spend in every combination of some extreme ways.
+// Checks that a call's time and memory stay in proportion to its budget and its input. The problems
+// are all of about the same length, which they spend in every combination of some extreme ways.
 import big { Integer }
 import random { Rng }
 import repairs { Field, InvalidInput, Rational, Record, Rule, Rules, Sum, Value }
 import tasks
 
-// This is ten times what the slowest problem takes, to leave room for a slow machine.
-const limits = tasks.Limits { cpu: :total(1s) }
-
+const budget = 5_000_000
 const field_count = 20_000
+
+// The time is ten times what the slowest problem takes, to leave room for a slow machine. The
+// memory is the budget's, and enough for a few copies of the rules and the record.
+const limits = tasks.Limits { cpu: :total(1.5s), memory: 2 * budget + 50_000_000 }
 
 // A group of rules, each with `width` fields. The length of its numbers is in 64-bit digits.
 table Shape   | rules: Size | width: Size | digits: Size {
@@ -26,6 +28,8 @@ table Values | count: Size | digits: Size {
   long       | 60          | 100
 }
 
+fn constant(number: Int) -> Sum { Sum.constant(Rational(number)) }
+
 fn long_number(digits: Size, edit rng: Rng) -> Integer {
   big.Nat.from_limbs(List.filled_by(digits, _ => u64(1 + rng.below(1 << 62)))).to_integer()
 }
@@ -40,7 +44,7 @@ fn Shape.fields(self, rule: Size) -> List<Text> { List.filled_by(@width, at => "
 fn Shape.linear_rules(self, edit rng: Rng, compare: fn(Sum, Sum) -> Rule) -> List<Rule> {
   List.filled_by(@rules, rule => {
     hub = Sum.field("hub").times(@coefficient(edit rng))
-    var sum = Sum.constant(Rational(@rules))
+    var sum = constant(@rules)
     for name in @fields(rule) {
       sum = sum.plus(Sum.field(name).times(@coefficient(edit rng)))
     }
@@ -61,6 +65,16 @@ fn numeric_rules(rules: [Rule]) -> Rules {
   Rules(List.filled_by(field_count, at => Field.number("{at}")) + [Field.number("hub")], rules)
 }
 
+// Between them, the rules forbid each of the hub's codes while the other fields are "a".
+fn Shape.combinations(self, codes: [Text]) -> List<Rule> {
+  share = codes.size.ceil_div(@rules)
+  List.filled_by(@rules, rule => {
+    listed = copy codes[rule * share % codes.size..].first_items(share)
+    others: List<(Text, List<Text>)> = @fields(rule).map(name => (name, ["a"]))
+    Rule.forbid(others + [("hub", listed)])
+  })
+}
+
 // Any answer will do. It prints a problem that goes over a limit.
 fn is_in_proportion(title: Str, rules: Rules, record: Record, work: Size) -> Bool {
   tasks.isolated(limits, () => {
@@ -75,8 +89,8 @@ fn is_in_proportion(title: Str, rules: Rules, record: Record, work: Size) -> Boo
   true
 }
 
-fn main() -> u8 {
-  var rng = random.new(1), results = List<Bool>()
+// The budget doesn't cover the first test of whether a record is valid.
+fn try_first_tests(edit results: List<Bool>, edit rng: Rng) {
   for shape in Shape.all {
     rules = numeric_rules(shape.linear_rules(edit rng, (hub, sum) => hub.equals(sum)))
     for values in Values.all {
@@ -84,6 +98,53 @@ fn main() -> u8 {
       results.push(is_in_proportion(title, rules, values.record(edit rng), work: 0))
     }
   }
+}
 
+// The first group of rules bounds the hub from either side, or fixes it. The second has lower
+// bounds.
+fn try_numbers(first: Shape, second: Shape, edit results: List<Bool>, edit rng: Rng) {
+  lower_bounds = second.linear_rules(edit rng, (hub, sum) => hub.above(sum))
+  groups = [
+    ("above", first.linear_rules(edit rng, (hub, sum) => hub.above(sum.plus(constant(99_999))))),
+    ("below", first.linear_rules(edit rng, (hub, sum) => hub.below(sum))),
+    ("equal", first.linear_rules(edit rng, (hub, sum) => hub.equals(sum))),
+  ]
+
+  for (relation, group) in groups {
+    rules = numeric_rules(group + copy lower_bounds)
+    title = "{first.name} {relation} and {second.name} above"
+    results.push(is_in_proportion("{title}, all missing", rules, Record(), budget))
+    results.push(is_in_proportion(title, rules, Values.whole.record(edit rng), budget))
+  }
+}
+
+// The first group of rules forbids all but one of the hub's codes, and the second forbids that one.
+fn try_categories(first: Shape, second: Shape, code_count: Size, edit results: List<Bool>) {
+  codes = List.filled_by(code_count, at => "{at}")
+  fields = List.filled_by(field_count, at => Field.category("{at}", ["a", "b"]))
+  rules = Rules(
+    fields + [Field.category("hub", codes)],
+    first.combinations(codes[..code_count - 1]) + second.combinations(codes[code_count - 1..]),
+  )
+
+  title = "{first.name} and {second.name} combinations of {code_count} codes"
+  record = Map.of(fields, field => (field.name, Value.category("a")))
+  results.push(is_in_proportion("{title}, all missing", rules, Record(), budget))
+  results.push(is_in_proportion(title, rules, record, budget))
+}
+
+fn main() -> u8 {
+  var rng = random.new(1), results = List<Bool>()
+  try_first_tests(edit results, edit rng)
+  for first in Shape.all {
+    for second in Shape.all {
+      try_numbers(first, second, edit results, edit rng)
+      if first.digits == 1 and second.digits == 1 {
+        for code_count in [2, 30_000] { try_categories(first, second, code_count, edit results) }
+      }
+    }
+  }
+
+  Console.print("{results.count(is_good => is_good)} of {results.size} calls kept to the limits")
   if results.has(false) { 1 } else { 0 }
 }
