@@ -113,15 +113,15 @@ fn Step.implied_clauses(
 
     if partial.is_empty() { break }
 
-    budget.spend(partial.size)
+    budget.spend(searching_steps(partial))
     unfinished = partial.filter(clause => allows(clause, @field, category))
     partial.retain(clause => not allows(clause, @field, category))
     for clause in unfinished {
-      budget.spend(@clauses.size)
+      budget.spend(searching_steps(@clauses))
       for other in @clauses {
         if allows(other, @field, category) { continue }
 
-        budget.spend(10 * comparing_steps(clause, other) + clause.sources.size + other.sources.size)
+        budget.spend(resolving_steps(clause, other))
         resolved = clause.resolve(other, @field)
         if not is_always_met(resolved, category_counts) {
           add_unless_redundant(edit partial, resolved, draft, edit budget)
@@ -192,4 +192,13 @@ fn is_always_met(clause: Clause, category_counts: [Size]) -> Bool {
 
 fn comparing_steps(clause: Clause, other: Clause) -> Size {
   1 + clause.options.sum(option => other.options.size + option.categories.key().size)
+}
+
+// For finding a field's option in each clause.
+fn searching_steps(clauses: [Clause]) -> Size { clauses.sum(clause => 1 + clause.options.size / 4) }
+
+// Each option that's added to the new clause is compared with those before it.
+fn resolving_steps(clause: Clause, other: Clause) -> Size {
+  width = clause.options.size + other.options.size
+  10 * comparing_steps(clause, other) + width * width / 16 + clause.words() + other.words()
 }

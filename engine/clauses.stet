@@ -40,6 +40,11 @@ pub fn Clause.accepts(self, cells: [Cell]) -> Bool {
 
 pub fn Clause.fields(self) -> List<Size> { @options.map(option => option.field) }
 
+// How many 64-bit words its sources and its sets of categories take.
+pub fn Clause.words(self) -> Size {
+  @sources.size + @options.sum(option => option.categories.key().size)
+}
+
 // Returns the categories of a field that satisfy the clause, or none if it has no such option.
 pub fn Clause.categories(self, field: Size) -> read BitSet? {
   (try @options.first_where(option => option.field == field)).categories

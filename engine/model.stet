@@ -98,7 +98,8 @@ pub fn Model.admissible_numbers(self, draft: Draft, field: Size, edit budget: Bu
 // Returns the categories for a free field that let the others be filled. There have to be some.
 pub fn Model.admissible_categories(self, draft: Draft, field: Size, edit budget: Budget) -> BitSet {
   block = block_of(field, @clauses.map(clause => clause.fields()), draft, edit budget)
-  categorical.admissible(block.map(at => @clauses[at]), draft, @category_counts, field, edit budget)
+  rules = @clauses_in(block, edit budget)
+  categorical.admissible(rules, draft, @category_counts, field, edit budget)
 }
 
 // Groups the rules that free fields link, given each rule's fields. No block affects another.
@@ -111,6 +112,12 @@ fn blocks(fields: [List<Size>], draft: Draft, edit budget: Budget) -> List<List<
 fn block_of(field: Size, fields: [List<Size>], draft: Draft, edit budget: Budget) -> List<Size> {
   blocks(fields, draft, edit budget).first_where(block => block.any(at => fields[at].has(field)))
     else []
+}
+
+// A clause has a bit for each category of its fields, so it can be far longer than the user's rule.
+fn Model.clauses_in(self, block: [Size], edit budget: Budget) -> List<Clause> {
+  budget.spend(block.sum(at => @clauses[at].words()))
+  block.map(at => @clauses[at])
 }
 
 // Fills the block's free fields in `cells`, or else returns its conflicts.
@@ -155,7 +162,7 @@ fn Model.fill_categories(
   claim if succeeds { @are_conflicts(draft, result) }
   claim if succeeds and @is_filling(old cells, draft) { @is_filling(cells, draft) }
 
-  rules = block.map(at => @clauses[at])
+  rules = @clauses_in(block, edit budget)
   elimination = categorical.eliminate(rules, draft, @category_counts, edit budget)
   if not elimination.broken.is_empty() {
     prove every clause in elimination.broken { @needs_change(draft.cells, clause.fields()) } by {

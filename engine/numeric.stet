@@ -71,6 +71,12 @@ pub fn eliminate(
     every step in result.steps { draft.frees(step.field) }
   }
 
+  // This pays for copying the rules' numbers, and for dividing them by their common factors.
+  for rule in rules {
+    budget.spend(product_steps(digits(rule.constant)))
+    for term in rule.terms { budget.spend(product_steps(digits(term.coefficient))) }
+  }
+
   room = budget.bytes_left
   var elimination = Elimination {}, limits = Limits()
   rows = substitute_equalities(rules, draft, spared, edit elimination.steps, edit budget)
@@ -177,7 +183,7 @@ fn substitute_equalities(
     invariant every row in rows { row.follows_from(rules) }
 
     budget.spend(rows.size)
-    (at, field) = next_pivot(rows, draft, spared) else return rows
+    (at, field) = next_pivot(rows, draft, spared, edit budget) else return rows
     equality = rows.swap_remove(at)
     for edit row in rows {
       if row.coefficient(field) is none { continue }
@@ -191,13 +197,14 @@ fn substitute_equalities(
 }
 
 // Returns the position of the shortest equality that has a field to eliminate, and that field.
-fn next_pivot(rows: [Row], draft: Draft, spared: Size?) -> (Size, Size)? {
-  claim if result is some((_, field)) { draft.frees(field) }
+fn next_pivot(rows: [Row], draft: Draft, spared: Size?, edit budget: Budget) -> (Size, Size)? {
+  claim if succeeds and result is some((_, field)) { draft.frees(field) }
 
   var pivot: (Size, Size)? = none
   for at, row in rows {
     if row.relation != :equal { continue }
     if pivot is some((best, _)) and rows[best].terms.size <= row.terms.size { continue }
+    budget.spend(row.terms.size / 4)
     if row.terms.first_where(term => draft.is_free[term.field] and term.field != spared)
         is some(term) {
       pivot = (at, term.field)
@@ -293,16 +300,18 @@ fn keep_limit(
     }
   }
 
-  if limits.get(direction) is some(rival) {
+  if edit limits.get(direction) is some(rival) {
     shared = positions.intersection(limit.history, rival.history)
-    if not limit.is_tighter_than(rival) { limit = copy rival }
-    limit.history = shared
-    budget.hold(row_bytes(limit.row) - row_bytes(rival.row))
+    if limit.is_tighter_than(rival) {
+      budget.hold(row_bytes(limit.row) - row_bytes(rival.row))
+      rival = limit
+    }
+
+    rival.history = shared
   } else {
     budget.hold(row_bytes(limit.row) + limit_bytes(limit.row, draft))
+    limits[direction] = limit
   }
-
-  limits[direction] = limit
 }
 
 // On a tie it prefers the shorter row, which blames fewer fields.
@@ -329,12 +338,24 @@ fn cancel(row: Row, other: Row, field: Size, edit budget: Budget) -> Row {
     }
   }
 
-  for each in [row, other] {
-    budget.spend(each.sources.size + arithmetic_steps(each.constant))
-    for term in each.terms { budget.spend(arithmetic_steps(term.coefficient)) }
-  }
-
+  pay_to_multiply(
+    row,
+    other.coefficient(field) else panic("both rows mention the field"),
+    edit budget,
+  )
+  pay_to_multiply(
+    other,
+    row.coefficient(field) else panic("both rows mention the field"),
+    edit budget,
+  )
   row.cancel(other, field)
+}
+
+fn pay_to_multiply(row: Row, factor: Integer, edit budget: Budget) {
+  budget.spend(row.sources.size + arithmetic_steps(max(digits(row.constant), digits(factor))))
+  for term in row.terms {
+    budget.spend(arithmetic_steps(max(digits(term.coefficient), digits(factor))))
+  }
 }
 
 // Adds up the row's constant and its terms for some of the fields.
@@ -347,18 +368,23 @@ fn partial_total(
   var total = Rational.whole(row.constant)
   for term in row.terms {
     if not counts(term.field) { continue }
-    total = total.add(number_at(cells, term.field).mul_integer(term.coefficient))
-    budget.spend(arithmetic_steps(total.numerator) + arithmetic_steps(total.denominator))
+    number = number_at(cells, term.field)
+    top = max(digits(total.numerator), max(digits(number.numerator), digits(term.coefficient)))
+    bottom = max(digits(total.denominator), digits(number.denominator))
+    budget.spend(arithmetic_steps(top) + arithmetic_steps(bottom))
+    total = total.add(number.mul_integer(term.coefficient))
   }
 
   total
 }
 
-// Numbers can't overflow, so the budget is what stops them from growing without end.
-fn arithmetic_steps(number: Integer) -> Size {
-  digits = number.magnitude.limbs.size
-  10 + digits * digits
-}
+// Numbers can't overflow, so the budget is what stops them from growing without end. Arithmetic is
+// paid for before it's done, by the length of its longest operand.
+fn arithmetic_steps(length: Size) -> Size { 10 + product_steps(length) }
+
+fn product_steps(length: Size) -> Size { length * length }
+
+fn digits(number: Integer) -> Size { number.magnitude.limbs.size }
 
 // These three estimate memory, with a share for the allocator and for lists that have room to grow.
 fn row_bytes(row: Row) -> Int { 160 + 16 * row.sources.size + row.terms.sum(term_bytes) }
@@ -368,4 +394,4 @@ fn limit_bytes(row: Row, draft: Draft) -> Int {
   400 + row.terms.sum(term => if draft.is_free[term.field] { term_bytes(term) } else { 0 })
 }
 
-fn term_bytes(term: Term) -> Int { 64 + 8 * term.coefficient.magnitude.limbs.size }
+fn term_bytes(term: Term) -> Int { 64 + 8 * digits(term.coefficient) }
