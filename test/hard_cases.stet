@@ -1,12 +1,13 @@
 // Gives the default budget problems that are too hard for it, each in a different way, and exits
-// with 1 unless it stops them all in time. It prints the time that each took, for README.md. To
-// measure one case's memory, give its name as the argument and run it under /usr/bin/time.
+// with 1 unless it stops them all within the limits. It prints the time that each took, for
+// README.md. To measure one case's memory, give its name as the argument and run it under
+// /usr/bin/time.
 import random { Rng }
 import repairs { Field, Rational, Record, Rule, Rules, Sum, Undecided, Value }
 import tasks
 
-// This is ten times what the slowest case takes, to leave room for a slow machine.
-const limits = tasks.Limits { cpu: :total(25s) }
+// The time is ten times what the slowest case takes, to leave room for a slow machine.
+const limits = tasks.Limits { cpu: :total(25s), memory: 300_000_000 }
 
 type Case =
   | dense
@@ -21,6 +22,7 @@ type Case =
   | category_chain
   | denominators
   | wide_combinations
+  | long_derivations
 
 fn Case.rules(self) -> Rules {
   var rng = random.new(1)
@@ -37,6 +39,7 @@ fn Case.rules(self) -> Rules {
       Rules(numbers(20_000), List.filled_by(19_999, at => x(at).plus(x(at + 1)).above(constant(0))))
     :category_chain => category_chain(20_000)
     :wide_combinations => wide_combinations(10_000, 100_000)
+    :long_derivations => long_derivations()
     :denominators => under_one_sum(10_000, at => x(at).at_least(constant(0)))
   }
 }
@@ -114,6 +117,30 @@ fn wide_combinations(width: Size, code_count: Size) -> Rules {
   combination: List<(Text, List<Text>)> = fields.map(field => (field.name, ["a"]))
   rule = Rule.forbid(combination + [("code", copy codes[..code_count - 1])])
   Rules(fields + [Field.category("code", codes)], List.filled(40, rule))
+}
+
+// It takes 24,000 rules together to rule out y = a. That's then resolved with 1,600 others, and
+// each result lists all of those rules as its sources.
+fn long_derivations() -> Rules {
+  codes = List.filled_by(400, at => "{at}")
+  var fields = codes[..60].map(name => Field.category(name, codes)), rules = List<Rule>()
+  fields.push(Field.category("y", ["a", "b"]))
+  for name in ["which", "u", "v"] { fields.push(Field.category(name, codes[..60])) }
+
+  for name in codes[..60] {
+    for code in codes {
+      rules.push(Rule.forbid([(name, [code]), ("which", [name]), ("y", ["a"])]))
+    }
+  }
+
+  for u in codes[..40] {
+    rules.push(Rule.forbid([("u", [u]), ("v", ["50"])]))  // With these, y goes before u and v.
+    for v in codes[..40] {
+      rules.push(Rule.forbid([("y", ["b"]), ("u", [u]), ("v", [v])]))
+    }
+  }
+
+  Rules(fields, rules)
 }
 
 fn Case.is_stopped(self) -> Bool {
