@@ -1,3 +1,4 @@
+import random { Rng }
 import ./samples { categories, clause, numbers, row }
 
 // Fields 0 and 1 are categorical, and the other three are numeric.
@@ -27,4 +28,53 @@ test "each block reports its own conflict" {
     completed(categories([0, 0]) + numbers([1, 9, 2]), [false, false, true, false, false])
   :blocked(conflicts) = completion else panic("the first number would be negative")
   expect conflicts.map(conflict => conflict.fields) == [[3, 4], [0, 1]]
+}
+
+// Each rule stands for 200 of the user's, so that what's derived from it is mostly its sources.
+const sources_each = 200
+
+fn sources_of(rule: Int) -> List<Size> {
+  List.filled_by(sources_each, at => sources_each * rule + at)
+}
+
+// Returns how many sources an elimination of ten random rules keeps.
+fn sources_kept(is_numeric: Bool, edit budget: Budget, edit rng: Rng) -> Int {
+  if is_numeric {
+    rules = List.filled_by(10, at => Row {
+      ..row(List.filled_by(4, _ => rng.below(5) - 2), :at_most, 1),
+      sources: sources_of(at),
+    })
+
+    steps = numeric.eliminate(
+      rules,
+      Draft { cells: numbers([0; 4]), is_free: [true; 4] },
+      edit budget,
+    ).steps
+    return steps.sum(step => step.rows.sum(each => each.sources.size))
+  }
+
+  rules = List.filled_by(10, at => {
+    var allowed: List<List<Size>> = [[rng.below(2)], [rng.below(2)], [rng.below(2)], [], [], []]
+    rng.shuffle(edit allowed)
+    Clause { ..clause(allowed), sources: sources_of(at) }
+  })
+
+  draft = Draft { cells: categories([0; 6]), is_free: [true; 6] }
+  steps = categorical.eliminate(rules, draft, List.filled(6, 2), edit budget).steps
+  steps.sum(step => step.clauses.sum(each => each.sources.size))
+}
+
+test "what either kind of elimination derives fits in the room, which is then given back" (
+  seed: u64,
+  is_numeric: Bool,
+) {
+  var rng = random.new(seed)
+  room = 1 << (8 + rng.below(14))
+  var budget = Budget { steps_left: 100_000_000, bytes_left: room }
+  kept = sources_kept(is_numeric, edit budget, edit rng) catch :out_of_work {
+    expect room < 2_000_000
+    return
+  }
+
+  expect 8 * (kept - 10 * sources_each) <= room and budget.bytes_left == room
 }
