@@ -44,18 +44,27 @@ pub fn eliminate(
 
   // The fixed fields meet no option of the clauses that are left, nor of any that those imply.
   var pool = rules.filter(rule => not is_met_by_fixed_field(rule, draft)), steps = List<Step>()
+  room = budget.bytes_left
+  budget.hold(pool.sum(clause_bytes))
   loop {
     invariant all_follow(pool, rules)
 
     broken = pool.filter(clause => not clause.options.any(option => draft.is_free[option.field]))
     if broken.any(clause => clause.accepts(draft.cells)) { panic("no fixed field meets an option") }
-    if not broken.is_empty() { return Elimination { steps, broken } }
+    if not broken.is_empty() {
+      budget.bytes_left = room
+      return Elimination { steps, broken }
+    }
 
-    field = rarest_field(pool, draft, spared, edit budget)
-      else return Elimination { steps, remaining: pool }
+    field = rarest_field(pool, draft, spared, edit budget) else {
+      budget.bytes_left = room
+      return Elimination { steps, remaining: pool }
+    }
+
     step = Step { field, clauses: pool.filter(clause => clause.categories(field) is not none) }
     pool.retain(clause => clause.categories(field) is none)
     implied = step.implied_clauses(draft, category_counts, edit budget)
+    budget.hold(-implied.sum(clause_bytes))  // Those that the pool keeps are counted again.
     for clause in take implied { add_unless_redundant(edit pool, clause, draft, edit budget) }
 
     steps.push(step)
@@ -106,6 +115,7 @@ fn Step.implied_clauses(
   }
 
   var partial = @clauses.filter(clause => not allows(clause, @field, 0))
+  budget.hold(partial.sum(clause_bytes))
   for category in 1..category_counts[@field] {
     invariant every rules: List<Clause> {
       if all_follow(@clauses, rules) { all_follow(partial, rules) }
@@ -128,6 +138,8 @@ fn Step.implied_clauses(
         }
       }
     }
+
+    budget.hold(-unfinished.sum(clause_bytes))
   }
 
   partial
@@ -166,6 +178,8 @@ fn add_unless_redundant(
     }
   }
 
+  freed = pool.sum(other => if subsumes(clause, other, draft) { clause_bytes(other) } else { 0 })
+  budget.hold(clause_bytes(clause) - freed)
   pool.retain(other => not subsumes(clause, other, draft))
   pool.push(clause)
 }
@@ -202,3 +216,6 @@ fn resolving_steps(clause: Clause, other: Clause) -> Size {
   width = clause.options.size + other.options.size
   10 * comparing_steps(clause, other) + width * width / 16 + clause.words() + other.words()
 }
+
+// An estimate, with a share for the allocator and for lists that have room to grow.
+fn clause_bytes(clause: Clause) -> Int { 80 + 64 * clause.options.size + 16 * clause.words() }
