@@ -5,6 +5,7 @@
 - **Is a category that its field doesn't list an error to repair?** Here the record is refused, so that a misspelling in the calling program can't overwrite good data. To have that field filled, leave it out.
 - **Must a count stay whole?** The spec's numbers are rational, so a repair may suggest 5/2.
 - **May a weight be a fraction?** Here it's a positive whole number. Only the ratios matter, so 1 and 1.5 can be given as 2 and 3.
+- **How hard a record has to be decided?** The spec lets any search be undecided. Here the default budget gives up on some that look ordinary, such as a stock count with one total over 200 items, and README.md has the sizes. Deciding those would take another kind of search, such as mixed-integer programming.
 
 ## Rules that must always hold
 1. A suggested repair breaks none of my rules, in exact arithmetic, and leaves no field missing.
@@ -24,4 +25,4 @@
 - `Rule.forbid([])` forbids every record, so it's a contradiction. A combination that lists no category for a field forbids nothing.
 - A category that a field lists twice counts once.
 - Testing whether a record is already valid takes nothing from the work budget.
-- A call may hold about 2 bytes at once for each step of its work budget. If it needs more, it's undecided, as when the steps run out.
+- A call may hold about 2 bytes at once for each step of its work budget, besides a few copies of the rules and the record. If it needs more, it's undecided, as when the steps run out.

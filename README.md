@@ -64,9 +64,12 @@ demo/main.stet reconciles a stock count and cleans a census form.
 | `InvalidChoice` | The field isn't open, or the value isn't admissible. |
 
 ## Work
-The search can take exponential time or worse. So `check`, `repair`, `admissible` and `choose` take a budget of steps, as in `rules.repair(record, work: 1_000_000)`. A call also gives up if its search would hold more than about 2 bytes at once for each step of the budget. Values have no limit on their size, and large ones cost more steps.
+The search can take exponential time or worse. So `check`, `repair`, `admissible` and `choose` take a budget of steps, as in `rules.repair(record, work: 1_000_000)`. A call also gives up if its search would hold more than about 2 bytes at once for each step of the budget, besides a few copies of the rules and the record. Numbers have no limit on their size. Long ones cost more steps, and so do wide rules and fields with many categories.
 
-The default is 100 million steps. It stopped each of the cases in test/hard_cases.stet within 2.5 s and 300 MB. Those are measurements, and another problem could take more. The budget doesn't cover `Rules(…)`, or the first test of whether a record is valid as it is. That test's time grows a little faster than the length of the numbers that it adds: one sum over 50,000 different denominators of 18 digits took 0.2 s.
+The default is 100 million steps. It stopped each of the cases in test/hard_cases.stet within 2.5 s and 300 MB. Those are measurements, and another problem could take more. The budget doesn't cover these:
+- The first test of whether a record is valid as it is. One sum over 50,000 different denominators of 18 digits took 0.2 s.
+- `Rules(…)`. It makes each rule's coefficients whole, so one rule with 5,000 such denominators took 300 MB.
+- `Rational.parse` and other arithmetic. A decimal of a million digits took 7 s to read, so limit the length of text that comes from outside.
 
 | From test/timing.stet | Errors | Time for a record |
 |-|-|-|
@@ -75,7 +78,7 @@ The default is 100 million steps. It stopped each of the cases in test/hard_case
 | A warehouse with a total for every 20 items: 40,500 fields | 200 | 90 ms |
 | A warehouse with one total over 200 items: 801 fields | 5 | 110 ms, but 4 records in 10 were undecided |
 
-As the last row shows, one equality that links hundreds of fields is hard for it.
+As the last row shows, one equality that links hundreds of fields is hard for it. So is a sum in which nearly every field has to change: with 20 amounts of 5, none of which may be negative, and a trusted total of 7, the record is undecided.
 
 ## What's proved
 The proofs are about the fields, rules and record that you give, and the answers that you read. They hold for any budget, and cover the calls that return or fail, but not one that panics.
@@ -94,7 +97,7 @@ The proofs are about the fields, rules and record that you give, and the answers
 **Only tested,** mostly against plain models that try every set of fields or every record:
 - The values that `admissible` offers are exactly those that leave the rest solvable. For numbers, that rests on elimination pruning only limits that others imply. One step of this is proved, that a limit which replaces a parallel one stands in for both. If a wrong value were offered, `choose` still couldn't make an invalid repair of it.
 - The rules that a `Contradiction` names do clash.
-- The search finds an answer when it has the budget, without a panic, and stops when it hasn't. Its time and memory are measured by hand.
+- The search finds an answer when it has the budget, without a panic, and stops when it hasn't. The scripts in test/ hold its time and memory to loose limits, on about 200 extreme problems.
 - `Rules(…)` accepts fields and rules that make sense, and refuses others.
-- Lists of fields are in the order that you gave them, and each suggested value is the one that NOTES.md describes.
+- Lists of fields are in the order that you gave them, and each suggested value is the one that NOTES.md describes. One step of this is proved, that the values come from filling just the blamed and missing fields, whatever else the search tried.
 - `Rational.parse` reads the number that's written. Fractions are kept in lowest terms. The proofs compare them as they're stored, so it's this that makes a changed value a different number.
