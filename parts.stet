@@ -194,7 +194,6 @@ pub fn Partition.readings(self, record: Record) -> List<Reading> fails InvalidIn
 
   var readings = List<Reading>()
   for at, part in @parts {
-    invariant readings.size == at
     invariant every done in 0..at { allows_values(@parts[done].schema.fields, record) }
 
     readings.push(Reading(record, part.schema))

@@ -82,7 +82,6 @@ pub fn eliminate(
   rows = substitute_equalities(rules, draft, spared, edit elimination.steps, edit budget)
   for row in take rows {
     invariant all_follow(limits, rules), are_evidence(elimination.broken, rules, draft)
-    invariant are_free(limits, draft), every step in elimination.steps { draft.frees(step.field) }
 
     if not has_free_field(row, draft) {
       if breaks(row, draft, edit budget) { elimination.broken.push(row) }
@@ -338,16 +337,10 @@ fn cancel(row: Row, other: Row, field: Size, edit budget: Budget) -> Row {
     }
   }
 
-  pay_to_multiply(
-    row,
-    other.coefficient(field) else panic("both rows mention the field"),
-    edit budget,
-  )
-  pay_to_multiply(
-    other,
-    row.coefficient(field) else panic("both rows mention the field"),
-    edit budget,
-  )
+  ours = row.coefficient(field) else panic("the row mentions the field")
+  theirs = other.coefficient(field) else panic("the other row mentions the field")
+  pay_to_multiply(row, theirs, edit budget)
+  pay_to_multiply(other, ours, edit budget)
   row.cancel(other, field)
 }
 

@@ -87,9 +87,10 @@ pub fn cheapest_repair(
   var conflicts = List<Fields>(), best: Solution? = none
   var eliminating_steps = 0, covering_steps = 0
   loop {
+    // The conflicts bound the weight from below,
     invariant every fields in conflicts { model.needs_change(cells, fields) }
 
-    // The conflicts bound the weight from below, and the best repair so far bounds it from above.
+    // and the best repair so far bounds it from above.
     invariant if best is some(solution) { solution.repairs(model, cells, weights) }
     invariant if best is some(solution) { solution.fills_only_open_fields(cells) }
 
