@@ -1,11 +1,7 @@
 # Notes
 
 ## Open questions about the spec
-- **May one rule mix numbers and categories,** as in "if married, then age >= 16"? The spec lists the two kinds apart, so a rule is one or the other. A record may have fields of both kinds.
-- **Is a category that its field doesn't list an error to repair?** Here the record is refused, so that a misspelling in the calling program can't overwrite good data. To have that field filled, leave it out.
-- **Must a count stay whole?** The spec's numbers are rational, so a repair may suggest 5/2.
-- **May a weight be a fraction?** Here it's a positive whole number. Only the ratios matter, so 1 and 1.5 can be given as 2 and 3.
-- **How hard a record has to be decided?** The spec lets any search be undecided. Here the default budget gives up on some that look ordinary, such as a stock count with one total over 200 items, and README.md has the sizes. Deciding those would take another kind of search, such as mixed-integer programming.
+None.
 
 ## Rules that must always hold
 1. A suggested repair breaks none of my rules, in exact arithmetic, and leaves no field missing.
@@ -14,11 +10,22 @@
 4. Whichever offered value I choose, the remaining fields can still be filled.
 5. If my rules contradict each other I'm told so, and I'm never told so when they don't.
 6. When the work runs out or a number overflows, I'm told that it's undecided, and never given a guess.
+7. The ranges that I'm offered for a number hold exactly the values that leave the rest solvable: every value in them works, and no value outside them would.
+8. A repair keeps every conditional rule, when it's suggested and after each choice, and no lighter set of fields could have done so. Rules 1 to 6 are as true with conditional rules as without.
 
 ## Other rules that a user would notice
+- A conditional rule may mix tests of numbers and categories, and may test a field several times. A record breaks it just when every condition is true and the consequence is false. So with no conditions the consequence always applies, and a consequence that can never be met only rules out the conditions.
+- A test that a field has one of no categories is never true.
+- A missing field doesn't switch a conditional rule off. It's filled so that the rule is kept.
+- A conditional rule has one position in the list of rules, and is invalid input for the same reasons as any other.
+- A number's ranges are offered in rising order, and none is empty. Those that overlap, or meet with no number left out between them, are joined.
+- A record with a category that its field doesn't list is refused, so that a misspelling can't overwrite good data. To have that field filled, leave it out.
+- Numbers are rational, so a count may be repaired to a fraction such as 5/2.
+- A weight is a positive whole number. Only the ratios matter, so 1 and 1.5 can be given as 2 and 3.
 - A missing field adds nothing to a repair's weight, and isn't among the blamed fields.
 - Among repairs of the same weight, the same input always gives the same one, but which one isn't promised.
-- Each suggested number is the admissible one nearest to the recorded value, or to 0 if it's missing, given the fields filled before it. Beside a strict bound it's the first whole number inside, or else the midpoint. After a choice, the other open fields start from their last suggestions.
+- Numbers are filled before categories, so that a missing category doesn't pull a number further from what was recorded.
+- Each suggested number is the admissible one nearest to the recorded value, or to 0 if it's missing, given the fields filled before it. Beside a strict bound it's the first whole number inside, or else the midpoint. With several ranges, that's applied to each, and the nearest of the results is suggested, or the lower on a tie. After a choice, the other open fields of both kinds start from their last suggestions.
 - A missing or blamed category becomes the first admissible one in its field's list, given the fields filled before it. After a choice, it stays as it is if it can.
 - A field that has been chosen can't be chosen again. To go back, keep a copy of the Repair.
 - The rules that a contradiction names aren't always the fewest that clash.
@@ -26,3 +33,5 @@
 - A category that a field lists twice counts once.
 - Testing whether a record is already valid takes nothing from the work budget.
 - A call may hold about 2 bytes at once for each step of its work budget, besides a few copies of the rules and the record. If it needs more, it's undecided, as when the steps run out.
+- The budget's steps and memory cover conditional rules too. The default has to decide an ordinary form, with dozens of linked conditional rules and a few errors. The hard records that README.md describes may stay undecided.
+- Preparing rules and reading numbers have no limits, beyond README.md's warning.
