@@ -50,6 +50,33 @@ internal fn Interval.reduce_upper(edit self, take bound: Bound) {
   if lets_in(@upper, bound.value, -1) { @upper = bound }
 }
 
+internal fn Interval.is_empty(self) -> Bool { compare_ends(@lower, 1, @upper, -1) >= 0 }
+
+internal fn Interval.starts_before(self, other: Interval) -> Bool {
+  compare_ends(@lower, 1, other.lower, 1) < 0
+}
+
+internal fn Interval.ends_before(self, other: Interval) -> Bool {
+  compare_ends(@upper, -1, other.upper, -1) < 0
+}
+
+// Whether some number is above all of this interval, and below all of the other.
+internal fn Interval.leaves_gap_before(self, other: Interval) -> Bool {
+  compare_ends(@upper, -1, other.lower, 1) < 0
+}
+
+// An end lies just outside its value if it includes it, and otherwise just inside.
+fn compare_ends(left: Bound?, left_inward: Int, right: Bound?, right_inward: Int) -> Int {
+  ours = left else return if right is none { right_inward - left_inward } else { -left_inward }
+  theirs = right else return right_inward
+  order = ours.value.compare(theirs.value)
+  if order != 0 { order } else { ours.side(left_inward) - theirs.side(right_inward) }
+}
+
+fn Bound.side(self, inward: Int) -> Int {
+  if @is_included { -inward } else { inward }
+}
+
 // `inward` is 1 for a lower bound, and -1 for an upper one.
 fn lets_in(end: Bound?, number: Rational, inward: Int) -> Bool {
   bound = end else return true

@@ -78,6 +78,10 @@ pub fn Rational.neg(self) -> Rational { Rational { ..self, numerator: @numerator
 
 pub fn Rational.sub(self, other: Rational) -> Rational { @add(other.neg()) }
 
+internal fn Rational.distance(self, other: Rational) -> Rational {
+  if @compare(other) < 0 { other.sub(self) } else { @sub(other) }
+}
+
 pub fn Rational.mul(self, other: Rational) -> Rational {
   claim result.as_ratio().equals(@as_ratio().times(other.as_ratio()))
 

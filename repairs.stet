@@ -14,6 +14,7 @@ import ./engine/cells { Draft }
 import ./engine/search
 import ./interval
 import ./parts { Partition, Place, Suggestion }
+import ./ranges
 import ./rational
 import ./rule
 import ./schema { is_readable, weight_of }
@@ -25,6 +26,7 @@ pub type Value = schema.Value
 pub type Record = schema.Record
 pub type Sum = rule.Sum
 pub type Rule = rule.Rule
+pub type Ranges = ranges.Ranges
 pub type Interval = interval.Interval
 pub type Bound = interval.Bound
 
@@ -228,7 +230,7 @@ fn Repair.open_place(self, name: Str) -> Place fails InvalidChoice {
 }
 
 // It's never empty.
-pub type Admissible = numbers(Interval) | categories(List<Text>)
+pub type Admissible = numbers(Ranges) | categories(List<Text>)
 
 pub Admissible is Shown {
   fn text(self) -> Text {

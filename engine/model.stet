@@ -1,7 +1,7 @@
 // A whole set of rules, and how to fill a record's free fields so that it satisfies them.
 import bitset { BitSet }
 import ../budget { Budget }
-import ../interval { Interval }
+import ../ranges { Ranges }
 import ./categorical
 import ./cells { Cell, Draft, differ_at, number_at }
 import ./clauses { Clause }
@@ -90,9 +90,9 @@ pub fn Model.complete(self, draft: Draft, edit budget: Budget) -> Completion {
 }
 
 // Returns the numbers for a free field that let the others be filled. There have to be some.
-pub fn Model.admissible_numbers(self, draft: Draft, field: Size, edit budget: Budget) -> Interval {
+pub fn Model.admissible_numbers(self, draft: Draft, field: Size, edit budget: Budget) -> Ranges {
   block = block_of(field, @rows.map(row => row.fields()), draft, edit budget)
-  numeric.admissible(block.map(at => @rows[at]), draft, field, edit budget)
+  Ranges.of([numeric.admissible(block.map(at => @rows[at]), draft, field, edit budget)])
 }
 
 // Returns the categories for a free field that let the others be filled. There have to be some.

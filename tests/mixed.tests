@@ -130,7 +130,8 @@ fn random_record(fields: [Field], edit rng: Rng) -> Record {
 // Returns every category, or else each end of the interval, a number on either side of it, and two
 // that are far away.
 fn values_to_try(admissible: Admissible) -> List<Value> {
-  :numbers(interval) = admissible else return letters.map(letter => Value.category(letter))
+  :numbers(ranges) = admissible else return letters.map(letter => Value.category(letter))
+  [interval] = ranges.intervals else panic("linear rules leave no gaps")
   var numbers: List<Rational> = [Rational(-999), Rational(999)]
   for end in [interval.lower, interval.upper] {
     bound = end else continue

@@ -1,6 +1,6 @@
 // Compares the package with a plain model, on small linear problems.
 import random { Rng }
-import repairs { Contradiction, Field, Rational, Record, Rules, Sum, Value }
+import repairs { Admissible, Contradiction, Field, Interval, Rational, Record, Rules, Sum, Value }
 import ./plain { Comparison, PlainRule, fractions, is_solvable, least_weight, written }
 
 const names: List<Text> = ["a", "b", "c", "d"]
@@ -12,6 +12,12 @@ fn random_rule(edit rng: Rng) -> PlainRule {
   }
 
   PlainRule { coefficients, comparison: Comparison.all[rng.below(3)], limit: rng.below(9) - 3 }
+}
+
+fn only_interval(admissible: Admissible) -> Interval {
+  :numbers(ranges) = admissible else panic("every field is numeric")
+  [interval] = ranges.intervals else panic("linear rules leave no gaps")
+  interval
 }
 
 test "repairs and admissible values agree with the plain model" (seed: u64) {
@@ -47,7 +53,7 @@ test "repairs and admissible values agree with the plain model" (seed: u64) {
   settled.retain((name, _) => not repair.blamed.has(name))
   while rng.choice(repair.open_fields()) is some(name) {
     admissible = repair.admissible(name)
-    :numbers(interval) = admissible else panic("every field is numeric")
+    interval = only_interval(admissible)
 
     // Just the ends decide an interval, so these are each end and a number on either side of it.
     var candidates: List<Value> = [
@@ -98,7 +104,7 @@ test "whichever end of an interval is chosen, the other fields can be filled" (s
 
   var repair = Rules(fields, rules).repair(Record())
   while rng.choice(repair.open_fields()) is some(name) {
-    :numbers(interval) = repair.admissible(name) else panic("every field is numeric")
+    interval = only_interval(repair.admissible(name))
     far_away = Rational(rng.below(2) * 2000 - 1000)
     choice = Value.number(interval.nearest(far_away) else panic("some value is admissible"))
     repair.choose(name, choice)
@@ -121,7 +127,7 @@ test "both ends of every field's interval can be chosen, where many limits tie" 
 
   repair = Rules(fields, rules).repair(Record())
   for field in fields {
-    :numbers(interval) = repair.admissible(field.name) else panic("every field is numeric")
+    interval = only_interval(repair.admissible(field.name))
     for far_away in [-1000, 1000] {
       var attempt = copy repair
       end = interval.nearest(Rational(far_away)) else panic("0 is admissible")

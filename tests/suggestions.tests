@@ -8,9 +8,9 @@ const letters: List<Text> = ["p", "q", "r"]
 fn described_value(repair: Repair, name: Str, record: Record) -> Value {
   match repair.admissible(name) {
     :categories(categories) => :category(categories[0])
-    :numbers(interval) => {
+    :numbers(ranges) => {
       target = if record.get(name) is some(:number(number)) { number } else { Rational(0) }
-      :number(interval.nearest(target) else panic("some value is admissible"))
+      :number(ranges.nearest(target) else panic("some value is admissible"))
     }
   }
 }
