@@ -212,10 +212,10 @@ fn comparing_steps(clause: Clause, other: Clause) -> Size {
 fn searching_steps(clauses: [Clause]) -> Size { clauses.sum(clause => 1 + clause.options.size / 4) }
 
 // Each option that's added to the new clause is compared with those before it.
-fn resolving_steps(clause: Clause, other: Clause) -> Size {
+pub fn resolving_steps(clause: Clause, other: Clause) -> Size {
   width = clause.options.size + other.options.size
   10 * comparing_steps(clause, other) + width * width / 16 + clause.words() + other.words()
 }
 
 // An estimate, with a share for the allocator and for lists that have room to grow.
-fn clause_bytes(clause: Clause) -> Int { 80 + 64 * clause.options.size + 16 * clause.words() }
+pub fn clause_bytes(clause: Clause) -> Int { 80 + 64 * clause.options.size + 16 * clause.words() }

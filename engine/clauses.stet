@@ -65,6 +65,15 @@ pub fn Clause.resolve(self, other: Clause, field: Size) -> Clause {
   clause
 }
 
+// Returns the clause that this one or the other is met.
+pub fn Clause.either(self, other: Clause) -> Clause {
+  claim every cells: List<Cell> { result.holds(cells) == (@holds(cells) or other.holds(cells)) }
+
+  var clause = Clause { options: @options, sources: positions.union(@sources, other.sources) }
+  for theirs in other.options { clause.allow(theirs) }
+  clause
+}
+
 // Adds the ways to satisfy `other` while `option` is met.
 fn Clause.allow_together(edit self, other: Clause, option: Option) {
   claim every cells: List<Cell> {

@@ -84,7 +84,7 @@ pub fn eliminate(
     invariant all_follow(limits, rules), are_evidence(elimination.broken, rules, draft)
 
     if not has_free_field(row, draft) {
-      if breaks(row, draft, edit budget) { elimination.broken.push(row) }
+      if breaks(row, draft.cells, edit budget) { elimination.broken.push(row) }
     } else if row.relation == :equal {
       elimination.remaining.push(row)
     } else {
@@ -120,7 +120,7 @@ pub fn eliminate(
         row = cancel(upper.row, lower.row, field, edit budget)
         if has_free_field(row, draft) {
           add_limit(edit limits, row, history, draft, edit budget)
-        } else if breaks(row, draft, edit budget) {
+        } else if breaks(row, draft.cells, edit budget) {
           budget.hold(row_bytes(row))
           elimination.broken.push(row)
         }
@@ -325,12 +325,12 @@ fn has_free_field(row: Row, draft: Draft) -> Bool {
   row.terms.any(term => draft.is_free[term.field])
 }
 
-fn breaks(row: Row, draft: Draft, edit budget: Budget) -> Bool {
-  _ = partial_total(row, draft.cells, _ => true, edit budget)  // This pays for the test.
-  not row.accepts(draft.cells)
+pub fn breaks(row: Row, cells: [Cell], edit budget: Budget) -> Bool {
+  _ = partial_total(row, cells, _ => true, edit budget)  // This pays for the test.
+  not row.accepts(cells)
 }
 
-fn cancel(row: Row, other: Row, field: Size, edit budget: Budget) -> Row {
+pub fn cancel(row: Row, other: Row, field: Size, edit budget: Budget) -> Row {
   claim if succeeds {
     every rules: List<Row> {
       if row.follows_from(rules) and other.follows_from(rules) { result.follows_from(rules) }
@@ -380,7 +380,7 @@ fn product_steps(length: Size) -> Size { length * length }
 fn digits(number: Integer) -> Size { number.magnitude.limbs.size }
 
 // These three estimate memory, with a share for the allocator and for lists that have room to grow.
-fn row_bytes(row: Row) -> Int { 160 + 16 * row.sources.size + row.terms.sum(term_bytes) }
+pub fn row_bytes(row: Row) -> Int { 160 + 16 * row.sources.size + row.terms.sum(term_bytes) }
 
 // What a limit takes besides its row, which stays in a step once the limit is removed.
 fn limit_bytes(row: Row, draft: Draft) -> Int {

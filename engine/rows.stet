@@ -86,6 +86,41 @@ fn total_of(terms: [Term], cells: [Cell]) -> Fraction {
 
 pub fn Row.fields(self) -> List<Size> { @terms.map(term => term.field) }
 
+// How many 64-bit words its numbers take.
+pub fn Row.words(self) -> Size {
+  1 + @constant.magnitude.limbs.size + @terms.sum(term => term.coefficient.magnitude.limbs.size)
+}
+
+// Returns the row that compares the negative of this one's total with zero.
+pub fn Row.flipped(self, relation: Relation) -> Row {
+  claim every cells: List<Cell> {
+    result.holds(cells)
+      == is_met(relation, -(scaled_sum(@terms, cells) + @constant.value() * scale(cells)))
+  }
+
+  Row {
+    terms: @terms.map(term => Term { field: term.field, coefficient: term.coefficient.neg() }),
+    constant: @constant.neg(),
+    relation,
+    sources: @sources,
+  }
+}
+
+// Whether `other` has the same terms, and is at least as loose.
+pub fn Row.implies(self, other: Row) -> Bool {
+  claim every cells: List<Cell> {
+    if result and @holds(cells) { other.holds(cells) }
+  }
+
+  if @terms != other.terms { return false }
+  order = @constant.compare(other.constant)
+  match other.relation {
+    :equal => order == 0 and @relation == :equal
+    :at_most => order >= 0
+    :below => order > 0 or (order == 0 and @relation == :below)
+  }
+}
+
 // Returns none if the row doesn't mention the field.
 pub fn Row.coefficient(self, field: Size) -> read Integer? {
   term = try @terms.get(@terms.partition_point(each => each.field < field))

@@ -1,0 +1,146 @@
+// Rules that mix numbers and categories, and how two of them imply a third.
+import ../budget { Budget }
+import ./categorical
+import ./cells { Cell }
+import ./clauses { Clause }
+import ./numeric
+import ./positions
+import ./rows { Row }
+
+// The rule that the clause or one of the rows is met. So a conditional rule has its consequence,
+// and the opposite of each of its conditions. The clause lists the sources for all of it.
+pub data Disjunction { clause: Clause, rows: List<Row> = [] }
+
+// What it means for a record to satisfy a disjunction.
+pub spec fn Disjunction.holds(self, cells: [Cell]) -> Bool {
+  @clause.holds(cells) or any row in @rows { row.holds(cells) }
+}
+
+pub fn Disjunction.of_row(row: Row) -> Disjunction {
+  claim every cells: List<Cell> { result.holds(cells) == row.holds(cells) }
+
+  Disjunction {
+    clause: Clause { options: [], sources: row.sources },
+    rows: [Row { ..row, sources: [] }],
+  }
+}
+
+pub fn Disjunction.accepts(self, cells: [Cell]) -> Bool {
+  claim result == @holds(cells)
+
+  @clause.accepts(cells) or @rows.any(row => row.accepts(cells))
+}
+
+pub fn Disjunction.fields(self) -> List<Size> {
+  claim every option in @clause.options { result.has(option.field) }
+  claim every row in @rows {
+    every term in row.terms { result.has(term.field) }
+  }
+
+  positions.union(@clause.fields(), @rows.flat_map(row => row.fields()))
+}
+
+// An estimate of its memory.
+pub fn Disjunction.bytes(self) -> Int {
+  categorical.clause_bytes(@clause) + @rows.sum(numeric.row_bytes)
+}
+
+// Returns a disjunction that the two imply: either a categorical field satisfies both, or something
+// else satisfies one. Both have to mention the field.
+pub fn Disjunction.resolve(
+  self,
+  other: Disjunction,
+  field: Size,
+  edit budget: Budget,
+) -> Disjunction {
+  claim if succeeds {
+    every cells: List<Cell> {
+      if @holds(cells) and other.holds(cells) { result.holds(cells) }
+    }
+  }
+
+  budget.spend(categorical.resolving_steps(@clause, other.clause))
+  var resolved = Disjunction { clause: @clause.resolve(other.clause, field) }
+  for row in @rows { resolved.allow(row, edit budget) }
+  for row in other.rows { resolved.allow(row, edit budget) }
+  resolved
+}
+
+// Returns a disjunction that the two imply, without this one's row at `at`. If that row is met, so
+// is some part of `other`. Where that's one of the rows that clash with it, `field` is cancelled
+// between the two.
+pub fn Disjunction.cancel(
+  self,
+  at: Size,
+  other: Disjunction,
+  field: Size,
+  clashes: [Bool],
+  edit budget: Budget,
+) -> Disjunction {
+  claim if succeeds {
+    every cells: List<Cell> {
+      if @holds(cells) and other.holds(cells) { result.holds(cells) }
+    }
+  }
+
+  budget.spend(categorical.resolving_steps(@clause, other.clause))
+  var cancelled = Disjunction { clause: @clause.either(other.clause) }
+  for position, row in @rows {
+    if position != at { cancelled.allow(row, edit budget) }
+  }
+
+  ours = @rows[at]
+  for position, theirs in other.rows {
+    row = if not clashes[position] {
+      copy theirs
+    } else if ours.relation == :equal {
+      numeric.cancel(theirs, ours, field, edit budget)
+    } else {
+      numeric.cancel(ours, theirs, field, edit budget)
+    }
+
+    cancelled.allow(row, edit budget)
+  }
+
+  cancelled
+}
+
+// Turns each equality into the inequality that `cells` are on the wrong side of. Parallel
+// equalities would each be kept, where one inequality stands for all those on its side.
+pub fn Disjunction.loosened(self, cells: [Cell], edit budget: Budget) -> Disjunction {
+  claim if succeeds {
+    every other: List<Cell> {
+      if @holds(other) { result.holds(other) }
+    }
+  }
+
+  var loose = Disjunction { clause: @clause }
+  for row in @rows {
+    if row.relation != :equal {
+      loose.allow(row, edit budget)
+      continue
+    }
+
+    half = Row { ..row, relation: :at_most }
+    loose.allow(
+      if numeric.breaks(half, cells, edit budget) { half } else { row.flipped(:at_most) },
+      edit budget,
+    )
+  }
+
+  loose
+}
+
+// Adds another way to satisfy it. Of two rows where one implies the other, only the looser matters.
+fn Disjunction.allow(edit self, row: Row, edit budget: Budget) {
+  claim if succeeds {
+    every cells: List<Cell> {
+      @holds(cells) == ((old self).holds(cells) or row.holds(cells))
+    }
+  }
+
+  budget.spend((10 + @rows.size) * row.words())
+  if @rows.any(own => row.implies(own)) { return }
+  @rows.retain(own => not own.implies(row))
+  @rows.push(row)
+}
