@@ -60,6 +60,15 @@ internal fn Interval.ends_before(self, other: Interval) -> Bool {
   compare_ends(@upper, -1, other.upper, -1) < 0
 }
 
+internal fn Interval.ends_before_start_of(self, other: Interval) -> Bool {
+  compare_ends(@upper, -1, other.lower, 1) <= 0
+}
+
+// Whether it has the other's lowest numbers.
+internal fn Interval.has_start_of(self, other: Interval) -> Bool {
+  not other.starts_before(self) and not @ends_before_start_of(other)
+}
+
 // Whether some number is above all of this interval, and below all of the other.
 internal fn Interval.leaves_gap_before(self, other: Interval) -> Bool {
   compare_ends(@upper, -1, other.lower, 1) < 0

@@ -16,6 +16,19 @@ pub spec fn Disjunction.holds(self, cells: [Cell]) -> Bool {
   @clause.holds(cells) or any row in @rows { row.holds(cells) }
 }
 
+// Every record that satisfies the rules satisfies this disjunction.
+pub spec fn Disjunction.follows_from(self, rules: [Disjunction]) -> Bool {
+  opaque
+
+  every cells: List<Cell> {
+    if every rule in rules { rule.holds(cells) } { @holds(cells) }
+  }
+}
+
+pub spec fn all_follow(implied: [Disjunction], rules: [Disjunction]) -> Bool {
+  every each in implied { each.follows_from(rules) }
+}
+
 pub fn Disjunction.of_row(row: Row) -> Disjunction {
   claim every cells: List<Cell> { result.holds(cells) == row.holds(cells) }
 
@@ -31,6 +44,21 @@ pub fn Disjunction.accepts(self, cells: [Cell]) -> Bool {
   @clause.accepts(cells) or @rows.any(row => row.accepts(cells))
 }
 
+// Whether the cells meet it in a way that involves no undecided field.
+pub fn Disjunction.is_met_without(
+  self,
+  is_undecided: fn(Size) -> Bool,
+  cells: [Cell],
+  edit budget: Budget,
+) -> Bool {
+  budget.spend(2 + @length())
+  @clause.options.any(option => not is_undecided(option.field) and option.is_met(cells))
+    or @rows.any(row => {
+      not row.terms.any(term => is_undecided(term.field))
+        and not numeric.breaks(row, cells, edit budget)
+    })
+}
+
 pub fn Disjunction.fields(self) -> List<Size> {
   claim every option in @clause.options { result.has(option.field) }
   claim every row in @rows {
@@ -39,6 +67,12 @@ pub fn Disjunction.fields(self) -> List<Size> {
 
   positions.union(@clause.fields(), @rows.flat_map(row => row.fields()))
 }
+
+// How many options and terms it has.
+pub fn Disjunction.length(self) -> Size { @clause.options.size + @rows.sum(row => row.terms.size) }
+
+// How many 64-bit words its numbers, its sources and its sets of categories take.
+pub fn Disjunction.words(self) -> Size { @clause.words() + @rows.sum(row => row.words()) }
 
 // An estimate of its memory.
 pub fn Disjunction.bytes(self) -> Int {

@@ -3,6 +3,7 @@
 import big { Integer }
 import ../budget { Budget }
 import ../interval { Bound, Interval }
+import ../ranges { Ranges }
 import ../rational { Rational }
 import ./cells { Cell, Draft, number_at }
 import ./positions
@@ -145,19 +146,42 @@ pub fn admissible(rules: [Row], draft: Draft, field: Size, edit budget: Budget) 
 // Returns the numbers that the step's field may take, with every other field as it is in `cells`.
 pub fn Step.interval(self, cells: [Cell], edit budget: Budget) -> Interval {
   var interval = Interval {}
-  for row in @rows {
-    coefficient = row.coefficient(@field) else panic("a step's rows mention its field")
-    rest = partial_total(row, cells, field => field != @field, edit budget)
-    bound = Bound {
-      value: rest.neg().div_integer(coefficient),
-      is_included: row.relation != :below,
-    }
+  for row in @rows { narrow(edit interval, row, @field, cells, edit budget) }
+  interval
+}
 
-    if row.relation == :equal or coefficient.sign() < 0 { interval.raise_lower(bound) }
-    if row.relation == :equal or coefficient.sign() > 0 { interval.reduce_upper(bound) }
+// Returns the numbers for a field that satisfy the row, or none if it doesn't mention the field.
+pub fn interval_of(row: Row, field: Size, cells: [Cell], edit budget: Budget) -> Interval? {
+  budget.spend(arithmetic_steps(max(digits(try row.coefficient(field)), digits(row.constant))))
+  var interval = Interval {}
+  narrow(edit interval, row, field, cells, edit budget)
+  interval
+}
+
+fn narrow(edit interval: Interval, row: Row, field: Size, cells: [Cell], edit budget: Budget) {
+  coefficient = row.coefficient(field) else panic("the row mentions the field")
+  rest = partial_total(row, cells, other => other != field, edit budget)
+  bound = Bound { value: rest.neg().div_integer(coefficient), is_included: row.relation != :below }
+  if row.relation == :equal or coefficient.sign() < 0 { interval.raise_lower(bound) }
+  if row.relation == :equal or coefficient.sign() > 0 { interval.reduce_upper(bound) }
+}
+
+// Returns the numbers that are in any of the intervals.
+pub fn joined(take intervals: List<Interval>, edit budget: Budget) -> Ranges {
+  // Each pass of the sort compares each interval about once.
+  var unsorted = intervals.size
+  while unsorted > 0 {
+    pay_to_compare(intervals, edit budget)
+    unsorted /= 2
   }
 
-  interval
+  Ranges.of(intervals)
+}
+
+pub fn pay_to_compare(intervals: [Interval], edit budget: Budget) {
+  for interval in intervals {
+    budget.spend(arithmetic_steps(end_digits(interval.lower) + end_digits(interval.upper)))
+  }
 }
 
 // Uses each equality to eliminate a field, and returns the rows that are left. Taking the shortest
@@ -378,6 +402,14 @@ fn arithmetic_steps(length: Size) -> Size { 10 + product_steps(length) }
 fn product_steps(length: Size) -> Size { length * length }
 
 fn digits(number: Integer) -> Size { number.magnitude.limbs.size }
+
+fn end_digits(end: Bound?) -> Size {
+  if end is some(bound) {
+    max(digits(bound.value.numerator), digits(bound.value.denominator))
+  } else {
+    0
+  }
+}
 
 // These three estimate memory, with a share for the allocator and for lists that have room to grow.
 pub fn row_bytes(row: Row) -> Int { 160 + 16 * row.sources.size + row.terms.sum(term_bytes) }
