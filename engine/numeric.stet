@@ -178,6 +178,12 @@ pub fn joined(take intervals: List<Interval>, edit budget: Budget) -> Ranges {
   Ranges.of(intervals)
 }
 
+pub fn nearest(ranges: Ranges, target: Rational, edit budget: Budget) -> Rational? {
+  pay_to_compare(ranges.intervals, edit budget)
+  for _ in ranges.intervals { budget.spend(arithmetic_steps(fraction_digits(target))) }
+  ranges.nearest(target)
+}
+
 pub fn pay_to_compare(intervals: [Interval], edit budget: Budget) {
   for interval in intervals {
     budget.spend(arithmetic_steps(end_digits(interval.lower) + end_digits(interval.upper)))
@@ -345,7 +351,7 @@ fn Limit.is_tighter_than(self, other: Limit) -> Bool {
   @row.terms.size < other.row.terms.size
 }
 
-fn has_free_field(row: Row, draft: Draft) -> Bool {
+pub fn has_free_field(row: Row, draft: Draft) -> Bool {
   row.terms.any(term => draft.is_free[term.field])
 }
 
@@ -403,13 +409,11 @@ fn product_steps(length: Size) -> Size { length * length }
 
 fn digits(number: Integer) -> Size { number.magnitude.limbs.size }
 
-fn end_digits(end: Bound?) -> Size {
-  if end is some(bound) {
-    max(digits(bound.value.numerator), digits(bound.value.denominator))
-  } else {
-    0
-  }
+fn fraction_digits(number: Rational) -> Size {
+  max(digits(number.numerator), digits(number.denominator))
 }
+
+fn end_digits(end: Bound?) -> Size { end.map(bound => fraction_digits(bound.value)) else 0 }
 
 // These three estimate memory, with a share for the allocator and for lists that have room to grow.
 pub fn row_bytes(row: Row) -> Int { 160 + 16 * row.sources.size + row.terms.sum(term_bytes) }

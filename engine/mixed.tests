@@ -1,0 +1,67 @@
+import ./samples { categories, clause, numbers, row }
+
+// Each person has a status, which is idle (0) or employed (1). The wages come after the statuses,
+// and their total is last. An employed person's wage is at least 100 plus that person's position.
+fn payroll(people: Size) -> List<Disjunction> {
+  var rules = List<Disjunction>()
+  for person in 0..people {
+    (skipped, wage) = (List.filled(person, List<Size>()), List.filled(people + person, 0) + [-1])
+    rules.push(Disjunction {
+      clause: clause(skipped + [[0]]),
+      rows: [row(wage, :at_most, -100 - person)],
+    })
+
+    rules.push(Disjunction { clause: clause(skipped + [[1]]), rows: [row(wage, :equal, 0)] })
+  }
+
+  total = row(List.filled(people, 0) + List.filled(people, 1) + [-1], :equal, 0)
+  rules + [Disjunction.of_row(total)]
+}
+
+fn payroll_counts(people: Size) -> List<Size> {
+  List.filled_by(2 * people + 1, field => if field < people { 2 } else { 0 })
+}
+
+// Only the total is fixed.
+fn payroll_draft(people: Size, total: Int) -> Draft {
+  Draft {
+    cells: categories(List.filled(people, 0)) + numbers(List.filled(people, 0) + [total]),
+    is_free: List.filled(2 * people, true) + [false],
+  }
+}
+
+fn fill_payroll(people: Size, total: Int, edit budget: Budget) -> (List<Cell>, Disjunction?) {
+  draft = payroll_draft(people, total)
+  var cells = copy draft.cells
+  broken = fill(payroll(people), draft, payroll_counts(people), edit cells, edit budget)
+  (cells, broken)
+}
+
+test "an earlier field is filled again when a later one has no value left" {
+  var budget = Budget(1_000_000)
+  expect fill_payroll(3, 100, edit budget)
+    == (categories([1, 0, 0]) + numbers([100, 0, 0, 100]), none)
+}
+
+// There are over a billion ways to choose who is employed.
+test "a draft that can't be completed gives a rule about its fixed fields, without trying each case" {
+  var budget = Budget(4_000_000)
+  (cells, implied) = fill_payroll(30, 50, edit budget)
+  broken = implied else panic("no wages add up to 50")
+  expect broken.fields() == [60] and not broken.accepts(cells)
+}
+
+test "a rule with no free field is tested as it stands" {
+  var cells = numbers([5]), budget = Budget(1000)
+  limit = each(4, 5)
+  rule = Disjunction.of_row(row([1], :at_most, limit))
+  broken = fill([rule], Draft { cells, is_free: [false] }, [0], edit cells, edit budget)
+  expect broken == if limit == 4 { rule } else { none }
+}
+
+// The given rules take about 35,000 bytes, and the implied ones several times that.
+test "the implied rules have to fit in the room, which is then given back" {
+  var cramped = Budget { steps_left: 100_000_000, bytes_left: 60_000 }
+  expect fill_payroll(30, 0, edit cramped).1 is none and cramped.bytes_left == 60_000
+  expect fill_payroll(30, 50, edit cramped) fails :out_of_work
+}
