@@ -50,6 +50,13 @@ pub fn Ranges.nearest(self, target: Rational) -> Rational? {
   best
 }
 
+// Whether some interval has an end that's less than `distance` from the target.
+internal fn Ranges.has_end_within(self, distance: Rational, target: Rational) -> Bool {
+  @intervals.any(interval => [interval.lower, interval.upper].any(end => {
+    end is some(bound) and bound.value.distance(target).compare(distance) < 0
+  }))
+}
+
 // Returns the intervals that hold all the other numbers.
 internal fn Ranges.gaps(self) -> List<Interval> {
   var gaps = List<Interval>(), lower: Bound? = none

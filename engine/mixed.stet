@@ -5,6 +5,9 @@
 // If the implied rule has no free field, the draft can't be completed.
 import bitset { BitSet }
 import ../budget { Budget }
+import ../interval { Bound, Interval }
+import ../ranges { Ranges }
+import ../rational { Rational }
 import ./cells { Cell, Draft, number_at }
 import ./disjunctions { Disjunction, all_follow }
 import ./numeric
@@ -30,8 +33,8 @@ type Solver {
   claim all_follow(@rules, @given)
   claim every level in @levels { @draft.frees(level.field) }
 
-// Fills the rules' free fields in `cells`. If that can't be done, it returns an implied rule that
-// has no free field, and that the draft breaks.
+// Gives each of the rules' free fields an admissible value near the draft's, in `cells`. If that
+// can't be done, it returns an implied rule that has no free field, and that the draft breaks.
 pub fn fill(
   rules: [Disjunction],
   draft: Draft,
@@ -47,19 +50,63 @@ pub fn fill(
   }
 
   room = budget.bytes_left
-  var solver = Solver(rules, draft, category_counts, edit budget)
+  var solver = Solver(rules, draft, category_counts, none, edit budget)
   broken = solver.fill_from(0, edit cells, edit budget)
+  if broken is none {
+    for at in 0..solver.levels.size { solver.make_nearest(at, edit cells, edit budget) }
+  }
+
   budget.bytes_left = room
   broken
+}
+
+// Returns the numbers for a free field that let the others be filled. There have to be some.
+pub fn admissible_numbers(
+  rules: [Disjunction],
+  draft: Draft,
+  category_counts: [Size],
+  field: Size,
+  edit budget: Budget,
+) -> Ranges {
+  var solver = Solver(rules, draft, category_counts, field, edit budget)
+  var cells = copy draft.cells
+  solver.explore(0, Interval {}, edit cells, edit budget)
+}
+
+// Returns the categories for a free field that let the others be filled. There have to be some.
+pub fn admissible_categories(
+  rules: [Disjunction],
+  draft: Draft,
+  category_counts: [Size],
+  field: Size,
+  edit budget: Budget,
+) -> BitSet {
+  var solver = Solver(rules, draft, category_counts, field, edit budget)
+  var cells = copy draft.cells, found = BitSet.new()
+  every_rule: List<Size> = List.filled_by(rules.size, at => at)
+  loop {
+    var untried = solver.turn(0, cells, edit budget).categories(category_counts[field], edit budget)
+    untried.remove_all(found)
+    category = untried.first_from(0) else return found
+    if solver.works(0, :category(category), edit cells, edit budget) {
+      // So does each category that the other fields' values allow as they now are.
+      turn = Turn(field, rules, every_rule, cells, edit budget)
+      found.add_all(turn.categories(category_counts[field], edit budget))
+    }
+  }
 }
 
 fn Solver.new(
   given: [Disjunction],
   draft: Draft,
   category_counts: [Size],
+  first: Size?,
   edit budget: Budget,
 ) -> Solver {
-  order = filling_order(given.map(rule => free_fields(rule, draft)), category_counts, edit budget)
+  links = given.map(rule => free_fields(rule, draft).filter(field => field != first))
+  var order = filling_order(links, category_counts, edit budget)
+  if first is some(field) { order.insert(0, field) }
+
   var solver = Solver {
     draft,
     category_counts,
@@ -160,6 +207,89 @@ fn Solver.take_turn(
 
   @set(at, cell, edit cells, edit budget)
   none
+}
+
+// The levels have to be filled. A turn knows only the implied rules that have been needed so far,
+// and beside a strict bound, the number to suggest depends on just where its range ends.
+fn Solver.make_nearest(edit self, at: Size, edit cells: List<Cell>, edit budget: Budget) {
+  field = @levels[at].field
+  :number(target) = @draft.cells[field] else return
+  distance = number_at(cells, field).distance(target)
+  if distance.numerator.is_zero() { return }
+  if not @turn(at, cells, edit budget)
+      .numbers([], cells, edit budget)
+      .has_end_within(distance, target) {
+    return
+  }
+
+  // What a range suggests depends only on the numbers up to 1 from its near end. So the answer is
+  // at most 1 further away than the present number, and nothing 2 further away can affect it.
+  radius = distance.add(Rational(2))
+  window = Interval {
+    lower: Bound { value: target.sub(radius), is_included: true },
+    upper: Bound { value: target.add(radius), is_included: true },
+  }
+
+  nearest = numeric.nearest(@explore(at, window, edit cells, edit budget), target, edit budget)
+    else panic("the present number is admissible")
+  if not @works(at, :number(nearest), edit cells, edit budget) {
+    panic("an admissible number lets the later fields be filled")
+  }
+}
+
+// Returns numbers for a level that let the later ones be filled, among them all such numbers in the
+// window. Each number that it tries either adds an interval, or is excluded by an implied rule.
+fn Solver.explore(
+  edit self,
+  at: Size,
+  window: Interval,
+  edit cells: List<Cell>,
+  edit budget: Budget,
+) -> Ranges {
+  target = number_at(@draft.cells, @levels[at].field)
+  outside = Ranges.of([window]).gaps()
+  var found = Ranges.of([])
+  loop {
+    untried = @turn(at, cells, edit budget).numbers(found.intervals + outside, cells, edit budget)
+    number = numeric.nearest(untried, target, edit budget) else return found
+    if @works(at, :number(number), edit cells, edit budget) {
+      found =
+        numeric.joined(found.intervals + [@interval_around(at, cells, edit budget)], edit budget)
+    }
+  }
+}
+
+// Gives a level's field this value, and returns whether the later ones could then be filled.
+fn Solver.works(
+  edit self,
+  at: Size,
+  take cell: Cell,
+  edit cells: List<Cell>,
+  edit budget: Budget,
+) -> Bool {
+  @set(at, cell, edit cells, edit budget)
+  @fill_from(at + 1, edit cells, edit budget) is none
+}
+
+// The cells satisfy the rules. Returns the numbers for a level with which each rule can still be
+// met in the same way, by moving the later numbers. That's a question about linear rules alone.
+fn Solver.interval_around(self, at: Size, cells: [Cell], edit budget: Budget) -> Interval {
+  budget.spend(cells.size)
+  var later = Draft { cells: copy cells, is_free: List.filled(cells.size, false) }
+  for level in @levels[at..] {
+    later.is_free[level.field] = @category_counts[level.field] == 0
+  }
+
+  unmet = @given.filter(rule => {
+    not rule.is_met_without(field => later.is_free[field], cells, edit budget)
+  })
+
+  rows = unmet.map(rule => {
+    copy (rule.rows.first_where(row => not numeric.breaks(row, cells, edit budget))
+      else panic("the cells satisfy each rule"))
+  })
+
+  numeric.admissible(rows, later, @levels[at].field, edit budget)
 }
 
 fn Solver.turn(self, at: Size, cells: [Cell], edit budget: Budget) -> Turn {

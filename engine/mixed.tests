@@ -65,3 +65,30 @@ test "the implied rules have to fit in the room, which is then given back" {
   expect fill_payroll(30, 0, edit cramped).1 is none and cramped.bytes_left == 60_000
   expect fill_payroll(30, 50, edit cramped) fails :out_of_work
 }
+
+test "a number's ranges and a field's categories take all the other fields into account" {
+  var budget = Budget(10_000_000)
+  (rules, counts) = (payroll(30), payroll_counts(30))
+  expect "{admissible_numbers(rules, payroll_draft(30, 600), counts, 31, edit budget)}"
+    == "[0, 0] or [101, 500] or [600, 600]"
+
+  // Only the first three people can be paid as little as 102.
+  person = each(2, 3)
+  statuses = admissible_categories(rules, payroll_draft(30, 102), counts, person, edit budget)
+  expect statuses.has(0) and statuses.has(1) == (person == 2)
+}
+
+// The fields are y and x, and x is filled first. It's above 0, and it's at least 1 or else below y,
+// which is at most 1/2. In x's turn the rules that involve y haven't been needed, and 1 would do.
+test "a number beside a strict bound comes from its range's real ends" {
+  rules = [
+    Disjunction.of_row(row([2], :at_most, 1)),
+    Disjunction.of_row(row([0, -1], :below, 0)),
+    Disjunction { clause: clause([]), rows: [row([0, -1], :at_most, -1), row([-1, 1], :below, 0)] },
+  ]
+
+  var cells = numbers([0, 0]), budget = Budget(1_000_000)
+  expect fill(rules, Draft { cells, is_free: [true, true] }, [0, 0], edit cells, edit budget)
+    is none
+  expect cells == [Cell.number(Rational(3, 8)), :number(Rational(1, 4))]
+}
