@@ -192,7 +192,7 @@ fn subsumes(stronger: Clause, weaker: Clause, draft: Draft) -> Bool {
   })
 }
 
-fn is_met_by_fixed_field(clause: Clause, draft: Draft) -> Bool {
+pub fn is_met_by_fixed_field(clause: Clause, draft: Draft) -> Bool {
   clause.options.any(option => not draft.is_free[option.field] and option.is_met(draft.cells))
 }
 

@@ -5,6 +5,8 @@ import ../ranges { Ranges }
 import ./categorical
 import ./cells { Cell, Draft, differ_at, number_at }
 import ./clauses { Clause }
+import ./disjunctions { Disjunction }
+import ./mixed
 import ./numeric
 import ./positions
 import ./rows { Row, mending_changes_a_term }
@@ -13,7 +15,11 @@ pub data Model {
   category_counts: List<Size>,  // For each field, and 0 for a numeric one.
   rows: List<Row>,
   clauses: List<Clause>,
+  disjunctions: List<Disjunction> = [],
 }
+
+// Rules that free fields link, by their positions in the model's lists. No block affects another.
+data Block { rows: List<Size> = [], clauses: List<Size> = [], disjunctions: List<Size> = [] }
 
 // An implied rule that a record breaks. Every repair has to change one of its fields, so if it has
 // none, its sources contradict each other.
@@ -24,7 +30,9 @@ pub type Completion = filled(List<Cell>) | blocked(List<Conflict>)
 
 // What it means for a record to satisfy every rule.
 pub spec fn Model.holds(self, cells: [Cell]) -> Bool {
-  (every row in @rows { row.holds(cells) }) and every clause in @clauses { clause.holds(cells) }
+  (every row in @rows { row.holds(cells) })
+    and (every clause in @clauses { clause.holds(cells) })
+    and every rule in @disjunctions { rule.holds(cells) }
 }
 
 // Each field has a cell of its own kind.
@@ -59,7 +67,9 @@ pub spec fn Model.is_filling(self, cells: [Cell], draft: Draft) -> Bool {
 pub fn Model.accepts(self, cells: [Cell]) -> Bool {
   claim result == @holds(cells)
 
-  @rows.all(row => row.accepts(cells)) and @clauses.all(clause => clause.accepts(cells))
+  @rows.all(row => row.accepts(cells))
+    and @clauses.all(clause => clause.accepts(cells))
+    and @disjunctions.all(rule => rule.accepts(cells))
 }
 
 // Gives each free field an admissible value near its present one, or says why that can't be done.
@@ -73,12 +83,16 @@ pub fn Model.complete(self, draft: Draft, edit budget: Budget) -> Completion {
 
   var cells = copy draft.cells, conflicts = List<Conflict>()
   budget.spend(cells.size)
-  for block in blocks(@rows.map(row => row.fields()), draft, edit budget) {
-    conflicts.append(@fill_numbers(block, draft, edit cells, edit budget))
-  }
-
-  for block in blocks(@clauses.map(clause => clause.fields()), draft, edit budget) {
-    conflicts.append(@fill_categories(block, draft, edit cells, edit budget))
+  for block in @blocks(draft, edit budget) {
+    conflicts.append(
+      if not block.disjunctions.is_empty() {
+        @fill_mixed(block, draft, edit cells, edit budget)
+      } else if not block.rows.is_empty() {
+        @fill_numbers(block.rows, draft, edit cells, edit budget)
+      } else {
+        @fill_categories(block.clauses, draft, edit cells, edit budget)
+      }
+    )
   }
 
   if not conflicts.is_empty() { return :blocked(conflicts) }
@@ -91,27 +105,90 @@ pub fn Model.complete(self, draft: Draft, edit budget: Budget) -> Completion {
 
 // Returns the numbers for a free field that let the others be filled. There have to be some.
 pub fn Model.admissible_numbers(self, draft: Draft, field: Size, edit budget: Budget) -> Ranges {
-  block = block_of(field, @rows.map(row => row.fields()), draft, edit budget)
-  Ranges.of([numeric.admissible(block.map(at => @rows[at]), draft, field, edit budget)])
+  block = @block_of(field, draft, edit budget)
+  if block.disjunctions.is_empty() {
+    return Ranges.of([
+      numeric.admissible(block.rows.map(at => @rows[at]), draft, field, edit budget),
+    ])
+  }
+
+  rules = @as_disjunctions(block, draft, edit budget)
+  mixed.admissible_numbers(rules, draft, @category_counts, field, edit budget)
 }
 
 // Returns the categories for a free field that let the others be filled. There have to be some.
 pub fn Model.admissible_categories(self, draft: Draft, field: Size, edit budget: Budget) -> BitSet {
-  block = block_of(field, @clauses.map(clause => clause.fields()), draft, edit budget)
-  rules = @clauses_in(block, edit budget)
-  categorical.admissible(rules, draft, @category_counts, field, edit budget)
+  block = @block_of(field, draft, edit budget)
+  if block.disjunctions.is_empty() {
+    clauses = @clauses_in(block.clauses, edit budget)
+    return categorical.admissible(clauses, draft, @category_counts, field, edit budget)
+  }
+
+  rules = @as_disjunctions(block, draft, edit budget)
+  mixed.admissible_categories(rules, draft, @category_counts, field, edit budget)
 }
 
-// Groups the rules that free fields link, given each rule's fields. No block affects another.
-fn blocks(fields: [List<Size>], draft: Draft, edit budget: Budget) -> List<List<Size>> {
+// It leaves out the disjunctions that the fixed fields meet, so that those link nothing.
+fn Model.blocks(self, draft: Draft, edit budget: Budget) -> List<Block> {
+  var fields = @rows.map(row => row.fields()) + @clauses.map(clause => clause.fields())
+  var unmet = List<Size>()
+  for at, rule in @disjunctions {
+    if rule.is_met_without(field => draft.is_free[field], draft.cells, edit budget) { continue }
+    unmet.push(at)
+    fields.push(rule.fields())
+  }
+
   budget.spend(fields.sum(of_rule => 10 * (1 + of_rule.size)))
-  positions.linked_groups(fields.map(of_rule => of_rule.filter(field => draft.is_free[field])))
+  free_fields = fields.map(of_rule => of_rule.filter(field => draft.is_free[field]))
+  positions.linked_groups(free_fields).map(group => {
+    var block = Block {}
+    for at in group {
+      if at < @rows.size {
+        block.rows.push(at)
+      } else if at < @rows.size + @clauses.size {
+        block.clauses.push(at - @rows.size)
+      } else {
+        block.disjunctions.push(unmet[at - @rows.size - @clauses.size])
+      }
+    }
+
+    block
+  })
 }
 
-// It's empty if no rule mentions the free field.
-fn block_of(field: Size, fields: [List<Size>], draft: Draft, edit budget: Budget) -> List<Size> {
-  blocks(fields, draft, edit budget).first_where(block => block.any(at => fields[at].has(field)))
-    else []
+// It's empty if no block mentions the free field.
+fn Model.block_of(self, field: Size, draft: Draft, edit budget: Budget) -> Block {
+  @blocks(draft, edit budget).first_where(block => {
+    block.rows.any(at => @rows[at].fields().has(field))
+      or block.clauses.any(at => @clauses[at].fields().has(field))
+      or block.disjunctions.any(at => @disjunctions[at].fields().has(field))
+  }) else Block {}
+}
+
+// Returns all of a block's rules in one form, apart from the clauses that the fixed fields meet.
+fn Model.as_disjunctions(
+  self,
+  block: Block,
+  draft: Draft,
+  edit budget: Budget,
+) -> List<Disjunction> {
+  claim if succeeds {
+    every cells: List<Cell> {
+      if @holds(cells) {
+        every rule in result { rule.holds(cells) }
+      }
+    }
+  }
+
+  budget.spend(
+    block.rows.sum(at => @rows[at].words())
+      + block.disjunctions.sum(at => @disjunctions[at].words())
+  )
+  clauses = @clauses_in(block.clauses, edit budget)
+    .filter(clause => not categorical.is_met_by_fixed_field(clause, draft))
+  block.rows.map(at => Disjunction.of_row(@rows[at]))
+    + clauses.map(clause => Disjunction { clause })
+    + block.disjunctions.map(at => @disjunctions[at])
 }
 
 // A clause has a bit for each category of its fields, so it can be far longer than the user's rule.
@@ -183,6 +260,22 @@ fn Model.fill_categories(
   }
 
   []
+}
+
+// Fills the block's free fields in `cells`, or else returns a conflict.
+fn Model.fill_mixed(
+  self,
+  block: Block,
+  draft: Draft,
+  edit cells: List<Cell>,
+  edit budget: Budget,
+) -> List<Conflict> {
+  claim if succeeds { @are_conflicts(draft, result) }
+  claim if succeeds and @is_filling(old cells, draft) { @is_filling(cells, draft) }
+
+  rules = @as_disjunctions(block, draft, edit budget)
+  broken = mixed.fill(rules, draft, @category_counts, edit cells, edit budget) else return []
+  [Conflict { fields: broken.fields(), sources: broken.clause.sources }]
 }
 
 proof fn row_is_conflict(model: Model, rules: [Row], row: Row, cells: [Cell]) {

@@ -30,6 +30,39 @@ test "each block reports its own conflict" {
   expect conflicts.map(conflict => conflict.fields) == [[3, 4], [0, 1]]
 }
 
+// Field 0 has to be 1 unless field 2 is at most 0, and then field 1 has to be 2.
+fn linked_model() -> Model {
+  Model {
+    category_counts: [2, 3, 0, 0, 0],
+    rows: [row([0, 0, 1, 1, -1], :equal, 0)],
+    clauses: [clause([[0], [2]])],
+    disjunctions: [Disjunction { clause: clause([[1]]), rows: [row([0, 0, 1], :at_most, 0)] }],
+  }
+}
+
+test "a disjunction links rows and clauses in one block" {
+  var budget = Budget(100_000)
+  cells = categories([0, 0]) + numbers([1, 2, 9])
+  expect linked_model()
+      .complete(Draft { cells, is_free: [true, true, true, false, false] }, edit budget)
+    == :filled(categories([1, 2]) + numbers([7, 2, 9]))
+
+  draft = Draft { cells, is_free: [true, false, true, false, false] }
+  :blocked(conflicts) =
+    linked_model().complete(draft, edit budget) else panic("field 1 has to be 2")
+  expect conflicts.map(conflict => conflict.fields) == [[1, 3, 4]]
+}
+
+test "a disjunction that a fixed field meets links nothing" {
+  var budget = Budget(100_000)
+  draft = Draft {
+    cells: categories([1, 0]) + numbers([1, 2, 9]),
+    is_free: [false, true, true, true, true],
+  }
+
+  expect linked_model().blocks(draft, edit budget) == [Block { rows: [0] }, Block { clauses: [0] }]
+}
+
 // Each rule stands for 200 of the user's, so that what's derived from it is mostly its sources.
 const sources_each = 200
 
