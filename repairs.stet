@@ -25,6 +25,7 @@ pub type Kind = schema.Kind
 pub type Value = schema.Value
 pub type Record = schema.Record
 pub type Sum = rule.Sum
+pub type Test = rule.Test
 pub type Rule = rule.Rule
 pub type Ranges = ranges.Ranges
 pub type Interval = interval.Interval

@@ -1,15 +1,17 @@
-// Rules as the user writes them, and their translation to the engine's rows and clauses.
+// Rules as the user writes them, and their translation to the engine's rows, clauses and
+// disjunctions.
 import big { Integer }
 import bitset { BitSet }
 import ./engine/cells { Cell, scale, scaled }
 import ./engine/clauses { Clause, Option }
+import ./engine/disjunctions { Disjunction }
 import ./engine/model { Model }
 import ./engine/rows { Relation, Row, Term, is_met, scaled_sum }
 import ./ratio { Ratio }
 import ./rational { Rational, divide_exactly }
 import ./schema { InvalidInput, Record, Schema }
 
-part proofs/rule
+part conditional, proofs/rule
 
 // One side of a linear rule: multiples of numeric fields, and a constant.
 pub type Sum { terms: List<(Text, Rational)>, offset: Rational }
@@ -177,13 +179,18 @@ pub fn Sum.above(self, other: Sum) -> Rule {
 pub type Rule { form: Form }
 
 // A linear rule compares its sum with zero.
-type Form = linear(Sum, Relation) | forbidden(List<(Text, List<Text>)>)
+type Form =
+  | linear(Sum, Relation)
+  | forbidden(List<(Text, List<Text>)>)
+  | conditional(List<Test>, Test)
 
 // What it means for a record to satisfy a rule.
 pub spec fn Rule.holds(self, record: Record) -> Bool {
   match @form {
     :linear(sum, relation) => is_met(relation, sum.value(record).top)
     :forbidden(combination) => not has_combination(record, combination)
+    :conditional(conditions, consequence) =>
+      consequence.is_true(record) or not are_true(conditions, record)
   }
 }
 
@@ -208,6 +215,8 @@ internal fn Rule.field_names(self) -> List<Text> {
   match @form {
     :linear(sum, _) => sum.terms.map(term => term.0)
     :forbidden(combination) => combination.map(condition => condition.0)
+    :conditional(conditions, consequence) =>
+      conditions.flat_map(each => each.field_names()) + consequence.field_names()
   }
 }
 
@@ -243,6 +252,11 @@ pub fn translate(rules: [Rule], chosen: [Size], schema: Schema) -> Model fails I
         model.rows.push(Row { ..to_row(sum, relation, schema), sources: [position] })
       :forbidden(combination) =>
         model.clauses.push(Clause { ..to_clause(combination, schema), sources: [position] })
+      :conditional(conditions, consequence) => {
+        var disjunction = to_disjunction(conditions, consequence, schema)
+        disjunction.clause.sources = [position]
+        model.disjunctions.push(disjunction)
+      }
     }
   }
 
@@ -349,11 +363,18 @@ fn to_clause(combination: [(Text, List<Text>)], schema: Schema) -> Clause fails 
 
   var clause = Clause { options: [] }
   for (name, listed) in combination {
-    option = other_than(name, listed, schema)
-    if option.categories.first_from(0) is not none { clause.allow(option) }
+    allow_unless_empty(edit clause, other_than(name, listed, schema))
   }
 
   clause
+}
+
+fn allow_unless_empty(edit clause: Clause, option: Option) {
+  claim every cells: List<Cell> {
+    clause.holds(cells) == ((old clause).holds(cells) or option.is_met(cells))
+  }
+
+  if option.categories.first_from(0) is not none { clause.allow(option) }
 }
 
 // Returns the option that the field has a category that isn't listed.
@@ -366,9 +387,23 @@ fn other_than(name: Text, listed: [Text], schema: Schema) -> Option fails Invali
     }
   }
 
+  Option { field, categories } = among(name, listed, schema)
+  Option { field, categories: categories.complement(schema.category_count(field)) }
+}
+
+// Returns the option that the field has a category that's listed.
+fn among(name: Text, listed: [Text], schema: Schema) -> Option fails InvalidInput {
+  claim if succeeds {
+    every cells: List<Cell>, record: Record {
+      if schema.encodes(cells, record) { result.is_met(cells) == has_one_of(record, name, listed) }
+    }
+  }
+
   field = schema.position(name)
   if schema.fields[field].kind is :number { fail :not_categorical(name) }
 
-  forbidden = BitSet.of(listed.map(category => schema.category_position(field, category)))
-  Option { field, categories: forbidden.complement(schema.category_count(field)) }
+  Option {
+    field,
+    categories: BitSet.of(listed.map(category => schema.category_position(field, category))),
+  }
 }

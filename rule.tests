@@ -49,3 +49,42 @@ test "a rule that doesn't fit the fields is refused" {
   expect translated(Rule.forbid([("x", [])])) fails :not_categorical("x")
   expect translated(Rule.forbid([("age", ["baby"])])) fails :unknown_category("age", "baby")
 }
+
+test "each test means what it says, as a condition and as a consequence" {
+  (x, y, value, age) = (Sum.field("x"), Sum.field("y"), each(4, 5, 6), each(0..2))
+  cells = categories([age, 0]) + numbers([value, 5])
+  tests = [
+    (Test.below(x, y), value < 5),
+    (Test.at_most(x, y), value <= 5),
+    (Test.equals(x, y), value == 5),
+    (Test.at_least(x, y), value >= 5),
+    (Test.above(x, y), value > 5),
+    (Test.one_of("age", ["adult"]), age == 1),
+    (Test.one_of("age", ["child", "adult"]), true),
+    (Test.one_of("age", []), false),
+  ]
+
+  for (consequence, is_met) in tests {
+    expect translated(Rule.when([], consequence)).accepts(cells) == is_met
+    for (first, is_first_true) in tests {
+      for (second, is_second_true) in tests {
+        expect translated(Rule.when([first, second], consequence)).accepts(cells)
+          == (is_met or not is_first_true or not is_second_true)
+      }
+    }
+  }
+}
+
+test "a test that doesn't fit the fields is refused, wherever it stands" {
+  (unfit, problem) = each(
+    (Test.equals(Sum.field("z"), Sum.field("z")), InvalidInput.unknown_field("z")),
+    (Test.one_of("z", []), InvalidInput.unknown_field("z")),
+    (Test.above(Sum.field("age"), Sum.field("x")), InvalidInput.not_numeric("age")),
+    (Test.one_of("x", []), InvalidInput.not_categorical("x")),
+    (Test.one_of("age", ["baby"]), InvalidInput.unknown_category("age", "baby")),
+  )
+
+  never_true = Test.one_of("age", [])
+  rule = each(Rule.when([never_true, unfit], never_true), Rule.when([never_true], unfit))
+  expect translated(rule) fails problem
+}

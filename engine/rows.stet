@@ -106,6 +106,19 @@ pub fn Row.flipped(self, relation: Relation) -> Row {
   }
 }
 
+// Returns rows of which one is met just when this one isn't.
+pub fn Row.opposites(self) -> List<Row> {
+  claim every cells: List<Cell> {
+    @holds(cells) != any row in result { row.holds(cells) }
+  }
+
+  match @relation {
+    :equal => [Row { ..self, relation: :below }, @flipped(:below)]
+    :at_most => [@flipped(:below)]
+    :below => [@flipped(:at_most)]
+  }
+}
+
 // Whether `other` has the same terms, and is at least as loose.
 pub fn Row.implies(self, other: Row) -> Bool {
   claim every cells: List<Cell> {
