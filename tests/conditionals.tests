@@ -1,0 +1,296 @@
+// Compares the package with a plain model of conditional rules. The model tries every way to answer
+// the questions, and every way for each rule to be kept.
+import random { Rng }
+import repairs {
+  Admissible, Contradiction, Field, Rational, Record, Repair, Rule, Rules, Sum, Test, Value,
+}
+import ./plain { Comparison, PlainRule, fractions, is_solvable, written }
+
+const amounts: List<Text> = ["a", "b", "c"]
+const questions: List<Text> = ["u", "v"]
+const letters: List<Text> = ["p", "q", "r"]
+
+type PlainTest = linear(PlainRule) | among(Text, List<Text>)
+
+data Conditional { conditions: List<PlainTest>, consequence: PlainTest }
+data Problem { fields: List<Field>, rules: List<Conditional> }
+
+fn random_test(edit rng: Rng) -> PlainTest {
+  if rng.below(5) < 2 {
+    return :among(
+      questions[rng.below(2)],
+      rng.sample(letters, [0, 1, 1, 1, 1, 2, 2, 2, 2, 3][rng.below(10)]),
+    )
+  }
+
+  var coefficients: List<i128> = List.filled(amounts.size, 0)
+  for _ in 0..1 + rng.below(2) {
+    coefficients[rng.below(3)] = [-2, -1, -1, 1, 1, 3][rng.below(6)]
+  }
+
+  :linear(PlainRule {
+    coefficients,
+    comparison: Comparison.all[rng.below(3)],
+    limit: rng.below(7) - 3,
+  })
+}
+
+fn random_problem(edit rng: Rng) -> Problem {
+  var fields = amounts.map(name => Field.number(name, 1 + rng.below(4)))
+  for name in questions {
+    fields.push(Field.category(name, rng.sample(letters, 3), 1 + rng.below(4)))
+  }
+
+  rng.shuffle(edit fields)
+
+  rules = List.filled_by(2 + rng.below(8), _ => Conditional {
+    conditions: List.filled_by([0, 1, 1, 1, 1, 2][rng.below(6)], _ => random_test(edit rng)),
+    consequence: random_test(edit rng),
+  })
+
+  Problem { fields, rules }
+}
+
+fn random_record(edit rng: Rng) -> Record {
+  Map.of(rng.sample(amounts + questions, rng.below(6)), name => {
+    number = Value.number(Rational(rng.below(9) - 4, 1 + rng.below(3)))
+    (name, if amounts.has(name) { number } else { :category(letters[rng.below(3)]) })
+  })
+}
+
+fn PlainTest.written(self, edit rng: Rng) -> Test {
+  rule = match self {
+    :linear(linear) => linear
+    :among(name, listed) => return Test.one_of(name, listed)
+  }
+
+  divisor = 1 + rng.below(3)
+  var left = Sum.of([])
+  for at, coefficient in rule.coefficients {
+    if coefficient != 0 {
+      left = left.plus(Sum.field(amounts[at]).times(Rational(Int(coefficient), divisor)))
+    }
+  }
+
+  (right, is_reversed) = (Sum.constant(Rational(Int(rule.limit), divisor)), rng.below(2) == 0)
+  match rule.comparison {
+    :equal => if is_reversed { Test.equals(right, left) } else { Test.equals(left, right) }
+    :at_most => if is_reversed { Test.at_least(right, left) } else { Test.at_most(left, right) }
+    :below => if is_reversed { Test.above(right, left) } else { Test.below(left, right) }
+  }
+}
+
+// A rule that could be a linear rule or a forbidden combination is often written as one.
+fn Conditional.written(self, edit rng: Rng) -> Rule {
+  if rng.below(3) > 0 {
+    if @conditions.is_empty() and @consequence is :linear(rule) { return written(rule, amounts, 1) }
+    if @conditions is [:among(first, listed)] and @consequence is :among(second, wanted) {
+      return Rule.forbid([(first, listed), (second, letters.filter(each => not wanted.has(each)))])
+    }
+  }
+
+  Rule.when(@conditions.map(each => each.written(edit rng)), @consequence.written(edit rng))
+}
+
+fn Problem.written(self, edit rng: Rng) -> Rules {
+  Rules(@fields, @rules.map(rule => rule.written(edit rng)))
+}
+
+fn ways_to_fail(rule: PlainRule) -> List<PlainRule> {
+  above = PlainRule {
+    coefficients: rule.coefficients.map(each => -each),
+    comparison: :below,
+    limit: -rule.limit,
+  }
+
+  match rule.comparison {
+    :equal => [above, PlainRule { ..rule, comparison: :below }]
+    :at_most => [above]
+    :below => [PlainRule { ..above, comparison: :at_most }]
+  }
+}
+
+// Returns the linear rules of which one has to be met, or none if the answers keep the rule.
+fn Conditional.ways_to_keep(self, answers: Record) -> List<PlainRule>? {
+  var ways = List<PlainRule>()
+  for condition in @conditions {
+    match condition {
+      :linear(rule) => ways.append(ways_to_fail(rule))
+      :among(name, listed) => if not listed.has("{answers[name]}") { return none }
+    }
+  }
+
+  match @consequence {
+    :linear(rule) => ways.push(rule)
+    :among(name, listed) => if listed.has("{answers[name]}") { return none }
+  }
+
+  ways
+}
+
+fn can_meet_one_of_each(
+  choices: [List<PlainRule>],
+  chosen: List<PlainRule>,
+  settled: Record,
+) -> Bool {
+  if not is_solvable(chosen, fractions(settled, amounts)) { return false }
+  ways = choices.first() else return true
+  ways.any(way => can_meet_one_of_each(choices[1..], chosen + [way], settled))
+}
+
+// Whether the fields that `settled` lacks can be filled.
+fn Problem.is_solvable(self, settled: Record) -> Bool {
+  letters.any(u => letters.any(v => {
+    answers = Record.of_pairs([("u", :category(u)), ("v", :category(v))])
+    choices = @rules.filter_map(rule => rule.ways_to_keep(answers)).sorted_by(ways => ways.size)
+    answers.all((name, value) => (settled.get(name) else value) == value)
+      and can_meet_one_of_each(choices, [], settled)
+  }))
+}
+
+fn Problem.weight_of(self, names: [Text]) -> Int {
+  @fields.sum(field => if names.has(field.name) { field.weight } else { 0 })
+}
+
+fn Problem.has_repair_under(self, weight: Int, record: Record) -> Bool {
+  for bits in 0..(1 << record.size) {
+    changed = record.keys()
+      .filter(name => (bits >> (record.keys().find(name) else panic("it's a key"))) % 2 == 1)
+    if @weight_of(changed) < weight
+        and @is_solvable(record.filter((name, _) => not changed.has(name))) {
+      return true
+    }
+  }
+
+  false
+}
+
+// Returns every category, or else each range's ends, a number on either side of each, and a spread.
+fn values_to_try(admissible: Admissible) -> List<Value> {
+  :numbers(ranges) = admissible else return letters.map(letter => Value.category(letter))
+  var numbers = List.filled_by(13, at => Rational(at - 6, 2)) + [Rational(-999), Rational(999)]
+  for interval in ranges.intervals {
+    for end in [interval.lower, interval.upper] {
+      bound = end else continue
+      for nudge in -1..=1 { numbers.push(bound.value.add(Rational(nudge, 100))) }
+    }
+  }
+
+  numbers.map(number => Value.number(number))
+}
+
+// Each range has a number, and a number is left out between it and the next.
+fn expect_tidy(admissible: Admissible) {
+  :numbers(ranges) = admissible else return
+  for at, interval in ranges.intervals {
+    expect interval.nearest(Rational(0)) is not none
+    next = ranges.intervals.get(at + 1) else return
+    (some(end), some(start)) =
+      (interval.upper, next.lower) else panic("only the outer ends are unlimited")
+    order = end.value.compare(start.value)
+    expect order < 0 or (order == 0 and not end.is_included and not start.is_included)
+  }
+}
+
+// The admissible number that's nearest the present one, or else the present or the first category.
+fn described_value(admissible: Admissible, present: Value?) -> Value {
+  match admissible {
+    :categories(listed) => if present is some(value) and admissible.has(value) {
+      value
+    } else {
+      :category(listed[0])
+    }
+    :numbers(ranges) => {
+      target = if present is some(:number(number)) { number } else { Rational(0) }
+      :number(ranges.nearest(target) else panic("some value is admissible"))
+    }
+  }
+}
+
+// Whether choosing the described values gives the suggested ones, in some order with numbers first.
+fn is_as_described(repair: Repair, suggested: Record, before: Record) -> Bool {
+  numbers = repair.open_fields().filter(name => amounts.has(name))
+  next = if numbers.is_empty() { repair.open_fields() } else { numbers }
+  next.is_empty() or next.any(name => {
+    if described_value(repair.admissible(name), before.get(name)) != suggested[name] {
+      return false
+    }
+
+    var chosen = copy repair
+    chosen.choose(name, suggested[name])
+    is_as_described(chosen, suggested, before)
+  })
+}
+
+fn expect_agreement(seed: u64) {
+  var rng = random.new(seed)
+  problem = random_problem(edit rng)
+  (rules, record) = (problem.written(edit rng), random_record(edit rng))
+  var repair = rules.repair(record) catch Contradiction(contradiction) {
+    named = Problem { ..problem, rules: contradiction.rules.map(at => problem.rules[at]) }
+    expect not named.is_solvable(Record()) and rules.check() fails Contradiction { .. }
+    return
+  }
+
+  expect rules.check() succeeds
+  expect repair.record().size == 5 and problem.is_solvable(repair.record())
+  expect record.all((name, value) => repair.blamed.has(name) == (repair.record()[name] != value))
+  expect repair.weight == problem.weight_of(repair.blamed)
+  expect not problem.has_repair_under(repair.weight, record)
+  expect is_as_described(repair, repair.record(), record)
+
+  var settled = record.filter((name, _) => not repair.blamed.has(name))
+  while rng.choice(repair.open_fields()) is some(name) {
+    (admissible, before) = (repair.admissible(name), repair.record())
+    expect_tidy(admissible)
+    candidates = values_to_try(admissible) + [before[name]]
+    for candidate in candidates {
+      settled[name] = candidate
+      expect admissible.has(candidate) == problem.is_solvable(settled)
+      if not admissible.has(candidate) {
+        expect repair.choose(name, candidate) fails :not_admissible(name)
+      }
+    }
+
+    settled[name] = rng.choice(candidates.filter(value => admissible.has(value)))
+      else panic("the suggested value is admissible")
+    repair.choose(name, settled[name])
+    expect settled.all((each, value) => repair.record()[each] == value)
+    expect problem.is_solvable(repair.record()) and is_as_described(repair, repair.record(), before)
+  }
+
+  expect rules.repair(settled, work: 0).record() == settled
+}
+
+test "repairs, ranges, suggestions and contradictions agree with the plain model" (seed: u64) {
+  expect_agreement(seed)
+}
+
+// Returns none if the budget runs out. Otherwise it describes the repair and what it offers.
+fn answers_within(rules: Rules, record: Record, work: Size) -> Text? {
+  {
+    repair = rules.repair(record, work) catch Contradiction(contradiction) {
+      return "{contradiction}"
+    }
+
+    offers = repair.open_fields().map(name => "{repair.admissible(name, work)}")
+    return "{repair.blamed} {repair.record()} {offers}"
+  } catch :out_of_work {
+    none
+  }
+}
+
+test "a budget of any size gives the same answers, or none" (seed: u64) {
+  var rng = random.new(seed), work: Size = 0
+  (rules, record) = (random_problem(edit rng).written(edit rng), random_record(edit rng))
+  expected =
+    answers_within(rules, record, repairs.default_work) else panic("the problems are small")
+  loop {
+    if answers_within(rules, record, work) is some(answers) {
+      expect answers == expected
+      return
+    }
+
+    work += 1 + rng.below(50 + work / 2)
+  }
+}
