@@ -10,8 +10,10 @@ import ../ranges { Ranges }
 import ../rational { Rational }
 import ./cells { Cell, Draft, number_at }
 import ./disjunctions { Disjunction, all_follow }
+import ./nearby
 import ./numeric
 import ./positions
+import ./rows { Row }
 import ./turn { Turn }
 
 // A free field's place in the order of filling.
@@ -271,25 +273,24 @@ fn Solver.works(
   @fill_from(at + 1, edit cells, edit budget) is none
 }
 
-// The cells satisfy the rules. Returns the numbers for a level with which each rule can still be
-// met in the same way, by moving the later numbers. That's a question about linear rules alone.
+// The cells satisfy the rules. Returns an interval around a level's number, all through which the
+// later numbers can move so that each rule stays met in the same way.
 fn Solver.interval_around(self, at: Size, cells: [Cell], edit budget: Budget) -> Interval {
-  budget.spend(cells.size)
-  var later = Draft { cells: copy cells, is_free: List.filled(cells.size, false) }
-  for level in @levels[at..] {
-    later.is_free[level.field] = @category_counts[level.field] == 0
+  var rows = List<Row>()
+  for rule in @given {
+    if rule.is_met_without(field => @is_number_from(at, field), cells, edit budget) { continue }
+    rows.push(
+      rule.rows.first_where(row => not numeric.breaks(row, cells, edit budget))
+        else panic("the cells satisfy each rule")
+    )
   }
 
-  unmet = @given.filter(rule => {
-    not rule.is_met_without(field => later.is_free[field], cells, edit budget)
-  })
+  later = @levels[at + 1..].map(level => level.field)
+  nearby.interval(rows, @levels[at].field, later.reversed(), cells, edit budget)
+}
 
-  rows = unmet.map(rule => {
-    copy (rule.rows.first_where(row => not numeric.breaks(row, cells, edit budget))
-      else panic("the cells satisfy each rule"))
-  })
-
-  numeric.admissible(rows, later, @levels[at].field, edit budget)
+fn Solver.is_number_from(self, first: Size, field: Size) -> Bool {
+  @category_counts[field] == 0 and @level_of.get(field) is some(level) and level >= first
 }
 
 fn Solver.turn(self, at: Size, cells: [Cell], edit budget: Budget) -> Turn {
