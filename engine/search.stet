@@ -7,6 +7,7 @@ import ../budget { Budget, Undecided }
 import ./cells { Cell, Draft, differ_at }
 import ./cover { Fields, Weight }
 import ./model { Model }
+import ./ties { Ties }
 
 // No record can satisfy the rules at these positions.
 pub data Contradiction { rules: List<Size> }
@@ -84,7 +85,7 @@ pub fn cheapest_repair(
   }
 
   var attempt = Draft { cells: copy cells, is_free: missing_or([], weights) }
-  var conflicts = List<Fields>(), best: Solution? = none
+  var conflicts = List<Fields>(), best: Solution? = none, ties: Ties? = none
   var eliminating_steps = 0, covering_steps = 0
   loop {
     // The conflicts bound the weight from below,
@@ -116,6 +117,13 @@ pub fn cheapest_repair(
           conflicts.push(conflict.fields)
         }
 
+        if edit ties is some(walk) and walk.next(conflicts, weights, edit budget) is some(fields) {
+          attempt.is_free = missing_or(fields, weights)
+          continue
+        }
+
+        ties = none
+
         // Any cover leads to a new conflict or to a repair, so while the exact ones are the larger
         // part of the work, it makes do with a quick one.
         if covering_steps > eliminating_steps {
@@ -141,6 +149,12 @@ pub fn cheapest_repair(
     )
     chosen = lighter else { return best else fail Undecided.overflow }
     attempt.is_free = missing_or(chosen.fields, weights)
+
+    // The walk can change which of two equal repairs is found. Rules with no conditional among them
+    // have to keep their answers, so they do without it.
+    if not model.disjunctions.is_empty() {
+      ties = Ties(chosen.weight, before_covering - budget.steps_left)
+    }
   }
 }
 

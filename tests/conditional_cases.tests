@@ -191,3 +191,12 @@ test "the default budget decides a payroll of 30 people" {
   repair = rules.repair(spoiled)
   expect repair.blamed == idle and repair.weight == 3 and repair.record() == employed
 }
+
+// Any one or two wages weigh less than the total, and none of those 465 sets will do.
+test "the default budget decides a payroll of 30 people whose total is wrong" {
+  people = List.filled_by(30, person => "wage{person}=200 status{person}=employed")
+  var spoiled = record("total={each(50, 5000)} {people.join(" ")}")
+  spoiled["status8"] = :category("idle")
+  repair = payroll_rules(30).repair(spoiled)
+  expect repair.blamed == ["status8", "total"] and repair.record()["total"] == number(6000)
+}
