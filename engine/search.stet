@@ -8,6 +8,7 @@ import ./cells { Cell, Draft, differ_at }
 import ./cover { Fields, Weight }
 import ./model { Model }
 import ./ties { Ties }
+import ./widening { Widening }
 
 // No record can satisfy the rules at these positions.
 pub data Contradiction { rules: List<Size> }
@@ -85,8 +86,13 @@ pub fn cheapest_repair(
   }
 
   var attempt = Draft { cells: copy cells, is_free: missing_or([], weights) }
-  var conflicts = List<Fields>(), best: Solution? = none, ties: Ties? = none
+  var conflicts = List<Fields>(), best: Solution? = none
   var eliminating_steps = 0, covering_steps = 0
+
+  // These two can change which of two equal repairs is found. Rules with no conditional among them
+  // have to keep their answers, so they do without.
+  var ties: Ties? = none, widening = Widening()
+  has_conditionals = not model.disjunctions.is_empty()
   loop {
     // The conflicts bound the weight from below,
     invariant every fields in conflicts { model.needs_change(cells, fields) }
@@ -99,6 +105,7 @@ pub fn cheapest_repair(
     completion = model.complete(attempt, edit budget)
     eliminating_steps += before_eliminating - budget.steps_left
 
+    if completion is :filled(_) { widening.stop() }
     match take completion {
       :filled(filled) => if solution_of(filled, cells, weights) is some(solution)
           and solution.weight < limit_of(best) {
@@ -112,9 +119,15 @@ pub fn cheapest_repair(
         best = solution
       }
       :blocked(found) => {
+        first_new = conflicts.size
         for conflict in take found {
           if conflict.fields.is_empty() { fail Contradiction { rules: conflict.sources } }
           conflicts.push(conflict.fields)
+        }
+
+        if has_conditionals
+            and widening.widen(edit attempt.is_free, conflicts, first_new, weights, edit budget) {
+          continue
         }
 
         if edit ties is some(walk) and walk.next(conflicts, weights, edit budget) is some(fields) {
@@ -149,10 +162,7 @@ pub fn cheapest_repair(
     )
     chosen = lighter else { return best else fail Undecided.overflow }
     attempt.is_free = missing_or(chosen.fields, weights)
-
-    // The walk can change which of two equal repairs is found. Rules with no conditional among them
-    // have to keep their answers, so they do without it.
-    if not model.disjunctions.is_empty() {
+    if has_conditionals {
       ties = Ties(chosen.weight, before_covering - budget.steps_left)
     }
   }

@@ -154,7 +154,7 @@ test "rules that a missing field links are repaired together" {
   expect farmhand.record() == record("age=14 area=farm activity=job wage=900")
 }
 
-fn payroll_rules(people: Size) -> Rules {
+fn payroll_rules(people: Size, total_weight: Int = 5) -> Rules {
   var fields = List<Field>(), rules = List<Rule>()
   for person in 0..people {
     (status, wage) = ("status{person}", "wage{person}")
@@ -164,7 +164,7 @@ fn payroll_rules(people: Size) -> Rules {
   }
 
   rules.push(Sum.field("total").equals(Sum.of(List.filled_by(people, person => "wage{person}"))))
-  Rules(fields + [Field.number("total", 5)], rules)
+  Rules(fields + [Field.number("total", total_weight)], rules)
 }
 
 test "a total leaves gaps in each wage, and the wages leave one in the total" {
@@ -199,4 +199,10 @@ test "the default budget decides a payroll of 30 people whose total is wrong" {
   spoiled["status8"] = :category("idle")
   repair = payroll_rules(30).repair(spoiled)
   expect repair.blamed == ["status8", "total"] and repair.record()["total"] == number(6000)
+}
+
+test "a total that no wages could make is blamed, however much it's trusted" {
+  people = List.filled_by(30, person => "wage{person}=200 status{person}=employed")
+  repair = payroll_rules(30, total_weight: 50).repair(record("total=50 {people.join(" ")}"))
+  expect repair.blamed == ["total"]
 }
