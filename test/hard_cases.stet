@@ -3,7 +3,7 @@
 // README.md. To measure one case's memory, give its name as the argument and run it under
 // /usr/bin/time.
 import random { Rng }
-import repairs { Field, Rational, Record, Rule, Rules, Sum, Undecided, Value }
+import repairs { Field, Rational, Record, Rule, Rules, Sum, Test, Undecided, Value }
 import tasks
 
 // The time is ten times what the slowest case takes, to leave room for a slow machine.
@@ -23,6 +23,12 @@ type Case =
   | denominators
   | wide_combinations
   | long_derivations
+  | subset_sum
+  | crowded_numbers
+  | dense_conditionals
+  | conditional_chain
+  | conditional_shares
+  | conditional_total
 
 fn Case.rules(self) -> Rules {
   var rng = random.new(1)
@@ -41,6 +47,18 @@ fn Case.rules(self) -> Rules {
     :wide_combinations => wide_combinations(10_000, 100_000)
     :long_derivations => long_derivations()
     :denominators => under_one_sum(10_000, at => x(at).at_least(constant(0)))
+    :subset_sum => subset_sum(60, edit rng)
+    :crowded_numbers => crowded_numbers(14)
+    :dense_conditionals => dense_conditionals(20, edit rng)
+    :conditional_chain => Rules(
+      numbers(20_000),
+      List.filled_by(
+        19_999,
+        at => Rule.when([Test.at_least(x(at), constant(0))], Test.below(x(at), x(at + 1))),
+      ),
+    )
+    :conditional_shares => under_one_sum(1000, at => zero_or_at_least(x(at), 2))
+    :conditional_total => under_one_sum(60, at => zero_or_at_least(x(at), 1))
   }
 }
 
@@ -49,6 +67,7 @@ fn Case.record(self) -> Record {
     :zeros => recorded(20_000, _ => :number(Rational(0)))
     :denominators => recorded(10_000, at => :number(Rational(1, (1 << 60) + at)))
     :wide_combinations => recorded(10_000, _ => :category("a"))
+    :conditional_total => recorded(60, at => :number(Rational(if at % 2 == 0 { 2 } else { 0 })))
     else => Record()
   }
 }
@@ -141,6 +160,58 @@ fn long_derivations() -> Rules {
   }
 
   Rules(fields, rules)
+}
+
+fn zero_or_at_least(sum: Sum, least: Int) -> Rule {
+  Rule.when([Test.below(sum, constant(least))], Test.equals(sum, constant(0)))
+}
+
+// Each field is 0 or a large even price of its own, and they add up to an odd number.
+fn subset_sum(count: Size, edit rng: Rng) -> Rules {
+  var rules = List<Rule>()
+  for at in 0..count {
+    price = 2 * rng.below(1 << 40)
+    rules.append([x(at).at_most(constant(price)), zero_or_at_least(x(at), price)])
+  }
+
+  rules.push(Sum.of(List.filled_by(count, at => "{at}")).equals(constant((count << 39) + 1)))
+  Rules(numbers(count), rules)
+}
+
+// Any two fields are at least 1 apart, and there's room for one too few.
+fn crowded_numbers(count: Size) -> Rules {
+  var rules = List<Rule>()
+  for a in 0..count {
+    rules.append([x(a).above(constant(1)), x(a).below(constant(count))])
+    for b in 0..a {
+      rules.push(
+        Rule.when(
+          [Test.below(x(a), x(b).plus(constant(1)))],
+          Test.at_most(x(a).plus(constant(1)), x(b)),
+        )
+      )
+    }
+  }
+
+  Rules(numbers(count), rules)
+}
+
+// Every test has every field, with long coefficients.
+fn dense_conditionals(size: Size, edit rng: Rng) -> Rules {
+  tests = List.filled_by(12 * size, _ => {
+    var sum = constant(1)
+    for at in 0..size {
+      sum = sum.plus(x(at).times(Rational(rng.below(1 << 61) - (1 << 60))))
+    }
+
+    sum
+  })
+
+  Rules(
+    numbers(size),
+    tests.chunks(2)
+      .map(pair => Rule.when([Test.above(pair[0], constant(0))], Test.below(pair[1], constant(0)))),
+  )
 }
 
 fn Case.is_stopped(self) -> Bool {

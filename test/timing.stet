@@ -1,7 +1,8 @@
 // Times repairs of records that were valid until a few of their fields were spoiled or removed.
-// It exits with 1 if a repair weighs more than undoing the damage would.
+// It exits with 1 if a repair weighs more than undoing the damage would, or if an ordinary form
+// with conditional rules is undecided.
 import random { Rng }
-import repairs { Field, Rational, Record, Rule, Rules, Sum, Undecided, Value }
+import repairs { Field, Rational, Record, Rule, Rules, Sum, Test, Undecided, Value }
 
 // Some rules, and a record that satisfies them.
 data World { fields: List<Field> = [], rules: List<Rule> = [], truth: Record = Record() }
@@ -86,8 +87,79 @@ fn census(questions: Int, edit rng: Rng) -> World {
   world
 }
 
-// Returns false if a repair is heavier than the damage.
-fn time(title: Str, world: World, records: Int, errors: Int, gaps: Int, edit rng: Rng) -> Bool {
+fn constant(number: Int) -> Sum { Sum.constant(Rational(number)) }
+
+// Each person is idle and unpaid, or is employed for at least 100. A total links the wages.
+fn payroll(people: Size, edit rng: Rng) -> World {
+  var world = World {}, total = 0
+  for person in 0..people {
+    (status, wage) = ("status {person}", "wage {person}")
+    amount = if rng.below(4) == 0 { 0 } else { 100 + rng.below(400) }
+    world.fields.append([Field.category(status, ["idle", "employed"], 1), Field.number(wage, 2)])
+    world.truth[status] = :category(if amount == 0 { "idle" } else { "employed" })
+    world.truth[wage] = :number(Rational(amount))
+    world.rules.append([
+      Rule.when([Test.one_of(status, ["employed"])], Test.at_least(Sum.field(wage), constant(100))),
+      Rule.when([Test.one_of(status, ["idle"])], Test.equals(Sum.field(wage), constant(0))),
+    ])
+    total += amount
+  }
+
+  world.fields.push(Field.number("total", 5))
+  world.truth["total"] = :number(Rational(total))
+  world.rules.push(
+    Sum.of(List.filled_by(people, person => "wage {person}")).equals(Sum.field("total"))
+  )
+  world
+}
+
+// Returns a test of one of the fields, and whether it's true of the world's record.
+fn World.random_test(self, edit rng: Rng) -> (Test, Bool) {
+  field = @fields[rng.below(@fields.size)]
+  :number(number) = @truth[field.name] else {
+    listed = rng.sample(answers, 2)
+    return (Test.one_of(field.name, listed), listed.has("{@truth[field.name]}"))
+  }
+
+  limit = Rational(rng.below(1000))
+  (sum, order) = (Sum.field(field.name), number.compare(limit))
+  if rng.below(2) == 0 {
+    (Test.above(sum, Sum.constant(limit)), order > 0)
+  } else {
+    (Test.at_most(sum, Sum.constant(limit)), order <= 0)
+  }
+}
+
+// A survey with some questions too, and conditional rules between fields of either kind.
+fn mixed_survey(accounts: Size, questions: Int, conditionals: Int, edit rng: Rng) -> World {
+  var world = survey(accounts, edit rng)
+  for at in 0..questions {
+    world.fields.push(Field.category("question {at}", answers, 1 + rng.below(5)))
+    world.truth["question {at}"] = :category(answers[rng.below(5)])
+  }
+
+  wanted = world.rules.size + conditionals
+  while world.rules.size < wanted {
+    conditions = List.filled_by(1 + rng.below(2), _ => world.random_test(edit rng))
+    (consequence, is_met) = world.random_test(edit rng)
+    if is_met or conditions.any(condition => not condition.1) {
+      world.rules.push(Rule.when(conditions.map(condition => condition.0), consequence))
+    }
+  }
+
+  world
+}
+
+// Returns false if a repair is heavier than the damage, or if an ordinary record is undecided.
+fn time(
+  title: Str,
+  world: World,
+  records: Int,
+  errors: Int,
+  gaps: Int,
+  edit rng: Rng,
+  is_ordinary: Bool = false,
+) -> Bool {
   rules = Rules(world.fields, world.rules)
   start = Clock.monotonic()
   var undecided = 0, is_sound = true
@@ -98,7 +170,7 @@ fn time(title: Str, world: World, records: Int, errors: Int, gaps: Int, edit rng
       damage += field.weight
       record[field.name] = match field.kind {
         :number => Value.number(Rational(rng.below(3000) - 200))
-        :category(_) => :category(answers[rng.below(5)])
+        :category(listed) => :category(listed[rng.below(listed.size)])
       }
     }
 
@@ -118,7 +190,24 @@ fn time(title: Str, world: World, records: Int, errors: Int, gaps: Int, edit rng
   Console.print(
     "{title}: {world.fields.size} fields, {world.rules.size} rules, {errors} errors, {gaps} gaps: {each} a record, {undecided} of {records} undecided"
   )
-  is_sound
+  is_sound and not (is_ordinary and undecided > 0)
+}
+
+// Starts from one field, and chooses the true value for each of the others. Returns false if one of
+// those isn't offered.
+fn time_choices(title: Str, world: World, given: Text) -> Bool {
+  start = Clock.monotonic()
+  var repair =
+    Rules(world.fields, world.rules).repair(Record.of_pairs([(given, world.truth[given])]))
+  for name in repair.open_fields() {
+    if not repair.admissible(name).has(world.truth[name]) { return false }
+    repair.choose(name, world.truth[name])
+  }
+
+  Console.print(
+    "{title}: {(Clock.monotonic() - start) / world.fields.size} to offer and choose a field"
+  )
+  repair.record() == world.truth
 }
 
 // Each field or the next has to change, which makes the search as deep as the chain is long.
@@ -145,6 +234,12 @@ fn main() -> u8 {
     time("warehouse, 1 aisle", warehouse(1, 200, edit rng), 10, 5, 5, edit rng),
     time("warehouse, 500 aisles", warehouse(500, 20, edit rng), 3, 200, 200, edit rng),
     is_long_chain_too_deep(),
+    time("payroll", payroll(30, edit rng), 100, 3, 0, edit rng, is_ordinary: true),
+    time("payroll", payroll(30, edit rng), 50, 5, 20, edit rng, is_ordinary: true),
+    time("mixed", mixed_survey(40, 20, 60, edit rng), 50, 5, 5, edit rng, is_ordinary: true),
+    time("mixed", mixed_survey(100, 50, 150, edit rng), 20, 10, 10, edit rng),
+    time_choices("payroll", payroll(30, edit rng), "total"),
+    time_choices("mixed", mixed_survey(40, 20, 60, edit rng), "0"),
   ]
 
   if results.has(false) { 1 } else { 0 }
