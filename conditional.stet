@@ -94,7 +94,13 @@ fn to_disjunction(conditions: [Test], consequence: Test, schema: Schema) -> Disj
   }
 
   var rule = Disjunction { clause: Clause { options: [] } }
-  for condition in conditions {
+  for done, condition in conditions {
+    invariant every cells: List<Cell>, record: Record {
+      if schema.encodes(cells, record) {
+        rule.holds(cells) == not are_true(conditions[..done], record)
+      }
+    }
+
     match condition.form {
       :comparison(sum, relation) => rule.rows.append(to_row(sum, relation, schema).opposites())
       :membership(name, listed) =>

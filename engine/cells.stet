@@ -22,6 +22,16 @@ pub spec fn Cell.fits(self, category_count: Int) -> Bool {
   }
 }
 
+pub spec fn all_fit(cells: [Cell], category_counts: [Size]) -> Bool {
+  cells.size == category_counts.size
+    and every field, cell in cells { cell.fits(category_counts[field]) }
+}
+
+// The cells differ from the draft only in its free fields, and those keep their kinds.
+pub spec fn Draft.is_filled_by(self, cells: [Cell], category_counts: [Size]) -> Bool {
+  @allows(cells) and if all_fit(@cells, category_counts) { all_fit(cells, category_counts) }
+}
+
 pub fn number_at(cells: [Cell], field: Size) -> read Rational {
   claim cells.get(field) is some(:number(_))
   claim result.numerator.value() == numerator_at(cells, field)

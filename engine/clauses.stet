@@ -69,7 +69,7 @@ pub fn Clause.resolve(self, other: Clause, field: Size) -> Clause {
 pub fn Clause.either(self, other: Clause) -> Clause {
   claim every cells: List<Cell> { result.holds(cells) == (@holds(cells) or other.holds(cells)) }
 
-  var clause = Clause { options: @options, sources: positions.union(@sources, other.sources) }
+  var clause = Clause { options: copy @options, sources: positions.union(@sources, other.sources) }
   for theirs in other.options { clause.allow(theirs) }
   clause
 }

@@ -1,7 +1,7 @@
 // Rules that mix numbers and categories, and how two of them imply a third.
 import ../budget { Budget }
 import ./categorical
-import ./cells { Cell }
+import ./cells { Cell, differ_at }
 import ./clauses { Clause }
 import ./numeric
 import ./positions
@@ -14,6 +14,12 @@ pub data Disjunction { clause: Clause, rows: List<Row> = [] }
 // What it means for a record to satisfy a disjunction.
 pub spec fn Disjunction.holds(self, cells: [Cell]) -> Bool {
   @clause.holds(cells) or any row in @rows { row.holds(cells) }
+}
+
+pub spec fn Disjunction.mentions(self, field: Int) -> Bool {
+  (any option in @clause.options { option.field == field }) or any row in @rows {
+    any term in row.terms { term.field == field }
+  }
 }
 
 // Every record that satisfies the rules satisfies this disjunction.
@@ -60,9 +66,8 @@ pub fn Disjunction.is_met_without(
 }
 
 pub fn Disjunction.fields(self) -> List<Size> {
-  claim every option in @clause.options { result.has(option.field) }
-  claim every row in @rows {
-    every term in row.terms { result.has(term.field) }
+  claim every field: Int {
+    @mentions(field) == any own in result { own == field }
   }
 
   positions.union(@clause.fields(), @rows.flat_map(row => row.fields()))
@@ -120,11 +125,33 @@ pub fn Disjunction.cancel(
   budget.spend(categorical.resolving_steps(@clause, other.clause))
   var cancelled = Disjunction { clause: @clause.either(other.clause) }
   for position, row in @rows {
+    invariant every cells: List<Cell> {
+      if @clause.holds(cells) or other.clause.holds(cells) { cancelled.holds(cells) }
+    }
+
+    invariant every cells: List<Cell> {
+      every done in 0..position {
+        if done != at and @rows[done].holds(cells) { cancelled.holds(cells) }
+      }
+    }
+
     if position != at { cancelled.allow(row, edit budget) }
   }
 
   ours = @rows[at]
   for position, theirs in other.rows {
+    invariant every cells: List<Cell> {
+      if other.clause.holds(cells) or (@holds(cells) and not ours.holds(cells)) {
+        cancelled.holds(cells)
+      }
+    }
+
+    invariant every cells: List<Cell> {
+      every done in 0..position {
+        if ours.holds(cells) and other.rows[done].holds(cells) { cancelled.holds(cells) }
+      }
+    }
+
     row = if not clashes[position] {
       copy theirs
     } else if ours.relation == :equal {
@@ -148,14 +175,15 @@ pub fn Disjunction.loosened(self, cells: [Cell], edit budget: Budget) -> Disjunc
     }
   }
 
-  var loose = Disjunction { clause: @clause }
+  var loose = Disjunction { clause: copy @clause }
   for row in @rows {
     if row.relation != :equal {
       loose.allow(row, edit budget)
       continue
     }
 
-    half = Row { ..row, relation: :at_most }
+    var half = copy row
+    half.relation = :at_most
     loose.allow(
       if numeric.breaks(half, cells, edit budget) { half } else { row.flipped(:at_most) },
       edit budget,
@@ -177,4 +205,20 @@ fn Disjunction.allow(edit self, row: Row, edit budget: Budget) {
   if @rows.any(own => row.implies(own)) { return }
   @rows.retain(own => not own.implies(row))
   @rows.push(row)
+}
+
+// Only a change to one of a disjunction's own fields can mend it.
+pub proof fn mending_changes_a_field(rule: Disjunction, broken: [Cell], mended: [Cell]) {
+  require not rule.holds(broken), rule.holds(mended)
+
+  claim any field: Int { rule.mentions(field) and differ_at(broken, mended, field) }
+
+  if rule.rows.first_where(row => row.holds(mended)) is some(row) {
+    rows.mending_changes_a_term(row, broken, mended)
+    if row.terms.first_where(term => differ_at(broken, mended, term.field)) is some(term) {
+      prove rule.mentions(term.field)
+    }
+  } else if rule.clause.options.first_where(option => option.is_met(mended)) is some(option) {
+    prove rule.mentions(option.field) and differ_at(broken, mended, option.field)
+  }
 }

@@ -8,7 +8,7 @@ import ../budget { Budget }
 import ../interval { Bound, Interval }
 import ../ranges { Ranges }
 import ../rational { Rational }
-import ./cells { Cell, Draft, number_at }
+import ./cells { Cell, Draft, all_fit, number_at }
 import ./disjunctions { Disjunction, all_follow }
 import ./nearby
 import ./numeric
@@ -28,12 +28,21 @@ type Solver {
   category_counts: [Size],
   given: [Disjunction],
   rules: List<Disjunction> = [],  // The given ones, and then those that they were found to imply.
+  cells: List<Cell>,
   levels: List<Level>,
   level_of: Map<Size, Size>,  // For each of the rules' free fields.
   stale: BitSet,              // The levels whose rules or earlier fields changed since their turn.
 }
   claim all_follow(@rules, @given)
-  claim every level in @levels { @draft.frees(level.field) }
+  claim @draft.is_filled_by(@cells, @category_counts)
+
+spec fn Solver.solves(self, given: [Disjunction], draft: Draft, category_counts: [Size]) -> Bool {
+  identical(@given, given) and identical(@draft, draft) and @category_counts == category_counts
+}
+
+pub spec fn is_fixed(rule: Disjunction, draft: Draft) -> Bool {
+  every field: Int { not (rule.mentions(field) and draft.frees(field)) }
+}
 
 // Gives each of the rules' free fields an admissible value near the draft's, in `cells`. If that
 // can't be done, it returns an implied rule that has no free field, and that the draft breaks.
@@ -44,22 +53,29 @@ pub fn fill(
   edit cells: List<Cell>,
   edit budget: Budget,
 ) -> Disjunction? {
-  claim if succeeds and result is some(broken) { broken.follows_from(rules) }
+  proved require draft.is_filled_by(cells, category_counts)
 
-  if rules.first_where(rule => free_fields(rule, draft).is_empty() and not rule.accepts(cells))
-      is some(broken) {
-    return broken
+  claim if succeeds { draft.is_filled_by(cells, category_counts) }
+  claim if succeeds and result is some(broken) {
+    broken.follows_from(rules) and not broken.holds(draft.cells) and is_fixed(broken, draft)
+  }
+
+  for rule in rules {
+    if free_fields(rule, draft).is_empty() and not rule.accepts(draft.cells) { return rule }
   }
 
   room = budget.bytes_left
-  var solver = Solver(rules, draft, category_counts, none, edit budget)
-  broken = solver.fill_from(0, edit cells, edit budget)
-  if broken is none {
-    for at in 0..solver.levels.size { solver.make_nearest(at, edit cells, edit budget) }
+  var solver = Solver(rules, draft, category_counts, replace(edit cells, []), none, edit budget)
+  implied = solver.fill_from(0, edit budget)
+  if implied is some(broken) {
+    if broken.accepts(draft.cells) { panic("the fields before a turn break what it implies") }
+  } else {
+    for at in 0..solver.levels.size { solver.make_nearest(at, edit budget) }
   }
 
   budget.bytes_left = room
-  broken
+  cells = take solver.cells
+  implied
 }
 
 // Returns the numbers for a free field that let the others be filled. There have to be some.
@@ -70,9 +86,8 @@ pub fn admissible_numbers(
   field: Size,
   edit budget: Budget,
 ) -> Ranges {
-  var solver = Solver(rules, draft, category_counts, field, edit budget)
-  var cells = copy draft.cells
-  solver.explore(0, Interval {}, edit cells, edit budget)
+  var solver = Solver(rules, draft, category_counts, draft.cells, field, edit budget)
+  solver.explore(0, Interval {}, edit budget)
 }
 
 // Returns the categories for a free field that let the others be filled. There have to be some.
@@ -83,17 +98,18 @@ pub fn admissible_categories(
   field: Size,
   edit budget: Budget,
 ) -> BitSet {
-  var solver = Solver(rules, draft, category_counts, field, edit budget)
-  var cells = copy draft.cells, found = BitSet.new()
+  var solver = Solver(rules, draft, category_counts, draft.cells, field, edit budget)
+  var found = BitSet.new()
   every_rule: List<Size> = List.filled_by(rules.size, at => at)
   loop {
-    var untried = solver.turn(0, cells, edit budget).categories(category_counts[field], edit budget)
+    turn = solver.turn(0, edit budget)
+    var untried = turn.categories(category_counts[turn.field], edit budget)
     untried.remove_all(found)
     category = untried.first_from(0) else return found
-    if solver.works(0, :category(category), edit cells, edit budget) {
+    if solver.works(0, :category(category), edit budget) {
       // So does each category that the other fields' values allow as they now are.
-      turn = Turn(field, rules, every_rule, cells, edit budget)
-      found.add_all(turn.categories(category_counts[field], edit budget))
+      last_turn = Turn(field, rules, every_rule, solver.cells, edit budget)
+      found.add_all(last_turn.categories(category_counts[field], edit budget))
     }
   }
 }
@@ -102,9 +118,14 @@ fn Solver.new(
   given: [Disjunction],
   draft: Draft,
   category_counts: [Size],
+  take cells: List<Cell>,
   first: Size?,
   edit budget: Budget,
 ) -> Solver {
+  proved require draft.is_filled_by(cells, category_counts)
+
+  claim if succeeds { result.solves(given, draft, category_counts) }
+
   links = given.map(rule => free_fields(rule, draft).filter(field => field != first))
   var order = filling_order(links, category_counts, edit budget)
   if first is some(field) { order.insert(0, field) }
@@ -113,6 +134,7 @@ fn Solver.new(
     draft,
     category_counts,
     given,
+    cells,
     levels: order.map(field => Level { field }),
     level_of: Map.of_pairs(List.filled_by(order.size, at => (order[at], Size(at)))),
     stale: BitSet.new().complement(order.size),
@@ -148,6 +170,10 @@ fn filling_order(
 
 // Gives a rule to the level of its last free field, and returns that level, if it has one.
 fn Solver.add(edit self, rule: Disjunction, edit budget: Budget) -> Size? {
+  proved require rule.follows_from(@given)
+
+  claim if succeeds and result is none { is_fixed(rule, @draft) }
+
   budget.spend(40 + 4 * rule.length() + rule.words())
   levels = free_fields(rule, @draft).map(field => @level_of[field])
   last = try levels.max()
@@ -165,19 +191,18 @@ fn Solver.add(edit self, rule: Disjunction, edit budget: Budget) -> Size? {
 
 // Fills the levels from `first` on, and leaves the earlier ones as they are. If that can't be done,
 // it returns an implied rule that those and the fixed fields break.
-fn Solver.fill_from(
-  edit self,
-  first: Size,
-  edit cells: List<Cell>,
-  edit budget: Budget,
-) -> Disjunction? {
+fn Solver.fill_from(edit self, first: Size, edit budget: Budget) -> Disjunction? {
+  claim if succeeds and result is some(implied) {
+    implied.follows_from(@given) and (first > 0 or is_fixed(implied, @draft))
+  }
+
   while @stale.first_from(first) is some(at) {
-    var implied = @take_turn(at, edit cells, edit budget) else continue
+    var implied = @take_turn(at, edit budget) else continue
 
     // An equality is kept whole only if it's the one row that can still be met, and so can be
     // substituted.
     if implied.rows.count(row => numeric.has_free_field(row, @draft)) > 1 {
-      implied = implied.loosened(cells, edit budget)
+      implied = implied.loosened(@cells, edit budget)
     }
 
     level = @add(implied, edit budget) else return implied
@@ -188,17 +213,14 @@ fn Solver.fill_from(
 }
 
 // Gives a level's field a value, or else returns an implied rule that the fields before it break.
-fn Solver.take_turn(
-  edit self,
-  at: Size,
-  edit cells: List<Cell>,
-  edit budget: Budget,
-) -> Disjunction? {
-  turn = @turn(at, cells, edit budget)
+fn Solver.take_turn(edit self, at: Size, edit budget: Budget) -> Disjunction? {
+  claim if succeeds and result is some(implied) { implied.follows_from(@given) }
+
+  turn = @turn(at, edit budget)
   cell = match @draft.cells[turn.field] {
     :number(recorded) => {
-      nearest = numeric.nearest(turn.numbers([], cells, edit budget), recorded, edit budget)
-      Cell.number(nearest else return turn.without_number(cells, edit budget))
+      nearest = numeric.nearest(turn.numbers([], @cells, edit budget), recorded, edit budget)
+      Cell.number(nearest else return turn.without_number(@cells, edit budget))
     }
     :category(present) => {
       allowed = turn.categories(@category_counts[turn.field], edit budget)
@@ -207,20 +229,18 @@ fn Solver.take_turn(
     }
   }
 
-  @set(at, cell, edit cells, edit budget)
+  @set(at, cell, edit budget)
   none
 }
 
 // The levels have to be filled. A turn knows only the implied rules that have been needed so far,
 // and beside a strict bound, the number to suggest depends on just where its range ends.
-fn Solver.make_nearest(edit self, at: Size, edit cells: List<Cell>, edit budget: Budget) {
+fn Solver.make_nearest(edit self, at: Size, edit budget: Budget) {
   field = @levels[at].field
   :number(target) = @draft.cells[field] else return
-  distance = number_at(cells, field).distance(target)
+  distance = number_at(@cells, field).distance(target)
   if distance.numerator.is_zero() { return }
-  if not @turn(at, cells, edit budget)
-      .numbers([], cells, edit budget)
-      .has_end_within(distance, target) {
+  if not @turn(at, edit budget).numbers([], @cells, edit budget).has_end_within(distance, target) {
     return
   }
 
@@ -232,81 +252,83 @@ fn Solver.make_nearest(edit self, at: Size, edit cells: List<Cell>, edit budget:
     upper: Bound { value: target.add(radius), is_included: true },
   }
 
-  nearest = numeric.nearest(@explore(at, window, edit cells, edit budget), target, edit budget)
+  nearest = numeric.nearest(@explore(at, window, edit budget), target, edit budget)
     else panic("the present number is admissible")
-  if not @works(at, :number(nearest), edit cells, edit budget) {
+  if not @works(at, :number(nearest), edit budget) {
     panic("an admissible number lets the later fields be filled")
   }
 }
 
 // Returns numbers for a level that let the later ones be filled, among them all such numbers in the
 // window. Each number that it tries either adds an interval, or is excluded by an implied rule.
-fn Solver.explore(
-  edit self,
-  at: Size,
-  window: Interval,
-  edit cells: List<Cell>,
-  edit budget: Budget,
-) -> Ranges {
+fn Solver.explore(edit self, at: Size, window: Interval, edit budget: Budget) -> Ranges {
   target = number_at(@draft.cells, @levels[at].field)
   outside = Ranges.of([window]).gaps()
   var found = Ranges.of([])
   loop {
-    untried = @turn(at, cells, edit budget).numbers(found.intervals + outside, cells, edit budget)
+    untried =
+      @turn(at, edit budget).numbers(copy found.intervals + copy outside, @cells, edit budget)
     number = numeric.nearest(untried, target, edit budget) else return found
-    if @works(at, :number(number), edit cells, edit budget) {
-      found =
-        numeric.joined(found.intervals + [@interval_around(at, cells, edit budget)], edit budget)
+    if @works(at, :number(number), edit budget) {
+      found = numeric.joined(found.intervals + [@interval_around(at, edit budget)], edit budget)
     }
   }
 }
 
 // Gives a level's field this value, and returns whether the later ones could then be filled.
-fn Solver.works(
-  edit self,
-  at: Size,
-  take cell: Cell,
-  edit cells: List<Cell>,
-  edit budget: Budget,
-) -> Bool {
-  @set(at, cell, edit cells, edit budget)
-  @fill_from(at + 1, edit cells, edit budget) is none
+fn Solver.works(edit self, at: Size, take cell: Cell, edit budget: Budget) -> Bool {
+  proved require @can_hold(at, cell)
+
+  @set(at, cell, edit budget)
+  @fill_from(at + 1, edit budget) is none
 }
 
 // The cells satisfy the rules. Returns an interval around a level's number, all through which the
 // later numbers can move so that each rule stays met in the same way.
-fn Solver.interval_around(self, at: Size, cells: [Cell], edit budget: Budget) -> Interval {
+fn Solver.interval_around(self, at: Size, edit budget: Budget) -> Interval {
   var rows = List<Row>()
   for rule in @given {
-    if rule.is_met_without(field => @is_number_from(at, field), cells, edit budget) { continue }
+    if rule.is_met_without(field => @is_number_from(at, field), @cells, edit budget) { continue }
     rows.push(
-      rule.rows.first_where(row => not numeric.breaks(row, cells, edit budget))
+      rule.rows.first_where(row => not numeric.breaks(row, @cells, edit budget))
         else panic("the cells satisfy each rule")
     )
   }
 
   later = @levels[at + 1..].map(level => level.field)
-  nearby.interval(rows, @levels[at].field, later.reversed(), cells, edit budget)
+  nearby.interval(rows, @levels[at].field, later.reversed(), @cells, edit budget)
 }
 
 fn Solver.is_number_from(self, first: Size, field: Size) -> Bool {
   @category_counts[field] == 0 and @level_of.get(field) is some(level) and level >= first
 }
 
-fn Solver.turn(self, at: Size, cells: [Cell], edit budget: Budget) -> Turn {
-  Turn(@levels[at].field, @rules, @levels[at].rules, cells, edit budget)
+fn Solver.turn(self, at: Size, edit budget: Budget) -> Turn {
+  Turn(@levels[at].field, @rules, @levels[at].rules, @cells, edit budget)
 }
 
-fn Solver.set(edit self, at: Size, take cell: Cell, edit cells: List<Cell>, edit budget: Budget) {
+// The cell is of the same kind as the draft's for the level's field.
+spec fn Solver.can_hold(self, at: Int, cell: Cell) -> Bool {
+  if @levels.get(at) is some(level) and all_fit(@draft.cells, @category_counts) {
+    @category_counts.get(level.field) is some(count) and cell.fits(count)
+  }
+}
+
+fn Solver.set(edit self, at: Size, take cell: Cell, edit budget: Budget) {
+  require at < @levels.size, @draft.is_free.get(@levels[at].field) == true
+  proved require @can_hold(at, cell)
+
   level = @levels[at]
   budget.spend(10 + level.dependents.size)
   @stale.remove(at)
-  if cells[level.field] == cell { return }
+  if @cells[level.field] == cell { return }
 
-  cells[level.field] = cell
+  @cells[level.field] = cell
   for later in level.dependents { @stale.add(later) }
 }
 
 fn free_fields(rule: Disjunction, draft: Draft) -> List<Size> {
+  claim if result.is_empty() { is_fixed(rule, draft) }
+
   rule.fields().filter(field => draft.is_free[field])
 }

@@ -3,7 +3,7 @@ import bitset { BitSet }
 import ../budget { Budget }
 import ../ranges { Ranges }
 import ./categorical
-import ./cells { Cell, Draft, differ_at, number_at }
+import ./cells { Cell, Draft, all_fit, differ_at, number_at }
 import ./clauses { Clause }
 import ./disjunctions { Disjunction }
 import ./mixed
@@ -36,10 +36,7 @@ pub spec fn Model.holds(self, cells: [Cell]) -> Bool {
 }
 
 // Each field has a cell of its own kind.
-pub spec fn Model.fits(self, cells: [Cell]) -> Bool {
-  cells.size == @category_counts.size
-    and every field, cell in cells { cell.fits(@category_counts[field]) }
-}
+pub spec fn Model.fits(self, cells: [Cell]) -> Bool { all_fit(cells, @category_counts) }
 
 // Every record that satisfies the rules differs from `cells` in one of these fields.
 pub spec fn Model.needs_change(self, cells: [Cell], fields: [Size]) -> Bool {
@@ -48,6 +45,14 @@ pub spec fn Model.needs_change(self, cells: [Cell], fields: [Size]) -> Bool {
   every other: List<Cell> {
     if @holds(other) {
       any field in fields { differ_at(cells, other, field) }
+    }
+  }
+}
+
+spec fn Model.implies(self, rules: [Disjunction]) -> Bool {
+  every cells: List<Cell> {
+    if @holds(cells) {
+      every rule in rules { rule.holds(cells) }
     }
   }
 }
@@ -61,7 +66,7 @@ pub spec fn Model.are_conflicts(self, draft: Draft, conflicts: [Conflict]) -> Bo
 
 // The cells differ from the draft only in its free fields, and those keep their kinds.
 pub spec fn Model.is_filling(self, cells: [Cell], draft: Draft) -> Bool {
-  draft.allows(cells) and if @fits(draft.cells) { @fits(cells) }
+  draft.is_filled_by(cells, @category_counts)
 }
 
 pub fn Model.accepts(self, cells: [Cell]) -> Bool {
@@ -84,6 +89,8 @@ pub fn Model.complete(self, draft: Draft, edit budget: Budget) -> Completion {
   var cells = copy draft.cells, conflicts = List<Conflict>()
   budget.spend(cells.size)
   for block in @blocks(draft, edit budget) {
+    invariant @is_filling(cells, draft), @are_conflicts(draft, conflicts)
+
     conflicts.append(
       if not block.disjunctions.is_empty() {
         @fill_mixed(block, draft, edit cells, edit budget)
@@ -172,13 +179,7 @@ fn Model.as_disjunctions(
   draft: Draft,
   edit budget: Budget,
 ) -> List<Disjunction> {
-  claim if succeeds {
-    every cells: List<Cell> {
-      if @holds(cells) {
-        every rule in result { rule.holds(cells) }
-      }
-    }
-  }
+  claim if succeeds { @implies(result) }
 
   budget.spend(
     block.rows.sum(at => @rows[at].words())
@@ -270,12 +271,15 @@ fn Model.fill_mixed(
   edit cells: List<Cell>,
   edit budget: Budget,
 ) -> List<Conflict> {
-  claim if succeeds { @are_conflicts(draft, result) }
-  claim if succeeds and @is_filling(old cells, draft) { @is_filling(cells, draft) }
+  proved require @is_filling(cells, draft)
+
+  claim if succeeds { @are_conflicts(draft, result) and @is_filling(cells, draft) }
 
   rules = @as_disjunctions(block, draft, edit budget)
   broken = mixed.fill(rules, draft, @category_counts, edit cells, edit budget) else return []
-  [Conflict { fields: broken.fields(), sources: broken.clause.sources }]
+  fields = broken.fields()
+  proof disjunction_is_conflict(self, rules, broken, fields, draft.cells)
+  [Conflict { fields, sources: broken.clause.sources }]
 }
 
 proof fn row_is_conflict(model: Model, rules: [Row], row: Row, cells: [Cell]) {
@@ -304,4 +308,29 @@ proof fn clause_is_conflict(model: Model, rules: [Clause], clause: Clause, cells
   require clause.follows_from(rules), not clause.holds(cells)
 
   claim model.needs_change(cells, clause.fields())
+}
+
+proof fn disjunction_is_conflict(
+  model: Model,
+  rules: [Disjunction],
+  broken: Disjunction,
+  fields: [Size],
+  cells: [Cell],
+) {
+  require model.implies(rules), broken.follows_from(rules), not broken.holds(cells)
+  require every field: Int {
+    if broken.mentions(field) {
+      any own in fields { own == field }
+    }
+  }
+
+  claim model.needs_change(cells, fields)
+
+  prove every other: List<Cell> {
+    if model.holds(other) {
+      any field in fields { differ_at(cells, other, field) }
+    }
+  } by {
+    disjunctions.mending_changes_a_field(broken, cells, other)
+  }
 }

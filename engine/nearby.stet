@@ -69,7 +69,7 @@ fn pivot_of(rows: [Row], field: Size, cells: [Cell], edit budget: Budget) -> Siz
     if not is_lower_bound(row, field) { continue }
     allowed =
       numeric.interval_of(row, field, cells, edit budget) else panic("it mentions the field")
-    numeric.pay_to_compare([tightest, allowed], edit budget)
+    numeric.pay_to_compare([copy tightest, copy allowed], edit budget)
     if tightest.starts_before(allowed) { (highest, tightest) = (at, allowed) }
   }
 

@@ -362,6 +362,12 @@ pub fn breaks(row: Row, cells: [Cell], edit budget: Budget) -> Bool {
 
 pub fn cancel(row: Row, other: Row, field: Size, edit budget: Budget) -> Row {
   claim if succeeds {
+    every cells: List<Cell> {
+      if row.holds(cells) and other.holds(cells) { result.holds(cells) }
+    }
+  }
+
+  claim if succeeds {
     every rules: List<Row> {
       if row.follows_from(rules) and other.follows_from(rules) { result.follows_from(rules) }
     }

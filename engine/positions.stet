@@ -2,6 +2,10 @@
 import graph { UnionFind }
 
 pub fn union(left: [Size], right: [Size]) -> List<Size> {
+  claim every position: Size {
+    result.has(position) == (left.has(position) or right.has(position))
+  }
+
   var both = copy left
   both.extend(right)
   both.sort()

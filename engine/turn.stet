@@ -91,7 +91,7 @@ pub fn Turn.without_number(self, cells: [Cell], edit budget: Budget) -> Disjunct
   var implied = copy @rules[@starting_rule(allowed)]
   while @lowest_row(implied, cells, edit budget) is some((at, lowest)) {
     for ranges in allowed {
-      numeric.pay_to_compare(ranges.intervals + [lowest], edit budget)
+      numeric.pay_to_compare(ranges.intervals + [copy lowest], edit budget)
     }
 
     // A rule that excludes all the higher numbers too adds no row with the field.
