@@ -137,8 +137,8 @@ pub fn Model.admissible_categories(self, draft: Draft, field: Size, edit budget:
 
 // It leaves out the disjunctions that the fixed fields meet, so that those link nothing.
 fn Model.blocks(self, draft: Draft, edit budget: Budget) -> List<Block> {
-  var fields = @rows.map(row => row.fields()) + @clauses.map(clause => clause.fields())
-  var unmet = List<Size>()
+  var fields = @rows.map(row => row.fields()), unmet = List<Size>()
+  for clause in @clauses { fields.push(clause.fields()) }
   for at, rule in @disjunctions {
     if rule.is_met_without(field => draft.is_free[field], draft.cells, edit budget) { continue }
     unmet.push(at)
@@ -146,21 +146,24 @@ fn Model.blocks(self, draft: Draft, edit budget: Budget) -> List<Block> {
   }
 
   budget.spend(fields.sum(of_rule => 10 * (1 + of_rule.size)))
-  free_fields = fields.map(of_rule => of_rule.filter(field => draft.is_free[field]))
-  positions.linked_groups(free_fields).map(group => {
-    var block = Block {}
-    for at in group {
-      if at < @rows.size {
-        block.rows.push(at)
-      } else if at < @rows.size + @clauses.size {
+  for edit of_rule in fields { of_rule.retain(field => draft.is_free[field]) }
+
+  // A group is in rising order, so its rows come first.
+  var blocks = List<Block>()
+  for group in take positions.linked_groups(fields) {
+    var block = Block { rows: group }
+    for at in block.rows.split_off(block.rows.partition_point(each => each < @rows.size)) {
+      if at < @rows.size + @clauses.size {
         block.clauses.push(at - @rows.size)
       } else {
         block.disjunctions.push(unmet[at - @rows.size - @clauses.size])
       }
     }
 
-    block
-  })
+    blocks.push(block)
+  }
+
+  blocks
 }
 
 // It's empty if no block mentions the free field.
