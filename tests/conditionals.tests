@@ -294,3 +294,48 @@ test "a budget of any size gives the same answers, or none" (seed: u64) {
     work += 1 + rng.below(50 + work / 2)
   }
 }
+
+// Returns a comparison of a few of the numbers, and whether it's true of the hidden ones.
+fn wide_test(hidden: [Int], edit rng: Rng) -> (Test, Bool) {
+  var sum = Sum.of([]), total = 0
+  for _ in 0..1 + rng.below(3) {
+    (at, coefficient) = (rng.below(hidden.size), [-2, -1, 1, 1][rng.below(4)])
+    sum = sum.plus(Sum.field("{at}").times(Rational(coefficient)))
+    total += coefficient * hidden[at]
+  }
+
+  slack = rng.below(5) - 2
+  limit = Sum.constant(Rational(total + slack))
+  match rng.below(3) {
+    0 => (Test.equals(sum, limit), slack == 0)
+    1 => (Test.at_most(sum, limit), slack >= 0)
+    else => (Test.below(sum, limit), slack > 0)
+  }
+}
+
+// These problems are too large for the plain model. But `choose` is proved to take a value just
+// when the rest can be filled, so it can judge what's offered.
+test "a number is offered just when it can be chosen, with many numbers open" (seed: u64) {
+  var rng = random.new(seed), rules = List<Rule>()
+  hidden = List.filled_by(6, _ => rng.below(5) - 2)
+  while rules.size < 20 {
+    conditions = List.filled_by(rng.below(3), _ => wide_test(hidden, edit rng))
+    (consequence, is_met) = wide_test(hidden, edit rng)
+    if is_met or conditions.any(condition => not condition.1) {
+      rules.push(Rule.when(conditions.map(condition => condition.0), consequence))
+    }
+  }
+
+  repair = Rules(List.filled_by(6, at => Field.number("{at}")), rules).repair(Record())
+  admissible = repair.admissible("0")
+  expect_tidy(admissible)
+  expect admissible.has(:number(Rational(hidden[0])))
+  for candidate in values_to_try(admissible) {
+    var attempt = copy repair
+    if admissible.has(candidate) {
+      expect attempt.choose("0", candidate) succeeds
+    } else {
+      expect attempt.choose("0", candidate) fails :not_admissible("0")
+    }
+  }
+}
