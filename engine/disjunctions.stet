@@ -99,9 +99,11 @@ pub fn Disjunction.resolve(
   }
 
   budget.spend(categorical.resolving_steps(@clause, other.clause))
+  room = budget.bytes_left
   var resolved = Disjunction { clause: @clause.resolve(other.clause, field) }
   for row in @rows { resolved.allow(row, edit budget) }
   for row in other.rows { resolved.allow(row, edit budget) }
+  budget.bytes_left = room
   resolved
 }
 
@@ -123,6 +125,7 @@ pub fn Disjunction.cancel(
   }
 
   budget.spend(categorical.resolving_steps(@clause, other.clause))
+  room = budget.bytes_left
   var cancelled = Disjunction { clause: @clause.either(other.clause) }
   for position, row in @rows {
     invariant every cells: List<Cell> {
@@ -163,6 +166,7 @@ pub fn Disjunction.cancel(
     cancelled.allow(row, edit budget)
   }
 
+  budget.bytes_left = room
   cancelled
 }
 
@@ -175,6 +179,7 @@ pub fn Disjunction.loosened(self, cells: [Cell], edit budget: Budget) -> Disjunc
     }
   }
 
+  room = budget.bytes_left
   var loose = Disjunction { clause: copy @clause }
   for row in @rows {
     if row.relation != :equal {
@@ -190,6 +195,7 @@ pub fn Disjunction.loosened(self, cells: [Cell], edit budget: Budget) -> Disjunc
     )
   }
 
+  budget.bytes_left = room
   loose
 }
 
@@ -204,6 +210,9 @@ fn Disjunction.allow(edit self, row: Row, edit budget: Budget) {
   budget.spend((10 + @rows.size) * row.words())
   if @rows.any(own => row.implies(own)) { return }
   @rows.retain(own => not own.implies(row))
+
+  // The disjunction that this one is derived from is still held too.
+  budget.hold(2 * numeric.row_bytes(row))
   @rows.push(row)
 }
 

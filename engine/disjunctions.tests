@@ -60,3 +60,19 @@ test "adding parallel rows loses no record, and keeps one inequality" (
     expect rule.accepts(numbers([value])) == added.any(own => own.accepts(numbers([value])))
   }
 }
+
+// Each of 20 rows gets the equality's 100 terms, of about 70 bytes each.
+test "a disjunction has to fit in the room while it's derived" {
+  total = Disjunction.of_row(row([1; 100], :equal, 0))
+  other = Disjunction {
+    clause: clause([]),
+    rows: List.filled_by(20, at => row([1, 2 + at], :at_most, 0)),
+  }
+
+  var cramped = Budget { steps_left: 10_000_000, bytes_left: 100_000 }
+  expect total.cancel(0, other, 0, [true; 20], edit cramped) fails :out_of_work
+
+  var roomy = Budget { steps_left: 10_000_000, bytes_left: 1_000_000 }
+  expect total.cancel(0, other, 0, [true; 20], edit roomy).rows.size == 20
+  expect roomy.bytes_left == 1_000_000
+}

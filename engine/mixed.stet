@@ -155,7 +155,7 @@ fn filling_order(
   loop {
     var reach = Map<Size, Int>()
     for fields in links {
-      budget.spend(2 + 2 * fields.size)
+      budget.spend(2 + 4 * fields.size)
       for field in fields { reach.get_or_insert(field, 0) += fields.size }
     }
 

@@ -206,3 +206,18 @@ test "a total that no wages could make is blamed, however much it's trusted" {
   repair = payroll_rules(30, total_weight: 50).repair(record("total=50 {people.join(" ")}"))
   expect repair.blamed == ["total"]
 }
+
+// Each amount is 0 or its own power of 2, so their total may be any of a billion whole numbers.
+test "a number with too many ranges to list is undecided" {
+  names = List.filled_by(30, at => "amount{at}")
+  var rules: List<Rule> = [Sum.of(names).equals(Sum.field("total"))]
+  for at, name in names {
+    amount = Sum.field(name)
+    rules.push(amount.at_least(constant(0)))
+    rules.push(Rule.when([Test.above(amount, constant(0))], Test.equals(amount, constant(1 << at))))
+  }
+
+  repair =
+    Rules(names.map(name => Field.number(name)) + [Field.number("total")], rules).repair(Record())
+  expect repair.admissible("total", work: 1_000_000) fails :out_of_work
+}
