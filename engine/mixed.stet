@@ -197,14 +197,7 @@ fn Solver.fill_from(edit self, first: Size, edit budget: Budget) -> Disjunction?
   }
 
   while @stale.first_from(first) is some(at) {
-    var implied = @take_turn(at, edit budget) else continue
-
-    // An equality is kept whole only if it's the one row that can still be met, and so can be
-    // substituted.
-    if implied.rows.count(row => numeric.has_free_field(row, @draft)) > 1 {
-      implied = implied.loosened(@cells, edit budget)
-    }
-
+    implied = @take_turn(at, edit budget) else continue
     level = @add(implied, edit budget) else return implied
     if level < first { return implied }
   }
@@ -220,7 +213,9 @@ fn Solver.take_turn(edit self, at: Size, edit budget: Budget) -> Disjunction? {
   cell = match @draft.cells[turn.field] {
     :number(recorded) => {
       nearest = numeric.nearest(turn.numbers([], @cells, edit budget), recorded, edit budget)
-      Cell.number(nearest else return turn.without_number(@cells, edit budget))
+      Cell.number(
+        nearest else return @tidied(turn.without_number(@cells, edit budget), edit budget)
+      )
     }
     :category(present) => {
       allowed = turn.categories(@category_counts[turn.field], edit budget)
@@ -231,6 +226,15 @@ fn Solver.take_turn(edit self, at: Size, edit budget: Budget) -> Disjunction? {
 
   @set(at, cell, edit budget)
   none
+}
+
+// Eliminating numbers would multiply a rule's equalities. So one is kept whole only if it's the one
+// row that can still be met, and can therefore be substituted.
+fn Solver.tidied(self, implied: Disjunction, edit budget: Budget) -> Disjunction {
+  claim if succeeds and implied.follows_from(@given) { result.follows_from(@given) }
+
+  if implied.rows.count(row => numeric.has_free_field(row, @draft)) <= 1 { return implied }
+  implied.loosened(@cells, edit budget)
 }
 
 // The levels have to be filled. A turn knows only the implied rules that have been needed so far,
