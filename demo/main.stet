@@ -1,5 +1,6 @@
-// Reconciles a stock count, and then cleans a census form one field at a time.
-import repairs { Field, Rational, Record, Rule, Rules, Sum, Undecided, Value }
+// Reconciles a stock count, cleans a census form one field at a time, and then repairs a timesheet
+// under conditional rules.
+import repairs { Field, Rational, Record, Rule, Rules, Sum, Test, Undecided, Value }
 
 fn stock_rules() -> Rules {
   fields = [
@@ -56,6 +57,32 @@ fn clean_form(rules: Rules) {
   for name, value in repair.record() { Console.print("  {name}: {value}") }
 }
 
+fn timesheet_rules() -> Rules {
+  hours = Sum.field("hours")
+  Rules(
+    [Field.category("contract", ["part", "full"]), Field.number("hours")],
+    [
+      hours.at_least(Sum.constant(Rational(0))),
+      hours.at_most(Sum.constant(Rational(60))),
+      Rule.when(
+        [Test.one_of("contract", ["part"])],
+        then: Test.at_most(hours, Sum.constant(Rational(20))),
+      ),
+      Rule.when(
+        [Test.one_of("contract", ["full"])],
+        then: Test.at_least(hours, Sum.constant(Rational(35))),
+      ),
+    ],
+  )
+}
+
+// The contract is missing, and neither kind allows 30 hours.
+fn repair_timesheet(rules: Rules) {
+  repair = rules.repair(Record.of_pairs([("hours", :number(Rational(30)))]))
+  Console.print("hours may be {repair.admissible("hours")}, and we take the suggestion")
+  for name, value in repair.record() { Console.print("  {name}: {value}") }
+}
+
 fn main() {
   stock = stock_rules()
   stock.check()
@@ -70,4 +97,5 @@ fn main() {
   ])
   reconcile(stock, [("opening", 100), ("received", 80), ("shipped", 60), ("closing", 70)])
   clean_form(census_rules())
+  repair_timesheet(timesheet_rules())
 }

@@ -13,5 +13,8 @@ test "the demo prints its repairs" {
     "  age: senior",
     "  status: widowed",
     "  work: retired",
+    "hours may be [0, 20] or [35, 60], and we take the suggestion",
+    "  contract: full",
+    "  hours: 35",
   ]
 }
