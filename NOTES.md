@@ -1,7 +1,7 @@
 # Notes
 
 ## Open questions about the spec
-None.
+- **Is a form with conditional rules still ordinary if its one error is a much trusted total?** Here it counts among the hard records, like the same total over linear rules. In the 30-person payroll, a wrong total of weight 5 is decided, but one of weight 9 that's far too low usually isn't. Deciding those would take another kind of search, such as mixed-integer programming.
 
 ## Rules that must always hold
 1. A suggested repair breaks none of my rules, in exact arithmetic, and leaves no field missing.

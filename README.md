@@ -1,5 +1,5 @@
 # repairs
-Minimal repairs for inconsistent records, by the Fellegi-Holt method. You give it fields with trust weights, and rules: linear equalities and inequalities over exact fractions, and forbidden combinations of categories. For a record that breaks them, it finds the least trusted fields to change, and values that make the record consistent. Missing fields are always filled.
+Minimal repairs for inconsistent records, by the Fellegi-Holt method. You give it fields with trust weights, and rules: linear equalities and inequalities over exact fractions, forbidden combinations of categories, and conditional rules that mix the two. For a record that breaks them, it finds the least trusted fields to change, and values that make the record consistent. Missing fields are always filled.
 
 Add it to a program with `stet add DIR scope/repairs`, where DIR is this folder.
 
@@ -40,7 +40,26 @@ fn main() {
 }
 ```
 
-demo/main.stet reconciles a stock count and cleans a census form.
+A conditional rule has a list of conditions and one consequence, and each is a `Test` of a category or of two sums. With such rules, a number's admissible values may lie in several ranges.
+
+```stet
+import scope/repairs { Field, Rational, Record, Rule, Rules, Sum, Test }
+
+fn main() {
+  hours = Sum.field("hours")
+  (twenty, thirty_five) = (Sum.constant(Rational(20)), Sum.constant(Rational(35)))
+  rules = Rules([Field.category("contract", ["part", "full"]), Field.number("hours")], [
+    Rule.when([Test.one_of("contract", ["part"])], then: Test.at_most(hours, twenty)),
+    Rule.when([Test.one_of("contract", ["full"])], then: Test.at_least(hours, thirty_five)),
+  ])
+
+  repair = rules.repair(Record.of_pairs([("hours", :number(Rational(30)))]))
+  Console.print("{repair.admissible("hours")}")  // (-inf, 20] or [35, inf)
+  Console.print("{repair.record()["hours"]} {repair.record()["contract"]}")  // 35 full
+}
+```
+
+demo/main.stet reconciles a stock count, cleans a census form and repairs a timesheet.
 
 ## Calls
 | Call | What it does |
@@ -48,12 +67,16 @@ demo/main.stet reconciles a stock count and cleans a census form.
 | `Sum.field`, `Sum.of`, `Sum.constant`, then `plus`, `minus`, `times` | Write one side of a linear rule. |
 | `equals`, `at_most`, `below`, `at_least`, `above` | Make a rule of two sums. |
 | `Rule.forbid(combination)` | Forbids the records in which every listed field has one of its listed categories. |
+| `Rule.when(conditions, then: consequence)` | Forbids the records in which every condition is true and the consequence is false. |
+| `Test.one_of(name, categories)` | Tests that a field has one of the categories. |
+| `Test.equals(left, right)`, `Test.at_most`, `Test.below`, `Test.at_least`, `Test.above` | Test how two sums compare. |
 | `Rational(11, 4)`, `Rational.parse("2.75")` | Make an exact number. |
 | `Rules(fields, rules)` | Prepares the rules for any number of records. |
 | `rules.check()` | Looks for a contradiction, with no record. |
 | `rules.repair(record)` | Returns a `Repair`, with the `blamed` and `missing` fields, the blamed ones' `weight`, and a complete `record()`. |
 | `repair.open_fields()` | Lists the blamed and missing fields that haven't been chosen yet. |
-| `repair.admissible(name)` | Returns the interval or the categories that leave the other open fields solvable. |
+| `repair.admissible(name)` | Returns the `:numbers(ranges)` or the `:categories(names)` that leave the other open fields solvable. Its `has(value)` says whether a value is among them. |
+| `ranges.intervals` | Lists the ranges in rising order. Each has a `lower` and an `upper` end, which is none if it's unlimited, and otherwise has a `value` and `is_included`. |
 | `repair.choose(name, value)` | Settles an open field, and adjusts the other open ones to fit. |
 
 | Failure | What it means |
@@ -77,12 +100,16 @@ The default is 100 million steps. It stopped each of the cases in test/hard_case
 | A business survey: 100 fields, 183 rules | 3, 10 or 20 | 0.5, 3 or 50 ms. With 20, one record in 20 was undecided |
 | A warehouse with a total for every 20 items: 40,500 fields | 200 | 90 ms |
 | A warehouse with one total over 200 items: 801 fields | 5 | 110 ms, but 4 records in 10 were undecided |
+| A payroll of 30 people: 61 fields, 60 conditional rules and a total | 3 or 5 | 7 or 15 ms |
+| A survey with questions: 150 fields, 333 rules of which 150 are conditional | 10 | 2 ms |
 
-As the last row shows, one equality that links hundreds of fields is hard for it. So is a sum in which nearly every field has to change: with 20 amounts of 5, none of which may be negative, and a trusted total of 7, the record is undecided.
+As the second warehouse shows, one equality that links hundreds of fields is hard for it. So is a sum in which nearly every field has to change: with 20 amounts of 5, none of which may be negative, and a trusted total of 7, the record is undecided.
+
+Such totals are hard with conditional rules too. In the payroll, a wage weighs 2 and the total 5. If the total weighs 9, and is so low that four or more wages would have to change, the record is usually undecided. A large form that's nearly all missing is also hard, and `check` is such a search: it was undecided for about a third of the surveys of 150 fields, and for none of those with 60.
 
 ## What's proved
-The proofs are about the fields, rules and record that you give, and the answers that you read. They hold for any budget, and cover the calls that return or fail, but not one that panics.
-- A rule means what you wrote: each way of building a sum or a rule has its usual value in exact arithmetic. No field or rule is dropped or changed on the way to the search.
+The proofs are about the fields, rules and record that you give, and the answers that you read. They cover conditional rules like any other. They hold for any budget, and for the calls that return or fail, but not one that panics.
+- A rule means what you wrote: each way of building a sum, a test or a rule has its usual value in exact arithmetic. No field or rule is dropped or changed on the way to the search.
 - `record()` has just your fields, each with a number or one of its own categories.
 - `blamed` has just the fields whose recorded values `record()` changes, `missing` has just those that your record lacked, and `weight` is the total for the blamed ones.
 - No set of fields that weighs less could have repaired your record.
@@ -95,9 +122,10 @@ The proofs are about the fields, rules and record that you give, and the answers
 **Checked on every call:** a repair satisfies every rule in exact arithmetic, when it's suggested and after each choice. The check is proved to test your own rules, and a failed one would panic.
 
 **Only tested,** mostly against plain models that try every set of fields or every record:
-- The values that `admissible` offers are exactly those that leave the rest solvable. For numbers, that rests on elimination pruning only limits that others imply. One step of this is proved, that a limit which replaces a parallel one stands in for both. If a wrong value were offered, `choose` still couldn't make an invalid repair of it.
+- The values that `admissible` offers are exactly those that leave the rest solvable. For numbers under linear rules alone, that rests on elimination pruning only limits that others imply. One step of this is proved, that a limit which replaces a parallel one stands in for both. If a wrong value were offered, `choose` still couldn't make an invalid repair of it.
+- A number's ranges are in rising order, with none empty, and are joined where nothing lies between them.
 - The rules that a `Contradiction` names do clash.
-- The search finds an answer when it has the budget, without a panic, and stops when it hasn't. The scripts in test/ hold its time and memory to loose limits, on about 200 extreme problems.
+- The search finds an answer when it has the budget, without a panic, and stops when it hasn't. The scripts in test/ hold its time and memory to loose limits, on about 500 extreme problems.
 - `Rules(…)` accepts fields and rules that make sense, and refuses others.
 - Lists of fields are in the order that you gave them, and each suggested value is the one that NOTES.md describes. One step of this is proved, that the values come from filling just the blamed and missing fields, whatever else the search tried.
 - `Rational.parse` reads the number that's written. Fractions are kept in lowest terms. The proofs compare them as they're stored, so it's this that makes a changed value a different number.
