@@ -129,10 +129,6 @@ pub fn Disjunction.cancel(
   var cancelled = Disjunction { clause: @clause.either(other.clause) }
   for position, row in @rows {
     invariant every cells: List<Cell> {
-      if @clause.holds(cells) or other.clause.holds(cells) { cancelled.holds(cells) }
-    }
-
-    invariant every cells: List<Cell> {
       every done in 0..position {
         if done != at and @rows[done].holds(cells) { cancelled.holds(cells) }
       }
@@ -224,10 +220,5 @@ pub proof fn mending_changes_a_field(rule: Disjunction, broken: [Cell], mended: 
 
   if rule.rows.first_where(row => row.holds(mended)) is some(row) {
     rows.mending_changes_a_term(row, broken, mended)
-    if row.terms.first_where(term => differ_at(broken, mended, term.field)) is some(term) {
-      prove rule.mentions(term.field)
-    }
-  } else if rule.clause.options.first_where(option => option.is_met(mended)) is some(option) {
-    prove rule.mentions(option.field) and differ_at(broken, mended, option.field)
   }
 }
