@@ -1,7 +1,7 @@
 # Notes
 
 ## Open questions about the spec
-- **Is a form with conditional rules still ordinary if its one error is a much trusted total?** Here it counts among the hard records, like the same total over linear rules. In the 30-person payroll, a wrong total of weight 5 is decided, but one of weight 9 that's far too low usually isn't. Deciding those would take another kind of search, such as mixed-integer programming.
+- **What should be suggested when the rounded value would break a rule?** The ticket on decimal places says to round, but a timesheet with a wage of 2450 needs at least 245/9 hours, which rounds to 27, and that's too few. Rule 1 outranks the ticket, so here it's the nearest admissible number that has the places, 28, even if that lies in another range. If there's none, as with 3x = 1, the number stays exact, and its field is listed as having too many places.
 
 ## Rules that must always hold
 1. A suggested repair breaks none of my rules, in exact arithmetic, and leaves no field missing.
@@ -12,6 +12,8 @@
 6. When the work runs out or a number overflows, I'm told that it's undecided, and never given a guess.
 7. The ranges that I'm offered for a number hold exactly the values that leave the rest solvable: every value in them works, and no value outside them would.
 8. A repair keeps every conditional rule, when it's suggested and after each choice, and no lighter set of fields could have done so. Rules 1 to 6 are as true with conditional rules as without.
+9. Giving fields places never changes which fields are blamed, their weight, or the values that I'm offered.
+10. A value that I chose, or that I recorded and that isn't blamed, is kept exactly.
 
 ## Other rules that a user would notice
 - A conditional rule may mix tests of numbers and categories, and may test a field several times. A record breaks it just when every condition is true and the consequence is false. So with no conditions the consequence always applies, and a consequence that can never be met only rules out the conditions.
@@ -20,12 +22,15 @@
 - A conditional rule has one position in the list of rules, and is invalid input for the same reasons as any other.
 - A number's ranges are offered in rising order, and none is empty. Those that overlap, or meet with no number left out between them, are joined.
 - A record with a category that its field doesn't list is refused, so that a misspelling can't overwrite good data. To have that field filled, leave it out.
-- Numbers are rational, so a count may be repaired to a fraction such as 5/2.
+- Numbers are rational, so a field that gives no places is never rounded, and may be repaired to a fraction such as 5/2.
+- A numeric field may give from 0 to 18 decimal places. Any other count is invalid input, and so are places on a categorical field.
 - A weight is a positive whole number. Only the ratios matter, so 1 and 1.5 can be given as 2 and 3.
 - A missing field adds nothing to a repair's weight, and isn't among the blamed fields.
 - Among repairs of the same weight, the same input always gives the same one, but which one isn't promised.
 - Numbers are filled before categories, so that a missing category doesn't pull a number further from what was recorded.
 - Each suggested number is the admissible one nearest to the recorded value, or to 0 if it's missing, given the fields filled before it. Beside a strict bound it's the first whole number inside, or else the midpoint. With several ranges, that's applied to each, and the nearest of the results is suggested, or the lower on a tie. After a choice, the other open fields of both kinds start from their last suggestions.
+- If the field has places, that number is then rounded to them, with halves going away from zero, and the fields filled after it are fitted to the rounded value. The same goes for the open fields that a choice adjusts. The open question above covers a rounded value that isn't admissible.
+- A recorded or chosen value may have more places than its field gives. A repair lists the fields whose present values have too many, in the order that the fields were given.
 - A missing or blamed category becomes the first admissible one in its field's list, given the fields filled before it. After a choice, it stays as it is if it can.
 - A field that has been chosen can't be chosen again. To go back, keep a copy of the Repair.
 - The rules that a contradiction names aren't always the fewest that clash.
@@ -34,4 +39,6 @@
 - Testing whether a record is already valid takes nothing from the work budget.
 - A call may hold about 2 bytes at once for each step of its work budget, besides a few copies of the rules and the record. If it needs more, it's undecided, as when the steps run out.
 - The budget's steps and memory cover conditional rules too. The default has to decide an ordinary form, with dozens of linked conditional rules and a few errors. The hard records that README.md describes may stay undecided.
+- A form whose much trusted total is far off counts among the hard records, and may stay undecided. So may a payroll of 100 people with several wages ten times too high.
+- Rounding takes its steps from the call's budget. If they run out, the call is undecided by rule 6, though it might have been decided with no places given.
 - Preparing rules and reading numbers have no limits, beyond README.md's warning.
