@@ -2,6 +2,9 @@
 import big { Integer }
 import ./ratio { Ratio }
 
+// A count of decimal places.
+pub type Places = Int where 0 <= it <= 18
+
 // Always in lowest terms, so that `==` compares values.
 pub type Rational { pub readonly numerator: Integer, pub readonly denominator: Integer }
   claim @denominator.value() > 0
@@ -120,6 +123,11 @@ pub fn Rational.floor(self) -> Rational {
 }
 
 pub fn Rational.is_whole(self) -> Bool { @denominator.to_int() == 1 }
+
+// Whether it can be written exactly with that many decimal places.
+internal fn Rational.fits(self, places: Places) -> Bool {
+  @denominator.to_int() is some(denominator) and Int(10).pow(places) % denominator == 0
+}
 
 // Returns none unless the number is whole and fits in an Int.
 pub fn Rational.to_int(self) -> Int? {

@@ -168,6 +168,18 @@ pub fn Repair.open_fields(self) -> List<Text> {
   @partition.free_fields(@drafts)
 }
 
+// Returns the fields whose present values have more decimal places than they give. Such a value was
+// recorded or chosen, or else couldn't be rounded without breaking a rule.
+pub fn Repair.too_many_places(self) -> List<Text> {
+  var names = List<Text>()
+  for name, place in @partition.places {
+    field = @partition.schema(place).fields[place.position]
+    if field.has_too_many_places(@drafts[place.part].cells[place.position]) { names.push(name) }
+  }
+
+  names
+}
+
 // Returns every value of an open field that lets the other open fields be filled. A choice can
 // narrow what's admissible for the others, so ask again after each one.
 pub fn Repair.admissible(self, name: Str, work: Size = default_work) -> Admissible

@@ -1,13 +1,16 @@
 // Fields and records by name, and their translation to the engine's positions.
 import ./engine/cells { Cell }
-import ./rational { Rational }
+import ./rational { Places, Rational }
 
 pub type Kind = number | category(List<Text>)
 
 // The weight has to be positive. The more a field is trusted, the more it should weigh.
-pub data Field { name: Text, kind: Kind, weight: Int }
+// A numeric field may give from 0 to 18 decimal places, to which its suggestions are rounded.
+pub data Field { name: Text, kind: Kind, weight: Int, places: Int? = none }
 
-pub fn Field.number(name: Str, weight: Int = 1) -> Field { Field { name, kind: :number, weight } }
+pub fn Field.number(name: Str, weight: Int = 1, places: Int? = none) -> Field {
+  Field { name, kind: :number, weight, places }
+}
 
 pub fn Field.category(name: Str, categories: [Text], weight: Int = 1) -> Field {
   Field { name, kind: :category(categories), weight }
@@ -32,6 +35,10 @@ internal spec fn Field.allows(self, value: Value) -> Bool {
     :number(_) => @kind is :number
     :category(category) => @kind is :category(listed) and listed.has(category)
   }
+}
+
+internal fn Field.has_too_many_places(self, cell: Cell) -> Bool {
+  @places is some(places) and cell is :number(number) and not number.fits(places)
 }
 
 // The record has a value for each field, and it's one that the field allows.
@@ -69,6 +76,7 @@ pub type InvalidInput =
   | not_numeric(Text)
   | not_categorical(Text)
   | unknown_category(Text, Text)
+  | places_out_of_range(Text)
 
 InvalidInput is Shown {
   fn text(self) -> Text {
@@ -80,6 +88,7 @@ InvalidInput is Shown {
       :not_numeric(name) => "{name} takes a category, not a number"
       :not_categorical(name) => "{name} takes a number, not a category"
       :unknown_category(name, category) => "{name} has no category {category}"
+      :places_out_of_range(name) => "the decimal places of {name} aren't from 0 to 18"
     }
   }
 }
@@ -141,6 +150,10 @@ fn Schema.add(edit self, field: Field) fails InvalidInput {
   if @positions.has(field.name) { fail :duplicate_field(field.name) }
   if field.weight <= 0 { fail :weight_not_positive(field.name) }
   if field.kind == :category([]) { fail :no_categories(field.name) }
+  if field.places is some(places) {
+    if field.kind is not :number { fail :not_numeric(field.name) }
+    if Places.of(places) is none { fail :places_out_of_range(field.name) }
+  }
 
   // A category that's listed twice is still one category.
   categories = if field.kind is :category(listed) { Set.of(listed) } else { Set<Text>() }

@@ -1,19 +1,6 @@
 // Worked examples of conditional rules.
 import repairs { Contradiction, Field, Rational, Record, Repair, Rule, Rules, Sum, Test, Value }
-
-fn number(value: Int) -> Value { :number(Rational(value)) }
-fn constant(value: Int) -> Sum { Sum.constant(Rational(value)) }
-fn has(name: Text, category: Text) -> Test { Test.one_of(name, [category]) }
-
-// Reads a record such as "age=7 marital=married".
-fn record(text: Str) -> Record {
-  Map.of(text.words().list(), word => {
-    (name, some(value)) = word.cut('=') else panic("each word has an equals sign")
-    ("{name}", Rational.parse(value).map(parsed => Value.number(parsed)) else :category(value))
-  })
-}
-
-fn offered(repair: Repair, name: Str) -> Text { "{repair.admissible(name)}" }
+import ./shorthand { constant, has, number, offered, record }
 
 fn marriage_rules(age_weight: Int = 1, marital_weight: Int = 2, more: [Rule] = []) -> Rules {
   age = Sum.field("age")
