@@ -1,5 +1,5 @@
 // The numbers that a numeric field may take.
-import ./rational { Rational }
+import ./rational { Places, Rational }
 
 pub data Bound { value: Rational, is_included: Bool }
 
@@ -38,6 +38,21 @@ pub fn Interval.nearest(self, target: Rational) -> Rational? {
 
   midpoint = end.value.add((try far).value).mul(Rational(1, 2))
   if @has(midpoint) { midpoint } else { none }
+}
+
+// Returns the member with those places that's nearest to `number`, if any member has them.
+internal fn Interval.rounded(self, number: Rational, places: Places) -> Rational? {
+  claim if result is some(member) { @has(member) }
+
+  plain = number.rounded(places)
+  if @has(plain) { return plain }
+  (near, inward) = if lets_in(@lower, plain, 1) { (@upper, -1) } else { (@lower, 1) }
+
+  end = (near else panic("only a bound keeps a number out")).value.rounded(places)
+  if @has(end) { return end }
+
+  next = end.add(Rational(inward, Int(10).pow(places)))
+  if @has(next) { next } else { none }
 }
 
 // Drops the members that are below the bound.

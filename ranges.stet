@@ -1,6 +1,6 @@
 // Sets of numbers that may have gaps.
 import ./interval { Bound, Interval }
-import ./rational { Rational }
+import ./rational { Places, Rational }
 
 // The intervals are in rising order. None is empty, and some number lies between any two.
 pub type Ranges { pub readonly intervals: List<Interval> }
@@ -45,6 +45,25 @@ pub fn Ranges.nearest(self, target: Rational) -> Rational? {
     }
 
     best = number
+  }
+
+  best
+}
+
+// Returns the member with those places that's nearest to `number`, if any member has them. A tie
+// goes up from a positive number, and down from a negative one.
+internal fn Ranges.rounded(self, number: Rational, places: Places) -> Rational? {
+  claim if result is some(member) { @has(member) }
+
+  var best: Rational? = none
+  for interval in @intervals {
+    member = interval.rounded(number, places) else continue
+    if best is some(lower) {
+      order = lower.distance(number).compare(member.distance(number))
+      if order < 0 or (order == 0 and number.numerator.negative) { break }
+    }
+
+    best = member
   }
 
   best

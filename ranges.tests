@@ -28,8 +28,8 @@ test "the nearest number is the nearest of each range's own, or the lower on a t
 type Small = Int where -3 <= it <= 3
 type End = (Small, Bool)?
 
-fn bound(end: End) -> Bound? {
-  end.map(((value, is_included)) => Bound { value: Rational(value), is_included })
+fn bound(end: End, unit: Rational = Rational(1)) -> Bound? {
+  end.map(((value, is_included)) => Bound { value: Rational(value).mul(unit), is_included })
 }
 
 // The ends are whole, so the halves have a number at each end and between any two.
@@ -51,4 +51,23 @@ test "ranges hold just the intervals' numbers, in as few intervals as can be" (
   }
 
   expect ranges.intervals.size == runs
+}
+
+// The ends and the number are in quarters of the last place, so there are halves, ties, and
+// intervals with no member that fits.
+test "rounding gives the nearest member with those places" (
+  ends: List<(End, End)>,
+  spacing: Small,
+  places: Places,
+) {
+  scale = Int(10).pow(places)
+  unit = Rational(spacing + 4, 4 * scale)
+  ranges = Ranges.of(ends.map(((lower, upper)) => between(bound(lower, unit), bound(upper, unit))))
+  members = List.filled_by(15, at => at - 7).filter(units => ranges.has(Rational(units, scale)))
+  for number in -24..=24 {
+    nearest =
+      members.min_by(units => ((4 * units - number).abs(), if number < 0 { units } else { -units }))
+    expect ranges.rounded(Rational(number, 4 * scale), places)
+      == nearest.map(units => Rational(units, scale))
+  }
 }

@@ -129,6 +129,13 @@ internal fn Rational.fits(self, places: Places) -> Bool {
   @denominator.to_int() is some(denominator) and Int(10).pow(places) % denominator == 0
 }
 
+// Halves go away from zero.
+internal fn Rational.rounded(self, places: Places) -> Rational {
+  scale = Integer.from_int(Int(10).pow(places))
+  units = @numerator.mul(scale).div_rounded(@denominator, :half_up)
+  Rational.ratio(units else panic("a denominator is positive"), scale)
+}
+
 // Returns none unless the number is whole and fits in an Int.
 pub fn Rational.to_int(self) -> Int? {
   if @is_whole() { @numerator.to_int() } else { none }

@@ -43,3 +43,23 @@ test "a number of any length reads back" {
   text = each("{digits}", "1/{digits}")
   expect Rational.parse(text).map(number => "{number}") == text
 }
+
+test "rounding takes halves away from zero" {
+  sign = each(1, -1)
+  expect Rational(sign * 5, 2).rounded(0) == Rational(sign * 3)
+  expect Rational(sign * 249, 100).rounded(0) == Rational(sign * 2)
+  expect Rational(sign, 8).rounded(2) == Rational(sign * 13, 100)
+  expect Rational(sign, 3).rounded(0) == Rational(0)
+  expect Rational(200, 3).rounded(18) == Rational.parse("66.666666666666666667")
+}
+
+test "a number fits its places just when rounding leaves it alone" (
+  top: Int,
+  bottom: u8,
+  places: Places,
+) {
+  number = Rational(top, Int(bottom) + 1)
+  rounded = number.rounded(places)
+  expect rounded.fits(places) and number.fits(places) == (rounded == number)
+  expect rounded.distance(number).compare(Rational(1, 2 * Int(10).pow(places))) <= 0
+}
