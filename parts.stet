@@ -339,7 +339,27 @@ pub fn Partition.repair(self, record: Record, edit budget: Budget) -> Suggestion
   blamed = @free_fields(drafts).filter(name => record.has(name))
   proof changed_fields_are_blamed(self, record, readings, drafts, blamed)
   proof cheapest_drafts_bound_records(self, record, readings, weight)
-  Suggestion { drafts, blamed, weight }
+  Suggestion { drafts: @rounded(drafts, readings, edit budget), blamed, weight }
+}
+
+// Fills the same fields again, with rounding, in each part that needs it. The search itself never
+// rounds, so that places can't affect what it blames.
+fn Partition.rounded(
+  self,
+  take drafts: List<Draft>,
+  readings: [Reading],
+  edit budget: Budget,
+) -> List<Draft> {
+  for at, part in @parts {
+    if part.schema.precision.misfits(drafts[at].cells, drafts[at].is_free).is_empty() { continue }
+
+    recorded = Draft { cells: readings[at].cells, is_free: drafts[at].is_free }
+    :filled(cells) = part.model.complete(recorded, edit budget, part.schema.precision)
+      else panic("the search filled these fields")
+    drafts[at].cells = cells
+  }
+
+  drafts
 }
 
 // Returns a new draft for an open field's part, in which the field is settled with this value.
@@ -367,7 +387,7 @@ pub fn Partition.chosen(
   draft.cells[place.position] = part.schema.cell(place.position, value) catch _ { return none }
   draft.is_free[place.position] = false
 
-  :filled(cells) = part.model.complete(draft, edit budget) else {
+  :filled(cells) = part.model.complete(draft, edit budget, part.schema.precision) else {
     prove every other: Record { not (other.get(name) == value and @completes(drafts, other)) } by {
       if other.get(name) == value and @completes(drafts, other) {
         completion_is_allowed(self, drafts, place.part, other)

@@ -1,5 +1,6 @@
 // Fields and records by name, and their translation to the engine's positions.
 import ./engine/cells { Cell }
+import ./engine/precision { Precision }
 import ./rational { Places, Rational }
 
 pub type Kind = number | category(List<Text>)
@@ -95,6 +96,7 @@ InvalidInput is Shown {
 
 pub type Schema {
   pub readonly fields: List<Field> = [],
+  pub readonly precision: Precision = Precision {},
   positions: Map<Text, Size> = Map(),
   categories: List<Set<Text>> = [],  // For each field, and empty for a numeric one.
 }
@@ -152,7 +154,7 @@ fn Schema.add(edit self, field: Field) fails InvalidInput {
   if field.kind == :category([]) { fail :no_categories(field.name) }
   if field.places is some(places) {
     if field.kind is not :number { fail :not_numeric(field.name) }
-    if Places.of(places) is none { fail :places_out_of_range(field.name) }
+    @precision.places[@fields.size] = Places.of(places) else fail :places_out_of_range(field.name)
   }
 
   // A category that's listed twice is still one category.

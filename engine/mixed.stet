@@ -7,12 +7,13 @@ import bitset { BitSet }
 import ../budget { Budget }
 import ../interval { Bound, Interval }
 import ../ranges { Ranges }
-import ../rational { Rational }
+import ../rational { Places, Rational }
 import ./cells { Cell, Draft, all_fit, number_at }
 import ./disjunctions { Disjunction, all_follow }
 import ./nearby
 import ./numeric
 import ./positions
+import ./precision { Precision }
 import ./rows { Row }
 import ./turn { Turn }
 
@@ -52,6 +53,7 @@ pub fn fill(
   category_counts: [Size],
   edit cells: List<Cell>,
   edit budget: Budget,
+  precision: Precision = Precision {},
 ) -> Disjunction? {
   proved require draft.is_filled_by(cells, category_counts)
 
@@ -70,7 +72,11 @@ pub fn fill(
   if implied is some(broken) {
     if broken.accepts(draft.cells) { panic("the fields before a turn break what it implies") }
   } else {
-    for at in 0..solver.levels.size { solver.make_nearest(at, edit budget) }
+    for at in 0..solver.levels.size {
+      solver.make_nearest(at, edit budget)
+      places = precision.places.get(solver.levels[at].field) else continue
+      solver.round(at, places, edit budget)
+    }
   }
 
   budget.bytes_left = room
@@ -261,6 +267,21 @@ fn Solver.make_nearest(edit self, at: Size, edit budget: Budget) {
   if not @works(at, :number(nearest), edit budget) {
     panic("an admissible number lets the later fields be filled")
   }
+}
+
+// The levels have to be filled. Moves a level's number to the nearest one with those places that
+// lets the later levels be filled, if there is one. An implied rule excludes each one that fails.
+fn Solver.round(edit self, at: Size, places: Places, edit budget: Budget) {
+  exact = copy number_at(@cells, @levels[at].field)
+  if exact.fits(places) { return }
+
+  loop {
+    untried = @turn(at, edit budget).numbers([], @cells, edit budget)
+    number = numeric.rounded(untried, exact, places, edit budget) else break
+    if @works(at, :number(number), edit budget) { return }
+  }
+
+  if not @works(at, :number(exact), edit budget) { panic("the exact number worked before") }
 }
 
 // Returns numbers for a level that let the later ones be filled, among them all such numbers in the

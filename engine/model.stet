@@ -1,6 +1,7 @@
 // A whole set of rules, and how to fill a record's free fields so that it satisfies them.
 import bitset { BitSet }
 import ../budget { Budget }
+import ../interval { Interval }
 import ../ranges { Ranges }
 import ./categorical
 import ./cells { Cell, Draft, all_fit, differ_at, number_at }
@@ -9,6 +10,7 @@ import ./disjunctions { Disjunction }
 import ./mixed
 import ./numeric
 import ./positions
+import ./precision { Precision }
 import ./rows { Row, mending_changes_a_term }
 
 pub data Model {
@@ -78,7 +80,13 @@ pub fn Model.accepts(self, cells: [Cell]) -> Bool {
 }
 
 // Gives each free field an admissible value near its present one, or says why that can't be done.
-pub fn Model.complete(self, draft: Draft, edit budget: Budget) -> Completion {
+// Each number is rounded to its places in its turn, if the fields filled before it allow that.
+pub fn Model.complete(
+  self,
+  draft: Draft,
+  edit budget: Budget,
+  precision: Precision = Precision {},
+) -> Completion {
   claim if succeeds and result is :filled(cells) { @holds(cells) and @is_filling(cells, draft) }
 
   claim if succeeds and result is :blocked(conflicts) { @are_conflicts(draft, conflicts) }
@@ -88,14 +96,26 @@ pub fn Model.complete(self, draft: Draft, edit budget: Budget) -> Completion {
 
   var cells = copy draft.cells, conflicts = List<Conflict>()
   budget.spend(cells.size)
+
+  // A field that may be any number can go without a turn, so it has to start out rounded.
+  for field in precision.misfits(cells, draft.is_free) {
+    rounded = numeric.rounded(
+      Ranges.of([Interval {}]),
+      number_at(cells, field),
+      precision.places[field],
+      edit budget,
+    )
+    cells[field] = :number(rounded else panic("no number is ruled out"))
+  }
+
   for block in @blocks(draft, edit budget) {
     invariant @is_filling(cells, draft), @are_conflicts(draft, conflicts)
 
     conflicts.append(
       if not block.disjunctions.is_empty() {
-        @fill_mixed(block, draft, edit cells, edit budget)
+        @fill_mixed(block, draft, precision, edit cells, edit budget)
       } else if not block.rows.is_empty() {
-        @fill_numbers(block.rows, draft, edit cells, edit budget)
+        @fill_numbers(block.rows, draft, precision, edit cells, edit budget)
       } else {
         @fill_categories(block.clauses, draft, edit cells, edit budget)
       }
@@ -206,6 +226,7 @@ fn Model.fill_numbers(
   self,
   block: [Size],
   draft: Draft,
+  precision: Precision,
   edit cells: List<Cell>,
   edit budget: Budget,
 ) -> List<Conflict> {
@@ -225,8 +246,14 @@ fn Model.fill_numbers(
   for step in reverse elimination.steps {
     invariant if @is_filling(old cells, draft) { @is_filling(cells, draft) }
 
-    nearest = step.interval(cells, edit budget).nearest(number_at(cells, step.field))
-    cells[step.field] = :number(nearest else panic("elimination leaves each field a number"))
+    interval = step.interval(cells, edit budget)
+    var number = interval.nearest(number_at(draft.cells, step.field))
+      else panic("elimination leaves each field a number")
+    if precision.places.get(step.field) is some(places) and not number.fits(places) {
+      number = numeric.rounded(Ranges.of([interval]), number, places, edit budget) else number
+    }
+
+    cells[step.field] = :number(number)
   }
 
   []
@@ -271,6 +298,7 @@ fn Model.fill_mixed(
   self,
   block: Block,
   draft: Draft,
+  precision: Precision,
   edit cells: List<Cell>,
   edit budget: Budget,
 ) -> List<Conflict> {
@@ -279,7 +307,8 @@ fn Model.fill_mixed(
   claim if succeeds { @are_conflicts(draft, result) and @is_filling(cells, draft) }
 
   rules = @as_disjunctions(block, draft, edit budget)
-  broken = mixed.fill(rules, draft, @category_counts, edit cells, edit budget) else return []
+  broken =
+    mixed.fill(rules, draft, @category_counts, edit cells, edit budget, precision) else return []
   fields = broken.fields()
   proof disjunction_is_conflict(self, rules, broken, fields, draft.cells)
   [Conflict { fields, sources: broken.clause.sources }]

@@ -1,4 +1,5 @@
 import random { Rng }
+import ../rational { Rational }
 import ./samples { categories, clause, numbers, row }
 
 // Fields 0 and 1 are categorical, and the other three are numeric.
@@ -21,6 +22,15 @@ test "free fields of both kinds are filled" {
 test "a free field keeps its value if it can" {
   cells = categories([0, 2]) + numbers([7, 2, 9])
   expect completed(cells, [true; 5]) == :filled(cells)
+}
+
+// The rule leaves one of its fields without a turn, and doesn't mention field 2.
+test "a free field that may be any number is rounded too" {
+  model = Model { category_counts: [0, 0, 0], rows: [row([1, 1], :at_most, 9)], clauses: [] }
+  draft = Draft { cells: List.filled(3, Cell.number(Rational(5, 3))), is_free: [true, true, true] }
+  precision = Precision { places: Map.of_pairs([(0, 0), (1, 0), (2, 0)]) }
+  var budget = Budget(10_000)
+  expect model.complete(draft, edit budget, precision) == :filled(numbers([2, 2, 2]))
 }
 
 test "each block reports its own conflict" {

@@ -4,7 +4,7 @@ import big { Integer }
 import ../budget { Budget }
 import ../interval { Bound, Interval }
 import ../ranges { Ranges }
-import ../rational { Rational }
+import ../rational { Places, Rational }
 import ./cells { Cell, Draft, number_at }
 import ./positions
 import ./rows { Row, Term, common_factor, divide_terms }
@@ -182,6 +182,13 @@ pub fn nearest(ranges: Ranges, target: Rational, edit budget: Budget) -> Rationa
   pay_to_compare(ranges.intervals, edit budget)
   for _ in ranges.intervals { budget.spend(arithmetic_steps(fraction_digits(target))) }
   ranges.nearest(target)
+}
+
+// Returns the member with those places that's nearest to `number`, if any member has them.
+pub fn rounded(ranges: Ranges, number: Rational, places: Places, edit budget: Budget) -> Rational? {
+  pay_to_compare(ranges.intervals, edit budget)
+  for _ in ranges.intervals { budget.spend(arithmetic_steps(fraction_digits(number))) }
+  ranges.rounded(number, places)
 }
 
 pub fn pay_to_compare(intervals: [Interval], edit budget: Budget) {

@@ -1,6 +1,6 @@
 // Worked examples of fields with decimal places.
 import repairs { Field, Rational, Record, Rule, Rules, Sum, Test }
-import ./shorthand { record }
+import ./shorthand { constant, has, number, offered, record }
 
 fn wage_rules() -> List<Rule> {
   (hours, wage) = (Sum.field("hours"), Sum.field("wage"))
@@ -40,4 +40,81 @@ test "fields with too many places are listed in the order that they were given" 
   rules = Rules(fields, [Sum.field("a").at_most(Sum.field("d"))])
   repair = rules.repair(record("a=-1/3 b=0.000000000000000001 c=0.0000000000000000001 d=1/524288"))
   expect repair.too_many_places() == ["d", "c", "a"]
+}
+
+test "a blamed number is rounded to its field's places" {
+  cases: List<(Int?, Text)> = [(0, "28"), (1, "139/5"), (2, "1389/50"), (none, "250/9")]
+  for (places, hours) in cases {
+    repair = timesheet(places).repair(record("hours=4 wage=2500"))
+    expect repair.blamed == ["hours"] and repair.weight == 1
+    expect offered(repair, "hours") == "[250/9, 625/3]"
+    expect "{repair.record()["hours"]}" == hours and repair.too_many_places() == []
+  }
+
+  expect timesheet(0).repair(record("hours=400 wage=2500")).record()
+    == record("hours=208 wage=2500")
+  expect timesheet(2).repair(record("hours=400 wage=2500")).record()
+    == record("hours=20833/100 wage=2500")
+}
+
+fn times_x(factor: Int) -> Sum { Sum.field("x").times(Rational(factor)) }
+fn whole_x(rules: [Rule]) -> Rules { Rules([Field.number("x", places: 0)], rules) }
+
+test "a missing number is rounded, with halves going away from zero" {
+  expect whole_x([times_x(2).at_least(constant(5))]).repair(Record()).record() == record("x=3")
+  expect whole_x([times_x(2).at_most(constant(-5))]).repair(Record()).record() == record("x=-3")
+}
+
+test "a number that a choice adjusts is rounded" {
+  var repair = timesheet(0).repair(Record())
+  expect repair.record() == record("hours=0 wage=0")
+
+  repair.choose("wage", number(2500))
+  expect repair.record() == record("hours=28 wage=2500")
+  expect offered(repair, "hours") == "[250/9, 625/3]"
+}
+
+fn contract_timesheet(places: Int?) -> Rules {
+  Rules(
+    [
+      Field.number("hours", 1, places),
+      Field.number("wage", 3),
+      Field.category("contract", ["part", "full"]),
+    ],
+    wage_rules()
+      + [Rule.when([has("contract", "part")], Test.below(Sum.field("hours"), constant(28)))],
+  )
+}
+
+test "the fields filled after a rounded number are fitted to it" {
+  recorded = record("hours=4 wage=2500")
+  expect contract_timesheet(0).repair(recorded).record()
+    == record("hours=28 wage=2500 contract=full")
+  expect contract_timesheet(none).repair(recorded).record()
+    == record("hours=250/9 wage=2500 contract=part")
+}
+
+test "a number is rounded the other way if the usual way would break a rule" {
+  rules = if each(false, true) { contract_timesheet(0) } else { timesheet(0) }
+  expect rules.repair(record("hours=4 wage=2450")).record()["hours"] == number(28)  // From 27.2.
+
+  // From 208.8.
+  expect rules.repair(record("hours=400 wage=2506")).record()["hours"] == number(208)
+}
+
+test "a number stays exact and is listed if none with its places is admissible" {
+  third = whole_x([times_x(3).equals(constant(1))]).repair(record("x=0"))
+  expect third.blamed == ["x"] and third.record() == record("x=1/3")
+  expect third.too_many_places() == ["x"]
+
+  between = whole_x([times_x(1).above(constant(2)), times_x(1).below(constant(3))]).repair(Record())
+  expect between.record() == record("x=5/2") and between.too_many_places() == ["x"]
+}
+
+test "a number goes to another range if its own has none with its places" {
+  rules = whole_x([
+    Rule.when([Test.below(times_x(1), constant(5))], Test.equals(times_x(3), constant(1))),
+  ])
+  repair = rules.repair(Record())
+  expect offered(repair, "x") == "[1/3, 1/3] or [5, inf)" and repair.record() == record("x=5")
 }
