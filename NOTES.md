@@ -30,6 +30,7 @@
 - Numbers are filled before categories, so that a missing category doesn't pull a number further from what was recorded.
 - Each suggested number is the admissible one nearest to the recorded value, or to 0 if it's missing, given the fields filled before it. Beside a strict bound it's the first whole number inside, or else the midpoint. With several ranges, that's applied to each, and the nearest of the results is suggested, or the lower on a tie. After a choice, the other open fields of both kinds start from their last suggestions.
 - If the field has places, that number is then rounded to them, with halves going away from zero, and the fields filled after it are fitted to the rounded value. The same goes for the open fields that a choice adjusts. The open question above covers a rounded value that isn't admissible.
+- If the fields filled before a number leave it no value with its places, the open fields are filled once more, starting from those suggestions, and with such numbers first. Among the fields that rules link, that's kept if it leaves fewer with too many places, and takes at most 5 million steps. So a listed field may still be offered a value that fits.
 - A recorded or chosen value may have more places than its field gives. A repair lists the fields whose present values have too many, in the order that the fields were given.
 - A missing or blamed category becomes the first admissible one in its field's list, given the fields filled before it. After a choice, it stays as it is if it can.
 - A field that has been chosen can't be chosen again. To go back, keep a copy of the Repair.

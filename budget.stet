@@ -41,3 +41,26 @@ pub fn Budget.hold(edit self, bytes: Int) fails Undecided {
   if bytes > @bytes_left { fail :out_of_work }
   @bytes_left -= bytes
 }
+
+// For work that a call can do without. Returns none if the job needs more than `work`. It fails if
+// this budget runs out first, so that a small budget never gives a different answer.
+pub fn Budget.try_with<T: Owned>(
+  edit self,
+  work: Size,
+  job: fn(edit Budget) -> T fails Undecided,
+) -> T? fails Undecided {
+  wanted = Budget(work)
+  granted = Budget {
+    steps_left: min(@steps_left, wanted.steps_left),
+    bytes_left: min(@bytes_left, wanted.bytes_left),
+  }
+
+  var left = copy granted
+  outcome = some(job(edit left)) catch reason {
+    if granted != wanted { fail reason }
+    none
+  }
+
+  @spend(granted.steps_left - left.steps_left)
+  outcome
+}

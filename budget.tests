@@ -8,3 +8,18 @@ test "room that's given back can be used again, unlike steps" {
   budget.spend(50)
   expect budget.spend(1) fails :out_of_work
 }
+
+fn try_spending(edit budget: Budget, steps: [Size]) -> Bool? {
+  budget.try_with(10, (edit share) => {
+    for count in steps { share.spend(count) }
+    true
+  })
+}
+
+test "optional work is given up at its own limit, but undecided at the call's" {
+  var budget = Budget(20)
+  expect try_spending(edit budget, [10]) == true and budget.steps_left == 10
+  expect try_spending(edit budget, [4, 7]) is none and budget.steps_left == 6
+  expect try_spending(edit budget, [2]) == true and budget.steps_left == 4
+  expect try_spending(edit budget, [5]) fails :out_of_work
+}

@@ -354,7 +354,7 @@ fn Partition.rounded(
     if part.schema.precision.misfits(drafts[at].cells, drafts[at].is_free).is_empty() { continue }
 
     recorded = Draft { cells: readings[at].cells, is_free: drafts[at].is_free }
-    :filled(cells) = part.model.complete(recorded, edit budget, part.schema.precision)
+    :filled(cells) = part.model.complete_rounded(recorded, part.schema.precision, edit budget)
       else panic("the search filled these fields")
     drafts[at].cells = cells
   }
@@ -387,7 +387,7 @@ pub fn Partition.chosen(
   draft.cells[place.position] = part.schema.cell(place.position, value) catch _ { return none }
   draft.is_free[place.position] = false
 
-  :filled(cells) = part.model.complete(draft, edit budget, part.schema.precision) else {
+  :filled(cells) = part.model.complete_rounded(draft, part.schema.precision, edit budget) else {
     prove every other: Record { not (other.get(name) == value and @completes(drafts, other)) } by {
       if other.get(name) == value and @completes(drafts, other) {
         completion_is_allowed(self, drafts, place.part, other)

@@ -67,7 +67,8 @@ pub fn fill(
   }
 
   room = budget.bytes_left
-  var solver = Solver(rules, draft, category_counts, replace(edit cells, []), none, edit budget)
+  var solver =
+    Solver(rules, draft, category_counts, replace(edit cells, []), none, edit budget, precision)
   implied = solver.fill_from(0, edit budget)
   if implied is some(broken) {
     if broken.accepts(draft.cells) { panic("the fields before a turn break what it implies") }
@@ -127,13 +128,14 @@ fn Solver.new(
   take cells: List<Cell>,
   first: Size?,
   edit budget: Budget,
+  precision: Precision = Precision {},
 ) -> Solver {
   proved require draft.is_filled_by(cells, category_counts)
 
   claim if succeeds { result.solves(given, draft, category_counts) }
 
   links = given.map(rule => free_fields(rule, draft).filter(field => field != first))
-  var order = filling_order(links, category_counts, edit budget)
+  var order = filling_order(links, category_counts, precision, edit budget)
   if first is some(field) { order.insert(0, field) }
 
   var solver = Solver {
@@ -150,11 +152,13 @@ fn Solver.new(
   solver
 }
 
-// Numbers come before categories. Within each kind it's the reverse of an elimination that always
-// takes the field with the least to do with others, which keeps the implied rules short.
+// Numbers come before categories, in order of priority. Otherwise it's the reverse of an
+// elimination that always takes the field with the least to do with others, which keeps the implied
+// rules short.
 fn filling_order(
   take links: List<List<Size>>,
   category_counts: [Size],
+  precision: Precision,
   edit budget: Budget,
 ) -> List<Size> {
   var order = List<Size>()
@@ -165,7 +169,10 @@ fn filling_order(
       for field in fields { reach.get_or_insert(field, 0) += fields.size }
     }
 
-    field = reach.entry_list().min_by(entry => (category_counts[entry.key] == 0, entry.value))?.key
+    field = reach.entry_list()
+        .min_by(
+          entry => (category_counts[entry.key] == 0, precision.priority(entry.key), entry.value)
+        )?.key
       else return order.reversed()
     linked = positions.union(links.filter(fields => fields.has(field)).join([]), [])
     links.retain(fields => not fields.has(field))

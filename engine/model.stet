@@ -111,8 +111,9 @@ pub fn Model.complete(
   for block in @blocks(draft, edit budget) {
     invariant @is_filling(cells, draft), @are_conflicts(draft, conflicts)
 
+    // A full elimination has to pick its own order, or its rows multiply.
     conflicts.append(
-      if not block.disjunctions.is_empty() {
+      if not block.disjunctions.is_empty() or @has_early_field(block, precision) {
         @fill_mixed(block, draft, precision, edit cells, edit budget)
       } else if not block.rows.is_empty() {
         @fill_numbers(block.rows, draft, precision, edit cells, edit budget)
@@ -128,6 +129,41 @@ pub fn Model.complete(
   }
 
   :filled(cells)
+}
+
+// A valid repair is already at hand, so a second try at rounding mustn't use up the call's budget.
+const retry_work = 5_000_000
+
+// Completes the draft with rounding. The fields filled before a number can pin it to a value with
+// too many places. So it then tries once more from those values, with such numbers filled first,
+// and keeps that if it leaves fewer.
+pub fn Model.complete_rounded(
+  self,
+  draft: Draft,
+  precision: Precision,
+  edit budget: Budget,
+) -> Completion {
+  claim if succeeds and result is :filled(cells) { @holds(cells) and @is_filling(cells, draft) }
+  claim if succeeds and result is :blocked(_) {
+    every cells: List<Cell> { not (draft.allows(cells) and @holds(cells)) }
+  }
+
+  completion = @complete(draft, edit budget, precision)
+  :filled(first) = completion else return completion
+  pinned = precision.misfits(first, draft.is_free)
+  if pinned.is_empty() { return completion }
+
+  reordered = Precision { ..precision, early: Set.of(pinned) }
+  retry = budget.try_with(
+    retry_work,
+    (edit share) => @complete(Draft { ..draft, cells: first }, edit share, reordered),
+  ) else return completion
+  :filled(second) = retry else panic("these fields have just been filled")
+  if precision.misfits(second, draft.is_free).size < pinned.size {
+    :filled(second)
+  } else {
+    completion
+  }
 }
 
 // Returns the numbers for a free field that let the others be filled. There have to be some.
@@ -184,6 +220,11 @@ fn Model.blocks(self, draft: Draft, edit budget: Budget) -> List<Block> {
   }
 
   blocks
+}
+
+fn Model.has_early_field(self, block: Block, precision: Precision) -> Bool {
+  not precision.early.is_empty()
+    and block.rows.any(at => @rows[at].terms.any(term => precision.early.has(term.field)))
 }
 
 // It's empty if no block mentions the free field.

@@ -3,7 +3,16 @@ import ../rational { Places }
 import ./cells { Cell, number_at }
 
 // A field that has no places is never rounded.
-pub data Precision { places: Map<Size, Places> = Map() }
+pub data Precision {
+  places: Map<Size, Places> = Map(),
+  early: Set<Size> = Set(),  // Fields with places that are to be filled before the others.
+}
+
+// A field of higher priority is filled sooner, so it's eliminated later. Of the early fields, those
+// with the fewest places go first, since a finer field can make up for their rounding.
+pub fn Precision.priority(self, field: Size) -> Int {
+  if @early.has(field) { -@places[field] } else { Int.min_value() }
+}
 
 // Returns the free fields whose numbers have too many places.
 pub fn Precision.misfits(self, cells: [Cell], is_free: [Bool]) -> List<Size> {

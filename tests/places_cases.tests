@@ -111,6 +111,31 @@ test "a number stays exact and is listed if none with its places is admissible" 
   expect between.record() == record("x=5/2") and between.too_many_places() == ["x"]
 }
 
+// Whichever of the two is filled first pins the other.
+test "a number that an earlier field would pin is rounded, and that field is fitted to it" {
+  fields = [
+    Field.number("hours", places: 0),
+    Field.number("wage", places: each(none, some(0), some(2))),
+  ]
+  wage = Sum.field("wage")
+  rules = Rules(if each(false, true) { fields.reversed() } else { fields }, [
+    wage.equals(Sum.field("hours").times(Rational(90))),
+    wage.at_least(constant(2500)),
+  ])
+
+  expect rules.repair(Record()).record() == record("hours=28 wage=2520")
+}
+
+test "a record is still repaired when a second try at rounding would take too long" {
+  names = List.filled_by(10_000, at => "{at}")
+  rules = Rules(names.map(name => Field.number(name, places: 0)) + [Field.number("total")], [
+    Sum.of(names).equals(Sum.field("total")),
+  ])
+
+  repair = rules.repair(record("total=1/2"))
+  expect repair.blamed == [] and repair.too_many_places().size == 1
+}
+
 test "a number goes to another range if its own has none with its places" {
   rules = whole_x([
     Rule.when([Test.below(times_x(1), constant(5))], Test.equals(times_x(3), constant(1))),
