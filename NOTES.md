@@ -41,5 +41,5 @@
 - A call may hold about 2 bytes at once for each step of its work budget, besides a few copies of the rules and the record. If it needs more, it's undecided, as when the steps run out.
 - The budget's steps and memory cover conditional rules too. The default has to decide an ordinary form, with dozens of linked conditional rules and a few errors. The hard records that README.md describes may stay undecided.
 - A form whose much trusted total is far off counts among the hard records, and may stay undecided. So may a payroll of 100 people with several wages ten times too high.
-- Rounding takes its steps from the call's budget. If they run out, the call is undecided by rule 6, though it might have been decided with no places given.
+- For the sake of rule 9, `repair` has its whole budget for the search, and as much again for rounding. `choose` has one budget for all its work. If rounding runs out, the call is undecided, by rule 6.
 - Preparing rules and reading numbers have no limits, beyond README.md's warning.

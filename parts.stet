@@ -332,6 +332,8 @@ pub fn Partition.repair(self, record: Record, edit budget: Budget) -> Suggestion
     every other: Record { not @is_valid(other) }
   }
 
+  // Rounding has a budget of its own, so that a search that takes most of one isn't lost to it.
+  var rounding_budget = copy budget
   readings = @readings(record)
   proof valid_record_holds_already(self, record, readings)
   proof valid_records_have_drafts(self)
@@ -339,7 +341,7 @@ pub fn Partition.repair(self, record: Record, edit budget: Budget) -> Suggestion
   blamed = @free_fields(drafts).filter(name => record.has(name))
   proof changed_fields_are_blamed(self, record, readings, drafts, blamed)
   proof cheapest_drafts_bound_records(self, record, readings, weight)
-  Suggestion { drafts: @rounded(drafts, readings, edit budget), blamed, weight }
+  Suggestion { drafts: @rounded(drafts, readings, edit rounding_budget), blamed, weight }
 }
 
 // Fills the same fields again, with rounding, in each part that needs it. The search itself never

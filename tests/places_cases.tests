@@ -143,3 +143,13 @@ test "a number goes to another range if its own has none with its places" {
   repair = rules.repair(Record())
   expect offered(repair, "x") == "[1/3, 1/3] or [5, inf)" and repair.record() == record("x=5")
 }
+
+test "a search that takes the whole budget is still rounded" {
+  var work: Size = 0
+  recorded = record("hours=4 wage=2500")
+  while (some(timesheet(none).repair(recorded, work)) catch :out_of_work { none }) is none {
+    work += 1
+  }
+
+  expect timesheet(0).repair(recorded, work).record() == record("hours=28 wage=2500")
+}
