@@ -266,6 +266,118 @@ test "repairs, ranges, suggestions and contradictions agree with the plain model
   expect_agreement(seed)
 }
 
+// Gives some of the numbers places. Half of the problems keep only a few linear consequences.
+fn Problem.with_places(self, edit rng: Rng) -> Problem {
+  counts: List<Int?> = [none, 0, 0, 0, 1, 2]
+  fields = @fields.map(field => Field {
+    ..field,
+    places: if field.kind is :number { counts[rng.below(6)] } else { none },
+  })
+
+  if rng.below(2) == 0 { return Problem { fields, rules: @rules } }
+
+  linear = @rules.filter(rule => rule.consequence is :linear(_))
+  Problem {
+    fields,
+    rules: linear.first_items(4).map(rule => Conditional { ..rule, conditions: [] }),
+  }
+}
+
+// How many of the field's last place make 1, or none if it has no places.
+fn Problem.scale(self, name: Str) -> Int? {
+  @fields.first_where(field => field.name == name)?.places.map(places => Int(10).pow(places))
+}
+
+fn Problem.too_many_places(self, record: Record) -> List<Text> {
+  @fields.map(field => field.name).filter(name => {
+    @scale(name) is some(scale)
+      and record[name] is :number(number)
+      and not number.mul(Rational(scale)).is_whole()
+  })
+}
+
+// Tries the numbers with the field's places that lie around the value, or around a range's end.
+fn Problem.rounded(self, name: Str, value: Value, admissible: Admissible) -> Value {
+  scale = @scale(name) else return value
+  :number(exact) = value else panic("only numbers have places")
+  var candidates = List<Rational>()
+  for near in values_to_try(admissible) + [value] {
+    :number(number) = near else panic("the field is numeric")
+    for step in -1..=1 {
+      candidates.push(
+        number.mul(Rational(scale)).floor().add(Rational(step)).mul(Rational(1, scale))
+      )
+    }
+  }
+
+  candidates.retain(number => admissible.has(:number(number)))
+  candidates.sort_with((a, b) => square(a).compare(square(b)) > 0)
+  candidates.sort_with((a, b) => square(a.sub(exact)).compare(square(b.sub(exact))) < 0)
+  candidates.first().map(number => Value.number(number)) else value
+}
+
+fn square(number: Rational) -> Rational { number.mul(number) }
+
+// The records that come of choosing the described values, rounded, in each order with numbers
+// first.
+fn Problem.fillings(self, repair: Repair, before: Record) -> List<Record> {
+  if repair.open_fields().is_empty() { return [repair.record()] }
+
+  numbers = repair.open_fields().filter(name => amounts.has(name))
+  next = if numbers.is_empty() { repair.open_fields() } else { numbers }
+  next.flat_map(name => {
+    admissible = repair.admissible(name)
+    var chosen = copy repair
+    chosen.choose(name, @rounded(name, described_value(admissible, before.get(name)), admissible))
+    @fillings(chosen, before)
+  })
+}
+
+// The suggestion is one of the fillings, or a second one that improves on it.
+fn Problem.is_rounded_as_described(self, repair: Repair, before: Record) -> Bool {
+  suggested = repair.record()
+  firsts = @fillings(repair, before)
+  firsts.has(suggested) or firsts.any(first => {
+    @too_many_places(suggested).size < @too_many_places(first).size
+      and @fillings(repair, first).has(suggested)
+  })
+}
+
+fn expect_only_suggestions_change(seed: u64) {
+  var rng = random.new(seed)
+  problem = random_problem(edit rng).with_places(edit rng)
+  (rules, record) = (problem.rules.map(rule => rule.written(edit rng)), random_record(edit rng))
+  var exact = Rules(problem.fields.map(field => Field { ..field, places: none }), rules)
+      .repair(record) catch Contradiction(_) {
+    expect Rules(problem.fields, rules).repair(record) fails Contradiction { .. }
+    return
+  }
+
+  var repair = Rules(problem.fields, rules).repair(record), before = copy record
+  var settled = record.filter((name, _) => not exact.blamed.has(name))
+  loop {
+    expect repair.blamed == exact.blamed and repair.weight == exact.weight
+    expect repair.open_fields() == exact.open_fields()
+    expect repair.open_fields().all(name => repair.admissible(name) == exact.admissible(name))
+    expect settled.all((name, value) => repair.record()[name] == value)
+    expect problem.is_solvable(repair.record()) and problem.is_rounded_as_described(repair, before)
+    expect repair.too_many_places() == problem.too_many_places(repair.record())
+
+    name = rng.choice(repair.open_fields()) else return
+    admissible = repair.admissible(name)
+    candidates =
+      values_to_try(admissible).filter(value => admissible.has(value)) + [exact.record()[name]]
+    before = repair.record()
+    settled[name] = candidates[rng.below(candidates.size)]
+    repair.choose(name, settled[name])
+    exact.choose(name, settled[name])
+  }
+}
+
+test "places round the suggestions, and change nothing else" (seed: u64) {
+  expect_only_suggestions_change(seed)
+}
+
 // Returns none if the budget runs out. Otherwise it describes the repair and what it offers.
 fn answers_within(rules: Rules, record: Record, work: Size) -> Text? {
   {
@@ -280,9 +392,9 @@ fn answers_within(rules: Rules, record: Record, work: Size) -> Text? {
   }
 }
 
-test "a budget of any size gives the same answers, or none" (seed: u64) {
-  var rng = random.new(seed), work: Size = 0
-  (rules, record) = (random_problem(edit rng).written(edit rng), random_record(edit rng))
+fn expect_same_answers_or_none(problem: Problem, edit rng: Rng) {
+  var work: Size = 0
+  (rules, record) = (problem.written(edit rng), random_record(edit rng))
   expected =
     answers_within(rules, record, repairs.default_work) else panic("the problems are small")
   loop {
@@ -293,6 +405,16 @@ test "a budget of any size gives the same answers, or none" (seed: u64) {
 
     work += 1 + rng.below(50 + work / 2)
   }
+}
+
+test "a budget of any size gives the same answers, or none" (seed: u64) {
+  var rng = random.new(seed)
+  expect_same_answers_or_none(random_problem(edit rng), edit rng)
+}
+
+test "a budget of any size gives the same rounded answers, or none" (seed: u64) {
+  var rng = random.new(seed)
+  expect_same_answers_or_none(random_problem(edit rng).with_places(edit rng), edit rng)
 }
 
 // Returns a comparison of a few of the numbers, and whether it's true of the hidden ones.
