@@ -61,8 +61,9 @@ pub fn Values.record(self, edit rng: Rng) -> Record {
   }))
 }
 
-pub fn numeric_rules(rules: [Rule]) -> Rules {
-  Rules(List.filled_by(field_count, at => Field.number("{at}")) + [Field.number("hub")], rules)
+pub fn numeric_rules(rules: [Rule], places: Int? = none) -> Rules {
+  names = List.filled_by(field_count, at => "{at}") + ["hub"]
+  Rules(names.map(name => Field.number(name, places: places)), rules)
 }
 
 // Any answer will do. It prints a problem that goes over a limit.

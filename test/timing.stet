@@ -150,6 +150,14 @@ fn mixed_survey(accounts: Size, questions: Int, conditionals: Int, edit rng: Rng
   world
 }
 
+fn World.in_whole_numbers(take self) -> World {
+  for edit field in @fields {
+    if field.kind is :number { field.places = 0 }
+  }
+
+  self
+}
+
 // Returns false if a repair is heavier than the damage, or if an ordinary record is undecided.
 fn time(
   title: Str,
@@ -240,6 +248,17 @@ fn main() -> u8 {
     time("mixed", mixed_survey(100, 50, 150, edit rng), 20, 10, 10, edit rng),
     time_choices("payroll", payroll(30, edit rng), "total"),
     time_choices("mixed", mixed_survey(40, 20, 60, edit rng), "0"),
+    time("whole survey", survey(100, edit rng).in_whole_numbers(), 100, 3, 20, edit rng),
+    time(
+      "whole mixed",
+      mixed_survey(40, 20, 60, edit rng).in_whole_numbers(),
+      50,
+      5,
+      20,
+      edit rng,
+      is_ordinary: true,
+    ),
+    time_choices("whole mixed", mixed_survey(40, 20, 60, edit rng).in_whole_numbers(), "0"),
   ]
 
   if results.has(false) { 1 } else { 0 }
