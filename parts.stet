@@ -332,6 +332,14 @@ pub fn Partition.repair(self, record: Record, edit budget: Budget) -> Suggestion
     every other: Record { not @is_valid(other) }
   }
 
+  // The open fields and the weight are the search's own, and the search is never given places.
+  claim if succeeds {
+    any Partition.repair_parts(_, _, _) returned found {
+      result.weight == found.1
+        and every at, draft in result.drafts { found.0.get(at)?.is_free == draft.is_free }
+    }
+  }
+
   // Rounding has a budget of its own, so that a search that takes most of one isn't lost to it.
   var rounding_budget = copy budget
   readings = @readings(record)
@@ -351,8 +359,27 @@ fn Partition.rounded(
   take drafts: List<Draft>,
   readings: [Reading],
   edit budget: Budget,
-) -> List<Draft> {
+) -> List<Draft> fails Undecided {
+  proved require @holds(drafts) and @fits(drafts) and readings.size == @parts.size
+  proved require every at, part in @parts {
+    part.schema.fits(readings[at].cells) and draft_describes(drafts[at], part.model, readings[at])
+  }
+
+  // Only the open fields' values change.
+  claim if succeeds {
+    @holds(result) and @fits(result) and every at, draft in result {
+      draft.is_free == (old drafts)[at].is_free and (old drafts)[at].allows(draft.cells)
+    }
+  }
+
+  claim if every draft in old drafts { not draft.is_free.has(true) } { succeeds }
+
   for at, part in @parts {
+    invariant @holds(drafts), @fits(drafts)
+    invariant every each, draft in drafts {
+      draft.is_free == (old drafts)[each].is_free and (old drafts)[each].allows(draft.cells)
+    }
+
     if part.schema.precision.misfits(drafts[at].cells, drafts[at].is_free).is_empty() { continue }
 
     recorded = Draft { cells: readings[at].cells, is_free: drafts[at].is_free }

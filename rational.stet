@@ -126,6 +126,8 @@ pub fn Rational.is_whole(self) -> Bool { @denominator.to_int() == 1 }
 
 // Whether it can be written exactly with that many decimal places.
 internal fn Rational.fits(self, places: Places) -> Bool {
+  claim result == (Int(10).pow(places) % @denominator.value() == 0)
+
   @denominator.to_int() is some(denominator) and Int(10).pow(places) % denominator == 0
 }
 

@@ -171,6 +171,12 @@ pub fn Repair.open_fields(self) -> List<Text> {
 // Returns the fields whose present values have more decimal places than they give. Such a value was
 // recorded or chosen, or else couldn't be rounded without breaking a rule.
 pub fn Repair.too_many_places(self) -> List<Text> {
+  claim every name: Text {
+    result.has(name) == any field in @partition.fields {
+      field.name == name and @record().get(name) is some(value) and field.lacks_places_for(value)
+    }
+  }
+
   var names = List<Text>()
   for name, place in @partition.places {
     field = @partition.schema(place).fields[place.position]

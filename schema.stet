@@ -38,6 +38,14 @@ internal spec fn Field.allows(self, value: Value) -> Bool {
   }
 }
 
+// The value is a number that can't be written exactly with the field's places.
+internal spec fn Field.lacks_places_for(self, value: Value) -> Bool {
+  @places is some(places)
+    and 0 <= places <= 18
+    and value is :number(number)
+    and Int(10).pow(places) % number.denominator.value() != 0
+}
+
 internal fn Field.has_too_many_places(self, cell: Cell) -> Bool {
   @places is some(places) and cell is :number(number) and not number.fits(places)
 }

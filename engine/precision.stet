@@ -16,6 +16,10 @@ pub fn Precision.priority(self, field: Size) -> Int {
 
 // Returns the free fields whose numbers have too many places.
 pub fn Precision.misfits(self, cells: [Cell], is_free: [Bool]) -> List<Size> {
+  claim every field in result {
+    is_free.get(field) == true and cells.get(field) is some(:number(_))
+  }
+
   var fields = List<Size>()
   for field, places in @places {
     if is_free[field] and not number_at(cells, field).fits(places) { fields.push(field) }
