@@ -59,11 +59,36 @@ fn main() {
 }
 ```
 
+A numeric field may give its decimal places, from 0, for whole numbers, to 18. Its suggestions are then rounded, with halves going away from zero, and the fields filled after it are fitted to the rounded value. Recorded and chosen values are never rounded.
+
+```stet
+import scope/repairs { Field, Rational, Record, Rules, Sum }
+
+fn main() {
+  (hours, wage) = (Sum.field("hours"), Sum.field("wage"))
+  rules = Rules(
+    [Field.number("hours", weight: 1, places: 0), Field.number("wage", weight: 3, places: 2)],
+    [wage.at_least(hours.times(Rational(12))), wage.at_most(hours.times(Rational(90)))],
+  )
+
+  record = Record.of_pairs([("hours", :number(Rational(4))), ("wage", :number(Rational(2500)))])
+  var repair = rules.repair(record)
+  Console.print("{repair.admissible("hours")}")  // [250/9, 625/3]
+  Console.print("{repair.record()["hours"]}")  // 28
+
+  repair.choose("hours", :number(Rational(100, 3)))
+  Console.print("{repair.too_many_places().join(", ")}")  // hours
+}
+```
+
+Rounding never breaks a rule. Where it would, the suggestion is the nearest admissible number that has the places, so a wage of 2450 gives 28 hours and not 27. If there's none, the number stays exact, and `too_many_places` lists its field. Fields are rounded one at a time, so where many open fields are linked, some may be listed even though other values would all have fit.
+
 demo/main.stet reconciles a stock count, cleans a census form and repairs a timesheet.
 
 ## Calls
 | Call | What it does |
 |-|-|
+| `Field.number(name, weight, places)`, `Field.category(name, categories, weight)` | Describe a field. Unless they're given, the weight is 1, and a number has no places and is never rounded. |
 | `Sum.field`, `Sum.of`, `Sum.constant`, then `plus`, `minus`, `times` | Write one side of a linear rule. |
 | `equals`, `at_most`, `below`, `at_least`, `above` | Make a rule of two sums. |
 | `Rule.forbid(combination)` | Forbids the records in which every listed field has one of its listed categories. |
@@ -75,6 +100,7 @@ demo/main.stet reconciles a stock count, cleans a census form and repairs a time
 | `rules.check()` | Looks for a contradiction, with no record. |
 | `rules.repair(record)` | Returns a `Repair`, with the `blamed` and `missing` fields, the blamed ones' `weight`, and a complete `record()`. |
 | `repair.open_fields()` | Lists the blamed and missing fields that haven't been chosen yet. |
+| `repair.too_many_places()` | Lists the fields whose present values have more decimal places than they give. |
 | `repair.admissible(name)` | Returns the `:numbers(ranges)` or the `:categories(names)` that leave the other open fields solvable. Its `has(value)` says whether a value is among them. |
 | `ranges.intervals` | Lists the ranges in rising order. Each has a `lower` and an `upper` end, which is none if it's unlimited, and otherwise has a `value` and `is_included`. |
 | `repair.choose(name, value)` | Settles an open field, and adjusts the other open ones to fit. |
@@ -83,11 +109,13 @@ demo/main.stet reconciles a stock count, cleans a census form and repairs a time
 |-|-|
 | `Contradiction` | No record can satisfy the rules. Its `rules` are the positions, from 0, of some that clash. |
 | `Undecided` | The call gave up: `:out_of_work`, `:overflow` if the blamed weights don't add up in an Int, or `:too_deep` if the search branched about 2,000 levels deep. |
-| `InvalidInput` | A field, rule or record makes no sense, as with an unknown name or category. |
+| `InvalidInput` | A field, rule or record makes no sense, as with an unknown name or category, or places that aren't from 0 to 18. |
 | `InvalidChoice` | The field isn't open, or the value isn't admissible. |
 
 ## Work
 The search can take exponential time or worse. So `check`, `repair`, `admissible` and `choose` take a budget of steps, as in `rules.repair(record, work: 1_000_000)`. A call also gives up if its search would hold more than about 2 bytes at once for each step of the budget, besides a few copies of the rules and the record. Numbers have no limit on their size. Long ones cost more steps, and so do wide rules and fields with many categories.
+
+If suggestions need rounding, `repair` may take as many steps again for that, so that the search keeps its whole budget. If rounding runs out of steps, the call is undecided.
 
 The default is 100 million steps. It stopped each of the cases in test/hard_cases.stet within 2.5 s and 300 MB. Those are measurements, and another problem could take more. The budget doesn't cover these:
 - The first test of whether a record is valid as it is. One sum over 50,000 different denominators of 18 digits took 0.2 s.
@@ -105,14 +133,16 @@ The default is 100 million steps. It stopped each of the cases in test/hard_case
 
 As the second warehouse shows, one equality that links hundreds of fields is hard for it. So is a sum in which nearly every field has to change: with 20 amounts of 5, none of which may be negative, and a trusted total of 7, the record is undecided.
 
-Such totals are hard with conditional rules too. In the payroll, a wage weighs 2 and the total 5. If the total weighs 9, and is so low that four or more wages would have to change, the record is usually undecided. A large form that's nearly all missing is also hard, and `check` is such a search: it was undecided for about a third of the surveys of 150 fields, and for none of those with 60.
+Such totals are hard with conditional rules too. In the payroll, a wage weighs 2 and the total 5. If the total weighs 9, and is so low that four or more wages would have to change, the record is usually undecided. A payroll of 100 people with several wages ten times too high may stay undecided too: with up to five errors, 7 of 60 payrolls of that size were. A large form that's nearly all missing is also hard, and `check` is such a search: it was undecided for about a third of the surveys of 150 fields, and for none of those with 60.
 
 ## What's proved
-The proofs are about the fields, rules and record that you give, and the answers that you read. They cover conditional rules like any other. They hold for any budget, and for the calls that return or fail, but not one that panics.
+The proofs are about the fields, rules and record that you give, and the answers that you read. They cover conditional rules like any other, and fields with places. They hold for any budget, and for the calls that return or fail, but not one that panics.
 - A rule means what you wrote: each way of building a sum, a test or a rule has its usual value in exact arithmetic. No field or rule is dropped or changed on the way to the search.
 - `record()` has just your fields, each with a number or one of its own categories.
 - `blamed` has just the fields whose recorded values `record()` changes, `missing` has just those that your record lacked, and `weight` is the total for the blamed ones.
 - No set of fields that weighs less could have repaired your record.
+- `too_many_places()` has just the fields that give places, and whose number in `record()` has a denominator that doesn't divide 10 to that power.
+- Rounding changes only the open fields' values. The blamed fields and their weight are those that the search found before it.
 - A complete, valid record comes back untouched, even with no budget.
 - A choice gives its field the value and settles it, and only the other open fields may change with it. The repair is still a cheapest one, with the same `blamed`, `missing` and `weight`.
 - A choice is only refused if the field isn't open, or if no valid record has that value together with the settled ones. A choice that fails changes nothing.
@@ -123,9 +153,10 @@ The proofs are about the fields, rules and record that you give, and the answers
 
 **Only tested,** mostly against plain models that try every set of fields or every record:
 - The values that `admissible` offers are exactly those that leave the rest solvable. For numbers under linear rules alone, that rests on elimination pruning only limits that others imply. One step of this is proved, that a limit which replaces a parallel one stands in for both. If a wrong value were offered, `choose` still couldn't make an invalid repair of it.
+- Giving fields places doesn't change what the search finds, or the values that are offered. Suggestions are rounded as described above.
 - A number's ranges are in rising order, with none empty, and are joined where nothing lies between them.
 - The rules that a `Contradiction` names do clash.
 - The search finds an answer when it has the budget, without a panic, and stops when it hasn't. The scripts in test/ hold its time and memory to loose limits, on about 500 extreme problems.
 - `Rules(…)` accepts fields and rules that make sense, and refuses others.
 - Lists of fields are in the order that you gave them, and each suggested value is the one that NOTES.md describes. One step of this is proved, that the values come from filling just the blamed and missing fields, whatever else the search tried.
-- `Rational.parse` reads the number that's written. Fractions are kept in lowest terms. The proofs compare them as they're stored, so it's this that makes a changed value a different number.
+- `Rational.parse` reads the number that's written. Fractions are kept in lowest terms. The proofs compare them as they're stored, so it's this that makes a changed value a different number, and a listed one too long for its places.
