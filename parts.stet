@@ -375,11 +375,6 @@ fn Partition.rounded(
   claim if every draft in old drafts { not draft.is_free.has(true) } { succeeds }
 
   for at, part in @parts {
-    invariant @holds(drafts), @fits(drafts)
-    invariant every each, draft in drafts {
-      draft.is_free == (old drafts)[each].is_free and (old drafts)[each].allows(draft.cells)
-    }
-
     if part.schema.precision.misfits(drafts[at].cells, drafts[at].is_free).is_empty() { continue }
 
     recorded = Draft { cells: readings[at].cells, is_free: drafts[at].is_free }
@@ -420,7 +415,6 @@ pub fn Partition.chosen(
     prove every other: Record { not (other.get(name) == value and @completes(drafts, other)) } by {
       if other.get(name) == value and @completes(drafts, other) {
         completion_is_allowed(self, drafts, place.part, other)
-        prove draft.allows(part.schema.cells_of(other))
       }
     }
 

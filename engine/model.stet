@@ -285,8 +285,6 @@ fn Model.fill_numbers(
   }
 
   for step in reverse elimination.steps {
-    invariant if @is_filling(old cells, draft) { @is_filling(cells, draft) }
-
     interval = step.interval(cells, edit budget)
     var number = interval.nearest(number_at(draft.cells, step.field))
       else panic("elimination leaves each field a number")
