@@ -1,7 +1,7 @@
 # Notes
 
 ## Open questions about the spec
-- **What should be suggested when the rounded value would break a rule?** The ticket on decimal places says to round, but a timesheet with a wage of 2450 needs at least 245/9 hours, which rounds to 27, and that's too few. Rule 1 outranks the ticket, so here it's the nearest admissible number that has the places, 28, even if that lies in another range. If there's none, as with 3x = 1, the number stays exact, and its field is listed as having too many places.
+- **What should be suggested when the rounded value would break a rule?** The ticket on decimal places says to round, but a timesheet with a wage of 2450 needs at least 245/9 hours, which rounds to 27, and that's too few. Rule 1 outranks the ticket, so here it's 28: the nearest number that has the places and is admissible, given the fields filled before it, even if that lies in another range. If there's none, as with 3x = 1, the number stays exact, and its field is listed as having too many places.
 
 ## Rules that must always hold
 1. A suggested repair breaks none of my rules, in exact arithmetic, and leaves no field missing.

@@ -81,7 +81,7 @@ fn main() {
 }
 ```
 
-Rounding never breaks a rule. Where it would, the suggestion is the nearest admissible number that has the places, so a wage of 2450 gives 28 hours and not 27. If there's none, the number stays exact, and `too_many_places` lists its field. Fields are rounded one at a time, so where many open fields are linked, some may be listed even though other values would all have fit.
+Rounding never breaks a rule. Where it would, the suggestion is the nearest number that has the places and is admissible, given the fields filled before it. So a wage of 2450 gives 28 hours and not 27. If there's none, the number stays exact, and `too_many_places` lists its field. Fields are rounded one at a time, so where many open fields are linked, some may be listed even though other values would all have fit.
 
 demo/main.stet reconciles a stock count, cleans a census form and repairs a timesheet.
 
@@ -156,7 +156,7 @@ The proofs are about the fields, rules and record that you give, and the answers
 - Giving fields places doesn't change what the search finds, or the values that are offered. Suggestions are rounded as described above.
 - A number's ranges are in rising order, with none empty, and are joined where nothing lies between them.
 - The rules that a `Contradiction` names do clash.
-- The search finds an answer when it has the budget, without a panic, and stops when it hasn't. The scripts in test/ hold its time and memory to loose limits, on about 500 extreme problems.
+- The search finds an answer when it has the budget, without a panic, and stops when it hasn't. The scripts in test/ hold its time and memory to loose limits, on about 550 extreme problems.
 - `Rules(…)` accepts fields and rules that make sense, and refuses others.
 - Lists of fields are in the order that you gave them, and each suggested value is the one that NOTES.md describes. One step of this is proved, that the values come from filling just the blamed and missing fields, whatever else the search tried.
 - `Rational.parse` reads the number that's written. Fractions are kept in lowest terms. The proofs compare them as they're stored, so it's this that makes a changed value a different number, and a listed one too long for its places.
