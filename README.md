@@ -136,13 +136,13 @@ As the second warehouse shows, one equality that links hundreds of fields is har
 Such totals are hard with conditional rules too. In the payroll, a wage weighs 2 and the total 5. If the total weighs 9, and is so low that four or more wages would have to change, the record is usually undecided. A payroll of 100 people with several wages ten times too high may stay undecided too: with up to five errors, 7 of 60 payrolls of that size were. A large form that's nearly all missing is also hard, and `check` is such a search: it was undecided for about a third of the surveys of 150 fields, and for none of those with 60.
 
 ## What's proved
-The proofs are about the fields, rules and record that you give, and the answers that you read. They cover conditional rules like any other, and fields with places. They hold for any budget, and for the calls that return or fail, but not one that panics.
+The proofs are about the fields, rules and record that you give, and the answers that you read. They cover conditional rules like any other, and fields with places. They hold for any budget, but say nothing about a call that panics. Nor do they promise an answer: apart from repairing a record that's already valid, any call that takes a budget may be undecided.
 - A rule means what you wrote: each way of building a sum, a test or a rule has its usual value in exact arithmetic. No field or rule is dropped or changed on the way to the search.
 - `record()` has just your fields, each with a number or one of its own categories.
 - `blamed` has just the fields whose recorded values `record()` changes, `missing` has just those that your record lacked, and `weight` is the total for the blamed ones.
 - No set of fields that weighs less could have repaired your record.
-- `too_many_places()` has just the fields that give places, and whose number in `record()` has a denominator that doesn't divide 10 to that power.
-- Rounding changes only the open fields' values. The blamed fields and their weight are those that the search found before it.
+- `too_many_places()` has just the fields whose number in `record()` has more decimal places than the field gives.
+- Only suggestions are rounded. A value that you chose, or that you recorded and that isn't blamed, is kept exactly.
 - A complete, valid record comes back untouched, even with no budget.
 - A choice gives its field the value and settles it, and only the other open fields may change with it. The repair is still a cheapest one, with the same `blamed`, `missing` and `weight`.
 - A choice is only refused if the field isn't open, or if no valid record has that value together with the settled ones. A choice that fails changes nothing.
@@ -152,11 +152,13 @@ The proofs are about the fields, rules and record that you give, and the answers
 **Checked on every call:** a repair satisfies every rule in exact arithmetic, when it's suggested and after each choice. The check is proved to test your own rules, and a failed one would panic.
 
 **Only tested,** mostly against plain models that try every set of fields or every record:
-- The values that `admissible` offers are exactly those that leave the rest solvable. For numbers under linear rules alone, that rests on elimination pruning only limits that others imply. One step of this is proved, that a limit which replaces a parallel one stands in for both. If a wrong value were offered, `choose` still couldn't make an invalid repair of it.
-- Giving fields places doesn't change what the search finds, or the values that are offered. Suggestions are rounded as described above.
+- The values that `admissible` offers are exactly those that leave the rest solvable. If a wrong value were offered, `choose` still couldn't make an invalid repair of it.
+- Giving fields places doesn't change which of several equally light sets of fields is blamed, or the values that are offered. But it can make a call undecided that had an answer with no places, even on a small form.
+- Suggestions are rounded as described above.
 - A number's ranges are in rising order, with none empty, and are joined where nothing lies between them.
 - The rules that a `Contradiction` names do clash.
 - The search finds an answer when it has the budget, without a panic, and stops when it hasn't. The scripts in test/ hold its time and memory to loose limits, on about 550 extreme problems.
 - `Rules(…)` accepts fields and rules that make sense, and refuses others.
-- Lists of fields are in the order that you gave them, and each suggested value is the one that NOTES.md describes. One step of this is proved, that the values come from filling just the blamed and missing fields, whatever else the search tried.
-- `Rational.parse` reads the number that's written. Fractions are kept in lowest terms. The proofs compare them as they're stored, so it's this that makes a changed value a different number, and a listed one too long for its places.
+- Lists of fields are in the order that you gave them, and each suggested value is the one that NOTES.md describes.
+- `Rational.parse` reads the number that's written.
+- Fractions are kept in lowest terms. What's proved of `blamed` and `too_many_places()` relies on this, since 4/2 would otherwise count as different from 2, and as not whole.
