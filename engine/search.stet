@@ -6,9 +6,9 @@
 import ../budget { Budget, Undecided }
 import ./cells { Cell, Draft, differ_at }
 import ./cover { Fields, Weight }
-import ./model { Model }
+import ./model { Conflict, Model }
 import ./ties { Ties }
-import ./widening { Widening }
+import ./widening
 
 // No record can satisfy the rules at these positions.
 pub data Contradiction { rules: List<Size> }
@@ -91,7 +91,7 @@ pub fn cheapest_repair(
 
   // These two can change which of two equal repairs is found. Rules with no conditional among them
   // have to keep their answers, so they do without.
-  var ties: Ties? = none, widening = Widening()
+  var ties: Ties? = none, widening_due = 32
   has_conditionals = not model.disjunctions.is_empty()
   loop {
     // The conflicts bound the weight from below,
@@ -104,7 +104,6 @@ pub fn cheapest_repair(
     completion = model.complete(attempt, edit budget)
     eliminating_steps += before_eliminating - budget.steps_left
 
-    if completion is :filled(_) { widening.stop() }
     match take completion {
       :filled(filled) => if solution_of(filled, cells, weights) is some(solution)
           and solution.weight < limit_of(best) {
@@ -118,15 +117,11 @@ pub fn cheapest_repair(
         best = solution
       }
       :blocked(found) => {
-        first_new = conflicts.size
-        for conflict in take found {
-          if conflict.fields.is_empty() { fail Contradiction { rules: conflict.sources } }
-          conflicts.push(conflict.fields)
-        }
-
-        if has_conditionals
-            and widening.widen(edit attempt.is_free, conflicts, first_new, weights, edit budget) {
-          continue
+        if has_conditionals and conflicts.size >= widening_due {
+          note(edit conflicts, widening.widen(model, attempt, found, weights, edit budget))
+          widening_due = 2 * conflicts.size
+        } else {
+          note(edit conflicts, found)
         }
 
         if edit ties is some(walk) and walk.next(conflicts, weights, edit budget) is some(fields) {
@@ -164,6 +159,14 @@ pub fn cheapest_repair(
     if has_conditionals {
       ties = Ties(chosen.weight, before_covering - budget.steps_left)
     }
+  }
+}
+
+// Adds the fields of each conflict that was found.
+fn note(edit conflicts: List<Fields>, found: [Conflict]) fails Contradiction {
+  for conflict in found {
+    if conflict.fields.is_empty() { fail Contradiction { rules: conflict.sources } }
+    conflicts.push(conflict.fields)
   }
 }
 

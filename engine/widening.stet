@@ -1,39 +1,44 @@
-// Now and then, frees more and more fields until the record can be filled. A total that's far off
-// has a long conflict for each light set of fields, and this finds a short one that covers them
-// all.
+// A total that's far off has a long conflict for each light set of fields. Freeing many fields at
+// once can find a short one that stands for them all.
 import ../budget { Budget }
-import ./cover { Fields, Weight }
+import ./cells { Draft }
+import ./cover { Weight }
+import ./model { Conflict, Model }
 
-pub type Widening {
-  due: Int = 32,     // It next starts once there are this many conflicts.
-  stride: Size = 0,  // How many fields of each conflict it last freed, or 0 if it has stopped.
-}
+// The search can do without this, and many free fields can make a very hard problem of an easy
+// record. If each is 0, 4 or 8 hours, it has to try their cases to see that no sum of them is odd.
+const most_work = 2_000_000
 
-pub fn Widening.new() -> Widening { Widening {} }
-
-// Frees the lightest fields of the conflicts from `first_new` on, twice as many as the last time
-// but no more than half. Returns false, and frees nothing, if it's neither under way nor due.
-pub fn Widening.widen(
-  edit self,
-  edit is_free: [Bool],
-  conflicts: [Fields],
-  first_new: Size,
+// Returns the draft's conflicts, and those that come of freeing their lightest fields, twice as
+// many each time but no more than half. It stops once the draft can be filled, or gets hard.
+pub fn widen(
+  model: Model,
+  take draft: Draft,
+  take conflicts: List<Conflict>,
   weights: [Weight],
   edit budget: Budget,
-) -> Bool {
-  if @stride == 0 and conflicts.size < @due { return false }
+) -> List<Conflict> {
+  proved require every conflict in conflicts { model.needs_change(draft.cells, conflict.fields) }
 
-  @due = 2 * conflicts.size
-  @stride = min(max(1, 2 * @stride), weights.size)
-  for fields in conflicts[first_new..] {
-    budget.spend(10 * fields.size)
-    count = min(@stride, fields.size.ceil_div(2))
-    for field in fields.sorted_by(field => weights[field]).first_items(count) {
-      is_free[field] = true
-    }
+  claim if succeeds {
+    every conflict in result { model.needs_change((old draft).cells, conflict.fields) }
   }
 
-  true
-}
+  var first_new = 0, stride = 1
+  while conflicts[first_new..].all(conflict => not conflict.fields.is_empty()) {
+    for conflict in conflicts[first_new..] {
+      budget.spend(10 * conflict.fields.size)
+      count = min(stride, conflict.fields.size.ceil_div(2))
+      for field in conflict.fields.sorted_by(field => weights[field]).first_items(count) {
+        draft.is_free[field] = true
+      }
+    }
 
-pub fn Widening.stop(edit self) { @stride = 0 }
+    completion = budget.try_with(most_work, (edit share) => model.complete(draft, edit share))
+    some(:blocked(found)) = completion else break
+    (first_new, stride) = (conflicts.size, min(2 * stride, weights.size))
+    conflicts.extend(found)
+  }
+
+  conflicts
+}

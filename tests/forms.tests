@@ -49,7 +49,9 @@ pub fn timesheet(days: [Int], total_weight: Int = 1) -> Form {
     form.truth[shift] = :category(shifts[worked / 4])
     form.add_number(hours, Rational(worked))
     for at, each in shifts {
-      form.rules.push(Rule.when([has(shift, each)], Test.equals(Sum.field(hours), constant(4 * at))))
+      form.rules.push(
+        Rule.when([has(shift, each)], Test.equals(Sum.field(hours), constant(4 * at)))
+      )
     }
   }
 
