@@ -92,3 +92,32 @@ pub fn payroll(salaries: [Int], total_weight: Int = 1) -> Form {
   for column in ["gross", "tax", "net"] { form.add_total(column, salaries.size, total_weight) }
   form
 }
+
+table Rate | percent: Int {
+  zero     | 0
+  reduced  | 5
+  standard | 20
+}
+
+// Each line has a rate, an amount, its VAT and the two together.
+pub fn vat_invoice(amounts: [Int], total_weight: Int = 1) -> Form {
+  var form = Form {}
+  for line, amount in amounts {
+    own = Rate.all[amount % 3]
+    form.fields.push(Field.category("rate{line}", Rate.all.map(rate => "{rate.name}")))
+    form.truth["rate{line}"] = :category(own.name)
+    form.add_number("net{line}", Rational(amount))
+    form.add_number("vat{line}", Rational(amount * own.percent, 100))
+    form.add_number("gross{line}", Rational(amount * (100 + own.percent), 100))
+
+    (net, vat) = (Sum.field("net{line}"), Sum.field("vat{line}"))
+    form.rules.append([net.at_least(constant(0)), Sum.field("gross{line}").equals(net.plus(vat))])
+    for rate in Rate.all {
+      due = net.times(Rational(rate.percent, 100))
+      form.rules.push(Rule.when([has("rate{line}", rate.name)], Test.equals(vat, due)))
+    }
+  }
+
+  for column in ["net", "vat", "gross"] { form.add_total(column, amounts.size, total_weight) }
+  form
+}

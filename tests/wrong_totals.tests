@@ -2,9 +2,9 @@
 // search is quick on every form.
 import random { Rng }
 import repairs { Rational, Record, Value }
-import ./forms { Form, payroll, timesheet }
+import ./forms { Form, payroll, timesheet, vat_invoice }
 
-type Kind = month | long_month | payroll
+type Kind = month | long_month | payroll | invoice
 type Slip = slight | decimal_point
 
 fn Kind.drawn(self, total_weight: Int, edit rng: Rng) -> Form {
@@ -13,6 +13,7 @@ fn Kind.drawn(self, total_weight: Int, edit rng: Rng) -> Form {
     :long_month => timesheet(List.filled_by(52, _ => 4 * rng.below(3)), total_weight)
     :payroll =>
       payroll(List.filled_by(8 + rng.below(23), _ => 5000 + rng.below(150_000)), total_weight)
+    :invoice => vat_invoice(List.filled_by(20, _ => 10 + rng.below(500)), total_weight)
   }
 }
 
@@ -44,9 +45,22 @@ test "one wrong total of up to three times its entries' weight is decided" {
   expect_repaired(form, each(Slip.all).in_totals(form, 1, edit rng))
 }
 
-test "a payroll with two wrong totals is decided" {
+test "two wrong totals of up to three times their entries' weight are decided" {
   set_time_limit(120s)
   var rng = random.new(u64(each(0..12)))
-  form = Kind.payroll.drawn(total_weight: 1, edit rng)
+  form = each(Kind.payroll, Kind.invoice).drawn(total_weight: each(1, 3), edit rng)
   expect_repaired(form, each(Slip.all).in_totals(form, 2, edit rng))
+}
+
+test "such a total is decided when two entries are wrong as well" {
+  set_time_limit(120s)
+  var rng = random.new(u64(each(0..4)))
+  (form, slip) = (each(Kind.all).drawn(total_weight: each(1, 3), edit rng), each(Slip.all))
+  var slips = slip.in_totals(form, 1, edit rng)
+  entries = form.fields.filter(field => field.kind is :number and not form.totals.has(field.name))
+  for entry in rng.sample(entries, 2) {
+    slips[entry.name] = :number(slip.spoil(form.number(entry.name), edit rng))
+  }
+
+  expect_repaired(form, slips)
 }
