@@ -286,14 +286,17 @@ pub spec fn total_cost(readings: [Reading], drafts: [Draft]) -> Int {
     .sum(at => search.cost(readings[at].cells, drafts[at].cells, readings[at].weights))
 }
 
+// The rivals give each field that was read a value of its own kind, and satisfy every rule.
+spec fn Partition.can_repair(self, readings: [Reading], rivals: [Draft]) -> Bool {
+  readings.size == @parts.size
+    and rivals.size == @parts.size
+    and every at, part in @parts { part.model.can_repair(readings[at].cells, rivals[at].cells) }
+}
+
 // No values for the record's fields satisfy every rule for less than `least`.
 pub spec fn Partition.costs_at_least(self, least: Int, readings: [Reading]) -> Bool {
   every rivals: List<Draft> {
-    if @holds(rivals)
-        and rivals.size == readings.size
-        and every at, rival in rivals { rival.cells.size == readings[at].cells.size } {
-      total_cost(readings, rivals) >= least
-    }
+    if @can_repair(readings, rivals) { total_cost(readings, rivals) >= least }
   }
 }
 
@@ -525,9 +528,7 @@ proof fn cheapest_parts_are_cheapest(whole: Partition, readings: [Reading], draf
   claim whole.costs_at_least(total_cost(readings, drafts), readings)
 
   prove every rivals: List<Draft> {
-    if whole.holds(rivals)
-        and rivals.size == readings.size
-        and every at, rival in rivals { rival.cells.size == readings[at].cells.size } {
+    if whole.can_repair(readings, rivals) {
       total_cost(readings, rivals) >= total_cost(readings, drafts)
     }
   } by {

@@ -45,6 +45,16 @@ pub spec fn differ_at(left: [Cell], right: [Cell], field: Int) -> Bool {
   left.get(field) != right.get(field)
 }
 
+// The field has another value. Fractions aren't proved to be in lowest terms, so to the prover this
+// says more than `differ_at` does.
+pub spec fn changes_at(left: [Cell], right: [Cell], field: Int) -> Bool {
+  differ_at(left, right, field)
+    and if left.get(field) is some(:number(_)) and right.get(field) is some(:number(_)) {
+      numerator_at(left, field) * denominator_at(right, field)
+        != numerator_at(right, field) * denominator_at(left, field)
+    }
+}
+
 // Proofs have no fractions, so they multiply a record through by this common denominator.
 pub spec fn scale(cells: [Cell]) -> Int {
   claim result > 0

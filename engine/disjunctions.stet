@@ -1,7 +1,7 @@
 // Rules that mix numbers and categories, and how two of them imply a third.
 import ../budget { Budget }
 import ./categorical
-import ./cells { Cell, differ_at }
+import ./cells { Cell, changes_at }
 import ./clauses { Clause }
 import ./numeric
 import ./positions
@@ -216,7 +216,7 @@ fn Disjunction.allow(edit self, row: Row, edit budget: Budget) {
 pub proof fn mending_changes_a_field(rule: Disjunction, broken: [Cell], mended: [Cell]) {
   require not rule.holds(broken), rule.holds(mended)
 
-  claim any field: Int { rule.mentions(field) and differ_at(broken, mended, field) }
+  claim any field: Int { rule.mentions(field) and changes_at(broken, mended, field) }
 
   if rule.rows.first_where(row => row.holds(mended)) is some(row) {
     rows.mending_changes_a_term(row, broken, mended)

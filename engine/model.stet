@@ -4,7 +4,7 @@ import ../budget { Budget }
 import ../interval { Interval }
 import ../ranges { Ranges }
 import ./categorical
-import ./cells { Cell, Draft, all_fit, differ_at, number_at }
+import ./cells { Cell, Draft, all_fit, changes_at, number_at }
 import ./clauses { Clause }
 import ./disjunctions { Disjunction }
 import ./mixed
@@ -40,13 +40,18 @@ pub spec fn Model.holds(self, cells: [Cell]) -> Bool {
 // Each field has a cell of its own kind.
 pub spec fn Model.fits(self, cells: [Cell]) -> Bool { all_fit(cells, @category_counts) }
 
+// Both are records of these fields, and the other satisfies the rules.
+pub spec fn Model.can_repair(self, cells: [Cell], other: [Cell]) -> Bool {
+  @fits(cells) and @fits(other) and @holds(other)
+}
+
 // Every record that satisfies the rules differs from `cells` in one of these fields.
 pub spec fn Model.needs_change(self, cells: [Cell], fields: [Size]) -> Bool {
   opaque
 
   every other: List<Cell> {
     if @holds(other) {
-      any field in fields { differ_at(cells, other, field) }
+      any field in fields { changes_at(cells, other, field) }
     }
   }
 }
@@ -364,7 +369,7 @@ proof fn row_is_conflict(model: Model, rules: [Row], row: Row, cells: [Cell]) {
 
   prove every other: List<Cell> {
     if model.holds(other) {
-      any field in row.fields() { differ_at(cells, other, field) }
+      any field in row.fields() { changes_at(cells, other, field) }
     }
   } by {
     mending_changes_a_term(row, cells, other)
@@ -399,7 +404,7 @@ proof fn disjunction_is_conflict(
 
   prove every other: List<Cell> {
     if model.holds(other) {
-      any field in fields { differ_at(cells, other, field) }
+      any field in fields { changes_at(cells, other, field) }
     }
   } by {
     disjunctions.mending_changes_a_field(broken, cells, other)

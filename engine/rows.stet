@@ -1,7 +1,7 @@
 // Linear rules with whole coefficients, and how two of them imply a third.
 import big { Integer }
 import ../rational { divide_exactly }
-import ./cells { Cell, differ_at, denominator_at, number_at, numerator_at, scale, scaled }
+import ./cells { Cell, changes_at, denominator_at, number_at, numerator_at, scale, scaled }
 import ./fraction { Fraction }
 import ./positions
 
@@ -273,9 +273,9 @@ proof fn scales_sum(x: Fraction, y: Fraction, sum: Fraction, a: Int, b: Int, com
 pub proof fn mending_changes_a_term(row: Row, broken: [Cell], mended: [Cell]) {
   require not row.holds(broken), row.holds(mended)
 
-  claim any term in row.terms { differ_at(broken, mended, term.field) }
+  claim any term in row.terms { changes_at(broken, mended, term.field) }
 
-  if every term in row.terms { not differ_at(broken, mended, term.field) } {
+  if every term in row.terms { not changes_at(broken, mended, term.field) } {
     sums_scale_alike(row.terms, broken, mended)
     signs_agree(
       scaled_sum(row.terms, broken) + row.constant.value() * scale(broken),
@@ -287,7 +287,7 @@ pub proof fn mending_changes_a_term(row: Row, broken: [Cell], mended: [Cell]) {
 }
 
 proof fn sums_scale_alike(terms: [Term], left: [Cell], right: [Cell]) {
-  require every term in terms { not differ_at(left, right, term.field) }
+  require every term in terms { not changes_at(left, right, term.field) }
 
   claim scaled_sum(terms, left) * scale(right) == scaled_sum(terms, right) * scale(left)
 
@@ -298,7 +298,7 @@ proof fn sums_scale_alike(terms: [Term], left: [Cell], right: [Cell]) {
 }
 
 proof fn fields_scale_alike(left: [Cell], right: [Cell], field: Int) {
-  require not differ_at(left, right, field)
+  require not changes_at(left, right, field)
 
   claim scaled(left, field) * scale(right) == scaled(right, field) * scale(left)
 }

@@ -55,7 +55,7 @@ spec fn Solution.fills_only_open_fields(self, cells: [Cell]) -> Bool {
 // No record that satisfies the rules can be reached for less than `least`.
 pub spec fn costs_at_least(least: Int, model: Model, cells: [Cell], weights: [Weight]) -> Bool {
   every other: List<Cell> {
-    if other.size == cells.size and model.holds(other) { cost(cells, other, weights) >= least }
+    if model.can_repair(cells, other) { cost(cells, other, weights) >= least }
   }
 }
 
@@ -221,7 +221,7 @@ proof fn floor_bounds_cost(
   claim costs_at_least(least, model, cells, weights)
 
   prove every other: List<Cell> {
-    if other.size == cells.size and model.holds(other) { cost(cells, other, weights) >= least }
+    if model.can_repair(cells, other) { cost(cells, other, weights) >= least }
   } by {
     spec is_changed = range_list(0, cells.size).map(field => differ_at(cells, other, field))
 

@@ -141,6 +141,7 @@ proof fn cheapest_drafts_bound_records(
   } by {
     drafts_of_valid_record_hold(whole, other)
     spec rivals = drafts_of(whole, other)
+    prove whole.can_repair(readings, rivals)
     prove total_cost(readings, rivals) >= least
     prove every at, part in whole.parts {
       search.cost(readings[at].cells, rivals[at].cells, readings[at].weights)
