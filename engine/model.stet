@@ -56,7 +56,7 @@ pub spec fn Model.needs_change(self, cells: [Cell], fields: [Size]) -> Bool {
   }
 }
 
-spec fn Model.implies(self, rules: [Disjunction]) -> Bool {
+pub spec fn Model.implies(self, rules: [Disjunction]) -> Bool {
   every cells: List<Cell> {
     if @holds(cells) {
       every rule in rules { rule.holds(cells) }
@@ -239,6 +239,19 @@ fn Model.block_of(self, field: Size, draft: Draft, edit budget: Budget) -> Block
       or block.clauses.any(at => @clauses[at].fields().has(field))
       or block.disjunctions.any(at => @disjunctions[at].fields().has(field))
   }) else Block {}
+}
+
+// Returns all the rules in one form.
+pub fn Model.all_rules(self, cells: [Cell], edit budget: Budget) -> List<Disjunction> {
+  claim if succeeds { @implies(result) }
+
+  whole = Block {
+    rows: List.filled_by(@rows.size, at => at),
+    clauses: List.filled_by(@clauses.size, at => at),
+    disjunctions: List.filled_by(@disjunctions.size, at => at),
+  }
+
+  @as_disjunctions(whole, Draft { cells, is_free: List.filled(cells.size, true) }, edit budget)
 }
 
 // Returns all of a block's rules in one form, apart from the clauses that the fixed fields meet.
