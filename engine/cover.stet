@@ -147,6 +147,44 @@ fn lightest_by_branching(
   answer
 }
 
+// A field, and what a cover that has it weighs at least.
+pub data Branch { field: Size, floor: i128 }
+
+pub spec fn are_branches(branches: [Branch], conflicts: [Fields], weights: [Weight]) -> Bool {
+  every is_chosen: List<Bool> {
+    if covers(is_chosen, conflicts) {
+      (any branch in branches { is_marked(is_chosen, branch.field) }) and every branch in branches {
+        if is_marked(is_chosen, branch.field) {
+          share(conflicts, weights, is_chosen) >= branch.floor
+        }
+      }
+    }
+  }
+}
+
+// Returns fields of which every cover has one. They're those of the conflict with the fewest that a
+// cover of weight `most` could have. The heaviest come first, since one such as a total can do the
+// work of many light ones. There has to be a conflict.
+pub fn branches(
+  conflicts: [Fields],
+  weights: [Weight],
+  most: i128,
+  edit budget: Budget,
+) -> List<Branch> {
+  claim if succeeds { are_branches(result, conflicts, weights) }
+
+  budget.spend(weights.size / 2 + conflicts.sum(fields => 10 + 3 * fields.size))
+  bound = lower_bound(conflicts, weights)
+  proof bound_holds_for_each_field(bound, conflicts, weights)
+  counts = conflict_counts(conflicts, weights.size)
+  narrowest = conflicts.min_by(
+    fields => fields.count(field => not bound.rules_out(field, most + 1))
+  ) else panic("there's a conflict")
+  narrowest
+    .sorted_by(field => (-weights[field], -counts[field]))
+    .map(field => Branch { field, floor: bound.total + bound.spare[field] })
+}
+
 // Chooses more fields, greedily, until the chosen ones are a cover. No conflict may be empty.
 pub fn extend(edit is_chosen: [Bool], conflicts: [Fields], weights: [Weight], edit budget: Budget) {
   budget.spend(steps_to_scan(conflicts, weights.size))

@@ -62,3 +62,14 @@ test "the search stops when its levels outgrow the room, and gives the room back
   var roomy = Budget { steps_left: 100_000_000, bytes_left: 5_000_000 }
   expect lightest(chain, weights, 1000, edit roomy)?.weight == 100 and roomy.bytes_left == 5_000_000
 }
+
+test "the branches are a narrowest conflict's fields, heaviest first, with their floors" {
+  var budget = Budget(1000)
+  expect branches([[0, 1, 2], [3, 4]], [1, 1, 1, 2, 3], most: 4, edit budget)
+    == [Branch { field: 4, floor: 4 }, Branch { field: 3, floor: 3 }]
+
+  // Two of the first conflict's fields are too heavy to count.
+  expect branches([[0, 1, 2], [3, 4]], [1, 9, 9, 2, 3], most: 4, edit budget)
+      .map(branch => branch.field)
+    == [1, 2, 0]
+}

@@ -2,13 +2,12 @@
 // implied rule that the record breaks. There are far too many of those to list, so the search takes
 // the lightest cover of the ones that it knows. Eliminating that cover's fields either fills them,
 // or derives a broken rule that the cover missed. It ends when no cover is lighter than the best
-// repair so far.
+// repair so far. Once totals over conditional rules have given it many covers, ./walk takes over.
 import ../budget { Budget, Undecided }
 import ./cells { Cell, Draft, differ_at }
 import ./cover { Fields, Weight }
 import ./model { Conflict, Model }
-import ./ties { Ties }
-import ./widening
+import ./walk
 
 // No record can satisfy the rules at these positions.
 pub data Contradiction { rules: List<Size> }
@@ -88,14 +87,11 @@ pub fn cheapest_repair(
   var attempt = Draft { cells: copy cells, is_free: missing_or([], weights) }
   var conflicts = List<Fields>(), best: Solution? = none
   var eliminating_steps = 0, covering_steps = 0
-
-  // These two can change which of two equal repairs is found. Rules with no conditional among them
-  // have to keep their answers, so they do without.
-  var ties: Ties? = none, widening_due = 32
-  has_conditionals = not model.disjunctions.is_empty()
+  var floor: i128 = 0
   loop {
-    // The conflicts bound the weight from below,
+    // The conflicts and the floor bound the weight from below,
     invariant every fields in conflicts { model.needs_change(cells, fields) }
+    invariant costs_at_least(floor, model, cells, weights)
 
     // and the best repair so far bounds it from above.
     invariant if best is some(solution) { solution.repairs(model, cells, weights) }
@@ -117,19 +113,7 @@ pub fn cheapest_repair(
         best = solution
       }
       :blocked(found) => {
-        if has_conditionals and conflicts.size >= widening_due {
-          note(edit conflicts, widening.widen(model, attempt, found, weights, edit budget))
-          widening_due = 2 * conflicts.size
-        } else {
-          note(edit conflicts, found)
-        }
-
-        if edit ties is some(walk) and walk.next(conflicts, weights, edit budget) is some(fields) {
-          attempt.is_free = missing_or(fields, weights)
-          continue
-        }
-
-        ties = none
+        note(edit conflicts, found)
 
         // Any cover leads to a new conflict or to a repair, so while the exact ones are the larger
         // part of the work, it makes do with a quick one.
@@ -139,6 +123,8 @@ pub fn cheapest_repair(
         }
       }
     }
+
+    if floor >= limit_of(best) { return best else fail Undecided.overflow }
 
     before_covering = budget.steps_left
     lighter = cover.lightest(conflicts, weights, limit_of(best), edit budget) catch TooDeep(_) {
@@ -156,14 +142,25 @@ pub fn cheapest_repair(
     )
     chosen = lighter else { return best else fail Undecided.overflow }
     attempt.is_free = missing_or(chosen.fields, weights)
-    if has_conditionals {
-      ties = Ties(chosen.weight, before_covering - budget.steps_left)
+
+    // The walk can change which of two equal repairs is found. Rules with no conditional among them
+    // have to keep their answers, so they do without.
+    if model.disjunctions.is_empty() or not walk.is_due(conflicts) { continue }
+
+    limit = limit_of(best)
+    repairing = walk.lightest(model, cells, weights, conflicts, chosen.weight, limit, edit budget)
+    floor = repairing?.weight else limit
+    attempt.is_free = match repairing {
+      some(found) => missing_or(found.fields, weights)
+      none if best is some(solution) => return solution
+      // This finds the rules that contradict each other, unless the weights have only overflowed.
+      none => List.filled(weights.size, true)
     }
   }
 }
 
 // Adds the fields of each conflict that was found.
-fn note(edit conflicts: List<Fields>, found: [Conflict]) fails Contradiction {
+pub fn note(edit conflicts: List<Fields>, found: [Conflict]) fails Contradiction {
   for conflict in found {
     if conflict.fields.is_empty() { fail Contradiction { rules: conflict.sources } }
     conflicts.push(conflict.fields)

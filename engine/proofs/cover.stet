@@ -102,6 +102,19 @@ proof fn taking_is_sound(
   }
 }
 
+proof fn bound_holds_for_each_field(bound: LowerBound, conflicts: [Fields], weights: [Weight]) {
+  require bound.is_sound(conflicts, weights)
+
+  claim every is_chosen: List<Bool>, field: Int {
+    if covers(is_chosen, conflicts)
+        and is_marked(is_chosen, field)
+        and mentions(conflicts, field)
+        and field < weights.size {
+      share(conflicts, weights, is_chosen) >= bound.total + bound.spare[field]
+    }
+  }
+}
+
 proof fn floors_add_up(
   whole: [Fields],
   left: [Fields],
