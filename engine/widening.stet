@@ -1,7 +1,7 @@
 // A total that's far off has a long conflict for each light set of fields. Freeing many fields at
 // once can find a short one that stands for them all.
 import ../budget { Budget }
-import ./cells { Draft }
+import ./cells { Cell, Draft }
 import ./cover { Weight }
 import ./model { Conflict, Model }
 
@@ -10,7 +10,8 @@ import ./model { Conflict, Model }
 const most_work = 2_000_000
 
 // Returns the draft's conflicts, and those that come of freeing their lightest fields, twice as
-// many each time but no more than half. It stops once the draft can be filled, or gets hard.
+// many each time but no more than half. If a draft is hard, it goes on without the disjunctions.
+// It stops once the draft can be filled, or is hard even so.
 pub fn widen(
   model: Model,
   take draft: Draft,
@@ -24,8 +25,12 @@ pub fn widen(
     every conflict in result { model.needs_change((old draft).cells, conflict.fields) }
   }
 
-  var first_new = 0, stride = 1
+  var rules = copy model, first_new = 0, stride = 1
   while conflicts[first_new..].all(conflict => not conflict.fields.is_empty()) {
+    invariant every other: List<Cell> {
+      if model.holds(other) { rules.holds(other) }
+    }
+
     for conflict in conflicts[first_new..] {
       budget.spend(10 * conflict.fields.size)
       count = min(stride, conflict.fields.size.ceil_div(2))
@@ -34,7 +39,12 @@ pub fn widen(
       }
     }
 
-    completion = budget.try_with(most_work, (edit share) => model.complete(draft, edit share))
+    completion = budget.try_with(most_work, (edit share) => rules.complete(draft, edit share))
+    if completion is none and not rules.disjunctions.is_empty() {
+      rules.disjunctions = []
+      continue
+    }
+
     some(:blocked(found)) = completion else break
     (first_new, stride) = (conflicts.size, min(2 * stride, weights.size))
     conflicts.extend(found)

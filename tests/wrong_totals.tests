@@ -52,6 +52,13 @@ test "two wrong totals of up to three times their entries' weight are decided" {
   expect_repaired(form, each(Slip.all).in_totals(form, 2, edit rng))
 }
 
+test "three such totals are decided" {
+  set_time_limit(120s)
+  var rng = random.new(u64(each(0..6)))
+  form = each(Kind.payroll, Kind.invoice).drawn(total_weight: each(1, 3), edit rng)
+  expect_repaired(form, Slip.slight.in_totals(form, 3, edit rng))
+}
+
 test "such a total is decided when two entries are wrong as well" {
   set_time_limit(120s)
   var rng = random.new(u64(each(0..4)))
