@@ -10,10 +10,8 @@ import ./model { Model }
 import ./positions
 import ./rows { Row, Term }
 
-// A rule or a conflict with more fields than this is wide, as a total is.
+// A wider rule, such as a total, would only give needs that are too long to help.
 const most_narrow_fields = 8
-
-pub fn is_wide(fields: Fields) -> Bool { fields.size > most_narrow_fields }
 
 pub type Needs {
   pub readonly model: read Model,
@@ -49,7 +47,7 @@ pub fn Needs.new(model: Model, cells: [Cell], edit budget: Budget) -> Needs {
   var surroundings = Map<Size, Surroundings>()
   for at, rule in rules {
     fields = rule.fields()
-    if is_wide(fields) { continue }
+    if fields.size > most_narrow_fields { continue }
 
     budget.spend(10 * fields.size * fields.size)
     for field in fields {

@@ -15,8 +15,10 @@ import ./widening
 
 part proofs/walk
 
-// With fewer wide conflicts, a search for covers is better, since it takes unrelated errors apart.
-pub fn is_due(conflicts: [Fields]) -> Bool { conflicts.count(needs.is_wide) >= 8 }
+// Until long conflicts pile up, a search for covers is better, as it takes unrelated errors apart.
+pub fn is_due(conflicts: [Fields]) -> Bool {
+  conflicts.sum(fields => if fields.size > 4 { fields.size } else { 0 }) >= 256
+}
 
 type Walk {
   model: read Model,

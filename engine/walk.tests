@@ -27,7 +27,7 @@ fn random_model(edit rng: Rng) -> Model {
   }
 }
 
-// The public tests' problems are too small to have wide conflicts, so they never reach the walk.
+// The public tests' problems are too small to have long conflicts, so they never reach the walk.
 test "the walk agrees with trying every set of fields" (seed: u64) {
   var rng = random.new(seed), budget = Budget(1_000_000_000)
   model = random_model(edit rng)

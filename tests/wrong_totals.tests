@@ -59,6 +59,13 @@ test "three such totals are decided" {
   expect_repaired(form, Slip.slight.in_totals(form, 3, edit rng))
 }
 
+test "three such totals are decided on a payroll of just a few people" {
+  set_time_limit(120s)
+  var rng = random.new(u64(each(0..3)))
+  form = payroll(List.filled_by(each(3..8), _ => 5000 + rng.below(150_000)), total_weight: 3)
+  expect_repaired(form, Slip.slight.in_totals(form, 3, edit rng))
+}
+
 test "such a total is decided when two entries are wrong as well" {
   set_time_limit(120s)
   var rng = random.new(u64(each(0..4)))
