@@ -335,6 +335,11 @@ pub fn Partition.repair(self, record: Record, edit budget: Budget) -> Suggestion
     every other: Record { not @is_valid(other) }
   }
 
+  // Only the search can be undecided, so rounding never loses a repair.
+  claim if fails Undecided(_) {
+    not any Partition.repair_parts(_, _, _) returned _ { true }
+  }
+
   // The open fields and the weight are the search's own, and the search is never given places.
   claim if succeeds {
     any Partition.repair_parts(_, _, _) returned found {

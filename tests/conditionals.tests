@@ -417,6 +417,54 @@ test "a budget of any size gives the same rounded answers, or none" (seed: u64) 
   expect_same_answers_or_none(random_problem(edit rng).with_places(edit rng), edit rng)
 }
 
+// Returns the least budget on which the call doesn't fail.
+fn least_work<E>(call: fn(Size) -> Bool fails E) -> Size {
+  var low: Size = 0, high: Size = repairs.default_work
+  while low < high {
+    middle = (low + high) / 2
+    if (call(middle) catch _ { false }) { high = middle } else { low = middle + 1 }
+  }
+
+  low
+}
+
+// Each call with places gets just the budget that it needs without them.
+fn expect_places_to_need_no_work(seed: u64) {
+  var rng = random.new(seed)
+  problem = random_problem(edit rng).with_places(edit rng)
+  (rules, record) = (problem.rules.map(rule => rule.written(edit rng)), random_record(edit rng))
+  plain = Rules(problem.fields.map(field => Field { ..field, places: none }), rules)
+  var exact = plain.repair(record) catch Contradiction(_) { return }
+  work = least_work(each => plain.repair(record, each).weight >= 0)
+  var repair = Rules(problem.fields, rules).repair(record, work)
+  loop {
+    expect repair.blamed == exact.blamed and repair.weight == exact.weight
+    expect problem.is_solvable(repair.record())
+    expect repair.too_many_places() == problem.too_many_places(repair.record())
+
+    name = rng.choice(exact.open_fields()) else return
+    admissible = exact.admissible(name)
+    expect repair.admissible(name, least_work(each => exact.admissible(name, each) == admissible))
+      == admissible
+
+    value = rng.choice(values_to_try(admissible).filter(each => admissible.has(each)))
+      else exact.record()[name]
+    repair.choose(name, value, least_work(each => {
+      var attempt = copy exact
+      attempt.choose(name, value, each)
+      true
+    }))
+
+    exact.choose(name, value)
+  }
+}
+
+test "a budget that decides a repair, an offer or a choice with no places does so with them" (
+  seed: u64,
+) {
+  expect_places_to_need_no_work(seed)
+}
+
 // Returns a comparison of a few of the numbers, and whether it's true of the hidden ones.
 fn wide_test(hidden: [Int], edit rng: Rng) -> (Test, Bool) {
   var sum = Sum.of([]), total = 0
