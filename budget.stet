@@ -56,11 +56,8 @@ pub fn Budget.try_with<T: Owned>(
   }
 
   var left = copy granted
-  outcome = some(job(edit left)) catch reason {
-    if granted != wanted { fail reason }
-    none
-  }
-
+  outcome = some(job(edit left)) catch _ { none }
   @spend(granted.steps_left - left.steps_left)
+  if outcome is none and granted != wanted { fail :out_of_work }
   outcome
 }

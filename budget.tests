@@ -23,3 +23,9 @@ test "optional work is given up at its own limit, but undecided at the call's" {
   expect try_spending(edit budget, [2]) == true and budget.steps_left == 4
   expect try_spending(edit budget, [5]) fails :out_of_work
 }
+
+test "optional work is paid for even when the call's budget runs out" {
+  var budget = Budget(8)
+  expect try_spending(edit budget, [5, 5]) fails :out_of_work
+  expect budget.steps_left == 3
+}

@@ -361,37 +361,45 @@ pub fn Partition.repair(self, record: Record, edit budget: Budget) -> Suggestion
 }
 
 // Fills the same fields again, with rounding, in each part that needs it. The search itself never
-// rounds, so that places can't affect what it blames.
+// rounds, so that places can't affect what it blames. A part stays exact if its rounding runs out.
 fn Partition.rounded(
   self,
   take drafts: List<Draft>,
   readings: [Reading],
   edit budget: Budget,
-) -> List<Draft> fails Undecided {
+) -> List<Draft> {
   proved require @holds(drafts) and @fits(drafts) and readings.size == @parts.size
   proved require every at, part in @parts {
     part.schema.fits(readings[at].cells) and draft_describes(drafts[at], part.model, readings[at])
   }
 
   // Only the open fields' values change.
-  claim if succeeds {
-    @holds(result) and @fits(result) and every at, draft in result {
-      draft.is_free == (old drafts)[at].is_free and (old drafts)[at].allows(draft.cells)
-    }
+  claim @holds(result) and @fits(result) and every at, draft in result {
+    draft.is_free == (old drafts)[at].is_free and (old drafts)[at].allows(draft.cells)
   }
-
-  claim if every draft in old drafts { not draft.is_free.has(true) } { succeeds }
 
   for at, part in @parts {
     if part.schema.precision.misfits(drafts[at].cells, drafts[at].is_free).is_empty() { continue }
 
     recorded = Draft { cells: readings[at].cells, is_free: drafts[at].is_free }
-    :filled(cells) = part.model.complete_rounded(recorded, part.schema.precision, edit budget)
-      else panic("the search filled these fields")
-    drafts[at].cells = cells
+    drafts[at].cells = part.rounded(recorded, edit budget) else continue
   }
 
   drafts
+}
+
+// Fills a draft that's known to be solvable, with rounding. Returns none if the budget runs out.
+fn Part.rounded(self, draft: Draft, edit budget: Budget) -> List<Cell>? {
+  claim if result is some(cells) { @model.holds(cells) and @model.is_filling(cells, draft) }
+
+  room = budget.bytes_left
+  completion = @model.complete_rounded(draft, @schema.precision, edit budget) catch Undecided(_) {
+    budget.bytes_left = room
+    return none
+  }
+
+  :filled(cells) = completion else panic("these fields have been filled before")
+  cells
 }
 
 // Returns a new draft for an open field's part, in which the field is settled with this value.

@@ -162,8 +162,12 @@ pub fn Model.complete_rounded(
   retry = budget.try_with(
     retry_work,
     (edit share) => @complete(Draft { ..draft, cells: first }, edit share, reordered),
-  ) else return completion
-  :filled(second) = retry else panic("these fields have just been filled")
+  ) catch _ {
+    none
+  }
+
+  some(again) = retry else return completion
+  :filled(second) = again else panic("these fields have just been filled")
   if precision.misfits(second, draft.is_free).size < pinned.size {
     :filled(second)
   } else {
