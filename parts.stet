@@ -313,13 +313,22 @@ pub spec fn Partition.blames(self, drafts: [Draft], blamed: [Text], record: Reco
     and every name, value in record { blamed.has(name) or @gives(drafts, name, value) }
 }
 
-// A draft for each part, and the fields that they change, with their total weight.
-pub data Suggestion { drafts: List<Draft>, blamed: List<Text>, weight: Int }
+pub spec fn are_alike(drafts: [Draft], others: [Draft]) -> Bool {
+  drafts.size == others.size and every at, draft in drafts { draft.is_like(others[at]) }
+}
+
+// A draft for each part, with and without rounding, and the fields that they change, with their
+// total weight.
+pub data Suggestion { drafts: List<Draft>, exact: List<Draft>, blamed: List<Text>, weight: Int }
 
 // Returns a cheapest repair of the record.
 pub fn Partition.repair(self, record: Record, edit budget: Budget) -> Suggestion {
   claim if succeeds {
     @holds(result.drafts) and @fits(result.drafts) and @blames(result.drafts, result.blamed, record)
+  }
+
+  claim if succeeds {
+    @fits(result.exact) and are_alike(result.drafts, result.exact)
   }
 
   claim if succeeds {
@@ -340,10 +349,11 @@ pub fn Partition.repair(self, record: Record, edit budget: Budget) -> Suggestion
     not any Partition.repair_parts(_, _, _) returned _ { true }
   }
 
-  // The open fields and the weight are the search's own, and the search is never given places.
+  // The open fields, the weight and the exact values are the search's, which is never given places.
   claim if succeeds {
     any Partition.repair_parts(_, _, _) returned found {
       result.weight == found.1
+        and result.exact == found.0
         and every at, draft in result.drafts { found.0.get(at)?.is_free == draft.is_free }
     }
   }
@@ -357,7 +367,8 @@ pub fn Partition.repair(self, record: Record, edit budget: Budget) -> Suggestion
   blamed = @free_fields(drafts).filter(name => record.has(name))
   proof changed_fields_are_blamed(self, record, readings, drafts, blamed)
   proof cheapest_drafts_bound_records(self, record, readings, weight)
-  Suggestion { drafts: @rounded(drafts, readings, edit rounding_budget), blamed, weight }
+  rounded = @rounded(drafts, readings, edit rounding_budget)
+  Suggestion { drafts: rounded, exact: drafts, blamed, weight }
 }
 
 // Fills the same fields again, with rounding, in each part that needs it. The search itself never
@@ -374,18 +385,20 @@ fn Partition.rounded(
   }
 
   // Only the open fields' values change.
-  claim @holds(result) and @fits(result) and every at, draft in result {
-    draft.is_free == (old drafts)[at].is_free and (old drafts)[at].allows(draft.cells)
-  }
+  claim @holds(result) and @fits(result) and are_alike(result, old drafts)
 
   for at, part in @parts {
-    if part.schema.precision.misfits(drafts[at].cells, drafts[at].is_free).is_empty() { continue }
+    if not part.needs_rounding(drafts[at]) { continue }
 
     recorded = Draft { cells: readings[at].cells, is_free: drafts[at].is_free }
     drafts[at].cells = part.rounded(recorded, edit budget) else continue
   }
 
   drafts
+}
+
+fn Part.needs_rounding(self, draft: Draft) -> Bool {
+  not @schema.precision.misfits(draft.cells, draft.is_free).is_empty()
 }
 
 // Fills a draft that's known to be solvable, with rounding. Returns none if the budget runs out.
@@ -402,19 +415,23 @@ fn Part.rounded(self, draft: Draft, edit budget: Budget) -> List<Cell>? {
   cells
 }
 
-// Returns a new draft for an open field's part, in which the field is settled with this value.
+// Settles an open field with this value, and returns its part's new draft and its new exact draft.
 // Returns none if the other open fields can't then be filled.
 pub fn Partition.chosen(
   self,
   drafts: [Draft],
+  exact: [Draft],
   name: Str,
   value: Value,
   edit budget: Budget,
-) -> Draft? {
+) -> (Draft, Draft)? {
   proved require @fits(drafts) and @frees(drafts, name)
+  proved require @fits(exact) and are_alike(drafts, exact)
 
-  claim if succeeds and result is some(draft) {
+  claim if succeeds and result is some((draft, exact_draft)) {
     @settles(drafts.with_item_at(@places[name].part, draft), drafts, name, value)
+      and @fits(exact.with_item_at(@places[name].part, exact_draft))
+      and draft.is_like(exact_draft)
   }
 
   claim if succeeds and result is none {
@@ -423,11 +440,12 @@ pub fn Partition.chosen(
 
   place = @places[name]
   part = @parts[place.part]
-  var draft = copy drafts[place.part]
-  draft.cells[place.position] = part.schema.cell(place.position, value) catch _ { return none }
-  draft.is_free[place.position] = false
+  cell = part.schema.cell(place.position, value) catch _ { return none }
+  start = drafts[place.part].settling(place.position, cell)
+  exact_start = exact[place.part].settling(place.position, cell)
 
-  :filled(cells) = part.model.complete_rounded(draft, part.schema.precision, edit budget) else {
+  var rounding_budget = copy budget
+  :filled(cells) = part.model.complete(exact_start, edit budget) else {
     prove every other: Record { not (other.get(name) == value and @completes(drafts, other)) } by {
       if other.get(name) == value and @completes(drafts, other) {
         completion_is_allowed(self, drafts, place.part, other)
@@ -437,7 +455,11 @@ pub fn Partition.chosen(
     return none
   }
 
-  Draft { cells, is_free: draft.is_free }
+  filled = Draft { cells, is_free: start.is_free }
+  if start == exact_start and not part.needs_rounding(filled) { return (filled, filled) }
+
+  rounded = part.rounded(start, edit rounding_budget) else return (filled, filled)
+  (Draft { ..filled, cells: rounded }, filled)
 }
 
 // After the choice, the field has the value and isn't open, and the settled fields are as before.

@@ -99,14 +99,22 @@ pub fn Rules.repair(self, record: Record, work: Size = default_work) -> Repair
   }
 
   var allowance = Budget(work)
-  Suggestion { drafts, blamed, weight } = @partition.repair(record, edit allowance)
+  Suggestion { drafts, exact, blamed, weight } = @partition.repair(record, edit allowance)
   missing = @partition.free_fields(drafts).filter(name => not record.has(name))
   prove if @partition.is_valid(record) {
     every name, _ in @partition.places { record.has(name) }
   }
 
   prove if @partition.is_valid(record) { missing.is_empty() }
-  Repair { blamed, missing, weight, partition: @partition, drafts, recorded: proof_only(record) }
+  Repair {
+    blamed,
+    missing,
+    weight,
+    partition: @partition,
+    drafts,
+    exact,
+    recorded: proof_only(record),
+  }
 }
 
 // A complete repair, in which the user may choose other values for the blamed and missing fields.
@@ -116,7 +124,10 @@ pub type Repair {
   pub readonly missing: List<Text>,
   pub readonly weight: Int,  // The total for the blamed fields.
   partition: Frozen<Partition>,
-  drafts: List<Draft>,          // One for each part.
+  drafts: List<Draft>,  // One for each part.
+  // The drafts as they'd be with no places. Offers and choices are decided from these, so that they
+  // take just the work that they would with no places.
+  exact: List<Draft>,
   recorded: ProofOnly<Record>,  // The record that was given.
 }
   // These hold when it's suggested, and after each choice. It satisfies every rule,
@@ -135,6 +146,8 @@ pub type Repair {
   claim every name: Text {
     @missing.has(name) == (@partition.places.has(name) and not @recorded.has(name))
   }
+
+  claim @partition.fits(@exact) and parts.are_alike(@drafts, @exact)
 
 spec fn Repair.is_open(self, name: Str) -> Bool { @partition.frees(@drafts, name) }
 
@@ -169,7 +182,7 @@ pub fn Repair.open_fields(self) -> List<Text> {
 }
 
 // Returns the fields whose present values have more decimal places than they give. Such a value was
-// recorded or chosen, or else couldn't be rounded without breaking a rule.
+// recorded or chosen, or else couldn't be rounded without breaking a rule or running out of work.
 pub fn Repair.too_many_places(self) -> List<Text> {
   claim every name: Text {
     result.has(name) == any field in @partition.fields {
@@ -193,7 +206,7 @@ pub fn Repair.admissible(self, name: Str, work: Size = default_work) -> Admissib
   var allowance = Budget(work)
   place = @open_place(name)
   part = @partition.parts[place.part]
-  draft = @drafts[place.part]
+  draft = @exact[place.part]
   if part.schema.fields[place.position].kind is :number {
     return :numbers(part.model.admissible_numbers(draft, place.position, edit allowance))
   }
@@ -224,7 +237,7 @@ pub fn Repair.choose(edit self, name: Str, value: Value, work: Size = default_wo
   }
 
   // So by Repair's claims, it's still a cheapest repair of the same record.
-  claim identical(self, Repair { ..old self, drafts: @drafts })
+  claim identical(self, Repair { ..old self, drafts: @drafts, exact: @exact })
 
   // A choice is only refused if it has to be.
   claim (fails InvalidChoice.not_open(_)) == not (old self).is_open(name)
@@ -232,9 +245,10 @@ pub fn Repair.choose(edit self, name: Str, value: Value, work: Size = default_wo
 
   var allowance = Budget(work)
   place = @open_place(name)
-  draft = @partition.chosen(@drafts, name, value, edit allowance)
+  (draft, exact) = @partition.chosen(@drafts, @exact, name, value, edit allowance)
     else fail InvalidChoice.not_admissible(name)
   @drafts[place.part] = draft
+  @exact[place.part] = exact
 }
 
 fn Repair.open_place(self, name: Str) -> Place fails InvalidChoice {

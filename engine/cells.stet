@@ -14,6 +14,18 @@ pub spec fn Draft.allows(self, cells: [Cell]) -> Bool {
     and every field, cell in cells { @frees(field) or cell == @cells[field] }
 }
 
+// The two have the same free fields, and differ only in those.
+pub spec fn Draft.is_like(self, other: Draft) -> Bool {
+  @is_free == other.is_free and other.allows(@cells)
+}
+
+// Returns the draft with a field fixed at this value.
+pub fn Draft.settling(take self, field: Size, cell: Cell) -> Draft {
+  @cells[field] = cell
+  @is_free[field] = false
+  self
+}
+
 // A field with no categories holds a number, and any other holds one of its categories.
 pub spec fn Cell.fits(self, category_count: Int) -> Bool {
   match self {
