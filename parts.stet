@@ -5,6 +5,7 @@ import ./engine/cells { Cell, Draft, differ_at }
 import ./engine/cover { Weight }
 import ./engine/model { Model }
 import ./engine/positions
+import ./engine/precision { Precision }
 import ./engine/search { Contradiction }
 import ./rule { Rule }
 import ./schema {
@@ -359,6 +360,7 @@ pub fn Partition.repair(self, record: Record, edit budget: Budget) -> Suggestion
   }
 
   // Rounding has a budget of its own, so that a search that takes most of one isn't lost to it.
+  // What the search leaves is its reserve.
   var rounding_budget = copy budget
   readings = @readings(record)
   proof valid_record_holds_already(self, record, readings)
@@ -367,17 +369,18 @@ pub fn Partition.repair(self, record: Record, edit budget: Budget) -> Suggestion
   blamed = @free_fields(drafts).filter(name => record.has(name))
   proof changed_fields_are_blamed(self, record, readings, drafts, blamed)
   proof cheapest_drafts_bound_records(self, record, readings, weight)
-  rounded = @rounded(drafts, readings, edit rounding_budget)
+  rounded = @rounded(drafts, readings, edit rounding_budget, reserve: budget)
   Suggestion { drafts: rounded, exact: drafts, blamed, weight }
 }
 
 // Fills the same fields again, with rounding, in each part that needs it. The search itself never
-// rounds, so that places can't affect what it blames. A part stays exact if its rounding runs out.
+// rounds, so that places can't affect what it blames. The parts have equal shares of the reserve.
 fn Partition.rounded(
   self,
   take drafts: List<Draft>,
   readings: [Reading],
   edit budget: Budget,
+  reserve: Budget,
 ) -> List<Draft> {
   proved require @holds(drafts) and @fits(drafts) and readings.size == @parts.size
   proved require every at, part in @parts {
@@ -387,11 +390,15 @@ fn Partition.rounded(
   // Only the open fields' values change.
   claim @holds(result) and @fits(result) and are_alike(result, old drafts)
 
+  var unrounded = List<Size>()
   for at, part in @parts {
-    if not part.needs_rounding(drafts[at]) { continue }
+    if part.needs_rounding(drafts[at]) { unrounded.push(at) }
+  }
 
+  for at in unrounded {
+    share = Budget { ..reserve, steps_left: reserve.steps_left / unrounded.size }
     recorded = Draft { cells: readings[at].cells, is_free: drafts[at].is_free }
-    drafts[at].cells = part.rounded(recorded, edit budget) else continue
+    drafts[at].cells = @parts[at].rounded(recorded, edit budget, share) else continue
   }
 
   drafts
@@ -401,12 +408,23 @@ fn Part.needs_rounding(self, draft: Draft) -> Bool {
   not @schema.precision.misfits(draft.cells, draft.is_free).is_empty()
 }
 
-// Fills a draft that's known to be solvable, with rounding. Returns none if the budget runs out.
-fn Part.rounded(self, draft: Draft, edit budget: Budget) -> List<Cell>? {
+// Fills a draft that's known to be solvable, with rounding. One number can use up the whole budget,
+// so the others then get a quick try on the reserve. Returns none if that runs out too.
+fn Part.rounded(self, draft: Draft, edit budget: Budget, reserve: Budget) -> List<Cell>? {
+  claim if result is some(cells) { @model.holds(cells) and @model.is_filling(cells, draft) }
+
+  if @filled(draft, @schema.precision, edit budget) is some(cells) { return cells }
+
+  var left = copy reserve
+  @filled(draft, Precision { ..@schema.precision, most_tries: 2 }, edit left)
+}
+
+// Returns none if the budget runs out.
+fn Part.filled(self, draft: Draft, precision: Precision, edit budget: Budget) -> List<Cell>? {
   claim if result is some(cells) { @model.holds(cells) and @model.is_filling(cells, draft) }
 
   room = budget.bytes_left
-  completion = @model.complete_rounded(draft, @schema.precision, edit budget) catch Undecided(_) {
+  completion = @model.complete_rounded(draft, precision, edit budget) catch Undecided(_) {
     budget.bytes_left = room
     return none
   }
@@ -458,7 +476,7 @@ pub fn Partition.chosen(
   filled = Draft { cells, is_free: start.is_free }
   if start == exact_start and not part.needs_rounding(filled) { return (filled, filled) }
 
-  rounded = part.rounded(start, edit rounding_budget) else return (filled, filled)
+  rounded = part.rounded(start, edit rounding_budget, reserve: budget) else return (filled, filled)
   (Draft { ..filled, cells: rounded }, filled)
 }
 

@@ -76,7 +76,7 @@ pub fn fill(
     for at in 0..solver.levels.size {
       solver.make_nearest(at, edit budget)
       places = precision.places.get(solver.levels[at].field) else continue
-      solver.round(at, places, edit budget)
+      solver.round(at, places, precision.most_tries, edit budget)
     }
   }
 
@@ -278,11 +278,13 @@ fn Solver.make_nearest(edit self, at: Size, edit budget: Budget) {
 
 // The levels have to be filled. Moves a level's number to the nearest one with those places that
 // lets the later levels be filled, if there is one. An implied rule excludes each one that fails.
-fn Solver.round(edit self, at: Size, places: Places, edit budget: Budget) {
+fn Solver.round(edit self, at: Size, places: Places, most_tries: Size?, edit budget: Budget) {
   exact = copy number_at(@cells, @levels[at].field)
   if exact.fits(places) { return }
 
-  loop {
+  var tries: Size = 0
+  while tries != most_tries {
+    tries += 1
     untried = @turn(at, edit budget).numbers([], @cells, edit budget)
     number = numeric.rounded(untried, exact, places, edit budget) else break
     if @works(at, :number(number), edit budget) { return }

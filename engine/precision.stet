@@ -6,6 +6,7 @@ import ./cells { Cell, number_at }
 pub data Precision {
   places: Map<Size, Places> = Map(),
   early: Set<Size> = Set(),  // Fields with places that are to be filled before the others.
+  most_tries: Size? = none,  // For each number. It stays exact if that many roundings don't work.
 }
 
 // A field of higher priority is filled sooner, so it's eliminated later. Of the early fields, those
