@@ -21,6 +21,14 @@ spec fn all_follow(clauses: [Clause], rules: [Clause]) -> Bool {
   every clause in clauses { clause.follows_from(rules) }
 }
 
+pub spec fn Elimination.is_sound(self, rules: [Clause], draft: Draft) -> Bool {
+  (every clause in @broken {
+    clause.follows_from(rules)
+      and not clause.holds(draft.cells)
+      and every option in clause.options { not draft.frees(option.field) }
+  }) and every step in @steps { draft.frees(step.field) }
+}
+
 // Eliminates the free fields other than `spared`, and stops early once a clause is broken.
 // `category_counts` has the number of each field's categories.
 pub fn eliminate(
@@ -30,17 +38,7 @@ pub fn eliminate(
   edit budget: Budget,
   spared: Size? = none,
 ) -> Elimination {
-  claim if succeeds {
-    every clause in result.broken {
-      clause.follows_from(rules)
-        and not clause.holds(draft.cells)
-        and every option in clause.options { not draft.frees(option.field) }
-    }
-  }
-
-  claim if succeeds {
-    every step in result.steps { draft.frees(step.field) }
-  }
+  claim if succeeds { result.is_sound(rules, draft) }
 
   // The fixed fields meet no option of the clauses that are left, nor of any that those imply.
   var pool = rules.filter(rule => not is_met_by_fixed_field(rule, draft)), steps = List<Step>()
@@ -71,15 +69,45 @@ pub fn eliminate(
   }
 }
 
+// A list of codes tends to have a rule for each group of them, and eliminating its field pairs off
+// all those rules. Filling the fields in turn is then far quicker, so elimination only gets a try.
+const most_few_categories = 64
+const work_for_many_categories = 500_000
+
+// Returns none if a free field has many categories, and that makes it slow.
+pub fn try_to_eliminate(
+  rules: [Clause],
+  draft: Draft,
+  category_counts: [Size],
+  edit budget: Budget,
+  spared: Size? = none,
+) -> Elimination? {
+  claim if succeeds and result is some(elimination) { elimination.is_sound(rules, draft) }
+
+  has_many = rules.any(rule => rule.options.any(option => {
+    draft.is_free[option.field] and category_counts[option.field] > most_few_categories
+  }))
+
+  if not has_many {
+    return eliminate(rules, draft, category_counts, edit budget, spared)
+  }
+
+  budget.try_with(
+    work_for_many_categories,
+    (edit share) => eliminate(rules, draft, category_counts, edit share, spared),
+  )
+}
+
 // Returns the categories for a free field that let the others be filled. There have to be some.
+// Returns none if `try_to_eliminate` does.
 pub fn admissible(
   rules: [Clause],
   draft: Draft,
   category_counts: [Size],
   field: Size,
   edit budget: Budget,
-) -> BitSet {
-  elimination = eliminate(rules, draft, category_counts, edit budget, spared: field)
+) -> BitSet? {
+  elimination = try try_to_eliminate(rules, draft, category_counts, edit budget, spared: field)
   if not elimination.broken.is_empty() { panic("the draft can be completed") }
   Step { field, clauses: elimination.remaining }.categories(draft.cells, category_counts[field])
 }

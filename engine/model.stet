@@ -123,7 +123,7 @@ pub fn Model.complete(
       } else if not block.rows.is_empty() {
         @fill_numbers(block.rows, draft, precision, edit cells, edit budget)
       } else {
-        @fill_categories(block.clauses, draft, edit cells, edit budget)
+        @fill_categories(block, draft, edit cells, edit budget)
       }
     )
   }
@@ -193,7 +193,8 @@ pub fn Model.admissible_categories(self, draft: Draft, field: Size, edit budget:
   block = @block_of(field, draft, edit budget)
   if block.disjunctions.is_empty() {
     clauses = @clauses_in(block.clauses, edit budget)
-    return categorical.admissible(clauses, draft, @category_counts, field, edit budget)
+    found = categorical.admissible(clauses, draft, @category_counts, field, edit budget)
+    if found is some(categories) { return categories }
   }
 
   rules = @as_disjunctions(block, draft, edit budget)
@@ -323,16 +324,18 @@ fn Model.fill_numbers(
 // Fills the block's free fields in `cells`, or else returns its conflicts.
 fn Model.fill_categories(
   self,
-  block: [Size],
+  block: Block,
   draft: Draft,
   edit cells: List<Cell>,
   edit budget: Budget,
 ) -> List<Conflict> {
-  claim if succeeds { @are_conflicts(draft, result) }
-  claim if succeeds and @is_filling(old cells, draft) { @is_filling(cells, draft) }
+  proved require @is_filling(cells, draft)
 
-  rules = @clauses_in(block, edit budget)
-  elimination = categorical.eliminate(rules, draft, @category_counts, edit budget)
+  claim if succeeds { @are_conflicts(draft, result) and @is_filling(cells, draft) }
+
+  rules = @clauses_in(block.clauses, edit budget)
+  elimination = categorical.try_to_eliminate(rules, draft, @category_counts, edit budget)
+    else return @fill_mixed(block, draft, Precision {}, edit cells, edit budget)
   if not elimination.broken.is_empty() {
     prove every clause in elimination.broken { @needs_change(draft.cells, clause.fields()) } by {
       clause_is_conflict(self, rules, clause, draft.cells)

@@ -1,5 +1,5 @@
-// Gives the default budget problems that are too hard for it, each in a different way, and exits
-// with 1 unless it stops them all within the limits. It prints the time that each took, for
+// Gives the default budget problems that are hard for it, each in a different way, and exits
+// with 1 unless each ends as expected within the limits. It prints the time that each took, for
 // README.md. To measure one case's memory, give its name as the argument and run it under
 // /usr/bin/time.
 import random { Rng }
@@ -13,6 +13,7 @@ type Case =
   | dense
   | large_numbers
   | pigeons
+  | many_pigeons
   | chain
   | shares
   | largest_share
@@ -23,6 +24,7 @@ type Case =
   | denominators
   | wide_combinations
   | long_derivations
+  | long_eliminations
   | subset_sum
   | crowded_numbers
   | dense_conditionals
@@ -36,6 +38,7 @@ fn Case.rules(self) -> Rules {
     :dense => dense(20, 9, edit rng)
     :large_numbers => dense(20, 1 << 60, edit rng)
     :pigeons => pigeons(14)
+    :many_pigeons => pigeons(65)
     :chain => Rules(numbers(20_000), List.filled_by(19_999, at => x(at).below(x(at + 1))))
     :shares => under_one_sum(20_000, at => x(at).at_least(constant(0)))
     :largest_share => under_one_sum(5000, at => x(at).at_most(x(0)))
@@ -45,7 +48,8 @@ fn Case.rules(self) -> Rules {
       Rules(numbers(20_000), List.filled_by(19_999, at => x(at).plus(x(at + 1)).above(constant(0))))
     :category_chain => category_chain(20_000)
     :wide_combinations => wide_combinations(10_000, 100_000)
-    :long_derivations => long_derivations()
+    :long_derivations => long_derivations(field_count: 60, code_count: 400)
+    :long_eliminations => long_derivations(field_count: 64, code_count: 64)
     :denominators => under_one_sum(10_000, at => x(at).at_least(constant(0)))
     :subset_sum => subset_sum(60, edit rng)
     :crowded_numbers => crowded_numbers(14)
@@ -60,6 +64,11 @@ fn Case.rules(self) -> Rules {
     :conditional_shares => under_one_sum(1000, at => zero_or_at_least(x(at), 2))
     :conditional_total => under_one_sum(60, at => zero_or_at_least(x(at), 1))
   }
+}
+
+// These two are only hard for a full elimination, which their long lists of codes are spared.
+fn Case.expected(self) -> Str {
+  if self is :wide_combinations | :long_derivations { "decided" } else { "out_of_work" }
 }
 
 fn Case.record(self) -> Record {
@@ -138,15 +147,15 @@ fn wide_combinations(width: Size, code_count: Size) -> Rules {
   Rules(fields + [Field.category("code", codes)], List.filled(40, rule))
 }
 
-// It takes 24,000 rules together to rule out y = a. That's then resolved with 1,600 others, and
-// each result lists all of those rules as its sources.
-fn long_derivations() -> Rules {
-  codes = List.filled_by(400, at => "{at}")
-  var fields = codes[..60].map(name => Field.category(name, codes)), rules = List<Rule>()
+// It takes a rule for each field and code to rule out y = a. That's then resolved with 1,600
+// others, and each result lists all of those rules as its sources.
+fn long_derivations(field_count: Size, code_count: Size) -> Rules {
+  codes = List.filled_by(code_count, at => "{at}")
+  var fields = codes[..field_count].map(name => Field.category(name, codes)), rules = List<Rule>()
   fields.push(Field.category("y", ["a", "b"]))
-  for name in ["which", "u", "v"] { fields.push(Field.category(name, codes[..60])) }
+  for name in ["which", "u", "v"] { fields.push(Field.category(name, codes[..field_count])) }
 
-  for name in codes[..60] {
+  for name in codes[..field_count] {
     for code in codes {
       rules.push(Rule.forbid([(name, [code]), ("which", [name]), ("y", ["a"])]))
     }
@@ -214,7 +223,7 @@ fn dense_conditionals(size: Size, edit rng: Rng) -> Rules {
   )
 }
 
-fn Case.is_stopped(self) -> Bool {
+fn Case.ends_as_expected(self) -> Bool {
   (rules, record) = (@rules(), @record())
   start = Clock.monotonic()
   outcome = tasks.isolated(limits, () => {
@@ -225,10 +234,10 @@ fn Case.is_stopped(self) -> Bool {
   }
 
   Console.print("{@name}: {outcome} after {Clock.monotonic() - start}")
-  outcome == "out_of_work"
+  outcome == @expected()
 }
 
 fn main() -> u8 {
   chosen = Case.all.filter(case => Env.args().all(name => name.utf8_lossy() == case.name))
-  if chosen.is_empty() or chosen.map(case => case.is_stopped()).has(false) { 1 } else { 0 }
+  if chosen.is_empty() or chosen.map(case => case.ends_as_expected()).has(false) { 1 } else { 0 }
 }
