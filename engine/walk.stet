@@ -20,6 +20,9 @@ pub fn is_due(conflicts: [Fields]) -> Bool {
   conflicts.sum(fields => if fields.size > 4 { fields.size } else { 0 }) >= 256
 }
 
+// For each conflict so far, since the longer a walk goes on, the more it's worth to cut it short.
+const widening_work = 50_000
+
 type Walk {
   model: read Model,
   cells: [Cell],
@@ -230,7 +233,9 @@ fn Walk.can_fill(edit self, node: Node, edit budget: Budget) -> Bool {
   if @conflicts.size < @widening_due {
     search.note(edit @conflicts, found)
   } else {
-    search.note(edit @conflicts, widening.widen(@model, draft, found, node.weights, edit budget))
+    work = widening_work * @conflicts.size
+    widened = widening.widen(@model, draft, found, node.weights, work, edit budget)
+    search.note(edit @conflicts, widened)
     @widening_due = 2 * @conflicts.size
   }
 

@@ -5,18 +5,19 @@ import ./cells { Cell, Draft }
 import ./cover { Weight }
 import ./model { Conflict, Model }
 
-// The search can do without this, and many free fields can make a very hard problem of an easy
-// record. If each is 0, 4 or 8 hours, it has to try their cases to see that no sum of them is odd.
-const most_work = 2_000_000
-
 // Returns the draft's conflicts, and those that come of freeing their lightest fields, twice as
 // many each time but no more than half. If a draft is hard, it goes on without the disjunctions.
 // It stops once the draft can be filled, or is hard even so.
+//
+// A draft is hard if it takes over `most_work`. The search can do without it, and many free fields
+// can make a very hard problem of an easy record. If each is 0, 4 or 8 hours, their cases have to
+// be tried to see that no sum of them is odd.
 pub fn widen(
   model: Model,
   take draft: Draft,
   take conflicts: List<Conflict>,
   weights: [Weight],
+  most_work: Size,
   edit budget: Budget,
 ) -> List<Conflict> {
   proved require every conflict in conflicts { model.needs_change(draft.cells, conflict.fields) }

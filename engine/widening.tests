@@ -20,7 +20,7 @@ fn widened(count: Size, total: Int, edit budget: Budget) -> List<Conflict> {
   }
 
   :blocked(found) = model.complete(draft, edit budget) else panic("the total is wrong")
-  widen(model, draft, found, List.filled(count, 1) + [9], edit budget)
+  widen(model, draft, found, List.filled(count, 1) + [9], most_work: 2_000_000, edit budget)
 }
 
 test "it frees the lightest fields, twice as many each time but at most half" {

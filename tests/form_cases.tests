@@ -1,6 +1,7 @@
 // Worked examples of everyday forms whose totals are wrong, on the default budget.
+import repairs { Contradiction, Sum }
 import ./forms { Form, payroll, timesheet }
-import ./shorthand { record }
+import ./shorthand { constant, record }
 
 fn expect_totals_mended(form: Form, wrong: Str, right: Str, weight: Int) {
   repair = form.repair(form.with_slips(record(wrong)))
@@ -41,4 +42,22 @@ test "a payroll's total of three times its entries' weight has a misplaced decim
   form = payroll(List.filled(12, 30_000), total_weight: 3)
   expect_totals_mended(form, "gross_total=3600000", "gross_total=360000", weight: 3)
   expect_totals_mended(form, "tax_total=4320", "tax_total=43200", weight: 3)
+}
+
+// Only a draft with every day free shows this, and that takes millions of steps.
+test "a total that no shifts could make is blamed, however much it's trusted" {
+  form = timesheet(List.filled(52, 4), total_weight: 500)
+  expect_totals_mended(form, "hours_total=2080", "hours_total=208", weight: 500)
+}
+
+test "rules that ask for more hours than the shifts could make contradict each other" {
+  var form = timesheet(List.filled(each(31, 52), 4))
+  form.rules.push(Sum.field("hours_total").at_least(constant(500)))
+  expect form.repair(form.truth) fails Contradiction { .. }
+}
+
+test "a payroll whose wrong totals weigh more than an Int holds is undecided" {
+  var form = payroll(List.filled(20, 30_000))
+  for edit field in form.fields { field.weight = Int.max_value() }
+  expect form.repair(form.with_slips(record("gross_total=600100 net_total=528100"))) fails :overflow
 }
