@@ -31,6 +31,7 @@ type Case =
   | conditional_chain
   | conditional_shares
   | conditional_total
+  | long_conditional_total
 
 fn Case.rules(self) -> Rules {
   var rng = random.new(1)
@@ -63,6 +64,7 @@ fn Case.rules(self) -> Rules {
     )
     :conditional_shares => under_one_sum(1000, at => zero_or_at_least(x(at), 2))
     :conditional_total => under_one_sum(60, at => zero_or_at_least(x(at), 1))
+    :long_conditional_total => under_one_sum(20_000, at => zero_or_at_least(x(at), 2))
   }
 }
 
@@ -77,6 +79,7 @@ fn Case.record(self) -> Record {
     :denominators => recorded(10_000, at => :number(Rational(1, (1 << 60) + at)))
     :wide_combinations => recorded(10_000, _ => :category("a"))
     :conditional_total => recorded(60, at => :number(Rational(if at % 2 == 0 { 2 } else { 0 })))
+    :long_conditional_total => recorded(20_000, _ => :number(Rational(2)))
     else => Record()
   }
 }
