@@ -81,7 +81,7 @@ fn main() {
 }
 ```
 
-Rounding never breaks a rule. Where it would, the suggestion is the nearest number that has the places and is admissible, given the fields filled before it. So a wage of 2450 gives 28 hours and not 27. If there's none, the number stays exact, and `too_many_places` lists its field. Fields are rounded one at a time, so where many open fields are linked, some may be listed even though other values would all have fit.
+Rounding never breaks a rule. Where it would, the suggestion is the nearest number that has the places and is admissible, given the fields filled before it, however far off that is. So a wage of 2450 gives 28 hours and not 27. If there's none, the number stays exact, and `too_many_places` lists its field. Fields are rounded one at a time, so where many open fields are linked, some may be listed even though other values would all have fit.
 
 demo/main.stet reconciles a stock count, cleans a census form and repairs a timesheet.
 
@@ -115,9 +115,9 @@ demo/main.stet reconciles a stock count, cleans a census form and repairs a time
 ## Work
 The search can take exponential time or worse. So `check`, `repair`, `admissible` and `choose` take a budget of steps, as in `rules.repair(record, work: 1_000_000)`. A call also gives up if its search would hold more than about 2 bytes at once for each step of the budget, besides a few copies of the rules and the record. Numbers have no limit on their size. Long ones cost more steps, and so do wide rules and fields with many categories.
 
-If suggestions need rounding, `repair` may take as many steps again for that, so that the search keeps its whole budget. If rounding runs out of steps, the call is undecided.
+If suggestions need rounding, `repair` and `choose` may take as many steps again for that, so that the search keeps its whole budget. Rounding never makes a call undecided. If it runs out of steps or memory, the numbers that it didn't manage to round stay exact, and `too_many_places` lists them.
 
-The default is 100 million steps. It stopped each of the cases in test/hard_cases.stet within 2.5 s and 300 MB. Those are measurements, and another problem could take more. The budget doesn't cover these:
+The default is 100 million steps. Each of the cases in test/hard_cases.stet ended on it within 2.5 s and 300 MB. Those are measurements, and another problem could take more. The budget doesn't cover these:
 - The first test of whether a record is valid as it is. One sum over 50,000 different denominators of 18 digits took 0.2 s.
 - `Rules(…)`. It makes each rule's coefficients whole, so one rule with 5,000 such denominators took 300 MB.
 - `Rational.parse` and other arithmetic. A decimal of a million digits took 7 s to read, so limit the length of text that comes from outside.
@@ -128,12 +128,16 @@ The default is 100 million steps. It stopped each of the cases in test/hard_case
 | A business survey: 100 fields, 183 rules | 3, 10 or 20 | 0.5, 3 or 50 ms. With 20, one record in 20 was undecided |
 | A warehouse with a total for every 20 items: 40,500 fields | 200 | 90 ms |
 | A warehouse with one total over 200 items: 801 fields | 5 | 110 ms, but 4 records in 10 were undecided |
-| A payroll of 30 people: 61 fields, 60 conditional rules and a total | 3 or 5 | 7 or 15 ms |
+| A payroll of 30 people: 61 fields, 60 conditional rules and a total | 3 or 5 | 4 or 13 ms |
 | A survey with questions: 150 fields, 333 rules of which 150 are conditional | 10 | 2 ms |
 
 As the second warehouse shows, one equality that links hundreds of fields is hard for it. So is a sum in which nearly every field has to change: with 20 amounts of 5, none of which may be negative, and a trusted total of 7, the record is undecided.
 
-Such totals are hard with conditional rules too. In the payroll, a wage weighs 2 and the total 5. If the total weighs 9, and is so low that four or more wages would have to change, the record is usually undecided. A payroll of 100 people with several wages ten times too high may stay undecided too: with up to five errors, 7 of 60 payrolls of that size were. A large form that's nearly all missing is also hard, and `check` is such a search: it was undecided for about a third of the surveys of 150 fields, and for none of those with 60.
+With conditional rules, a wrong total of up to three times its entries' weight isn't hard. Timesheets of up to 52 days, and payrolls of up to 30 people with four tax bands, took 1 to 40 ms on average with one or two such totals wrong.
+
+A more trusted total can be. In the payroll, a wage weighs 2 and the total 5. If the total weighs 9, and is so low that four or more wages would have to change, the record is usually undecided. A payroll of 100 people with several wages ten times too high may stay undecided too, and so may one with tax bands and many blanks, or a dozen errors. A large form that's nearly all missing is also hard, and `check` is such a search: it was undecided for about a third of the surveys of 150 fields, and for none of those with 60.
+
+Long lists of codes are fine. An address of 16 regions, 400 districts and 10,000 towns is repaired in about a million steps. Offering every town takes up to two thirds of the default budget, so a larger list may need more `work`.
 
 ## What's proved
 The proofs are about the fields, rules and record that you give, and the answers that you read. They cover conditional rules like any other, and fields with places. They hold for any budget, but say nothing about a call that panics. Nor do they promise an answer: apart from repairing a record that's already valid, any call that takes a budget may be undecided.
@@ -143,6 +147,7 @@ The proofs are about the fields, rules and record that you give, and the answers
 - No set of fields that weighs less could have repaired your record.
 - `too_many_places()` has just the fields whose number in `record()` has more decimal places than the field gives.
 - Only suggestions are rounded. A value that you chose, or that you recorded and that isn't blamed, is kept exactly.
+- Rounding never makes `repair` undecided. If its search succeeds, so does the call, with the search's weight and open fields.
 - A complete, valid record comes back untouched, even with no budget.
 - A choice gives its field the value and settles it, and only the other open fields may change with it. The repair is still a cheapest one, with the same `blamed`, `missing` and `weight`.
 - A choice is only refused if the field isn't open, or if no valid record has that value together with the settled ones. A choice that fails changes nothing.
@@ -153,11 +158,11 @@ The proofs are about the fields, rules and record that you give, and the answers
 
 **Only tested,** mostly against plain models that try every set of fields or every record:
 - The values that `admissible` offers are exactly those that leave the rest solvable. If a wrong value were offered, `choose` still couldn't make an invalid repair of it.
-- Giving fields places doesn't change which of several equally light sets of fields is blamed, or the values that are offered. But it can make a call undecided that had an answer with no places, even on a small form.
+- Giving fields places doesn't change which of several equally light sets of fields is blamed, or the values that are offered. A budget that decides a repair, an offer or a choice with no places does so with them.
 - Suggestions are rounded as described above.
 - A number's ranges are in rising order, with none empty, and are joined where nothing lies between them.
 - The rules that a `Contradiction` names do clash.
-- The search finds an answer when it has the budget, without a panic, and stops when it hasn't. The scripts in test/ hold its time and memory to loose limits, on about 550 extreme problems.
+- The search finds an answer when it has the budget, without a panic, and stops when it hasn't. The default budget decides the timesheets, payrolls, invoices and addresses in tests/. The scripts in test/ hold its time and memory to loose limits, on about 550 extreme problems.
 - `Rules(…)` accepts fields and rules that make sense, and refuses others.
 - Lists of fields are in the order that you gave them, and each suggested value is the one that NOTES.md describes.
 - `Rational.parse` reads the number that's written.
