@@ -95,6 +95,7 @@ pub fn cheapest_repair(
 
     // and the best repair so far bounds it from above.
     invariant if best is some(solution) { solution.repairs(model, cells, weights) }
+    invariant if best is some(solution) { solution.fills_only_open_fields(cells) }
 
     before_eliminating = budget.steps_left
     completion = model.complete(attempt, edit budget)

@@ -93,7 +93,6 @@ pub fn lightest(
   root = Node { weights }
   var least = floor, best: Cover? = none
   while least < (best?.weight else limit) {
-    invariant identical(walk.model, model) and walk.cells == cells
     invariant costs_at_least(least, model, cells, weights)
 
     // Weights such as 1,001 and 1,002 would otherwise take a walk for each of their sums.
@@ -125,8 +124,6 @@ fn Walk.explore(edit self, node: Node, spare: i128, edit budget: Budget) -> Outc
 
   var unmet = @unmet(node, edit budget)
   while unmet.is_empty() {
-    invariant every fields in unmet { node.needs_change(fields, @model, @cells) }
-
     if @can_fill(node, edit budget) { return :repaired(node.chosen) }
     unmet = @unmet(node, edit budget)
   }
@@ -140,8 +137,6 @@ fn Walk.explore(edit self, node: Node, spare: i128, edit budget: Budget) -> Outc
 
   var floor = no_repair, rest = copy node
   for at, branch in branches {
-    invariant identical(@model, old @model) and @cells == old @cells
-    invariant rest.chosen == node.chosen and rest.weights == node.weights
     invariant every done in branches[..at] { rest.passed.has(done.field) }
     invariant every other: List<Cell> {
       if node.has(other, @model, @cells) {

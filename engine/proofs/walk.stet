@@ -47,11 +47,5 @@ proof fn child_bounds_branch(
     if node.has(other, model, cells) and changes_at(cells, other, field) {
       cost(cells, other, node.weights) >= node.weights[field] + least
     }
-  } by {
-    prove if node.has(other, model, cells) and changes_at(cells, other, field) {
-      child.has(other, model, cells)
-        and cost(cells, other, node.weights)
-          == node.weights[field] + cost(cells, other, child.weights)
-    }
   }
 }
