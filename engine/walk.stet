@@ -20,8 +20,9 @@ pub fn is_due(conflicts: [Fields]) -> Bool {
   conflicts.sum(fields => if fields.size > 4 { fields.size } else { 0 }) >= 256
 }
 
-// For each conflict so far, since the longer a walk goes on, the more it's worth to cut it short.
-const widening_work = 50_000
+// The longer a walk goes on, the more it's worth to cut it short. But widening may well find
+// nothing, so it never gets most of the default budget.
+fn widening_work(conflict_count: Size) -> Size { min(50_000 * conflict_count, 20_000_000) }
 
 type Walk {
   model: read Model,
@@ -228,7 +229,7 @@ fn Walk.can_fill(edit self, node: Node, edit budget: Budget) -> Bool {
   if @conflicts.size < @widening_due {
     search.note(edit @conflicts, found)
   } else {
-    work = widening_work * @conflicts.size
+    work = widening_work(@conflicts.size)
     widened = widening.widen(@model, draft, found, node.weights, work, edit budget)
     search.note(edit @conflicts, widened)
     @widening_due = 2 * @conflicts.size
