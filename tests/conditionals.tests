@@ -392,9 +392,8 @@ fn answers_within(rules: Rules, record: Record, work: Size) -> Text? {
   }
 }
 
-fn expect_same_answers_or_none(problem: Problem, edit rng: Rng) {
+fn expect_same_answers_or_none(rules: Rules, record: Record, edit rng: Rng) {
   var work: Size = 0
-  (rules, record) = (problem.written(edit rng), random_record(edit rng))
   expected =
     answers_within(rules, record, repairs.default_work) else panic("the problems are small")
   loop {
@@ -409,12 +408,44 @@ fn expect_same_answers_or_none(problem: Problem, edit rng: Rng) {
 
 test "a budget of any size gives the same answers, or none" (seed: u64) {
   var rng = random.new(seed)
-  expect_same_answers_or_none(random_problem(edit rng), edit rng)
+  rules = random_problem(edit rng).written(edit rng)
+  expect_same_answers_or_none(rules, random_record(edit rng), edit rng)
 }
 
-test "a budget of any size gives the same rounded answers, or none" (seed: u64) {
+// The budget grows until the record is the one that the default gives.
+fn expect_same_answers_or_less_rounding(problem: Problem, edit rng: Rng) {
+  var work: Size = 0
+  (rules, record) = (problem.written(edit rng), random_record(edit rng))
+  expected = rules.repair(record) catch Contradiction(_) {
+    expect_same_answers_or_none(rules, record, edit rng)
+    return
+  }
+
+  loop {
+    work += 1 + rng.below(50 + work / 2)
+    repair = rules.repair(record, work) catch :out_of_work { continue }
+    expect repair.blamed == expected.blamed and problem.is_solvable(repair.record())
+    expect repair.too_many_places() == problem.too_many_places(repair.record())
+    for name in repair.open_fields() {
+      offer = repair.admissible(name, work) catch :out_of_work { continue }
+      expect offer == expected.admissible(name)
+    }
+
+    if repair.record() == expected.record() { return }
+    expect repair.too_many_places().any(name => repair.open_fields().has(name))
+  }
+}
+
+test "a budget of any size gives the same answers or none, but may leave numbers exact" (
+  seed: u64,
+) {
   var rng = random.new(seed)
-  expect_same_answers_or_none(random_problem(edit rng).with_places(edit rng), edit rng)
+  expect_same_answers_or_less_rounding(random_problem(edit rng).with_places(edit rng), edit rng)
+}
+
+test "a small budget leaves a number exact, and lists it" {
+  var rng = random.new(9780491436568557257)
+  expect_same_answers_or_less_rounding(random_problem(edit rng).with_places(edit rng), edit rng)
 }
 
 // Returns the least budget on which the call doesn't fail.
