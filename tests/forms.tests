@@ -1,4 +1,4 @@
-// Everyday forms in which totals link conditional rules, each with a record that's right.
+// Everyday forms in which totals link the other rules, each with a record that's right.
 import repairs { Field, Rational, Record, Repair, Rule, Rules, Sum, Test }
 import ./shorthand { constant, has }
 
@@ -59,6 +59,19 @@ pub fn timesheet(days: [Int], total_weight: Int = 1) -> Form {
   form
 }
 
+// Each day has any hours up to the limit, and no rule is conditional.
+pub fn plain_timesheet(days: [Int], daily_limit: Int, total_weight: Int) -> Form {
+  var form = Form {}
+  for day, worked in days {
+    form.add_number("hours{day}", Rational(worked))
+    hours = Sum.field("hours{day}")
+    form.rules.append([hours.at_least(constant(0)), hours.at_most(constant(daily_limit))])
+  }
+
+  form.add_total("hours", days.size, total_weight)
+  form
+}
+
 // The tax is `base`, and a percentage of what's earned above `from`.
 table Band | from: Int | to: Int? | base: Int | percent: Int {
   exempt   | 0         | 12_000   | 0         | 0
@@ -90,6 +103,27 @@ pub fn payroll(salaries: [Int], total_weight: Int = 1) -> Form {
   }
 
   for column in ["gross", "tax", "net"] { form.add_total(column, salaries.size, total_weight) }
+  form
+}
+
+pub data Pay { gross: Int, tax: Rational }
+
+// No rule is conditional. A flat tax is a fifth of the gross, and otherwise it may be any part.
+pub fn plain_payroll(people: [Pay], has_flat_tax: Bool, total_weight: Int) -> Form {
+  var form = Form {}
+  for person, pay in people {
+    form.add_number("gross{person}", Rational(pay.gross))
+    form.add_number("tax{person}", pay.tax)
+    form.add_number("net{person}", Rational(pay.gross).sub(pay.tax))
+
+    (gross, tax) = (Sum.field("gross{person}"), Sum.field("tax{person}"))
+    net = Sum.field("net{person}")
+    for amount in [gross, tax, net] { form.rules.push(amount.at_least(constant(0))) }
+    if has_flat_tax { form.rules.push(tax.times(Rational(5)).equals(gross)) }
+    form.rules.push(tax.plus(net).equals(gross))
+  }
+
+  for column in ["gross", "tax", "net"] { form.add_total(column, people.size, total_weight) }
   form
 }
 
