@@ -1,10 +1,21 @@
-// The default budget decides everyday forms whose totals are wrong. The seeds are fixed, since no
-// search is quick on every form.
+// The default budget decides everyday forms whose totals are wrong, with conditional rules or with
+// only plain ones. The seeds are fixed, since no search is quick on every form.
 import random { Rng }
 import repairs { Rational, Record, Value }
-import ./forms { Form, payroll, timesheet, vat_invoice }
+import ./forms { Form, Pay, payroll, plain_payroll, plain_timesheet, timesheet, vat_invoice }
 
-type Kind = month | long_month | payroll | invoice
+type Kind =
+  | month
+  | long_month
+  | payroll
+  | invoice
+  | plain_month
+  | plain_long_month
+  | flat_tax_payroll
+  | any_tax_payroll
+
+const with_three_totals: List<Kind> = [:payroll, :invoice, :flat_tax_payroll, :any_tax_payroll]
+
 type Slip = slight | decimal_point
 
 fn Kind.drawn(self, total_weight: Int, edit rng: Rng) -> Form {
@@ -14,7 +25,25 @@ fn Kind.drawn(self, total_weight: Int, edit rng: Rng) -> Form {
     :payroll =>
       payroll(List.filled_by(8 + rng.below(23), _ => 5000 + rng.below(150_000)), total_weight)
     :invoice => vat_invoice(List.filled_by(20, _ => 10 + rng.below(500)), total_weight)
+    :plain_month => drawn_plain_timesheet(28 + rng.below(4), total_weight, edit rng)
+    :plain_long_month => drawn_plain_timesheet(52, total_weight, edit rng)
+    :flat_tax_payroll => drawn_plain_payroll(has_flat_tax: true, total_weight, edit rng)
+    :any_tax_payroll => drawn_plain_payroll(has_flat_tax: false, total_weight, edit rng)
   }
+}
+
+fn drawn_plain_timesheet(day_count: Size, total_weight: Int, edit rng: Rng) -> Form {
+  days = List.filled_by(day_count, _ => rng.below(11))
+  plain_timesheet(days, daily_limit: [10, 24][rng.below(2)], total_weight)
+}
+
+fn drawn_plain_payroll(has_flat_tax: Bool, total_weight: Int, edit rng: Rng) -> Form {
+  people = List.filled_by(20 + rng.below(11), _ => {
+    (gross, percent) = (5000 + rng.below(150_000), if has_flat_tax { 20 } else { rng.below(46) })
+    Pay { gross, tax: Rational(gross * percent, 100) }
+  })
+
+  plain_payroll(people, has_flat_tax, total_weight)
 }
 
 fn Slip.spoil(self, number: Rational, edit rng: Rng) -> Rational {
@@ -48,14 +77,14 @@ test "one wrong total of up to three times its entries' weight is decided" {
 test "two wrong totals of up to three times their entries' weight are decided" {
   set_time_limit(120s)
   var rng = random.new(u64(each(0..12)))
-  form = each(Kind.payroll, Kind.invoice).drawn(total_weight: each(1, 3), edit rng)
+  form = each(with_three_totals).drawn(total_weight: each(1, 3), edit rng)
   expect_repaired(form, each(Slip.all).in_totals(form, 2, edit rng))
 }
 
 test "three such totals are decided" {
   set_time_limit(120s)
   var rng = random.new(u64(each(0..6)))
-  form = each(Kind.payroll, Kind.invoice).drawn(total_weight: each(1, 3), edit rng)
+  form = each(with_three_totals).drawn(total_weight: each(1, 3), edit rng)
   expect_repaired(form, Slip.slight.in_totals(form, 3, edit rng))
 }
 
