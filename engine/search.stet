@@ -2,7 +2,7 @@
 // implied rule that the record breaks. There are far too many of those to list, so the search takes
 // the lightest cover of the ones that it knows. Eliminating that cover's fields either fills them,
 // or derives a broken rule that the cover missed. It ends when no cover is lighter than the best
-// repair so far. Once totals over conditional rules have given it many covers, ./walk takes over.
+// repair so far. Once totals have given it many covers, ./walk takes over.
 import ../budget { Budget, Undecided }
 import ./cells { Cell, Draft, differ_at }
 import ./cover { Fields, Weight }
@@ -144,9 +144,7 @@ pub fn cheapest_repair(
     chosen = lighter else { return best else fail Undecided.overflow }
     attempt.is_free = missing_or(chosen.fields, weights)
 
-    // The walk can change which of two equal repairs is found. Rules with no conditional among them
-    // have to keep their answers, so they do without.
-    if model.disjunctions.is_empty() or not walk.is_due(conflicts) { continue }
+    if not walk.is_due(model, conflicts, chosen) { continue }
 
     limit = limit_of(best)
     repairing = walk.lightest(model, cells, weights, conflicts, chosen.weight, limit, edit budget)

@@ -1,4 +1,4 @@
-// Finds the lightest set of fields that repairs a record, when totals link its conditional rules.
+// Finds the lightest set of fields that repairs a record, when totals link its rules.
 //
 // A total has hundreds of equally light covers that each fail, and a new search for a cover after
 // each would use up the budget. The walk goes through them depth first, and tries each as it's
@@ -16,8 +16,11 @@ import ./widening
 part proofs/walk
 
 // Until long conflicts pile up, a search for covers is better, as it takes unrelated errors apart.
-pub fn is_due(conflicts: [Fields]) -> Bool {
-  conflicts.sum(fields => if fields.size > 4 { fields.size } else { 0 }) >= 256
+// Eliminating fields from plain rules gives many conflicts at a time, so enough unrelated errors
+// would pile them up too. There it goes by how many there are for each field of the lightest cover.
+pub fn is_due(model: Model, conflicts: [Fields], latest: Cover) -> Bool {
+  length = conflicts.sum(fields => if fields.size > 4 { fields.size } else { 0 })
+  length >= 256 and (not model.disjunctions.is_empty() or length >= 128 * latest.fields.size)
 }
 
 // The longer a walk goes on, the more it's worth to cut it short. But widening may well find

@@ -15,7 +15,15 @@ fn random_row(edit rng: Rng) -> Row {
   row(coefficients, Relation.all[rng.below(4) % 3], rng.below(3) - 1)
 }
 
-fn random_model(edit rng: Rng) -> Model {
+fn random_model(is_plain: Bool, edit rng: Rng) -> Model {
+  if is_plain {
+    return Model {
+      category_counts: [2, 2, 0, 0, 0, 0, 0],
+      rows: List.filled_by(1 + rng.below(5), _ => random_row(edit rng)),
+      clauses: List.filled_by(rng.below(4), _ => clause([[rng.below(2)], [rng.below(2)]])),
+    }
+  }
+
   Model {
     category_counts: [2, 2, 0, 0, 0, 0, 0],
     rows: List.filled_by(1 + rng.below(2), _ => random_row(edit rng)),
@@ -30,7 +38,7 @@ fn random_model(edit rng: Rng) -> Model {
 // The public tests' problems are too small to have long conflicts, so they never reach the walk.
 test "the walk agrees with trying every set of fields" (seed: u64) {
   var rng = random.new(seed), budget = Budget(1_000_000_000)
-  model = random_model(edit rng)
+  model = random_model(is_plain: each(false, true), edit rng)
   cells = categories([rng.below(2), rng.below(2)]) + numbers(List.filled_by(5, _ => rng.below(3)))
   weights: List<Weight> = List.filled_by(field_count, _ => [0, 1, 1, 2, 1000, 1001][rng.below(6)])
 

@@ -1,6 +1,6 @@
 // Times repairs of records that were valid until a few of their fields were spoiled or removed.
 // It exits with 1 if a repair weighs more than undoing the damage would, or if an ordinary form
-// with conditional rules is undecided.
+// is undecided.
 import random { Rng }
 import repairs { Field, Rational, Record, Rule, Rules, Sum, Test, Undecided, Value }
 
@@ -238,8 +238,8 @@ fn main() -> u8 {
     time("survey", survey(100, edit rng), 100, 3, 5, edit rng),
     time("survey", survey(100, edit rng), 20, 10, 10, edit rng),
     time("survey", survey(100, edit rng), 20, 20, 10, edit rng),
-    time("warehouse, 1 aisle", warehouse(1, 50, edit rng), 20, 5, 5, edit rng),
-    time("warehouse, 1 aisle", warehouse(1, 200, edit rng), 10, 5, 5, edit rng),
+    time("warehouse, 1 aisle", warehouse(1, 50, edit rng), 20, 5, 5, edit rng, is_ordinary: true),
+    time("warehouse, 1 aisle", warehouse(1, 200, edit rng), 10, 5, 5, edit rng, is_ordinary: true),
     time("warehouse, 500 aisles", warehouse(500, 20, edit rng), 3, 200, 200, edit rng),
     is_long_chain_too_deep(),
     time("payroll", payroll(30, edit rng), 100, 3, 0, edit rng, is_ordinary: true),
@@ -259,6 +259,8 @@ fn main() -> u8 {
       is_ordinary: true,
     ),
     time_choices("whole mixed", mixed_survey(40, 20, 60, edit rng).in_whole_numbers(), "0"),
+    // These errors have little to do with each other, so the walk mustn't take over too soon.
+    time("long survey", survey(1000, edit rng), 20, 30, 10, edit rng, is_ordinary: true),
   ]
 
   if results.has(false) { 1 } else { 0 }
