@@ -117,3 +117,12 @@ test "a payroll with no rule for the tax has a misplaced decimal point in two to
     weight: 6,
   )
 }
+
+test "a payroll with no rule for the tax has a misplaced decimal point in all three totals" {
+  expect_totals_mended(
+    equal_pay(30, has_flat_tax: false),
+    "gross_total=90000 tax_total=18000 net_total=72000",
+    "gross_total=900000 tax_total=180000 net_total=720000",
+    weight: 9,
+  )
+}
