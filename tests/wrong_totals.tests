@@ -88,6 +88,18 @@ test "three such totals are decided" {
   expect_repaired(form, Slip.slight.in_totals(form, 3, edit rng))
 }
 
+test "a plain payroll is decided whichever of its totals have a misplaced decimal point" {
+  set_time_limit(120s)
+  var rng = random.new(u64(each(0..2))), slips = Record()
+  form = each(Kind.flat_tax_payroll, Kind.any_tax_payroll).drawn(total_weight: 3, edit rng)
+  for name in form.totals {
+    factor = each(Rational(1), Rational(10), Rational(1, 10))
+    if factor != Rational(1) { slips[name] = :number(form.number(name).mul(factor)) }
+  }
+
+  expect_repaired(form, slips)
+}
+
 test "three such totals are decided on a payroll of just a few people" {
   set_time_limit(120s)
   var rng = random.new(u64(each(0..3)))
