@@ -11,7 +11,7 @@ import ./positions
 import ./rows { Row, Term }
 
 // A wider rule, such as a total, would only give needs that are too long to help.
-const most_narrow_fields = 8
+pub const most_narrow_fields = 8
 
 pub type Needs {
   pub readonly model: read Model,

@@ -235,6 +235,11 @@ fn Walk.can_fill(edit self, node: Node, edit budget: Budget) -> Bool {
     work = widening_work(@conflicts.size)
     widened = widening.widen(@model, draft, found, node.weights, work, edit budget)
     search.note(edit @conflicts, widened)
+    if @model.disjunctions.is_empty() {
+      short = widening.widen_each_total(@model, draft, node.weights, work, edit budget)
+      search.note(edit @conflicts, short)
+    }
+
     @widening_due = 2 * @conflicts.size
   }
 

@@ -4,6 +4,7 @@ import ../budget { Budget }
 import ./cells { Cell, Draft }
 import ./cover { Weight }
 import ./model { Conflict, Model }
+import ./needs { most_narrow_fields }
 
 // Returns the draft's conflicts, and those that come of freeing their lightest fields, twice as
 // many each time but no more than half. If a draft is hard, it goes on without the disjunctions.
@@ -49,6 +50,56 @@ pub fn widen(
     some(:blocked(found)) = completion else break
     (first_new, stride) = (conflicts.size, min(2 * stride, weights.size))
     conflicts.extend(found)
+  }
+
+  conflicts
+}
+
+// Returns short conflicts for each total of a model that has only plain rules. Eliminating many
+// fields is slow under several totals, so each is widened with just the narrow rules beside it.
+//
+// It then frees the light fields of that total's shortest conflict, and widens again. Conflicts
+// that share only the total show at once that it's cheaper to change than an entry from each. It
+// starts no more once it has spent `most_work`.
+pub fn widen_each_total(
+  model: Model,
+  draft: Draft,
+  weights: [Weight],
+  most_work: Size,
+  edit budget: Budget,
+) -> List<Conflict> {
+  claim if succeeds {
+    every conflict in result { model.needs_change(draft.cells, conflict.fields) }
+  }
+
+  reserve = budget.steps_left - most_work
+  var rules = copy model, conflicts = List<Conflict>()
+  for total in model.rows {
+    invariant every conflict in conflicts { model.needs_change(draft.cells, conflict.fields) }
+    invariant every other: List<Cell> {
+      if model.holds(other) { rules.holds(other) }
+    }
+
+    if total.terms.size <= most_narrow_fields { continue }
+
+    rules.rows.retain(row => row.terms.size <= most_narrow_fields)
+    rules.rows.push(total)
+    var rest = copy draft
+    loop {
+      invariant every conflict in conflicts { model.needs_change(draft.cells, conflict.fields) }
+
+      if budget.steps_left <= reserve { return conflicts }
+      completion = budget.try_with(most_work, (edit share) => rules.complete(rest, edit share))
+      some(:blocked(found)) = completion else break
+      widened = widen(rules, rest, found, weights, most_work, edit budget)
+      shortest = widened.min_by(conflict => conflict.fields.size) else panic("it was blocked")
+      conflicts.push(shortest)
+
+      heaviest = shortest.fields.map(field => weights[field]).max() else return conflicts
+      light = shortest.fields.filter(field => weights[field] < heaviest)
+      if light.is_empty() { break }
+      for field in light { rest.is_free[field] = true }
+    }
   }
 
   conflicts

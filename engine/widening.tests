@@ -40,3 +40,38 @@ test "it stops at a hard draft, and leaves the search most of its budget" {
   var budget = Budget(100_000_000)
   expect widened(60, total: 121, edit budget).size > 1 and budget.steps_left > 90_000_000
 }
+
+// Two columns of 12 entries are each 4, and none may be negative. Their totals come last.
+fn widened_columns(totals: [Int], most_work: Size) -> List<List<Size>> {
+  (entries, others) = (List.filled(12, 1), List.filled(12, 0))
+  model = Model {
+    category_counts: List.filled(26, 0),
+    rows: List.filled_by(24, at => row(List.filled(at, 0) + [-1], :at_most, 0))
+      + [row(entries + others + [-1], :equal, 0), row(others + entries + [0, -1], :equal, 0)],
+    clauses: [],
+  }
+
+  draft = Draft { cells: numbers(List.filled(24, 4) + totals), is_free: List.filled(26, false) }
+  var budget = Budget(100_000_000)
+  widen_each_total(model, draft, List.filled(24, 1) + [3, 3], most_work, edit budget)
+    .map(conflict => conflict.fields)
+}
+
+test "each plain total that's too low gets short conflicts that share only that total" {
+  conflicts = widened_columns([5, 7], most_work: 2_000_000)
+  for total in [24, 25] {
+    expect conflicts.count(fields => fields.has(total) and fields.size <= 5) >= 3
+  }
+
+  expect conflicts.all(fields => fields.size >= 3)  // One entry is less than either total.
+  for entry in 0..24 { expect conflicts.count(fields => fields.has(entry)) <= 1 }
+}
+
+test "a plain total that's right gets no conflict" {
+  conflicts = widened_columns([48, 7], most_work: 2_000_000)
+  expect not conflicts.is_empty() and conflicts.all(fields => fields.has(25))
+}
+
+test "it starts no more widening once it has spent its work" {
+  expect widened_columns([5, 7], most_work: 10_000).size == 1
+}
