@@ -20,7 +20,7 @@ part proofs/walk
 // would pile them up too. There it goes by how many there are for each field of the lightest cover.
 pub fn is_due(model: Model, conflicts: [Fields], latest: Cover) -> Bool {
   length = conflicts.sum(fields => if fields.size > 4 { fields.size } else { 0 })
-  length >= 256 and (not model.disjunctions.is_empty() or length >= 128 * latest.fields.size)
+  length >= 256 and (not model.disjunctions.is_empty() or length >= 64 * latest.fields.size)
 }
 
 // The longer a walk goes on, the more it's worth to cut it short. But widening may well find
