@@ -22,6 +22,9 @@ type Case =
   | zeros
   | category_chain
   | denominators
+  | small_total
+  | long_total
+  | cross_table
   | wide_combinations
   | long_derivations
   | long_eliminations
@@ -52,6 +55,9 @@ fn Case.rules(self) -> Rules {
     :long_derivations => long_derivations(field_count: 60, code_count: 400)
     :long_eliminations => long_derivations(field_count: 64, code_count: 64)
     :denominators => under_one_sum(10_000, at => x(at).at_least(constant(0)))
+    :small_total => under_one_sum(20, at => x(at).at_least(constant(0)))
+    :long_total => under_one_sum(20_000, at => x(at).at_least(constant(0)))
+    :cross_table => cross_table(100)
     :subset_sum => subset_sum(60, edit rng)
     :crowded_numbers => crowded_numbers(14)
     :dense_conditionals => dense_conditionals(20, edit rng)
@@ -77,6 +83,9 @@ fn Case.record(self) -> Record {
   match self {
     :zeros => recorded(20_000, _ => :number(Rational(0)))
     :denominators => recorded(10_000, at => :number(Rational(1, (1 << 60) + at)))
+    :small_total => recorded(20, _ => :number(Rational(5, 7)))
+    :long_total => recorded(20_000, _ => :number(Rational(2)))
+    :cross_table => recorded(10_000, _ => :number(Rational(2)))
     :wide_combinations => recorded(10_000, _ => :category("a"))
     :conditional_total => recorded(60, at => :number(Rational(if at % 2 == 0 { 2 } else { 0 })))
     :long_conditional_total => recorded(20_000, _ => :number(Rational(2)))
@@ -122,6 +131,17 @@ fn pigeons(holes: Size) -> Rules {
 fn under_one_sum(count: Size, rule_for: fn(Int) -> Rule) -> Rules {
   total = Sum.of(List.filled_by(count, at => "{at}")).equals(constant(1))
   Rules(numbers(count), List.filled_by(count, at => rule_for(at)) + [total])
+}
+
+// No field is negative, and each row and each column adds up to 1.
+fn cross_table(side: Size) -> Rules {
+  var rules = List.filled_by(side * side, at => x(at).at_least(constant(0)))
+  for line in 0..side {
+    rules.push(Sum.of(List.filled_by(side, at => "{line * side + at}")).equals(constant(1)))
+    rules.push(Sum.of(List.filled_by(side, at => "{at * side + line}")).equals(constant(1)))
+  }
+
+  Rules(numbers(side * side), rules)
 }
 
 // Each field is positive, and is limited by about 20 others.
