@@ -125,17 +125,18 @@ The default is 100 million steps. Each of the cases in test/hard_cases.stet ende
 | From test/timing.stet | Errors | Time for a record |
 |-|-|-|
 | A census form: 60 fields, 300 rules | 5 | 0.2 ms |
-| A business survey: 100 fields, 183 rules | 3, 10 or 20 | 0.5, 3 or 50 ms. With 20, one record in 20 was undecided |
+| A business survey: 100 fields, 183 rules | 3, 10 or 20 | 0.5, 3 or 50 ms. With 20, about 3 records in 100 were undecided on a larger draw |
+| A longer one: 1,000 fields, 1,833 rules | 30 | 25 ms |
 | A warehouse with a total for every 20 items: 40,500 fields | 200 | 90 ms |
-| A warehouse with one total over 200 items: 801 fields | 5 | 110 ms, but 4 records in 10 were undecided |
+| A warehouse with one total over 200 items: 801 fields | 5 | 110 ms |
 | A payroll of 30 people: 61 fields, 60 conditional rules and a total | 3 or 5 | 4 or 13 ms |
 | A survey with questions: 150 fields, 333 rules of which 150 are conditional | 10 | 2 ms |
 
-As the second warehouse shows, one equality that links hundreds of fields is hard for it. So is a sum in which nearly every field has to change: with 20 amounts of 5, none of which may be negative, and a trusted total of 7, the record is undecided.
+One equality that links hundreds of fields is hard for it once there are many errors: with 20, over half of the second warehouse's records were undecided. So is a sum in which nearly every field has to change: with 20 amounts of 5, none of which may be negative, and a trusted total of 7, the record is undecided.
 
-With conditional rules, a wrong total of up to three times its entries' weight isn't hard. Timesheets of up to 52 days, and payrolls of up to 30 people with four tax bands, took 1 to 40 ms on average with one or two such totals wrong.
+A wrong total of up to three times its entries' weight isn't hard, whether the rules are plain or conditional. With only plain rules, timesheets of up to 52 days took 10 to 60 ms on average, and payrolls of up to 30 people took 3 to 100 ms with one, two or three such totals wrong. With conditional rules, timesheets of up to 52 days, and payrolls of up to 30 people with four tax bands, took 1 to 40 ms with one or two wrong. With tax bands and a misplaced decimal point in all three totals, 3 payrolls of 60 were undecided.
 
-A more trusted total can be. In the payroll, a wage weighs 2 and the total 5. If the total weighs 9, and is so low that four or more wages would have to change, the record is usually undecided. A payroll of 100 people with several wages ten times too high may stay undecided too, and so may one with tax bands and many blanks, or a dozen errors. A large form that's nearly all missing is also hard, and `check` is such a search: it was undecided for about a third of the surveys of 150 fields, and for none of those with 60.
+A more trusted total can be hard. With a total that weighs as much as nine days, over a third of plain timesheets of 52 days were undecided. In the table's payroll, a wage weighs 2 and the total 5. If the total weighs 9, and is so low that four or more wages would have to change, the record is usually undecided. A payroll of 100 people with several wages ten times too high may stay undecided too, and so may one with tax bands and many blanks. So may any payroll with eight or more errors. A large form that's nearly all missing is also hard, and `check` is such a search: it was undecided for about a third of the surveys of 150 fields, and for none of those with 60.
 
 Long lists of codes are fine. An address of 16 regions, 400 districts and 10,000 towns is repaired in about a million steps. Offering every town takes up to two thirds of the default budget, so a larger list may need more `work`.
 
