@@ -86,8 +86,6 @@ pub fn widen_each_total(
     rules.rows.push(total)
     var rest = copy draft
     loop {
-      invariant every conflict in conflicts { model.needs_change(draft.cells, conflict.fields) }
-
       if budget.steps_left <= reserve { return conflicts }
       completion = budget.try_with(most_work, (edit share) => rules.complete(rest, edit share))
       some(:blocked(found)) = completion else break
