@@ -136,7 +136,7 @@ One equality that links hundreds of fields is hard for it once there are many er
 
 A wrong total of up to three times its entries' weight isn't hard, whether the rules are plain or conditional. With only plain rules, timesheets of up to 52 days took 10 to 60 ms on average, and payrolls of up to 30 people took 3 to 100 ms with one, two or three such totals wrong. With conditional rules, timesheets of up to 52 days, and payrolls of up to 30 people with four tax bands, took 1 to 40 ms with one or two wrong. With tax bands and a misplaced decimal point in all three totals, 3 payrolls of 60 were undecided.
 
-A more trusted total can be hard. With a total that weighs as much as nine days, over a third of plain timesheets of 52 days were undecided. In the table's payroll, a wage weighs 2 and the total 5. If the total weighs 9, and is so low that four or more wages would have to change, the record is usually undecided. A payroll of 100 people with several wages ten times too high may stay undecided too, and so may one with tax bands and many blanks. So may any payroll with eight or more errors. A large form that's nearly all missing is also hard, and `check` is such a search: it was undecided for about a third of the surveys of 150 fields, and for none of those with 60.
+A more trusted total can be hard. With a total that weighs as much as nine days, over a third of plain timesheets of 52 days were undecided. In the table's payroll, a wage weighs 2 and the total 5. If the total weighs 9, and is so low that four or more wages would have to change, the record is usually undecided. A payroll of 100 people with several wages ten times too high may stay undecided too, and so may one with tax bands and many blanks, or a dozen errors. Of plain payrolls with a wrong total, 1 in 40 was undecided with eight wrong entries too, and 4 in 40 with fifteen. A large form that's nearly all missing is also hard, and `check` is such a search: it was undecided for about a third of the surveys of 150 fields, and for none of those with 60.
 
 Long lists of codes are fine. An address of 16 regions, 400 districts and 10,000 towns is repaired in about a million steps. Offering every town takes up to two thirds of the default budget, so a larger list may need more `work`.
 
