@@ -41,7 +41,7 @@ None.
 - Testing whether a record is already valid takes nothing from the work budget.
 - A call may hold about 2 bytes at once for each step of its work budget, besides a few copies of the rules and the record. If it needs more, it's undecided, as when the steps run out.
 - The budget's steps and memory cover conditional rules too. The default has to decide an ordinary form, with dozens of linked conditional rules and a few errors. The hard records that README.md describes may stay undecided.
-- A form whose much trusted total is far off counts among the hard records, and may stay undecided. So may a payroll of 100 people with several wages ten times too high. A total of up to three times its entries' weight isn't much trusted, so a form isn't hard just because such totals are wrong, even by a decimal place. That's as true with only plain rules as with conditional ones: the default has to decide such timesheets of up to 52 days, and payrolls of up to 30 people.
+- A form whose much trusted total is far off counts among the hard records, and may stay undecided. So may a payroll of 100 people with several wages ten times too high. A total of up to three times its entries' weight isn't much trusted, so a form isn't hard just because such totals are wrong, even by a decimal place. That's as true with only plain rules as with conditional ones: the default has to decide such timesheets of up to 52 days, and payrolls of up to 30 people. The one exception is a payroll with tax bands and a misplaced decimal point in all three totals, which counts among the hard records.
 - The default budget has to fill an address of coded fields with 10,000 towns, and list what's offered for it, whether its rules are forbidden combinations or conditional ones.
 - For the sake of rule 9, `repair` and `choose` have their whole budget for the search, and as much again for rounding.
 - If rounding runs out of work or memory, the repair is still a valid, cheapest one. The steps that the search left go to a quick try, with two roundings for each number. Any number that wasn't rounded is exact, and is listed if it has too many places, even one that was rounded before a choice. So a smaller budget may round fewer numbers.
