@@ -208,3 +208,16 @@ test "a number with too many ranges to list is undecided" {
     Rules(names.map(name => Field.number(name)) + [Field.number("total")], rules).repair(Record())
   expect repair.admissible("total", work: 1_000_000) fails :out_of_work
 }
+
+test "a test that a field has one of no categories is never true" {
+  fields = [Field.category("size", ["small", "large"]), Field.number("price")]
+  (no_size, price) = (Test.one_of("size", []), Sum.field("price"))
+  recorded = record("size=large price=9")
+
+  kept = Rules(fields, [Rule.when([no_size], Test.equals(price, constant(5)))]).repair(recorded)
+  expect kept.record() == recorded and kept.blamed == []
+
+  lowered = Rules(fields, [Rule.when([Test.above(price, constant(5))], no_size)]).repair(recorded)
+  expect lowered.blamed == ["price"] and lowered.weight == 1
+  expect lowered.record() == record("size=large price=5")
+}

@@ -153,3 +153,26 @@ test "a search that takes the whole budget is still rounded" {
 
   expect timesheet(0).repair(recorded, work).record() == record("hours=28 wage=2500")
 }
+
+test "a midpoint is listed only if it has more places than its field gives" {
+  rules = [times_x(1).above(constant(2)), times_x(1).below(constant(3))]
+  places = each(none, some(0), some(1))
+  repair = Rules([Field.number("x", places: places)], rules).repair(Record())
+  expect repair.record() == record("x=5/2")
+  expect repair.too_many_places() == if places == 0 { ["x"] } else { [] }
+}
+
+// README.md gives this as a limit of rounding.
+test "two linked fields can leave a fraction, though whole values exist" {
+  wage = Sum.field("wage")
+  rules = Rules(
+    [Field.number("hours", places: 0), Field.number("wage", places: 0)],
+    [wage.equals(Sum.field("hours").times(Rational(25, 2))), wage.at_least(constant(330))],
+  )
+
+  var repair = rules.repair(Record())
+  expect repair.record() == record("hours=132/5 wage=330") and repair.too_many_places() == ["hours"]
+
+  repair.choose("hours", number(28))
+  expect repair.record() == record("hours=28 wage=350") and repair.too_many_places() == []
+}
