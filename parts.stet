@@ -21,18 +21,18 @@ pub data Part {
 }
 
 // Which part has a field, and where it is in that part.
-pub data Place { part: Size, position: Size }
+pub data Location { part: Size, position: Size }
 
-// The places are in the order that the user gave the fields.
+// The locations are in the order that the user gave the fields.
 pub type Partition {
   pub readonly parts: List<Part>,
-  pub readonly places: Map<Text, Place>,
+  pub readonly locations: Map<Text, Location>,
   // What the user gave.
   pub readonly fields: ProofOnly<List<Field>>,
   pub readonly rules: ProofOnly<List<Rule>>,
 }
   // No field is dropped, changed or added.
-  claim are_placed(@fields, @parts.map(part => part.schema.fields), @places)
+  claim are_located(@fields, @parts.map(part => part.schema.fields), @locations)
   // Nor is any rule.
   claim every at in 0..@rules.size {
     any part in @parts {
@@ -41,22 +41,27 @@ pub type Partition {
   }
   claim every part in @parts { part.is_translated(@rules) }
 
-// Each field is among the members of just one part, and `places` says where.
-spec fn are_placed(fields: [Field], members: [List<Field>], places: Map<Text, Place>) -> Bool {
-  (every name, place in places {
-    place.part < members.size
-      and place.position < members[place.part].size
-      and members[place.part][place.position].name == name
+// Each field is among the members of just one part, and `locations` says where.
+spec fn are_located(
+  fields: [Field],
+  members: [List<Field>],
+  locations: Map<Text, Location>,
+) -> Bool {
+  (every name, location in locations {
+    location.part < members.size
+      and location.position < members[location.part].size
+      and members[location.part][location.position].name == name
   })
     and (every field in fields {
-      places.get(field.name) is some(place) and members[place.part][place.position] == field
+      locations.get(field.name) is some(location)
+        and members[location.part][location.position] == field
     })
     and (every part, own in members {
       every position, field in own {
         fields.has(field)
-          and places.get(field.name) is some(place)
-          and place.part == part
-          and place.position == position
+          and locations.get(field.name) is some(location)
+          and location.part == part
+          and location.position == position
       }
     })
     and every names: List<Text> {
@@ -75,7 +80,7 @@ pub fn partition(fields: [Field], rules: [Rule]) -> Partition fails InvalidInput
 
   whole = Schema(fields)
   (part_of, count) = part_numbers(whole, rules)
-  (members, places) = place_fields(whole, part_of[..fields.size], count)
+  (members, locations) = locate_fields(whole, part_of[..fields.size], count)
 
   var chosen = List.filled(count, List<Size>())
   for at in 0..rules.size {
@@ -105,7 +110,7 @@ pub fn partition(fields: [Field], rules: [Rule]) -> Partition fails InvalidInput
   }
 
   prove parts.map(part => part.schema.fields) == members
-  Partition { parts, places, fields: proof_only(fields), rules: proof_only(rules) }
+  Partition { parts, locations: locations, fields: proof_only(fields), rules: proof_only(rules) }
 }
 
 // Returns the part for each field and then for each rule, and the number of parts. No claim relies
@@ -125,28 +130,28 @@ fn part_numbers(whole: Schema, rules: [Rule]) -> (List<Size>, Size) fails Invali
   (part_of, groups.size)
 }
 
-// Returns each part's fields, and the place of each field.
-fn place_fields(
+// Returns each part's fields, and the location of each field.
+fn locate_fields(
   whole: Schema,
   part_of: [Size],
   count: Size,
-) -> (List<List<Field>>, Map<Text, Place>) {
-  claim result.0.size == count and are_placed(whole.fields, result.0, result.1)
+) -> (List<List<Field>>, Map<Text, Location>) {
+  claim result.0.size == count and are_located(whole.fields, result.0, result.1)
 
-  var members = List.filled(count, List<Field>()), places = Map<Text, Place>()
+  var members = List.filled(count, List<Field>()), locations = Map<Text, Location>()
   for at, field in whole.fields {
-    invariant members.size == count, are_placed(whole.fields[..at], members, places)
+    invariant members.size == count, are_located(whole.fields[..at], members, locations)
 
     part = part_of[at]
-    prove not places.has(field.name)
-    places[field.name] = Place { part, position: members[part].size }
+    prove not locations.has(field.name)
+    locations[field.name] = Location { part, position: members[part].size }
     members[part].push(field)
   }
 
-  (members, places)
+  (members, locations)
 }
 
-pub fn Partition.schema(self, place: Place) -> read Schema { @parts[place.part].schema }
+pub fn Partition.schema(self, location: Location) -> read Schema { @parts[location.part].schema }
 
 // One part of a record, with what it costs to change each field.
 pub data Reading { cells: List<Cell>, weights: List<Weight> } where cells.size == weights.size
@@ -190,7 +195,7 @@ pub fn Partition.readings(self, record: Record) -> List<Reading> fails InvalidIn
   claim if succeeds { @reads(result, record) }
 
   for name, _ in record {
-    if not @places.has(name) { fail :unknown_field(name) }
+    if not @locations.has(name) { fail :unknown_field(name) }
   }
 
   var readings = List<Reading>()
@@ -232,28 +237,28 @@ pub spec fn Partition.fits(self, drafts: [Draft]) -> Bool {
 
 // The drafts give the named field this value.
 pub spec fn Partition.gives(self, drafts: [Draft], name: Str, value: Value) -> Bool {
-  @places.get(name) is some(place)
-    and place.part < drafts.size
-    and drafts[place.part].cells.get(place.position) is some(cell)
-    and @parts[place.part].schema.stands_for(place.position, cell, value)
+  @locations.get(name) is some(location)
+    and location.part < drafts.size
+    and drafts[location.part].cells.get(location.position) is some(cell)
+    and @parts[location.part].schema.stands_for(location.position, cell, value)
 }
 
 // The drafts leave the named field open.
 pub spec fn Partition.frees(self, drafts: [Draft], name: Str) -> Bool {
-  @places.get(name) is some(place)
-    and place.part < drafts.size
-    and drafts[place.part].frees(place.position)
+  @locations.get(name) is some(location)
+    and location.part < drafts.size
+    and drafts[location.part].frees(location.position)
 }
 
 // The record has the drafts' value for each field, and nothing else.
 pub spec fn Partition.shows(self, drafts: [Draft], record: Record) -> Bool {
-  (every name, _ in @places { record.has(name) })
+  (every name, _ in @locations { record.has(name) })
     and every name, value in record { @gives(drafts, name, value) }
 }
 
 // The record is valid, and has the drafts' value for each field that they don't leave open.
 pub spec fn Partition.completes(self, drafts: [Draft], record: Record) -> Bool {
-  @is_valid(record) and every name, _ in @places {
+  @is_valid(record) and every name, _ in @locations {
     @frees(drafts, name) or (record.get(name) is some(value) and @gives(drafts, name, value))
   }
 }
@@ -266,10 +271,11 @@ pub fn Partition.record(self, drafts: [Draft]) -> Record {
   claim if @holds(drafts) { @is_valid(result) }
 
   var record = Record()
-  for name, place in @places {
+  for name, location in @locations {
     invariant every done, value in record { @gives(drafts, done, value) }
 
-    record[name] = @schema(place).value(place.position, drafts[place.part].cells[place.position])
+    record[name] =
+      @schema(location).value(location.position, drafts[location.part].cells[location.position])
   }
 
   proof shown_record_is_valid(self, drafts, record)
@@ -307,7 +313,7 @@ pub spec fn are_untouched(drafts: [Draft], readings: [Reading]) -> Bool {
 
 // The drafts' free fields are the missing ones and the blamed ones. The others keep their values.
 pub spec fn Partition.blames(self, drafts: [Draft], blamed: [Text], record: Record) -> Bool {
-  (every name, _ in @places {
+  (every name, _ in @locations {
     @frees(drafts, name) == (blamed.has(name) or not record.has(name))
   })
     and (every name in blamed { record.has(name) })
@@ -447,8 +453,8 @@ pub fn Partition.chosen(
   proved require @fits(exact) and are_alike(drafts, exact)
 
   claim if succeeds and result is some((draft, exact_draft)) {
-    @settles(drafts.with_item_at(@places[name].part, draft), drafts, name, value)
-      and @fits(exact.with_item_at(@places[name].part, exact_draft))
+    @settles(drafts.with_item_at(@locations[name].part, draft), drafts, name, value)
+      and @fits(exact.with_item_at(@locations[name].part, exact_draft))
       and draft.is_like(exact_draft)
   }
 
@@ -456,17 +462,17 @@ pub fn Partition.chosen(
     every other: Record { not (other.get(name) == value and @completes(drafts, other)) }
   }
 
-  place = @places[name]
-  part = @parts[place.part]
-  cell = part.schema.cell(place.position, value) catch _ { return none }
-  start = drafts[place.part].settling(place.position, cell)
-  exact_start = exact[place.part].settling(place.position, cell)
+  location = @locations[name]
+  part = @parts[location.part]
+  cell = part.schema.cell(location.position, value) catch _ { return none }
+  start = drafts[location.part].settling(location.position, cell)
+  exact_start = exact[location.part].settling(location.position, cell)
 
   var rounding_budget = copy budget
   :filled(cells) = part.model.complete(exact_start, edit budget) else {
     prove every other: Record { not (other.get(name) == value and @completes(drafts, other)) } by {
       if other.get(name) == value and @completes(drafts, other) {
-        completion_is_allowed(self, drafts, place.part, other)
+        completion_is_allowed(self, drafts, location.part, other)
       }
     }
 
@@ -504,8 +510,8 @@ pub fn Partition.free_fields(self, drafts: [Draft]) -> List<Text> {
   claim every name: Text { result.has(name) == @frees(drafts, name) }
 
   var names = List<Text>()
-  for name, place in @places {
-    if drafts[place.part].is_free[place.position] { names.push(name) }
+  for name, location in @locations {
+    if drafts[location.part].is_free[location.position] { names.push(name) }
   }
 
   names

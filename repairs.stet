@@ -13,7 +13,7 @@ import ./budget { Budget }
 import ./engine/cells { Draft }
 import ./engine/search
 import ./interval
-import ./parts { Partition, Place, Suggestion }
+import ./parts { Partition, Location, Suggestion }
 import ./ranges
 import ./rational
 import ./rule
@@ -102,7 +102,7 @@ pub fn Rules.repair(self, record: Record, work: Size = default_work) -> Repair
   Suggestion { drafts, exact, blamed, weight } = @partition.repair(record, edit allowance)
   missing = @partition.free_fields(drafts).filter(name => not record.has(name))
   prove if @partition.is_valid(record) {
-    every name, _ in @partition.places { record.has(name) }
+    every name, _ in @partition.locations { record.has(name) }
   }
 
   prove if @partition.is_valid(record) { missing.is_empty() }
@@ -142,9 +142,9 @@ pub type Repair {
   }
 
   // and the missing fields are just those that the record lacked.
-  claim every name in @blamed { @partition.places.has(name) and @recorded.has(name) }
+  claim every name in @blamed { @partition.locations.has(name) and @recorded.has(name) }
   claim every name: Text {
-    @missing.has(name) == (@partition.places.has(name) and not @recorded.has(name))
+    @missing.has(name) == (@partition.locations.has(name) and not @recorded.has(name))
   }
 
   claim @partition.fits(@exact) and parts.are_alike(@drafts, @exact)
@@ -191,9 +191,11 @@ pub fn Repair.too_many_places(self) -> List<Text> {
   }
 
   var names = List<Text>()
-  for name, place in @partition.places {
-    field = @partition.schema(place).fields[place.position]
-    if field.has_too_many_places(@drafts[place.part].cells[place.position]) { names.push(name) }
+  for name, location in @partition.locations {
+    field = @partition.schema(location).fields[location.position]
+    if field.has_too_many_places(@drafts[location.part].cells[location.position]) {
+      names.push(name)
+    }
   }
 
   names
@@ -204,16 +206,16 @@ pub fn Repair.too_many_places(self) -> List<Text> {
 pub fn Repair.admissible(self, name: Str, work: Size = default_work) -> Admissible
     fails InvalidChoice | Undecided {
   var allowance = Budget(work)
-  place = @open_place(name)
-  part = @partition.parts[place.part]
-  draft = @exact[place.part]
-  if part.schema.fields[place.position].kind is :number {
-    return :numbers(part.model.admissible_numbers(draft, place.position, edit allowance))
+  location = @open_location(name)
+  part = @partition.parts[location.part]
+  draft = @exact[location.part]
+  if part.schema.fields[location.position].kind is :number {
+    return :numbers(part.model.admissible_numbers(draft, location.position, edit allowance))
   }
 
-  categories = part.model.admissible_categories(draft, place.position, edit allowance)
+  categories = part.model.admissible_categories(draft, location.position, edit allowance)
   :categories(
-    categories.list().map(category => part.schema.category_name(place.position, category))
+    categories.list().map(category => part.schema.category_name(location.position, category))
   )
 }
 
@@ -244,22 +246,22 @@ pub fn Repair.choose(edit self, name: Str, value: Value, work: Size = default_wo
   claim if fails InvalidChoice.not_admissible(_) { not (old self).can_take(name, value) }
 
   var allowance = Budget(work)
-  place = @open_place(name)
+  location = @open_location(name)
   (draft, exact) = @partition.chosen(@drafts, @exact, name, value, edit allowance)
     else fail InvalidChoice.not_admissible(name)
-  @drafts[place.part] = draft
-  @exact[place.part] = exact
+  @drafts[location.part] = draft
+  @exact[location.part] = exact
 }
 
-fn Repair.open_place(self, name: Str) -> Place fails InvalidChoice {
+fn Repair.open_location(self, name: Str) -> Location fails InvalidChoice {
   claim if @is_open(name) {
-    succeeds and @partition.places.get(name) == result
+    succeeds and @partition.locations.get(name) == result
   } else {
     fails :not_open(_)
   }
 
-  place = @partition.places.get(name) else fail :not_open(name)
-  if @drafts[place.part].is_free[place.position] { place } else { fail :not_open(name) }
+  location = @partition.locations.get(name) else fail :not_open(name)
+  if @drafts[location.part].is_free[location.position] { location } else { fail :not_open(name) }
 }
 
 // It's never empty.

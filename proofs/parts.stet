@@ -161,7 +161,7 @@ pub proof fn blamed_fields_differ(
 ) {
   require whole.is_valid(repaired), keeps_all_but(blamed, record, repaired)
   require whole.needs_weight(weight_of(blamed, whole.fields), record)
-  require every name in blamed { whole.places.has(name) }
+  require every name in blamed { whole.locations.has(name) }
 
   claim every name in blamed { repaired.get(name) != record.get(name) } by {
     spec others = blamed.filter(other => other != name)
