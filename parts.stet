@@ -7,6 +7,7 @@ import ./engine/model { Model }
 import ./engine/positions
 import ./engine/precision { Precision }
 import ./engine/search { Contradiction }
+import ./filling { Filling, exact_drafts, rounded_drafts }
 import ./rule { Rule }
 import ./schema {
   Field, InvalidInput, Record, Schema, Value, allows_values, is_complete, is_readable, weight_of,
@@ -263,10 +264,11 @@ pub spec fn Partition.completes(self, drafts: [Draft], record: Record) -> Bool {
   }
 }
 
-// Puts the drafts together as one record.
-pub fn Partition.record(self, drafts: [Draft]) -> Record {
-  proved require @fits(drafts)
+// Puts the rounded drafts together as one record.
+pub fn Partition.record(self, fillings: [Filling]) -> Record {
+  proved require @fits(rounded_drafts(fillings))
 
+  spec drafts = rounded_drafts(fillings)
   claim @shows(drafts, result)
   claim if @holds(drafts) { @is_valid(result) }
 
@@ -274,8 +276,8 @@ pub fn Partition.record(self, drafts: [Draft]) -> Record {
   for name, location in @locations {
     invariant every done, value in record { @gives(drafts, done, value) }
 
-    record[name] =
-      @schema(location).value(location.position, drafts[location.part].cells[location.position])
+    cell = fillings[location.part].rounded.cells[location.position]
+    record[name] = @schema(location).value(location.position, cell)
   }
 
   proof shown_record_is_valid(self, drafts, record)
@@ -320,23 +322,18 @@ pub spec fn Partition.blames(self, drafts: [Draft], blamed: [Text], record: Reco
     and every name, value in record { blamed.has(name) or @gives(drafts, name, value) }
 }
 
-pub spec fn are_alike(drafts: [Draft], others: [Draft]) -> Bool {
-  drafts.size == others.size and every at, draft in drafts { draft.is_like(others[at]) }
-}
-
-// A draft for each part, with and without rounding, and the fields that they change, with their
-// total weight.
-pub data Suggestion { drafts: List<Draft>, exact: List<Draft>, blamed: List<Text>, weight: Int }
+// A filling for each part, and the fields that they change, with their total weight.
+pub data Suggestion { fillings: List<Filling>, blamed: List<Text>, weight: Int }
 
 // Returns a cheapest repair of the record.
 pub fn Partition.repair(self, record: Record, edit budget: Budget) -> Suggestion {
   claim if succeeds {
-    @holds(result.drafts) and @fits(result.drafts) and @blames(result.drafts, result.blamed, record)
+    @holds(rounded_drafts(result.fillings))
+      and @fits(rounded_drafts(result.fillings))
+      and @blames(rounded_drafts(result.fillings), result.blamed, record)
   }
 
-  claim if succeeds {
-    @fits(result.exact) and are_alike(result.drafts, result.exact)
-  }
+  claim if succeeds { @fits(exact_drafts(result.fillings)) }
 
   claim if succeeds {
     result.weight == weight_of(result.blamed, @fields) and @needs_weight(result.weight, record)
@@ -360,8 +357,10 @@ pub fn Partition.repair(self, record: Record, edit budget: Budget) -> Suggestion
   claim if succeeds {
     any Partition.repair_parts(_, _, _) returned found {
       result.weight == found.1
-        and result.exact == found.0
-        and every at, draft in result.drafts { found.0.get(at)?.is_free == draft.is_free }
+        and exact_drafts(result.fillings) == found.0
+        and every at, filling in result.fillings {
+          found.0.get(at)?.is_free == filling.rounded.is_free
+        }
     }
   }
 
@@ -372,42 +371,45 @@ pub fn Partition.repair(self, record: Record, edit budget: Budget) -> Suggestion
   proof valid_record_holds_already(self, record, readings)
   proof valid_records_have_drafts(self)
   (drafts, weight) = @repair_parts(readings, edit budget)
-  blamed = @free_fields(drafts).filter(name => record.has(name))
+  var fillings = drafts.map(draft => Filling.unrounded(draft))
+  blamed = @free_fields(fillings).filter(name => record.has(name))
   proof changed_fields_are_blamed(self, record, readings, drafts, blamed)
   proof cheapest_drafts_bound_records(self, record, readings, weight)
-  rounded = @rounded(drafts, readings, edit rounding_budget, reserve: budget)
-  Suggestion { drafts: rounded, exact: drafts, blamed, weight }
+  @round(edit fillings, readings, edit rounding_budget, reserve: budget)
+  Suggestion { fillings, blamed, weight }
 }
 
 // Fills the same fields again, with rounding, in each part that needs it. The search itself never
 // rounds, so that places can't affect what it blames. The parts have equal shares of the reserve.
-fn Partition.rounded(
+fn Partition.round(
   self,
-  take drafts: List<Draft>,
+  edit fillings: List<Filling>,
   readings: [Reading],
   edit budget: Budget,
   reserve: Budget,
-) -> List<Draft> {
-  proved require @holds(drafts) and @fits(drafts) and readings.size == @parts.size
+) {
+  proved require @holds(rounded_drafts(fillings)) and @fits(rounded_drafts(fillings))
+  proved require readings.size == @parts.size
   proved require every at, part in @parts {
-    part.schema.fits(readings[at].cells) and draft_describes(drafts[at], part.model, readings[at])
+    part.schema.fits(readings[at].cells)
+      and draft_describes(fillings[at].exact, part.model, readings[at])
   }
 
   // Only the open fields' values change.
-  claim @holds(result) and @fits(result) and are_alike(result, old drafts)
+  claim @holds(rounded_drafts(fillings)) and @fits(rounded_drafts(fillings))
+  claim exact_drafts(fillings) == exact_drafts(old fillings)
 
   var unrounded = List<Size>()
   for at, part in @parts {
-    if part.needs_rounding(drafts[at]) { unrounded.push(at) }
+    if part.needs_rounding(fillings[at].exact) { unrounded.push(at) }
   }
 
   for at in unrounded {
     share = Budget { ..reserve, steps_left: reserve.steps_left / unrounded.size }
-    recorded = Draft { cells: readings[at].cells, is_free: drafts[at].is_free }
-    drafts[at].cells = @parts[at].rounded(recorded, edit budget, share) else continue
+    recorded = Draft { cells: readings[at].cells, is_free: fillings[at].exact.is_free }
+    cells = @parts[at].rounded(recorded, edit budget, share) else continue
+    fillings[at].round_to(cells)
   }
-
-  drafts
 }
 
 fn Part.needs_rounding(self, draft: Draft) -> Bool {
@@ -439,23 +441,26 @@ fn Part.filled(self, draft: Draft, precision: Precision, edit budget: Budget) ->
   cells
 }
 
-// Settles an open field with this value, and returns its part's new draft and its new exact draft.
-// Returns none if the other open fields can't then be filled.
+// Settles an open field with this value, and returns its part's new filling. Returns none if the
+// other open fields can't then be filled.
 pub fn Partition.chosen(
   self,
-  drafts: [Draft],
-  exact: [Draft],
+  fillings: [Filling],
   name: Str,
   value: Value,
   edit budget: Budget,
-) -> (Draft, Draft)? {
-  proved require @fits(drafts) and @frees(drafts, name)
-  proved require @fits(exact) and are_alike(drafts, exact)
+) -> Filling? {
+  proved require @fits(rounded_drafts(fillings)) and @frees(rounded_drafts(fillings), name)
+  proved require @fits(exact_drafts(fillings))
 
-  claim if succeeds and result is some((draft, exact_draft)) {
-    @settles(drafts.with_item_at(@locations[name].part, draft), drafts, name, value)
-      and @fits(exact.with_item_at(@locations[name].part, exact_draft))
-      and draft.is_like(exact_draft)
+  spec drafts = rounded_drafts(fillings)
+  claim if succeeds and result is some(filling) {
+    @settles(
+      rounded_drafts(fillings.with_item_at(@locations[name].part, filling)),
+      drafts,
+      name,
+      value,
+    ) and @fits(exact_drafts(fillings.with_item_at(@locations[name].part, filling)))
   }
 
   claim if succeeds and result is none {
@@ -465,8 +470,8 @@ pub fn Partition.chosen(
   location = @locations[name]
   part = @parts[location.part]
   cell = part.schema.cell(location.position, value) catch _ { return none }
-  start = drafts[location.part].settling(location.position, cell)
-  exact_start = exact[location.part].settling(location.position, cell)
+  start = fillings[location.part].rounded.settling(location.position, cell)
+  exact_start = fillings[location.part].exact.settling(location.position, cell)
 
   var rounding_budget = copy budget
   :filled(cells) = part.model.complete(exact_start, edit budget) else {
@@ -479,11 +484,14 @@ pub fn Partition.chosen(
     return none
   }
 
-  filled = Draft { cells, is_free: start.is_free }
-  if start == exact_start and not part.needs_rounding(filled) { return (filled, filled) }
+  var filling = Filling.unrounded(Draft { cells, is_free: start.is_free })
+  if start == exact_start and not part.needs_rounding(filling.exact) { return filling }
 
-  rounded = part.rounded(start, edit rounding_budget, reserve: budget) else return (filled, filled)
-  (Draft { ..filled, cells: rounded }, filled)
+  if part.rounded(start, edit rounding_budget, reserve: budget) is some(rounded) {
+    filling.round_to(rounded)
+  }
+
+  filling
 }
 
 // After the choice, the field has the value and isn't open, and the settled fields are as before.
@@ -505,13 +513,13 @@ pub spec fn Partition.settles(
     }
 }
 
-// Returns the fields that the drafts leave open.
-pub fn Partition.free_fields(self, drafts: [Draft]) -> List<Text> {
-  claim every name: Text { result.has(name) == @frees(drafts, name) }
+// Returns the fields that the fillings leave open.
+pub fn Partition.free_fields(self, fillings: [Filling]) -> List<Text> {
+  claim every name: Text { result.has(name) == @frees(rounded_drafts(fillings), name) }
 
   var names = List<Text>()
   for name, location in @locations {
-    if drafts[location.part].is_free[location.position] { names.push(name) }
+    if fillings[location.part].is_open(location.position) { names.push(name) }
   }
 
   names

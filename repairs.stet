@@ -10,8 +10,8 @@
 pub module
 
 import ./budget { Budget }
-import ./engine/cells { Draft }
 import ./engine/search
+import ./filling { Filling, exact_drafts, rounded_drafts }
 import ./interval
 import ./parts { Partition, Location, Suggestion }
 import ./ranges
@@ -99,22 +99,14 @@ pub fn Rules.repair(self, record: Record, work: Size = default_work) -> Repair
   }
 
   var allowance = Budget(work)
-  Suggestion { drafts, exact, blamed, weight } = @partition.repair(record, edit allowance)
-  missing = @partition.free_fields(drafts).filter(name => not record.has(name))
+  Suggestion { fillings, blamed, weight } = @partition.repair(record, edit allowance)
+  missing = @partition.free_fields(fillings).filter(name => not record.has(name))
   prove if @partition.is_valid(record) {
     every name, _ in @partition.locations { record.has(name) }
   }
 
   prove if @partition.is_valid(record) { missing.is_empty() }
-  Repair {
-    blamed,
-    missing,
-    weight,
-    partition: @partition,
-    drafts,
-    exact,
-    recorded: proof_only(record),
-  }
+  Repair { blamed, missing, weight, partition: @partition, fillings, recorded: proof_only(record) }
 }
 
 // A complete repair, in which the user may choose other values for the blamed and missing fields.
@@ -124,21 +116,19 @@ pub type Repair {
   pub readonly missing: List<Text>,
   pub readonly weight: Int,  // The total for the blamed fields.
   partition: Frozen<Partition>,
-  drafts: List<Draft>,  // One for each part.
-  // The drafts as they'd be with no places. Offers and choices are decided from these, so that they
-  // take just the work that they would with no places.
-  exact: List<Draft>,
+  fillings: List<Filling>,      // One for each part.
   recorded: ProofOnly<Record>,  // The record that was given.
 }
   // These hold when it's suggested, and after each choice. It satisfies every rule,
-  claim @partition.holds(@drafts) and @partition.fits(@drafts)
+  claim @partition.holds(rounded_drafts(@fillings)) and @partition.fits(rounded_drafts(@fillings))
   // no set of fields that weighs less than the blamed ones could have repaired the record,
   claim @weight == weight_of(@blamed, @partition.fields)
     and @partition.needs_weight(@weight, @recorded)
   // the other recorded values are kept and can't be chosen,
   claim every name, value in @recorded {
     @blamed.has(name)
-      or (@partition.gives(@drafts, name, value) and not @partition.frees(@drafts, name))
+      or (@partition.gives(rounded_drafts(@fillings), name, value)
+        and not @partition.frees(rounded_drafts(@fillings), name))
   }
 
   // and the missing fields are just those that the record lacked.
@@ -147,24 +137,26 @@ pub type Repair {
     @missing.has(name) == (@partition.locations.has(name) and not @recorded.has(name))
   }
 
-  claim @partition.fits(@exact) and parts.are_alike(@drafts, @exact)
+  claim @partition.fits(exact_drafts(@fillings))
 
-spec fn Repair.is_open(self, name: Str) -> Bool { @partition.frees(@drafts, name) }
+spec fn Repair.is_open(self, name: Str) -> Bool {
+  @partition.frees(rounded_drafts(@fillings), name)
+}
 
 // Some valid record has this value in the named field, and this repair's in each settled field.
 spec fn Repair.can_take(self, name: Str, value: Value) -> Bool {
   any other: Record {
-    other.get(name) == value and @partition.completes(@drafts, other)
+    other.get(name) == value and @partition.completes(rounded_drafts(@fillings), other)
   }
 }
 
 // Returns the repaired record, which has every field and satisfies every rule.
 pub fn Repair.record(self) -> Record {
-  claim @partition.is_valid(result) and @partition.shows(@drafts, result)
+  claim @partition.is_valid(result) and @partition.shows(rounded_drafts(@fillings), result)
   claim every name, value in @recorded { @blamed.has(name) == (result.get(name) != value) }
   claim if @blamed.is_empty() and @missing.is_empty() { result == @recorded }
 
-  repaired = @partition.record(@drafts)
+  repaired = @partition.record(@fillings)
   prove every name, value in @recorded { @blamed.has(name) or repaired.get(name) == value }
   prove every name: Text {
     if @blamed.is_empty() and @missing.is_empty() { repaired.get(name) == @recorded.get(name) }
@@ -178,7 +170,7 @@ pub fn Repair.record(self) -> Record {
 pub fn Repair.open_fields(self) -> List<Text> {
   claim every name: Text { result.has(name) == @is_open(name) }
 
-  @partition.free_fields(@drafts)
+  @partition.free_fields(@fillings)
 }
 
 // Returns the fields whose present values have more decimal places than they give. Such a value was
@@ -193,7 +185,7 @@ pub fn Repair.too_many_places(self) -> List<Text> {
   var names = List<Text>()
   for name, location in @partition.locations {
     field = @partition.schema(location).fields[location.position]
-    if field.has_too_many_places(@drafts[location.part].cells[location.position]) {
+    if field.has_too_many_places(@fillings[location.part].rounded.cells[location.position]) {
       names.push(name)
     }
   }
@@ -208,7 +200,7 @@ pub fn Repair.admissible(self, name: Str, work: Size = default_work) -> Admissib
   var allowance = Budget(work)
   location = @open_location(name)
   part = @partition.parts[location.part]
-  draft = @exact[location.part]
+  draft = @fillings[location.part].exact
   if part.schema.fields[location.position].kind is :number {
     return :numbers(part.model.admissible_numbers(draft, location.position, edit allowance))
   }
@@ -239,7 +231,7 @@ pub fn Repair.choose(edit self, name: Str, value: Value, work: Size = default_wo
   }
 
   // So by Repair's claims, it's still a cheapest repair of the same record.
-  claim identical(self, Repair { ..old self, drafts: @drafts, exact: @exact })
+  claim identical(self, Repair { ..old self, fillings: @fillings })
 
   // A choice is only refused if it has to be.
   claim (fails InvalidChoice.not_open(_)) == not (old self).is_open(name)
@@ -247,10 +239,8 @@ pub fn Repair.choose(edit self, name: Str, value: Value, work: Size = default_wo
 
   var allowance = Budget(work)
   location = @open_location(name)
-  (draft, exact) = @partition.chosen(@drafts, @exact, name, value, edit allowance)
+  @fillings[location.part] = @partition.chosen(@fillings, name, value, edit allowance)
     else fail InvalidChoice.not_admissible(name)
-  @drafts[location.part] = draft
-  @exact[location.part] = exact
 }
 
 fn Repair.open_location(self, name: Str) -> Location fails InvalidChoice {
@@ -261,7 +251,7 @@ fn Repair.open_location(self, name: Str) -> Location fails InvalidChoice {
   }
 
   location = @partition.locations.get(name) else fail :not_open(name)
-  if @drafts[location.part].is_free[location.position] { location } else { fail :not_open(name) }
+  if @fillings[location.part].is_open(location.position) { location } else { fail :not_open(name) }
 }
 
 // It's never empty.
