@@ -42,22 +42,37 @@ pub fn Budget.hold(edit self, bytes: Int) fails Undecided {
   @bytes_left -= bytes
 }
 
-// For work that a call can do without. Returns none if the job needs more than `work`. It fails if
-// this budget runs out first, so that a small budget never gives a different answer.
+// Runs a job on what's left of this budget, or on at most `most_work` of it. Returns none if that
+// isn't enough, so a smaller budget may give a different answer. Only rounding is allowed that.
+pub fn Budget.attempt<T: Owned>(
+  edit self,
+  most_work: Size?,
+  job: fn(edit Budget) -> T fails Undecided,
+) -> T? {
+  granted = @share(most_work)
+  var left = copy granted
+  outcome = some(job(edit left)) catch _ { none }
+  @steps_left -= granted.steps_left - left.steps_left
+  outcome
+}
+
+// For work that a search can do without. Returns none if the job needs more than `work`. It fails
+// if this budget runs out first, so that a small budget never gives a different answer.
 pub fn Budget.try_with<T: Owned>(
   edit self,
   work: Size,
   job: fn(edit Budget) -> T fails Undecided,
 ) -> T? fails Undecided {
-  wanted = Budget(work)
-  granted = Budget {
+  is_short = @share(work) != Budget(work)
+  outcome = @attempt(work, job)
+  if outcome is none and is_short { fail :out_of_work }
+  outcome
+}
+
+fn Budget.share(self, most_work: Size?) -> Budget {
+  wanted = Budget(most_work else return self)
+  Budget {
     steps_left: min(@steps_left, wanted.steps_left),
     bytes_left: min(@bytes_left, wanted.bytes_left),
   }
-
-  var left = copy granted
-  outcome = some(job(edit left)) catch _ { none }
-  @spend(granted.steps_left - left.steps_left)
-  if outcome is none and granted != wanted { fail :out_of_work }
-  outcome
 }

@@ -29,3 +29,22 @@ test "optional work is paid for even when the call's budget runs out" {
   expect try_spending(edit budget, [5, 5]) fails :out_of_work
   expect budget.steps_left == 3
 }
+
+fn attempt_spending(edit budget: Budget, most_work: Size?, steps: [Size]) -> Bool? {
+  budget.attempt(most_work, (edit share) => {
+    for count in steps {
+      share.hold(1)
+      share.spend(count)
+    }
+
+    true
+  })
+}
+
+test "an attempt is given up at either limit, and keeps none of the room" {
+  var budget = Budget(30)
+  expect attempt_spending(edit budget, 10, [4, 7]) is none and budget.steps_left == 26
+  expect attempt_spending(edit budget, none, [9, 9]) == true and budget.steps_left == 8
+  expect attempt_spending(edit budget, each(some(10), none), [5, 5]) is none
+  expect budget.steps_left == 3 and budget.bytes_left == 60
+}

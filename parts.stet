@@ -8,6 +8,7 @@ import ./engine/positions
 import ./engine/precision { Precision }
 import ./engine/search { Contradiction }
 import ./filling { Filling, exact_drafts, rounded_drafts }
+import ./rounding
 import ./rule { Rule }
 import ./schema {
   Field, InvalidInput, Record, Schema, Value, allows_values, is_complete, is_readable, weight_of,
@@ -326,7 +327,7 @@ pub spec fn Partition.blames(self, drafts: [Draft], blamed: [Text], record: Reco
 pub data Suggestion { fillings: List<Filling>, blamed: List<Text>, weight: Int }
 
 // Returns a cheapest repair of the record.
-pub fn Partition.repair(self, record: Record, edit budget: Budget) -> Suggestion {
+pub fn Partition.repair(self, record: Record, work: Size) -> Suggestion {
   claim if succeeds {
     @holds(rounded_drafts(result.fillings))
       and @fits(rounded_drafts(result.fillings))
@@ -364,9 +365,7 @@ pub fn Partition.repair(self, record: Record, edit budget: Budget) -> Suggestion
     }
   }
 
-  // Rounding has a budget of its own, so that a search that takes most of one isn't lost to it.
-  // What the search leaves is its reserve.
-  var rounding_budget = copy budget
+  var budget = Budget(work)
   readings = @readings(record)
   proof valid_record_holds_already(self, record, readings)
   proof valid_records_have_drafts(self)
@@ -375,70 +374,8 @@ pub fn Partition.repair(self, record: Record, edit budget: Budget) -> Suggestion
   blamed = @free_fields(fillings).filter(name => record.has(name))
   proof changed_fields_are_blamed(self, record, readings, drafts, blamed)
   proof cheapest_drafts_bound_records(self, record, readings, weight)
-  @round(edit fillings, readings, edit rounding_budget, reserve: budget)
+  rounding.round_repair(@parts, edit fillings, readings, work, leftover: budget)
   Suggestion { fillings, blamed, weight }
-}
-
-// Fills the same fields again, with rounding, in each part that needs it. The search itself never
-// rounds, so that places can't affect what it blames. The parts have equal shares of the reserve.
-fn Partition.round(
-  self,
-  edit fillings: List<Filling>,
-  readings: [Reading],
-  edit budget: Budget,
-  reserve: Budget,
-) {
-  proved require @holds(rounded_drafts(fillings)) and @fits(rounded_drafts(fillings))
-  proved require readings.size == @parts.size
-  proved require every at, part in @parts {
-    part.schema.fits(readings[at].cells)
-      and draft_describes(fillings[at].exact, part.model, readings[at])
-  }
-
-  // Only the open fields' values change.
-  claim @holds(rounded_drafts(fillings)) and @fits(rounded_drafts(fillings))
-  claim exact_drafts(fillings) == exact_drafts(old fillings)
-
-  var unrounded = List<Size>()
-  for at, part in @parts {
-    if part.needs_rounding(fillings[at].exact) { unrounded.push(at) }
-  }
-
-  for at in unrounded {
-    share = Budget { ..reserve, steps_left: reserve.steps_left / unrounded.size }
-    recorded = Draft { cells: readings[at].cells, is_free: fillings[at].exact.is_free }
-    cells = @parts[at].rounded(recorded, edit budget, share) else continue
-    fillings[at].round_to(cells)
-  }
-}
-
-fn Part.needs_rounding(self, draft: Draft) -> Bool {
-  not @schema.precision.misfits(draft.cells, draft.is_free).is_empty()
-}
-
-// Fills a draft that's known to be solvable, with rounding. One number can use up the whole budget,
-// so the others then get a quick try on the reserve. Returns none if that runs out too.
-fn Part.rounded(self, draft: Draft, edit budget: Budget, reserve: Budget) -> List<Cell>? {
-  claim if result is some(cells) { @model.holds(cells) and @model.is_filling(cells, draft) }
-
-  if @filled(draft, @schema.precision, edit budget) is some(cells) { return cells }
-
-  var left = copy reserve
-  @filled(draft, Precision { ..@schema.precision, most_tries: 2 }, edit left)
-}
-
-// Returns none if the budget runs out.
-fn Part.filled(self, draft: Draft, precision: Precision, edit budget: Budget) -> List<Cell>? {
-  claim if result is some(cells) { @model.holds(cells) and @model.is_filling(cells, draft) }
-
-  room = budget.bytes_left
-  completion = @model.complete_rounded(draft, precision, edit budget) catch Undecided(_) {
-    budget.bytes_left = room
-    return none
-  }
-
-  :filled(cells) = completion else panic("these fields have been filled before")
-  cells
 }
 
 // Settles an open field with this value, and returns its part's new filling. Returns none if the
@@ -448,7 +385,7 @@ pub fn Partition.chosen(
   fillings: [Filling],
   name: Str,
   value: Value,
-  edit budget: Budget,
+  work: Size,
 ) -> Filling? {
   proved require @fits(rounded_drafts(fillings)) and @frees(rounded_drafts(fillings), name)
   proved require @fits(exact_drafts(fillings))
@@ -473,7 +410,7 @@ pub fn Partition.chosen(
   start = fillings[location.part].rounded.settling(location.position, cell)
   exact_start = fillings[location.part].exact.settling(location.position, cell)
 
-  var rounding_budget = copy budget
+  var budget = Budget(work)
   :filled(cells) = part.model.complete(exact_start, edit budget) else {
     prove every other: Record { not (other.get(name) == value and @completes(drafts, other)) } by {
       if other.get(name) == value and @completes(drafts, other) {
@@ -485,12 +422,7 @@ pub fn Partition.chosen(
   }
 
   var filling = Filling.unrounded(Draft { cells, is_free: start.is_free })
-  if start == exact_start and not part.needs_rounding(filling.exact) { return filling }
-
-  if part.rounded(start, edit rounding_budget, reserve: budget) is some(rounded) {
-    filling.round_to(rounded)
-  }
-
+  rounding.round_choice(part, edit filling, start, exact_start, work, leftover: budget)
   filling
 }
 

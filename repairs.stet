@@ -98,8 +98,7 @@ pub fn Rules.repair(self, record: Record, work: Size = default_work) -> Repair
     every other: Record { not @partition.is_valid(other) }
   }
 
-  var allowance = Budget(work)
-  Suggestion { fillings, blamed, weight } = @partition.repair(record, edit allowance)
+  Suggestion { fillings, blamed, weight } = @partition.repair(record, work)
   missing = @partition.free_fields(fillings).filter(name => not record.has(name))
   prove if @partition.is_valid(record) {
     every name, _ in @partition.locations { record.has(name) }
@@ -237,10 +236,9 @@ pub fn Repair.choose(edit self, name: Str, value: Value, work: Size = default_wo
   claim (fails InvalidChoice.not_open(_)) == not (old self).is_open(name)
   claim if fails InvalidChoice.not_admissible(_) { not (old self).can_take(name, value) }
 
-  var allowance = Budget(work)
   location = @open_location(name)
-  @fillings[location.part] = @partition.chosen(@fillings, name, value, edit allowance)
-    else fail InvalidChoice.not_admissible(name)
+  @fillings[location.part] =
+    @partition.chosen(@fillings, name, value, work) else fail InvalidChoice.not_admissible(name)
 }
 
 fn Repair.open_location(self, name: Str) -> Location fails InvalidChoice {

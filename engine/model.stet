@@ -136,45 +136,6 @@ pub fn Model.complete(
   :filled(cells)
 }
 
-// A valid repair is already at hand, so a second try at rounding mustn't use up the call's budget.
-const retry_work = 5_000_000
-
-// Completes the draft with rounding. The fields filled before a number can pin it to a value with
-// too many places. So it then tries once more from those values, with such numbers filled first,
-// and keeps that if it leaves fewer.
-pub fn Model.complete_rounded(
-  self,
-  draft: Draft,
-  precision: Precision,
-  edit budget: Budget,
-) -> Completion {
-  claim if succeeds and result is :filled(cells) { @holds(cells) and @is_filling(cells, draft) }
-  claim if succeeds and result is :blocked(_) {
-    every cells: List<Cell> { not (draft.allows(cells) and @holds(cells)) }
-  }
-
-  completion = @complete(draft, edit budget, precision)
-  :filled(first) = completion else return completion
-  pinned = precision.misfits(first, draft.is_free)
-  if pinned.is_empty() { return completion }
-
-  reordered = Precision { ..precision, early: Set.of(pinned) }
-  retry = budget.try_with(
-    retry_work,
-    (edit share) => @complete(Draft { ..draft, cells: first }, edit share, reordered),
-  ) catch _ {
-    none
-  }
-
-  some(again) = retry else return completion
-  :filled(second) = again else panic("these fields have just been filled")
-  if precision.misfits(second, draft.is_free).size < pinned.size {
-    :filled(second)
-  } else {
-    completion
-  }
-}
-
 // Returns the numbers for a free field that let the others be filled. There have to be some.
 pub fn Model.admissible_numbers(self, draft: Draft, field: Size, edit budget: Budget) -> Ranges {
   block = @block_of(field, draft, edit budget)
