@@ -2,12 +2,12 @@
 // work adds up over the parts where it would otherwise multiply.
 import ./budget { Budget, Undecided }
 import ./engine/cells { Cell, Draft, differ_at }
-import ./engine/cover { Weight }
 import ./engine/model { Model }
 import ./engine/positions
 import ./engine/precision { Precision }
 import ./engine/search { Contradiction }
 import ./filling { Filling, exact_drafts, rounded_drafts }
+import ./readings { Reading, were_read_from, draft_describes, read_record }
 import ./rounding
 import ./rule { Rule }
 import ./schema {
@@ -155,9 +155,6 @@ fn locate_fields(
 
 pub fn Partition.schema(self, location: Location) -> read Schema { @parts[location.part].schema }
 
-// One part of a record, with what it costs to change each field.
-pub data Reading { cells: List<Cell>, weights: List<Weight> } where cells.size == weights.size
-
 // The record is complete, and satisfies every rule that the user gave.
 pub spec fn Partition.is_valid(self, record: Record) -> Bool {
   is_complete(record, @fields) and every each in @rules { each.holds(record) }
@@ -176,52 +173,6 @@ pub spec fn Partition.needs_weight(self, least: Int, record: Record) -> Bool {
     if @is_valid(other) and keeps_all_but(changed, record, other) {
       weight_of(changed, @fields) >= least
     }
-  }
-}
-
-// The readings have the record's values, and the weights of the fields that it has.
-pub spec fn Partition.reads(self, readings: [Reading], record: Record) -> Bool {
-  readings.size == @parts.size
-    and every at, part in @parts { readings[at].is_of(record, part.schema) }
-}
-
-spec fn Reading.is_of(self, record: Record, schema: Schema) -> Bool {
-  schema.reads(@cells, record) and every position, field in schema.fields {
-    @weights[position] == if record.has(field.name) { field.weight } else { 0 }
-  }
-}
-
-// Returns a reading for each part.
-pub fn Partition.readings(self, record: Record) -> List<Reading> fails InvalidInput {
-  claim succeeds == is_readable(record, @fields)
-  claim if succeeds { @reads(result, record) }
-
-  for name, _ in record {
-    if not @locations.has(name) { fail :unknown_field(name) }
-  }
-
-  var readings = List<Reading>()
-  for at, part in @parts {
-    invariant every done in 0..at { allows_values(@parts[done].schema.fields, record) }
-
-    readings.push(Reading(record, part.schema))
-  }
-
-  readings
-}
-
-fn Reading.new(record: Record, named: Schema) -> Reading fails InvalidInput {
-  claim succeeds == allows_values(named.fields, record)
-  claim if succeeds { result.is_of(record, named) }
-
-  Reading {
-    cells: named.cells(record),
-    // Every repair fills the missing fields, so those cost nothing.
-    weights: named.fields.map(field => if record.has(field.name) {
-      Weight(field.weight)
-    } else {
-      0
-    }),
   }
 }
 
@@ -366,7 +317,7 @@ pub fn Partition.repair(self, record: Record, work: Size) -> Suggestion {
   }
 
   var budget = Budget(work)
-  readings = @readings(record)
+  readings = read_record(self, record)
   proof valid_record_holds_already(self, record, readings)
   proof valid_records_have_drafts(self)
   (drafts, weight) = @repair_parts(readings, edit budget)
@@ -498,15 +449,6 @@ fn Partition.repair_parts(self, readings: [Reading], edit budget: Budget) -> (Li
 
   proof cheapest_parts_are_cheapest(self, readings, drafts)
   (drafts, weight)
-}
-
-// The draft's cells keep their kinds, and its free fields are the missing and the changed ones.
-pub spec fn draft_describes(draft: Draft, model: Model, reading: Reading) -> Bool {
-  (if model.fits(reading.cells) { model.fits(draft.cells) })
-    and draft.is_free.size == reading.cells.size
-    and every field, is_free in draft.is_free {
-      is_free == (reading.weights[field] == 0 or differ_at(reading.cells, draft.cells, field))
-    }
 }
 
 spec fn is_cheapest(draft: Draft, model: Model, reading: Reading) -> Bool {

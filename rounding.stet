@@ -11,7 +11,8 @@ import ./engine/cells { Cell, Draft }
 import ./engine/model { Model }
 import ./engine/precision { Precision }
 import ./filling { Filling }
-import ./parts { Part, Reading, draft_describes }
+import ./parts { Part }
+import ./readings { Reading, draft_describes }
 
 // What one call may spend on rounding.
 data Allowance {

@@ -32,7 +32,7 @@ proof fn valid_record_holds(whole: Partition, record: Record) {
 }
 
 proof fn valid_record_holds_already(whole: Partition, record: Record, readings: [Reading]) {
-  require whole.reads(readings, record)
+  require were_read_from(readings, record, whole.parts)
 
   claim if whole.is_valid(record) { whole.holds_already(readings) }
 
@@ -98,7 +98,7 @@ proof fn changed_fields_are_blamed(
   blamed: List<Text>,
 ) {
   require is_readable(record, whole.fields),
-    whole.reads(readings, record),
+    were_read_from(readings, record, whole.parts),
     drafts.size == whole.parts.size
   require every at, draft in drafts { draft_describes(draft, whole.parts[at].model, readings[at]) }
   require every name: Text {
@@ -130,7 +130,7 @@ proof fn cheapest_drafts_bound_records(
   readings: [Reading],
   least: Int,
 ) {
-  require whole.reads(readings, record), whole.costs_at_least(least, readings)
+  require were_read_from(readings, record, whole.parts), whole.costs_at_least(least, readings)
 
   claim whole.needs_weight(least, record)
 
