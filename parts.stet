@@ -209,13 +209,6 @@ pub spec fn Partition.shows(self, drafts: [Draft], record: Record) -> Bool {
     and every name, value in record { @gives(drafts, name, value) }
 }
 
-// The record is valid, and has the drafts' value for each field that they don't leave open.
-pub spec fn Partition.completes(self, drafts: [Draft], record: Record) -> Bool {
-  @is_valid(record) and every name, _ in @locations {
-    @frees(drafts, name) or (record.get(name) is some(value) and @gives(drafts, name, value))
-  }
-}
-
 // Puts the rounded drafts together as one record.
 pub fn Partition.record(self, fillings: [Filling]) -> Record {
   proved require @fits(rounded_drafts(fillings))
@@ -327,73 +320,6 @@ pub fn Partition.repair(self, record: Record, work: Size) -> Suggestion {
   proof cheapest_drafts_bound_records(self, record, readings, weight)
   rounding.round_repair(@parts, edit fillings, readings, work, leftover: budget)
   Suggestion { fillings, blamed, weight }
-}
-
-// Settles an open field with this value, and returns its part's new filling. Returns none if the
-// other open fields can't then be filled.
-pub fn Partition.chosen(
-  self,
-  fillings: [Filling],
-  name: Str,
-  value: Value,
-  work: Size,
-) -> Filling? {
-  proved require @fits(rounded_drafts(fillings)) and @frees(rounded_drafts(fillings), name)
-  proved require @fits(exact_drafts(fillings))
-
-  spec drafts = rounded_drafts(fillings)
-  claim if succeeds and result is some(filling) {
-    @settles(
-      rounded_drafts(fillings.with_item_at(@locations[name].part, filling)),
-      drafts,
-      name,
-      value,
-    ) and @fits(exact_drafts(fillings.with_item_at(@locations[name].part, filling)))
-  }
-
-  claim if succeeds and result is none {
-    every other: Record { not (other.get(name) == value and @completes(drafts, other)) }
-  }
-
-  location = @locations[name]
-  part = @parts[location.part]
-  cell = part.schema.cell(location.position, value) catch _ { return none }
-  start = fillings[location.part].rounded.settling(location.position, cell)
-  exact_start = fillings[location.part].exact.settling(location.position, cell)
-
-  var budget = Budget(work)
-  :filled(cells) = part.model.complete(exact_start, edit budget) else {
-    prove every other: Record { not (other.get(name) == value and @completes(drafts, other)) } by {
-      if other.get(name) == value and @completes(drafts, other) {
-        completion_is_allowed(self, drafts, location.part, other)
-      }
-    }
-
-    return none
-  }
-
-  var filling = Filling.unrounded(Draft { cells, is_free: start.is_free })
-  rounding.round_choice(part, edit filling, start, exact_start, work, leftover: budget)
-  filling
-}
-
-// After the choice, the field has the value and isn't open, and the settled fields are as before.
-pub spec fn Partition.settles(
-  self,
-  after: [Draft],
-  before: [Draft],
-  name: Str,
-  value: Value,
-) -> Bool {
-  @fits(after)
-    and (if @holds(before) { @holds(after) })
-    and @gives(after, name, value)
-    and (every other: Text {
-      @frees(after, other) == (@frees(before, other) and other != name)
-    })
-    and every other: Text, kept: Value {
-      @frees(before, other) or @gives(after, other, kept) == @gives(before, other, kept)
-    }
 }
 
 // Returns the fields that the fillings leave open.

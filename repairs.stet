@@ -10,6 +10,7 @@
 pub module
 
 import ./budget { Budget }
+import ./choosing
 import ./engine/search
 import ./filling { Filling, exact_drafts, rounded_drafts }
 import ./interval
@@ -145,7 +146,7 @@ spec fn Repair.is_open(self, name: Str) -> Bool {
 // Some valid record has this value in the named field, and this repair's in each settled field.
 spec fn Repair.can_take(self, name: Str, value: Value) -> Bool {
   any other: Record {
-    other.get(name) == value and @partition.completes(rounded_drafts(@fillings), other)
+    other.get(name) == value and choosing.completes(@partition, rounded_drafts(@fillings), other)
   }
 }
 
@@ -237,8 +238,8 @@ pub fn Repair.choose(edit self, name: Str, value: Value, work: Size = default_wo
   claim if fails InvalidChoice.not_admissible(_) { not (old self).can_take(name, value) }
 
   location = @open_location(name)
-  @fillings[location.part] =
-    @partition.chosen(@fillings, name, value, work) else fail InvalidChoice.not_admissible(name)
+  @fillings[location.part] = choosing.chosen(@partition, @fillings, name, value, work)
+    else fail InvalidChoice.not_admissible(name)
 }
 
 fn Repair.open_location(self, name: Str) -> Location fails InvalidChoice {

@@ -39,14 +39,14 @@ proof fn valid_record_holds_already(whole: Partition, record: Record, readings: 
   if whole.is_valid(record) { valid_record_holds(whole, record) }
 }
 
-spec fn drafts_of(whole: Partition, record: Record) -> [Draft] {
+pub spec fn drafts_of(whole: Partition, record: Record) -> [Draft] {
   claim result.size == whole.parts.size
   claim every at, draft in result { draft.cells == whole.parts[at].schema.cells_of(record) }
 
   whole.parts.map(part => Draft { cells: part.schema.cells_of(record), is_free: [] })
 }
 
-proof fn drafts_of_valid_record_hold(whole: Partition, record: Record) {
+pub proof fn drafts_of_valid_record_hold(whole: Partition, record: Record) {
   require whole.is_valid(record)
 
   claim whole.holds(drafts_of(whole, record))
@@ -178,16 +178,4 @@ proof fn dropping_lightens(fields: [Field], names: [Text], others: [Text], dropp
   require names.has(dropped), any field in fields { field.name == dropped }
 
   claim weight_of(others, fields) < weight_of(names, fields)
-}
-
-// A record that completes the drafts is one way to fill each part's draft.
-proof fn completion_is_allowed(whole: Partition, drafts: [Draft], at: Int, record: Record) {
-  require whole.fits(drafts), whole.completes(drafts, record), 0 <= at < drafts.size
-
-  spec part = whole.parts[at]
-  claim part.schema.encodes(part.schema.cells_of(record), record)
-  claim part.model.holds(part.schema.cells_of(record))
-  claim drafts[at].allows(part.schema.cells_of(record))
-
-  drafts_of_valid_record_hold(whole, record)
 }
