@@ -1,18 +1,11 @@
-// Sorts fields and rules into parts that no rule links. Each part is repaired by itself, so the
-// work adds up over the parts where it would otherwise multiply.
-import ./budget { Budget, Undecided }
-import ./engine/cells { Cell, Draft, differ_at }
+// Sorts fields and rules into parts that no rule links, and puts the parts' values back together as
+// a record. Each part is repaired by itself, so the work adds up where it would otherwise multiply.
+import ./engine/cells { Cell, Draft }
 import ./engine/model { Model }
 import ./engine/positions
-import ./engine/precision { Precision }
-import ./engine/search { Contradiction }
-import ./filling { Filling, exact_drafts, rounded_drafts }
-import ./readings { Reading, were_read_from, draft_describes, read_record }
-import ./rounding
+import ./filling { Filling, rounded_drafts }
 import ./rule { Rule }
-import ./schema {
-  Field, InvalidInput, Record, Schema, Value, allows_values, is_complete, is_readable, weight_of,
-}
+import ./schema { Field, InvalidInput, Record, Schema, Value, is_complete, weight_of }
 
 part proofs/parts
 
@@ -229,99 +222,6 @@ pub fn Partition.record(self, fillings: [Filling]) -> Record {
   record
 }
 
-// The record that was read satisfies every rule as it is.
-pub spec fn Partition.holds_already(self, readings: [Reading]) -> Bool {
-  readings.size == @parts.size and every at, part in @parts { part.model.holds(readings[at].cells) }
-}
-
-// The total weight of the fields in which the drafts differ from the record.
-pub spec fn total_cost(readings: [Reading], drafts: [Draft]) -> Int {
-  range_list(0, min(readings.size, drafts.size))
-    .sum(at => search.cost(readings[at].cells, drafts[at].cells, readings[at].weights))
-}
-
-// The rivals give each field that was read a value of its own kind, and satisfy every rule.
-spec fn Partition.can_repair(self, readings: [Reading], rivals: [Draft]) -> Bool {
-  readings.size == @parts.size
-    and rivals.size == @parts.size
-    and every at, part in @parts { part.model.can_repair(readings[at].cells, rivals[at].cells) }
-}
-
-// No values for the record's fields satisfy every rule for less than `least`.
-pub spec fn Partition.costs_at_least(self, least: Int, readings: [Reading]) -> Bool {
-  every rivals: List<Draft> {
-    if @can_repair(readings, rivals) { total_cost(readings, rivals) >= least }
-  }
-}
-
-pub spec fn are_untouched(drafts: [Draft], readings: [Reading]) -> Bool {
-  drafts.size == readings.size and every at, draft in drafts { draft.cells == readings[at].cells }
-}
-
-// The drafts' free fields are the missing ones and the blamed ones. The others keep their values.
-pub spec fn Partition.blames(self, drafts: [Draft], blamed: [Text], record: Record) -> Bool {
-  (every name, _ in @locations {
-    @frees(drafts, name) == (blamed.has(name) or not record.has(name))
-  })
-    and (every name in blamed { record.has(name) })
-    and every name, value in record { blamed.has(name) or @gives(drafts, name, value) }
-}
-
-// A filling for each part, and the fields that they change, with their total weight.
-pub data Suggestion { fillings: List<Filling>, blamed: List<Text>, weight: Int }
-
-// Returns a cheapest repair of the record.
-pub fn Partition.repair(self, record: Record, work: Size) -> Suggestion {
-  claim if succeeds {
-    @holds(rounded_drafts(result.fillings))
-      and @fits(rounded_drafts(result.fillings))
-      and @blames(rounded_drafts(result.fillings), result.blamed, record)
-  }
-
-  claim if succeeds { @fits(exact_drafts(result.fillings)) }
-
-  claim if succeeds {
-    result.weight == weight_of(result.blamed, @fields) and @needs_weight(result.weight, record)
-  }
-
-  claim (fails InvalidInput(_)) == not is_readable(record, @fields)
-  claim if is_readable(record, @fields) and @is_valid(record) {
-    succeeds and result.weight == 0 and result.blamed.is_empty()
-  }
-
-  claim if fails Contradiction(_) {
-    every other: Record { not @is_valid(other) }
-  }
-
-  // Only the search can be undecided, so rounding never loses a repair.
-  claim if fails Undecided(_) {
-    not any Partition.repair_parts(_, _, _) returned _ { true }
-  }
-
-  // The open fields, the weight and the exact values are the search's, which is never given places.
-  claim if succeeds {
-    any Partition.repair_parts(_, _, _) returned found {
-      result.weight == found.1
-        and exact_drafts(result.fillings) == found.0
-        and every at, filling in result.fillings {
-          found.0.get(at)?.is_free == filling.rounded.is_free
-        }
-    }
-  }
-
-  var budget = Budget(work)
-  readings = read_record(self, record)
-  proof valid_record_holds_already(self, record, readings)
-  proof valid_records_have_drafts(self)
-  (drafts, weight) = @repair_parts(readings, edit budget)
-  var fillings = drafts.map(draft => Filling.unrounded(draft))
-  blamed = @free_fields(fillings).filter(name => record.has(name))
-  proof changed_fields_are_blamed(self, record, readings, drafts, blamed)
-  proof cheapest_drafts_bound_records(self, record, readings, weight)
-  rounding.round_repair(@parts, edit fillings, readings, work, leftover: budget)
-  Suggestion { fillings, blamed, weight }
-}
-
 // Returns the fields that the fillings leave open.
 pub fn Partition.free_fields(self, fillings: [Filling]) -> List<Text> {
   claim every name: Text { result.has(name) == @frees(rounded_drafts(fillings), name) }
@@ -332,76 +232,4 @@ pub fn Partition.free_fields(self, fillings: [Filling]) -> List<Text> {
   }
 
   names
-}
-
-// Returns the cheapest repair of each part, and their total weight.
-fn Partition.repair_parts(self, readings: [Reading], edit budget: Budget) -> (List<Draft>, Int) {
-  require readings.size == @parts.size
-
-  claim if succeeds {
-    @holds(result.0) and result.1 == total_cost(readings, result.0)
-  }
-
-  claim if succeeds { @costs_at_least(result.1, readings) }
-  claim if succeeds {
-    every at, draft in result.0 { draft_describes(draft, @parts[at].model, readings[at]) }
-  }
-
-  claim if @holds_already(readings) {
-    succeeds and are_untouched(result.0, readings) and result.1 == 0
-  }
-
-  claim if fails Contradiction(_) {
-    every drafts: List<Draft> { not @holds(drafts) }
-  }
-
-  var drafts = List<Draft>(), weight = 0
-  for at, reading in readings {
-    invariant drafts.size == at, weight == total_cost(readings, drafts)
-    invariant every done, draft in drafts {
-      @parts[done].model.holds(draft.cells)
-        and is_cheapest(draft, @parts[done].model, readings[done])
-        and draft_describes(draft, @parts[done].model, readings[done])
-    }
-
-    invariant if @holds_already(readings) {
-      weight == 0 and every done, draft in drafts { draft.cells == readings[done].cells }
-    }
-
-    solution = search.cheapest_repair(@parts[at].model, reading.cells, reading.weights, edit budget)
-    weight = weight.checked_add(solution.weight) else fail Undecided.overflow
-    drafts.push(solution.draft)
-  }
-
-  proof cheapest_parts_are_cheapest(self, readings, drafts)
-  (drafts, weight)
-}
-
-spec fn is_cheapest(draft: Draft, model: Model, reading: Reading) -> Bool {
-  opaque
-
-  search.costs_at_least(
-    search.cost(reading.cells, draft.cells, reading.weights),
-    model,
-    reading.cells,
-    reading.weights,
-  )
-}
-
-proof fn cheapest_parts_are_cheapest(whole: Partition, readings: [Reading], drafts: [Draft]) {
-  require readings.size == whole.parts.size, drafts.size == readings.size
-  require every at, draft in drafts { is_cheapest(draft, whole.parts[at].model, readings[at]) }
-
-  claim whole.costs_at_least(total_cost(readings, drafts), readings)
-
-  prove every rivals: List<Draft> {
-    if whole.can_repair(readings, rivals) {
-      total_cost(readings, rivals) >= total_cost(readings, drafts)
-    }
-  } by {
-    prove every at, reading in readings {
-      search.cost(reading.cells, rivals[at].cells, reading.weights)
-        >= search.cost(reading.cells, drafts[at].cells, reading.weights)
-    }
-  }
 }

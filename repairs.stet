@@ -14,9 +14,10 @@ import ./choosing
 import ./engine/search
 import ./filling { Filling, exact_drafts, rounded_drafts }
 import ./interval
-import ./parts { Partition, Location, Suggestion }
+import ./parts { Partition, Location }
 import ./ranges
 import ./rational
+import ./repairing { Suggestion }
 import ./rule
 import ./schema { is_readable, weight_of }
 
@@ -99,7 +100,7 @@ pub fn Rules.repair(self, record: Record, work: Size = default_work) -> Repair
     every other: Record { not @partition.is_valid(other) }
   }
 
-  Suggestion { fillings, blamed, weight } = @partition.repair(record, work)
+  Suggestion { fillings, blamed, weight } = repairing.cheapest(@partition, record, work)
   missing = @partition.free_fields(fillings).filter(name => not record.has(name))
   prove if @partition.is_valid(record) {
     every name, _ in @partition.locations { record.has(name) }

@@ -20,7 +20,7 @@ proof fn shown_record_is_valid(whole: Partition, drafts: [Draft], record: Record
 }
 
 // A valid record satisfies each part's model, however it's encoded.
-proof fn valid_record_holds(whole: Partition, record: Record) {
+pub proof fn valid_record_holds(whole: Partition, record: Record) {
   require whole.is_valid(record)
 
   claim every part in whole.parts { is_complete(record, part.schema.fields) }
@@ -29,14 +29,6 @@ proof fn valid_record_holds(whole: Partition, record: Record) {
       if part.schema.encodes(cells, record) { part.model.holds(cells) }
     }
   }
-}
-
-proof fn valid_record_holds_already(whole: Partition, record: Record, readings: [Reading]) {
-  require were_read_from(readings, record, whole.parts)
-
-  claim if whole.is_valid(record) { whole.holds_already(readings) }
-
-  if whole.is_valid(record) { valid_record_holds(whole, record) }
 }
 
 pub spec fn drafts_of(whole: Partition, record: Record) -> [Draft] {
@@ -55,101 +47,6 @@ pub proof fn drafts_of_valid_record_hold(whole: Partition, record: Record) {
   }
 
   valid_record_holds(whole, record)
-}
-
-proof fn valid_records_have_drafts(whole: Partition) {
-  claim every record: Record {
-    if whole.is_valid(record) {
-      any drafts: List<Draft> { whole.holds(drafts) }
-    }
-  } by {
-    drafts_of_valid_record_hold(whole, record)
-  }
-}
-
-// Cells cost what the named fields weigh, if those are the recorded fields in which they differ.
-proof fn cost_is_weight(
-  reading: Reading,
-  cells: [Cell],
-  record: Record,
-  named: Schema,
-  names: [Text],
-) {
-  require reading.is_of(record, named)
-  require every at, field in named.fields {
-    if record.has(field.name) and differ_at(reading.cells, cells, at) { names.has(field.name) }
-  }
-
-  claim search.cost(reading.cells, cells, reading.weights) <= weight_of(names, named.fields)
-  claim if every at, field in named.fields {
-    if names.has(field.name) {
-      record.has(field.name) and differ_at(reading.cells, cells, at)
-    }
-  } {
-    search.cost(reading.cells, cells, reading.weights) == weight_of(names, named.fields)
-  }
-}
-
-proof fn changed_fields_are_blamed(
-  whole: Partition,
-  record: Record,
-  readings: [Reading],
-  drafts: [Draft],
-  blamed: List<Text>,
-) {
-  require is_readable(record, whole.fields),
-    were_read_from(readings, record, whole.parts),
-    drafts.size == whole.parts.size
-  require every at, draft in drafts { draft_describes(draft, whole.parts[at].model, readings[at]) }
-  require every name: Text {
-    blamed.has(name) == (whole.frees(drafts, name) and record.has(name))
-  }
-
-  claim whole.fits(drafts), whole.blames(drafts, blamed, record)
-  claim total_cost(readings, drafts) == weight_of(blamed, whole.fields)
-  claim if are_untouched(drafts, readings) { blamed.size == 0 }
-
-  prove every at, part in whole.parts {
-    every position, field in part.schema.fields {
-      blamed.has(field.name)
-        == (record.has(field.name) and differ_at(readings[at].cells, drafts[at].cells, position))
-    }
-  }
-
-  prove every at, part in whole.parts {
-    search.cost(readings[at].cells, drafts[at].cells, readings[at].weights)
-      == weight_of(blamed, part.schema.fields)
-  } by {
-    cost_is_weight(readings[at], drafts[at].cells, record, part.schema, blamed)
-  }
-}
-
-proof fn cheapest_drafts_bound_records(
-  whole: Partition,
-  record: Record,
-  readings: [Reading],
-  least: Int,
-) {
-  require were_read_from(readings, record, whole.parts), whole.costs_at_least(least, readings)
-
-  claim whole.needs_weight(least, record)
-
-  prove every changed: List<Text>, other: Record {
-    if whole.is_valid(other) and keeps_all_but(changed, record, other) {
-      weight_of(changed, whole.fields) >= least
-    }
-  } by {
-    drafts_of_valid_record_hold(whole, other)
-    spec rivals = drafts_of(whole, other)
-    prove whole.can_repair(readings, rivals)
-    prove total_cost(readings, rivals) >= least
-    prove every at, part in whole.parts {
-      search.cost(readings[at].cells, rivals[at].cells, readings[at].weights)
-        <= weight_of(changed, part.schema.fields)
-    } by {
-      cost_is_weight(readings[at], rivals[at].cells, record, part.schema, changed)
-    }
-  }
 }
 
 // If a blamed field had its recorded value, the other blamed fields would be a lighter repair.
