@@ -1,8 +1,10 @@
 // Repairs a whole record: it searches each part, lists the fields to blame, and then rounds.
 import ./budget { Budget, Undecided }
 import ./engine/cells { Cell, Draft, differ_at }
+import ./engine/contradiction { Contradiction }
+import ./engine/costs { cost }
 import ./engine/model { Model }
-import ./engine/search { Contradiction }
+import ./engine/search
 import ./filling { Filling, exact_drafts, rounded_drafts }
 import ./parts { Partition }
 import ./readings { Reading, draft_describes, read_record, were_read_from }
@@ -114,8 +116,8 @@ fn repair_parts(whole: Partition, readings: [Reading], edit budget: Budget) -> (
 spec fn is_cheapest(draft: Draft, model: Model, reading: Reading) -> Bool {
   opaque
 
-  search.costs_at_least(
-    search.cost(reading.cells, draft.cells, reading.weights),
+  costs.costs_at_least(
+    cost(reading.cells, draft.cells, reading.weights),
     model,
     reading.cells,
     reading.weights,
@@ -131,7 +133,7 @@ spec fn holds_already(whole: Partition, readings: [Reading]) -> Bool {
 // The total weight of the fields in which the drafts differ from the record.
 spec fn total_cost(readings: [Reading], drafts: [Draft]) -> Int {
   range_list(0, min(readings.size, drafts.size))
-    .sum(at => search.cost(readings[at].cells, drafts[at].cells, readings[at].weights))
+    .sum(at => cost(readings[at].cells, drafts[at].cells, readings[at].weights))
 }
 
 // The rivals give each field that was read a value of its own kind, and satisfy every rule.

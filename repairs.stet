@@ -11,7 +11,7 @@ pub module
 
 import ./budget { Budget }
 import ./choosing
-import ./engine/search
+import ./engine/contradiction
 import ./filling { Filling, exact_drafts, rounded_drafts }
 import ./interval
 import ./parts { Partition, Location }
@@ -34,7 +34,7 @@ pub type Interval = interval.Interval
 pub type Bound = interval.Bound
 
 pub type InvalidInput = schema.InvalidInput
-pub type Contradiction = search.Contradiction
+pub type Contradiction = contradiction.Contradiction
 pub type Undecided = budget.Undecided
 
 // The steps of work that a call may take, unless it's given another `work`.

@@ -5,27 +5,14 @@
 // repair so far. Once totals have given it many covers, ./walk takes over.
 import ../budget { Budget, Undecided }
 import ./cells { Cell, Draft, differ_at }
+import ./contradiction { Contradiction, note_conflicts }
+import ./costs { cost, costs_at_least }
 import ./cover { Fields, Weight }
-import ./model { Conflict, Model }
+import ./model { Model }
 import ./walk
-
-// No record can satisfy the rules at these positions.
-pub data Contradiction { rules: List<Size> }
-
-Contradiction is Shown {
-  fn text(self) -> Text { "no record can satisfy the rules at positions {@rules}" }
-}
 
 // `draft` satisfies the rules. Its free fields are the missing ones and those that it changes.
 pub data Solution { draft: Draft, weight: Weight }
-
-// The total weight of the fields in which two records differ.
-pub spec fn cost(cells: [Cell], other: [Cell], weights: [Weight]) -> Int {
-  claim result >= 0
-
-  range_list(0, weights.size)
-    .sum(field => if differ_at(cells, other, field) { weights[field] } else { 0 })
-}
 
 // The solution satisfies the rules, and says truly what it changes and what that weighs.
 pub spec fn Solution.repairs(self, model: Model, cells: [Cell], weights: [Weight]) -> Bool {
@@ -48,13 +35,6 @@ pub spec fn Solution.describes(self, cells: [Cell], weights: [Weight]) -> Bool {
 spec fn Solution.fills_only_open_fields(self, cells: [Cell]) -> Bool {
   any Model.complete(_, attempt, _) returned :filled(filled) {
     attempt.cells == cells and attempt.is_free == @draft.is_free and filled == @draft.cells
-  }
-}
-
-// No record that satisfies the rules can be reached for less than `least`.
-pub spec fn costs_at_least(least: Int, model: Model, cells: [Cell], weights: [Weight]) -> Bool {
-  every other: List<Cell> {
-    if model.can_repair(cells, other) { cost(cells, other, weights) >= least }
   }
 }
 
@@ -114,7 +94,7 @@ pub fn cheapest_repair(
         best = solution
       }
       :blocked(found) => {
-        note(edit conflicts, found)
+        note_conflicts(edit conflicts, found)
 
         // Any cover leads to a new conflict or to a repair, so while the exact ones are the larger
         // part of the work, it makes do with a quick one.
@@ -155,14 +135,6 @@ pub fn cheapest_repair(
       // This finds the rules that contradict each other, unless the weights have only overflowed.
       none => List.filled(weights.size, true)
     }
-  }
-}
-
-// Adds the fields of each conflict that was found.
-pub fn note(edit conflicts: List<Fields>, found: [Conflict]) fails Contradiction {
-  for conflict in found {
-    if conflict.fields.is_empty() { fail Contradiction { rules: conflict.sources } }
-    conflicts.push(conflict.fields)
   }
 }
 

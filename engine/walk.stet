@@ -6,11 +6,12 @@
 import bitset { BitSet }
 import ../budget { Budget, Undecided }
 import ./cells { Cell, Draft, changes_at }
+import ./contradiction { Contradiction, note_conflicts }
+import ./costs { cost, costs_at_least }
 import ./cover { Cover, Fields, Weight }
 import ./model { Model }
 import ./needs { Needs }
 import ./positions
-import ./search { Contradiction, cost, costs_at_least }
 import ./widening
 
 part proofs/walk
@@ -230,14 +231,14 @@ fn Walk.can_fill(edit self, node: Node, edit budget: Budget) -> Bool {
   draft = Draft { cells: @cells, is_free }
   :blocked(found) = @model.complete(draft, edit budget) else return true
   if @conflicts.size < @widening_due {
-    search.note(edit @conflicts, found)
+    note_conflicts(edit @conflicts, found)
   } else {
     work = widening_work(@conflicts.size)
     widened = widening.widen(@model, draft, found, node.weights, work, edit budget)
-    search.note(edit @conflicts, widened)
+    note_conflicts(edit @conflicts, widened)
     if @model.disjunctions.is_empty() {
       short = widening.widen_each_total(@model, draft, node.weights, work, edit budget)
-      search.note(edit @conflicts, short)
+      note_conflicts(edit @conflicts, short)
     }
 
     @widening_due = 2 * @conflicts.size

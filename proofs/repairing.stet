@@ -32,13 +32,13 @@ proof fn cost_is_weight(
     if record.has(field.name) and differ_at(reading.cells, cells, at) { names.has(field.name) }
   }
 
-  claim search.cost(reading.cells, cells, reading.weights) <= weight_of(names, named.fields)
+  claim cost(reading.cells, cells, reading.weights) <= weight_of(names, named.fields)
   claim if every at, field in named.fields {
     if names.has(field.name) {
       record.has(field.name) and differ_at(reading.cells, cells, at)
     }
   } {
-    search.cost(reading.cells, cells, reading.weights) == weight_of(names, named.fields)
+    cost(reading.cells, cells, reading.weights) == weight_of(names, named.fields)
   }
 }
 
@@ -69,7 +69,7 @@ proof fn changed_fields_are_blamed(
   }
 
   prove every at, part in whole.parts {
-    search.cost(readings[at].cells, drafts[at].cells, readings[at].weights)
+    cost(readings[at].cells, drafts[at].cells, readings[at].weights)
       == weight_of(blamed, part.schema.fields)
   } by {
     cost_is_weight(readings[at], drafts[at].cells, record, part.schema, blamed)
@@ -96,7 +96,7 @@ proof fn cheapest_drafts_bound_records(
     prove can_repair(whole, readings, rivals)
     prove total_cost(readings, rivals) >= least
     prove every at, part in whole.parts {
-      search.cost(readings[at].cells, rivals[at].cells, readings[at].weights)
+      cost(readings[at].cells, rivals[at].cells, readings[at].weights)
         <= weight_of(changed, part.schema.fields)
     } by {
       cost_is_weight(readings[at], rivals[at].cells, record, part.schema, changed)
@@ -116,8 +116,8 @@ proof fn cheapest_parts_are_cheapest(whole: Partition, readings: [Reading], draf
     }
   } by {
     prove every at, reading in readings {
-      search.cost(reading.cells, rivals[at].cells, reading.weights)
-        >= search.cost(reading.cells, drafts[at].cells, reading.weights)
+      cost(reading.cells, rivals[at].cells, reading.weights)
+        >= cost(reading.cells, drafts[at].cells, reading.weights)
     }
   }
 }
