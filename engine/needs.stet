@@ -9,9 +9,7 @@ import ./mixed
 import ./model { Model }
 import ./positions
 import ./rows { Row, Term }
-
-// A wider rule, such as a total, would only give needs that are too long to help.
-pub const most_narrow_fields = 8
+import ./tuning { is_total }
 
 pub type Needs {
   pub readonly model: read Model,
@@ -47,7 +45,7 @@ pub fn Needs.new(model: Model, cells: [Cell], edit budget: Budget) -> Needs {
   var surroundings = Map<Size, Surroundings>()
   for at, rule in rules {
     fields = rule.fields()
-    if fields.size > most_narrow_fields { continue }
+    if is_total(fields.size) { continue }  // It would only give needs that are too long to help.
 
     budget.spend(10 * fields.size * fields.size)
     for field in fields {

@@ -9,6 +9,7 @@ import ./contradiction { Contradiction, note_conflicts }
 import ./costs { cost, costs_at_least }
 import ./cover { Fields, Weight }
 import ./model { Model }
+import ./tuning { RuleKind }
 import ./walk
 
 // `draft` satisfies the rules. Its free fields are the missing ones and those that it changes.
@@ -124,7 +125,7 @@ pub fn cheapest_repair(
     chosen = lighter else { return best else fail Undecided.overflow }
     attempt.is_free = missing_or(chosen.fields, weights)
 
-    if not walk.is_due(model, conflicts, chosen) { continue }
+    if not tuning.is_walk_due(RuleKind.of(model), conflicts, chosen) { continue }
 
     limit = limit_of(best)
     repairing = walk.lightest(model, cells, weights, conflicts, chosen.weight, limit, edit budget)

@@ -12,28 +12,18 @@ import ./cover { Cover, Fields, Weight }
 import ./model { Model }
 import ./needs { Needs }
 import ./positions
+import ./tuning { RuleKind }
 import ./widening
 
 part proofs/walk
-
-// Until long conflicts pile up, a search for covers is better, as it takes unrelated errors apart.
-// Eliminating fields from plain rules gives many conflicts at a time, so enough unrelated errors
-// would pile them up too. There it goes by how many there are for each field of the lightest cover.
-pub fn is_due(model: Model, conflicts: [Fields], latest: Cover) -> Bool {
-  length = conflicts.sum(fields => if fields.size > 4 { fields.size } else { 0 })
-  length >= 256 and (not model.disjunctions.is_empty() or length >= 64 * latest.fields.size)
-}
-
-// The longer a walk goes on, the more it's worth to cut it short. But widening may well find
-// nothing, so it never gets most of the default budget.
-fn widening_work(conflict_count: Size) -> Size { min(50_000 * conflict_count, 20_000_000) }
 
 type Walk {
   model: read Model,
   cells: [Cell],
   conflicts: List<Fields>,
   needs: Needs,
-  widening_due: Size = 32,  // It next widens once there are this many conflicts.
+  // It next widens once there are this many conflicts.
+  widening_due: Size = tuning.conflicts_before_widening,
 }
   claim every fields in @conflicts { @model.needs_change(@cells, fields) }
   claim identical(@needs.model, @model) and @needs.cells == @cells
@@ -233,15 +223,15 @@ fn Walk.can_fill(edit self, node: Node, edit budget: Budget) -> Bool {
   if @conflicts.size < @widening_due {
     note_conflicts(edit @conflicts, found)
   } else {
-    work = widening_work(@conflicts.size)
+    work = tuning.widening_work(@conflicts.size)
     widened = widening.widen(@model, draft, found, node.weights, work, edit budget)
     note_conflicts(edit @conflicts, widened)
-    if @model.disjunctions.is_empty() {
+    if RuleKind.of(@model).widens_each_total {
       short = widening.widen_each_total(@model, draft, node.weights, work, edit budget)
       note_conflicts(edit @conflicts, short)
     }
 
-    @widening_due = 2 * @conflicts.size
+    @widening_due = tuning.conflicts_before_next_widening(@conflicts.size)
   }
 
   false

@@ -4,7 +4,7 @@ import ../budget { Budget }
 import ./cells { Cell, Draft }
 import ./cover { Weight }
 import ./model { Conflict, Model }
-import ./needs { most_narrow_fields }
+import ./tuning { is_total }
 
 // Returns the draft's conflicts, and those that come of freeing their lightest fields, twice as
 // many each time but no more than half. If a draft is hard, it goes on without the disjunctions.
@@ -80,9 +80,9 @@ pub fn widen_each_total(
       if model.holds(other) { rules.holds(other) }
     }
 
-    if total.terms.size <= most_narrow_fields { continue }
+    if not is_total(total.terms.size) { continue }
 
-    rules.rows.retain(row => row.terms.size <= most_narrow_fields)
+    rules.rows.retain(row => not is_total(row.terms.size))
     rules.rows.push(total)
     var rest = copy draft
     loop {
