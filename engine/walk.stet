@@ -6,13 +6,12 @@
 import bitset { BitSet }
 import ../budget { Budget, Undecided }
 import ./cells { Cell, Draft, changes_at }
-import ./contradiction { Contradiction, note_conflicts }
+import ./contradiction { Contradiction }
 import ./costs { cost, costs_at_least }
 import ./cover { Cover, Fields, Weight }
 import ./model { Model }
 import ./needs { Needs }
 import ./positions
-import ./tuning { RuleKind }
 import ./widening
 
 part proofs/walk
@@ -22,8 +21,7 @@ type Walk {
   cells: [Cell],
   conflicts: List<Fields>,
   needs: Needs,
-  // It next widens once there are this many conflicts.
-  widening_due: Size = tuning.conflicts_before_widening,
+  schedule: widening.Schedule = widening.Schedule(),
 }
   claim every fields in @conflicts { @model.needs_change(@cells, fields) }
   claim identical(@needs.model, @model) and @needs.cells == @cells
@@ -220,19 +218,6 @@ fn Walk.can_fill(edit self, node: Node, edit budget: Budget) -> Bool {
 
   draft = Draft { cells: @cells, is_free }
   :blocked(found) = @model.complete(draft, edit budget) else return true
-  if @conflicts.size < @widening_due {
-    note_conflicts(edit @conflicts, found)
-  } else {
-    work = tuning.widening_work(@conflicts.size)
-    widened = widening.widen(@model, draft, found, node.weights, work, edit budget)
-    note_conflicts(edit @conflicts, widened)
-    if RuleKind.of(@model).widens_each_total {
-      short = widening.widen_each_total(@model, draft, node.weights, work, edit budget)
-      note_conflicts(edit @conflicts, short)
-    }
-
-    @widening_due = tuning.conflicts_before_next_widening(@conflicts.size)
-  }
-
+  @schedule.note(edit @conflicts, found, @model, draft, node.weights, edit budget)
   false
 }

@@ -2,9 +2,47 @@
 // once can find a short one that stands for them all.
 import ../budget { Budget }
 import ./cells { Cell, Draft }
-import ./cover { Weight }
+import ./contradiction { Contradiction, note_conflicts }
+import ./cover { Fields, Weight }
 import ./model { Conflict, Model }
-import ./tuning { is_total }
+import ./tuning { RuleKind, is_total }
+
+// It next widens once there are `due` conflicts.
+pub type Schedule { due: Size }
+
+pub fn Schedule.new() -> Schedule { Schedule { due: tuning.conflicts_before_widening } }
+
+// Adds the conflicts that were found for a draft, and if it's time, those that widening finds too.
+pub fn Schedule.note(
+  edit self,
+  edit conflicts: List<Fields>,
+  take found: List<Conflict>,
+  model: Model,
+  draft: Draft,
+  weights: [Weight],
+  edit budget: Budget,
+) {
+  proved require every fields in conflicts { model.needs_change(draft.cells, fields) }
+  proved require every conflict in found { model.needs_change(draft.cells, conflict.fields) }
+
+  claim every fields in conflicts { model.needs_change(draft.cells, fields) }
+  claim if fails Contradiction(_) {
+    every other: List<Cell> { not model.holds(other) }
+  }
+
+  if conflicts.size < @due {
+    note_conflicts(edit conflicts, found)
+    return
+  }
+
+  work = tuning.widening_work(conflicts.size)
+  note_conflicts(edit conflicts, widen(model, draft, found, weights, work, edit budget))
+  if RuleKind.of(model).widens_each_total {
+    note_conflicts(edit conflicts, widen_each_total(model, draft, weights, work, edit budget))
+  }
+
+  @due = tuning.conflicts_before_next_widening(conflicts.size)
+}
 
 // Returns the draft's conflicts, and those that come of freeing their lightest fields, twice as
 // many each time but no more than half. If a draft is hard, it goes on without the disjunctions.
@@ -13,7 +51,7 @@ import ./tuning { is_total }
 // A draft is hard if it takes over `most_work`. The search can do without it, and many free fields
 // can make a very hard problem of an easy record. If each is 0, 4 or 8 hours, their cases have to
 // be tried to see that no sum of them is odd.
-pub fn widen(
+fn widen(
   model: Model,
   take draft: Draft,
   take conflicts: List<Conflict>,
@@ -61,7 +99,7 @@ pub fn widen(
 // It then frees the light fields of that total's shortest conflict, and widens again. Conflicts
 // that share only the total show at once that it's cheaper to change than an entry from each. It
 // starts no more once it has spent `most_work`.
-pub fn widen_each_total(
+fn widen_each_total(
   model: Model,
   draft: Draft,
   weights: [Weight],

@@ -42,7 +42,7 @@ test "it stops at a hard draft, and leaves the search most of its budget" {
 }
 
 // Two columns of 12 entries are each 4, and none may be negative. Their totals come last.
-fn widened_columns(totals: [Int], most_work: Size) -> List<List<Size>> {
+fn columns(totals: [Int]) -> (Model, Draft, List<Weight>) {
   (entries, others) = (List.filled(12, 1), List.filled(12, 0))
   model = Model {
     category_counts: List.filled(26, 0),
@@ -52,9 +52,13 @@ fn widened_columns(totals: [Int], most_work: Size) -> List<List<Size>> {
   }
 
   draft = Draft { cells: numbers(List.filled(24, 4) + totals), is_free: List.filled(26, false) }
+  (model, draft, List.filled(24, 1) + [3, 3])
+}
+
+fn widened_columns(totals: [Int], most_work: Size) -> List<List<Size>> {
+  (model, draft, weights) = columns(totals)
   var budget = Budget(100_000_000)
-  widen_each_total(model, draft, List.filled(24, 1) + [3, 3], most_work, edit budget)
-    .map(conflict => conflict.fields)
+  widen_each_total(model, draft, weights, most_work, edit budget).map(conflict => conflict.fields)
 }
 
 test "each plain total that's too low gets short conflicts that share only that total" {
@@ -74,4 +78,17 @@ test "a plain total that's right gets no conflict" {
 
 test "it starts no more widening once it has spent its work" {
   expect widened_columns([5, 7], most_work: 10_000).size == 1
+}
+
+test "the schedule widens at 32 conflicts, and then once they've doubled" {
+  (model, draft, weights) = columns([48, 7])
+  var budget = Budget(100_000_000), schedule = Schedule(), conflicts = List<Fields>()
+  :blocked(found) = model.complete(draft, edit budget) else panic("the second total is wrong")
+  var due: Size = 32
+  for _ in 0..100 {
+    before = conflicts.size
+    schedule.note(edit conflicts, found, model, draft, weights, edit budget)
+    expect (conflicts.size > before + found.size) == (before == due)
+    if before == due { due = 2 * conflicts.size }
+  }
 }
