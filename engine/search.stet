@@ -2,12 +2,17 @@
 // implied rule that the record breaks. There are far too many of those to list, so the search takes
 // the lightest cover of the ones that it knows. Eliminating that cover's fields either fills them,
 // or derives a broken rule that the cover missed. It ends when no cover is lighter than the best
-// repair so far. Once totals have given it many covers, ./walk takes over.
+// repair so far.
+//
+// It has three ways to pick the next cover to try:
+// - `lightest_cover` is the usual one, and is exact.
+// - `extend_cover` is greedy, and stands in while exact covers take most of the steps.
+// - `walked_cover` takes over once totals have given it many covers that each fail.
 import ../budget { Budget, Undecided }
 import ./cells { Cell, Draft, differ_at }
 import ./contradiction { Contradiction, note_conflicts }
 import ./costs { cost, costs_at_least }
-import ./cover { Fields, Weight }
+import ./cover { Cover, Fields, Weight }
 import ./model { Model }
 import ./tuning { RuleKind }
 import ./walk
@@ -39,6 +44,27 @@ spec fn Solution.fills_only_open_fields(self, cells: [Cell]) -> Bool {
   }
 }
 
+type Search {
+  model: read Model,
+  cells: [Cell],
+  weights: [Weight],
+  conflicts: List<Fields> = [],
+  floor: i128 = 0,  // What the walk has shown that every repair weighs at least.
+  best: Solution? = none,
+  eliminating_steps: Int = 0,
+  covering_steps: Int = 0,
+}
+  claim @cells.size == @weights.size
+  // The conflicts and the floor bound the weight from below,
+  claim every fields in @conflicts { @model.needs_change(@cells, fields) }
+  claim costs_at_least(@floor, @model, @cells, @weights)
+  // and the best repair so far bounds it from above.
+  claim if @best is some(solution) { solution.repairs(@model, @cells, @weights) }
+
+// What came of trying a cover. If it repairs the record with some of its fields unchanged, those
+// that it needs are marked.
+type Trial = blocked | filled | needs_only(List<Bool>)
+
 // A missing field has a weight of 0, and any cell of its kind.
 pub fn cheapest_repair(
   model: Model,
@@ -65,77 +91,119 @@ pub fn cheapest_repair(
     return Solution { draft: Draft { cells, is_free: missing_or([], weights) }, weight: 0 }
   }
 
+  var search = Search { model, cells, weights }
   var attempt = Draft { cells: copy cells, is_free: missing_or([], weights) }
-  var conflicts = List<Fields>(), best: Solution? = none
-  var eliminating_steps = 0, covering_steps = 0
-  var floor: i128 = 0
   loop {
-    // The conflicts and the floor bound the weight from below,
-    invariant every fields in conflicts { model.needs_change(cells, fields) }
-    invariant costs_at_least(floor, model, cells, weights)
+    invariant identical(search.model, model) and search.cells == cells and search.weights == weights
+    invariant attempt.cells == cells
+    invariant if search.best is some(solution) { solution.fills_only_open_fields(cells) }
 
-    // and the best repair so far bounds it from above.
-    invariant if best is some(solution) { solution.repairs(model, cells, weights) }
-    invariant if best is some(solution) { solution.fills_only_open_fields(cells) }
-
-    before_eliminating = budget.steps_left
-    completion = model.complete(attempt, edit budget)
-    eliminating_steps += before_eliminating - budget.steps_left
-
-    match take completion {
-      :filled(filled) => if solution_of(filled, cells, weights) is some(solution)
-          and solution.weight < limit_of(best) {
-        // A greedy cover can free a field that needn't change. The others' values were then picked
-        // as if it could, so they're picked again with that field fixed.
-        if solution.draft.is_free != attempt.is_free {
-          attempt.is_free = solution.draft.is_free
-          continue
-        }
-
-        best = solution
-      }
-      :blocked(found) => {
-        note_conflicts(edit conflicts, found)
-
-        // Any cover leads to a new conflict or to a repair, so while the exact ones are the larger
-        // part of the work, it makes do with a quick one.
-        if covering_steps > eliminating_steps {
-          cover.extend(edit attempt.is_free, conflicts, weights, edit budget)
-          continue
-        }
-      }
+    match take search.try_cover(attempt, edit budget) {
+      :needs_only(is_needed) => attempt.is_free = is_needed
+      :blocked if search.is_covering_slow() =>
+        search.extend_cover(edit attempt.is_free, edit budget)
+      :blocked | :filled => attempt.is_free = search.next_cover(edit budget) else break
     }
+  }
 
-    if floor >= limit_of(best) { return best else fail Undecided.overflow }
+  search.best else fail Undecided.overflow
+}
 
-    before_covering = budget.steps_left
-    lighter = cover.lightest(conflicts, weights, limit_of(best), edit budget) catch TooDeep(_) {
-      fail Undecided.too_deep
+// Eliminates the attempt's free fields, and keeps the conflicts or the better repair that it gives.
+fn Search.try_cover(edit self, attempt: Draft, edit budget: Budget) -> Trial {
+  proved require attempt.cells == @cells
+
+  claim identical(@model, old @model) and @cells == old @cells and @weights == old @weights
+  claim @best == old @best or (@best is some(solution) and solution.fills_only_open_fields(@cells))
+  claim if fails Contradiction(_) {
+    every other: List<Cell> { not @model.holds(other) }
+  }
+
+  before = budget.steps_left
+  completion = @model.complete(attempt, edit budget)
+  @eliminating_steps += before - budget.steps_left
+
+  match take completion {
+    :blocked(found) => {
+      note_conflicts(edit @conflicts, found)
+      :blocked
     }
+    :filled(filled) => {
+      solution = solution_of(filled, @cells, @weights) else return :filled
+      if solution.weight >= limit_of(@best) { return :filled }
 
-    covering_steps += before_covering - budget.steps_left
+      // A greedy cover can free a field that needn't change. The others' values were then picked
+      // as if it could, so they have to be picked again with that field fixed.
+      if solution.draft.is_free != attempt.is_free { return :needs_only(solution.draft.is_free) }
 
-    proof floor_bounds_cost(
-      cover.floor_of(lighter, limit_of(best)),
-      conflicts,
-      model,
-      cells,
-      weights,
-    )
-    chosen = lighter else { return best else fail Undecided.overflow }
-    attempt.is_free = missing_or(chosen.fields, weights)
-
-    if not tuning.is_walk_due(RuleKind.of(model), conflicts, chosen) { continue }
-
-    limit = limit_of(best)
-    repairing = walk.lightest(model, cells, weights, conflicts, chosen.weight, limit, edit budget)
-    floor = repairing?.weight else limit
-    attempt.is_free = match repairing {
-      some(found) => missing_or(found.fields, weights)
-      none if best is some(solution) => return solution
-      // This finds the rules that contradict each other, unless the weights have only overflowed.
-      none => List.filled(weights.size, true)
+      @best = solution
+      :filled
     }
+  }
+}
+
+// Any cover leads to a new conflict or to a repair, so while the exact ones are the larger part of
+// the work, a greedy one will do.
+fn Search.is_covering_slow(self) -> Bool { @covering_steps > @eliminating_steps }
+
+fn Search.extend_cover(self, edit is_free: [Bool], edit budget: Budget) {
+  cover.extend(edit is_free, @conflicts, @weights, edit budget)
+}
+
+// Marks the fields to try next, or returns none if no repair is lighter than the best so far.
+fn Search.next_cover(edit self, edit budget: Budget) -> List<Bool>? {
+  claim identical(self, Search { ..old self, floor: @floor, covering_steps: @covering_steps })
+  claim if succeeds and result is none { costs_at_least(limit_of(@best), @model, @cells, @weights) }
+  claim if fails Contradiction(_) {
+    every other: List<Cell> { not @model.holds(other) }
+  }
+
+  if @floor >= limit_of(@best) { return none }
+
+  lightest = try @lightest_cover(edit budget)
+  if tuning.is_walk_due(RuleKind.of(@model), @conflicts, lightest) {
+    @walked_cover(lightest.weight, edit budget)
+  } else {
+    missing_or(lightest.fields, @weights)
+  }
+}
+
+// Returns the lightest cover of the known conflicts, if it's lighter than the best repair so far.
+fn Search.lightest_cover(edit self, edit budget: Budget) -> Cover? {
+  claim identical(self, Search { ..old self, covering_steps: @covering_steps })
+  claim if succeeds {
+    costs_at_least(cover.floor_of(result, limit_of(@best)), @model, @cells, @weights)
+  }
+
+  (before, limit) = (budget.steps_left, limit_of(@best))
+  lighter = cover.lightest(@conflicts, @weights, limit, edit budget) catch TooDeep(_) {
+    fail Undecided.too_deep
+  }
+
+  @covering_steps += before - budget.steps_left
+  proof floor_bounds_cost(cover.floor_of(lighter, limit), @conflicts, @model, @cells, @weights)
+  lighter
+}
+
+// Marks the lightest fields that repair the record, or returns none if the best repair so far is as
+// light. No repair weighs less than `least`.
+fn Search.walked_cover(edit self, least: i128, edit budget: Budget) -> List<Bool>? {
+  proved require costs_at_least(least, @model, @cells, @weights)
+
+  claim identical(self, Search { ..old self, floor: @floor })
+  claim if succeeds and result is none { costs_at_least(limit_of(@best), @model, @cells, @weights) }
+  claim if fails Contradiction(_) {
+    every other: List<Cell> { not @model.holds(other) }
+  }
+
+  limit = limit_of(@best)
+  repairing = walk.lightest(@model, @cells, @weights, @conflicts, least, limit, edit budget)
+  @floor = repairing?.weight else limit
+  match repairing {
+    some(found) => missing_or(found.fields, @weights)
+    none if @best is not none => none
+    // This finds the rules that contradict each other, unless the weights have only overflowed.
+    none => List.filled(@weights.size, true)
   }
 }
 
