@@ -4,6 +4,7 @@ import big { Integer }
 import random { Rng }
 import repairs { Field, InvalidInput, Rational, Record, Rule, Rules, Sum, Value }
 import tasks
+import ../tests/shorthand { constant }
 
 pub const budget = 5_000_000
 pub const field_count = 20_000
@@ -27,8 +28,6 @@ pub table Values | count: Size | digits: Size {
   short          | 6000        | 1
   long           | 60          | 100
 }
-
-pub fn constant(number: Int) -> Sum { Sum.constant(Rational(number)) }
 
 fn long_number(digits: Size, edit rng: Rng) -> Integer {
   big.Nat.from_limbs(List.filled_by(digits, _ => u64(1 + rng.below(1 << 62)))).to_integer()

@@ -5,6 +5,7 @@
 import random { Rng }
 import repairs { Field, Rational, Record, Rule, Rules, Sum, Test, Undecided, Value }
 import tasks
+import ../tests/shorthand { constant }
 
 // The time is ten times what the slowest case takes, to leave room for a slow machine.
 const limits = tasks.Limits { cpu: :total(25s), memory: 300_000_000 }
@@ -99,7 +100,6 @@ fn recorded(count: Size, value_of: fn(Int) -> Value) -> Record {
 
 fn numbers(count: Size) -> List<Field> { List.filled_by(count, at => Field.number("{at}")) }
 fn x(at: Int) -> Sum { Sum.field("{at}") }
-fn constant(number: Int) -> Sum { Sum.constant(Rational(number)) }
 
 // Every inequality has every field, which is the worst case for elimination.
 fn dense(size: Size, largest: Int, edit rng: Rng) -> Rules {

@@ -2,7 +2,8 @@
 // with places are rounded under rules of the extreme shapes.
 import random { Rng }
 import repairs { Rational, Record, Rule, Sum, Test }
-import ./extremes { Shape, Values, budget, constant, is_in_proportion, numeric_rules, report }
+import ../tests/shorthand { constant }
+import ./extremes { Shape, Values, budget, is_in_proportion, numeric_rules, report }
 
 type Relation = above | equal | conditional
 

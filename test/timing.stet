@@ -3,6 +3,7 @@
 // is undecided.
 import random { Rng }
 import repairs { Field, Rational, Record, Rule, Rules, Sum, Test, Undecided, Value }
+import ../tests/shorthand { constant }
 
 // Some rules, and a record that satisfies them.
 data World { fields: List<Field> = [], rules: List<Rule> = [], truth: Record = Record() }
@@ -86,8 +87,6 @@ fn census(questions: Int, edit rng: Rng) -> World {
 
   world
 }
-
-fn constant(number: Int) -> Sum { Sum.constant(Rational(number)) }
 
 // Each person is idle and unpaid, or is employed for at least 100. A total links the wages.
 fn payroll(people: Size, edit rng: Rng) -> World {
