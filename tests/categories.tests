@@ -1,6 +1,7 @@
 // Compares the package with a plain model that tries every record, on small categorical problems.
 import random { Rng }
 import repairs { Contradiction, Field, Record, Rule, Rules }
+import ./answers { changed }
 
 const names: List<Text> = ["a", "b", "c", "d"]
 const letters: List<Text> = ["p", "q", "r", "s"]
@@ -31,10 +32,6 @@ fn random_combination(domains: [List<Text>], edit rng: Rng) -> Combination {
   })
 }
 
-fn changed(before: Record, after: Record) -> List<Text> {
-  names.filter(name => before.has(name) and before[name] != after[name])
-}
-
 test "repairs and admissible values agree with trying every record" (seed: u64) {
   var rng = random.new(seed), record = Record()
   domains: List<List<Text>> = List.filled_by(4, _ => copy letters[..[1, 2, 3, 3, 4][rng.below(5)]])
@@ -58,12 +55,13 @@ test "repairs and admissible values agree with trying every record" (seed: u64) 
     return
   }
 
-  expect valid.has(repair.record()) and repair.blamed == changed(record, repair.record())
+  expect valid.has(repair.record()) and repair.blamed == changed(names, record, repair.record())
   expect repair.missing == names.filter(name => not record.has(name))
   expect repair.weight == repair.blamed.sum(name => weights[name])
-  expect repair.weight == valid.map(each => changed(record, each).sum(name => weights[name])).min()
+  expect repair.weight
+    == valid.map(each => changed(names, record, each).sum(name => weights[name])).min()
 
-  valid.retain(each => changed(record, each) == repair.blamed)
+  valid.retain(each => changed(names, record, each) == repair.blamed)
   while rng.choice(repair.open_fields()) is some(name) {
     possible = letters.filter(letter => valid.any(each => each[name] == :category(letter)))
     expect repair.admissible(name) == :categories(possible)

@@ -4,11 +4,14 @@ import random { Rng }
 import repairs {
   Admissible, Contradiction, Field, Rational, Record, Repair, Rule, Rules, Sum, Test, Value,
 }
+import ./answers {
+  described_value, expect_same_answers_or_none, grow_budget, is_as_described, letters, next_fields,
+  values_to_try, weight_of,
+}
 import ./plain { Comparison, PlainRule, fractions, is_solvable, written }
 
 const amounts: List<Text> = ["a", "b", "c"]
 const questions: List<Text> = ["u", "v"]
-const letters: List<Text> = ["p", "q", "r"]
 
 type PlainTest = linear(PlainRule) | among(Text, List<Text>)
 
@@ -148,35 +151,17 @@ fn Problem.is_solvable(self, settled: Record) -> Bool {
   }))
 }
 
-fn Problem.weight_of(self, names: [Text]) -> Int {
-  @fields.sum(field => if names.has(field.name) { field.weight } else { 0 })
-}
-
 fn Problem.has_repair_under(self, weight: Int, record: Record) -> Bool {
   for bits in 0..(1 << record.size) {
     changed = record.keys()
       .filter(name => (bits >> (record.keys().find(name) else panic("it's a key"))) % 2 == 1)
-    if @weight_of(changed) < weight
+    if weight_of(changed, @fields) < weight
         and @is_solvable(record.filter((name, _) => not changed.has(name))) {
       return true
     }
   }
 
   false
-}
-
-// Returns every category, or else each range's ends, a number on either side of each, and a spread.
-fn values_to_try(admissible: Admissible) -> List<Value> {
-  :numbers(ranges) = admissible else return letters.map(letter => Value.category(letter))
-  var numbers = List.filled_by(13, at => Rational(at - 6, 2)) + [Rational(-999), Rational(999)]
-  for interval in ranges.intervals {
-    for end in [interval.lower, interval.upper] {
-      bound = end else continue
-      for nudge in -1..=1 { numbers.push(bound.value.add(Rational(nudge, 100))) }
-    }
-  }
-
-  numbers.map(number => Value.number(number))
 }
 
 // Each range has a number, and a number is left out between it and the next.
@@ -192,36 +177,6 @@ fn expect_tidy(admissible: Admissible) {
   }
 }
 
-// The admissible number that's nearest the present one, or else the present or the first category.
-fn described_value(admissible: Admissible, present: Value?) -> Value {
-  match admissible {
-    :categories(listed) => if present is some(value) and admissible.has(value) {
-      value
-    } else {
-      :category(listed[0])
-    }
-    :numbers(ranges) => {
-      target = if present is some(:number(number)) { number } else { Rational(0) }
-      :number(ranges.nearest(target) else panic("some value is admissible"))
-    }
-  }
-}
-
-// Whether choosing the described values gives the suggested ones, in some order with numbers first.
-fn is_as_described(repair: Repair, suggested: Record, before: Record) -> Bool {
-  numbers = repair.open_fields().filter(name => amounts.has(name))
-  next = if numbers.is_empty() { repair.open_fields() } else { numbers }
-  next.is_empty() or next.any(name => {
-    if described_value(repair.admissible(name), before.get(name)) != suggested[name] {
-      return false
-    }
-
-    var chosen = copy repair
-    chosen.choose(name, suggested[name])
-    is_as_described(chosen, suggested, before)
-  })
-}
-
 fn expect_agreement(seed: u64) {
   var rng = random.new(seed)
   problem = random_problem(edit rng)
@@ -235,7 +190,7 @@ fn expect_agreement(seed: u64) {
   expect rules.check() succeeds
   expect repair.record().size == 5 and problem.is_solvable(repair.record())
   expect record.all((name, value) => repair.blamed.has(name) == (repair.record()[name] != value))
-  expect repair.weight == problem.weight_of(repair.blamed)
+  expect repair.weight == weight_of(repair.blamed, problem.fields)
   expect not problem.has_repair_under(repair.weight, record)
   expect is_as_described(repair, repair.record(), record)
 
@@ -323,9 +278,7 @@ fn square(number: Rational) -> Rational { number.mul(number) }
 fn Problem.fillings(self, repair: Repair, before: Record) -> List<Record> {
   if repair.open_fields().is_empty() { return [repair.record()] }
 
-  numbers = repair.open_fields().filter(name => amounts.has(name))
-  next = if numbers.is_empty() { repair.open_fields() } else { numbers }
-  next.flat_map(name => {
+  next_fields(repair).flat_map(name => {
     admissible = repair.admissible(name)
     var chosen = copy repair
     chosen.choose(name, @rounded(name, described_value(admissible, before.get(name)), admissible))
@@ -378,52 +331,24 @@ test "places round the suggestions, and change nothing else" (seed: u64) {
   expect_only_suggestions_change(seed)
 }
 
-// Returns none if the budget runs out. Otherwise it describes the repair and what it offers.
-fn answers_within(rules: Rules, record: Record, work: Size) -> Text? {
-  {
-    repair = rules.repair(record, work) catch Contradiction(contradiction) {
-      return "{contradiction}"
-    }
-
-    offers = repair.open_fields().map(name => "{repair.admissible(name, work)}")
-    return "{repair.blamed} {repair.record()} {offers}"
-  } catch :out_of_work {
-    none
-  }
-}
-
-fn expect_same_answers_or_none(rules: Rules, record: Record, edit rng: Rng) {
-  var work: Size = 0
-  expected =
-    answers_within(rules, record, repairs.default_work) else panic("the problems are small")
-  loop {
-    if answers_within(rules, record, work) is some(answers) {
-      expect answers == expected
-      return
-    }
-
-    work += 1 + rng.below(50 + work / 2)
-  }
-}
-
 test "a budget of any size gives the same answers, or none" (seed: u64) {
   var rng = random.new(seed)
   rules = random_problem(edit rng).written(edit rng)
   expect_same_answers_or_none(rules, random_record(edit rng), edit rng)
 }
 
-// The budget grows until the record is the one that the default gives.
-fn expect_same_answers_or_less_rounding(problem: Problem, edit rng: Rng) {
-  var work: Size = 0
+// The budget grows until the record is the one that the default gives. Returns whether a smaller
+// one left a number exact.
+fn expect_same_answers_or_less_rounding(problem: Problem, edit rng: Rng) -> Bool {
   (rules, record) = (problem.written(edit rng), random_record(edit rng))
   expected = rules.repair(record) catch Contradiction(_) {
     expect_same_answers_or_none(rules, record, edit rng)
-    return
+    return false
   }
 
-  loop {
-    work += 1 + rng.below(50 + work / 2)
-    repair = rules.repair(record, work) catch :out_of_work { continue }
+  var has_rounded_less = false
+  grow_budget(edit rng, work => {
+    repair = rules.repair(record, work) catch :out_of_work { return false }
     expect repair.blamed == expected.blamed and problem.is_solvable(repair.record())
     expect repair.too_many_places() == problem.too_many_places(repair.record())
     for name in repair.open_fields() {
@@ -431,21 +356,28 @@ fn expect_same_answers_or_less_rounding(problem: Problem, edit rng: Rng) {
       expect offer == expected.admissible(name)
     }
 
-    if repair.record() == expected.record() { return }
+    if repair.record() == expected.record() { return true }
     expect repair.too_many_places().any(name => repair.open_fields().has(name))
-  }
+    has_rounded_less = true
+    false
+  })
+
+  has_rounded_less
 }
 
 test "a budget of any size gives the same answers or none, but may leave numbers exact" (
   seed: u64,
 ) {
   var rng = random.new(seed)
-  expect_same_answers_or_less_rounding(random_problem(edit rng).with_places(edit rng), edit rng)
+  _ = expect_same_answers_or_less_rounding(random_problem(edit rng).with_places(edit rng), edit rng)
 }
 
 test "a small budget leaves a number exact, and lists it" {
   var rng = random.new(9780491436568557257)
-  expect_same_answers_or_less_rounding(random_problem(edit rng).with_places(edit rng), edit rng)
+  expect expect_same_answers_or_less_rounding(
+    random_problem(edit rng).with_places(edit rng),
+    edit rng,
+  )
 }
 
 // Returns the least budget on which the call doesn't fail.

@@ -1,14 +1,12 @@
 // Compares the package with a plain model on records that have both numbers and categories. The
 // fields and the rules are shuffled, and a rule names only a few fields, so the parts interleave.
 import random { Rng }
-import repairs {
-  Admissible, Contradiction, Field, Rational, Record, Repair, Rule, Rules, Sum, Value,
-}
+import repairs { Contradiction, Field, Rational, Record, Repair, Rule, Rules, Sum, Value }
+import ./answers { changed, edge_values, expect_same_answers_or_none, letters, weight_of }
 import ./plain { Comparison, PlainRule, fractions, is_solvable, least_weight }
 
 const amounts: List<Text> = ["a", "b", "c", "d", "e", "f"]
 const questions: List<Text> = ["u", "v", "w", "x"]
-const letters: List<Text> = ["p", "q", "r"]
 
 type Combination = List<(Text, List<Text>)>
 type Constraint = linear(PlainRule) | forbidden(Combination)
@@ -97,21 +95,14 @@ fn Problem.is_solvable(self, settled: Record) -> Bool {
       .any(answers => answers.all((name, value) => (settled.get(name) else value) == value))
 }
 
-fn Problem.weight_of(self, names: [Text]) -> Int {
-  @fields.sum(field => if names.has(field.name) { field.weight } else { 0 })
-}
-
 // No rule has both kinds of field, so the least weights of the two kinds add up.
 fn Problem.least_weight(self, record: Record) -> Int? {
-  weights = amounts.map(name => @weight_of([name]))
+  weights = amounts.map(name => weight_of([name], @fields))
   for_numbers = try least_weight(@linear_rules(), fractions(record, amounts), weights)
-  for_categories =
-    try @valid_answers().map(answers => @weight_of(changed(questions, record, answers))).min()
+  for_categories = try @valid_answers()
+    .map(answers => weight_of(changed(questions, record, answers), @fields))
+    .min()
   for_numbers + for_categories
-}
-
-fn changed(names: [Text], before: Record, after: Record) -> List<Text> {
-  names.filter(name => before.has(name) and before[name] != after[name])
 }
 
 fn random_record(fields: [Field], edit rng: Rng) -> Record {
@@ -127,26 +118,12 @@ fn random_record(fields: [Field], edit rng: Rng) -> Record {
   )
 }
 
-// Returns every category, or else each end of the interval, a number on either side of it, and two
-// that are far away.
-fn values_to_try(admissible: Admissible) -> List<Value> {
-  :numbers(ranges) = admissible else return letters.map(letter => Value.category(letter))
-  [interval] = ranges.intervals else panic("linear rules leave no gaps")
-  var numbers: List<Rational> = [Rational(-999), Rational(999)]
-  for end in [interval.lower, interval.upper] {
-    bound = end else continue
-    for nudge in -1..=1 { numbers.push(bound.value.add(Rational(nudge, 100))) }
-  }
-
-  numbers.map(number => Value.number(number))
-}
-
 fn expect_cheapest(repair: Repair, problem: Problem, record: Record, least: Int?) {
   (names, repaired) = (problem.fields.map(field => field.name), repair.record())
   expect repaired.keys() == names and problem.is_solvable(repaired)
   expect repair.blamed == changed(names, record, repaired)
   expect repair.missing == names.filter(name => not record.has(name))
-  expect repair.weight == problem.weight_of(repair.blamed) and repair.weight == least
+  expect repair.weight == weight_of(repair.blamed, problem.fields) and repair.weight == least
 }
 
 fn expect_agreement(seed: u64) {
@@ -174,7 +151,9 @@ fn expect_agreement(seed: u64) {
   var settled = record.filter((name, _) => not repair.blamed.has(name))
   while rng.choice(repair.open_fields()) is some(name) {
     admissible = repair.admissible(name)
-    candidates = values_to_try(admissible) + [repair.record()[name]]
+    if admissible is :numbers(ranges) { expect ranges.intervals.size == 1 }
+
+    candidates = edge_values(admissible) + [repair.record()[name]]
     for candidate in candidates {
       settled[name] = candidate
       expect admissible.has(candidate) == problem.is_solvable(settled)
@@ -205,45 +184,10 @@ test "the plain model follows choices that build up long fractions" {
   expect_agreement(1068223090132383787)
 }
 
-// Returns none if the budget runs out. Otherwise it repairs the record and chooses a value for
-// each open field, and describes every answer on the way.
-fn answers_within(rules: Rules, record: Record, work: Size) -> Text? {
-  {
-    var repair = rules.repair(record, work) catch Contradiction(contradiction) {
-      return "{contradiction}"
-    }
-
-    var answers = "{repair.blamed} {repair.record()}"
-    for name in repair.open_fields() {
-      admissible = repair.admissible(name, work)
-      choice = values_to_try(admissible).first_where(value => admissible.has(value))
-        else repair.record()[name]
-      repair.choose(name, choice, work)
-      answers += " {admissible} {repair.record()}"
-    }
-
-    return answers
-  } catch :out_of_work {
-    none
-  }
-}
-
 test "a budget of any size gives the same answers, or none" (seed: u64) {
   var rng = random.new(seed)
   problem = random_problem(edit rng)
   rules =
     Rules(problem.fields, problem.constraints.map(constraint => written(constraint, edit rng)))
-  record = random_record(problem.fields, edit rng)
-  expected =
-    answers_within(rules, record, repairs.default_work) else panic("the problems are small")
-
-  var work: Size = 0
-  loop {
-    if answers_within(rules, record, work) is some(answers) {
-      expect answers == expected
-      return
-    }
-
-    work += 1 + rng.below(50 + work / 4)
-  }
+  expect_same_answers_or_none(rules, random_record(problem.fields, edit rng), edit rng)
 }

@@ -1,6 +1,7 @@
 // Compares the package with a plain model, on small linear problems.
 import random { Rng }
 import repairs { Admissible, Contradiction, Field, Interval, Rational, Record, Rules, Sum, Value }
+import ./answers { changed, edge_values }
 import ./plain { Comparison, PlainRule, fractions, is_solvable, least_weight, written }
 
 const names: List<Text> = ["a", "b", "c", "d"]
@@ -44,7 +45,7 @@ test "repairs and admissible values agree with the plain model" (seed: u64) {
   repaired = repair.record()
   expect repaired.size == 4 and is_solvable(linear, fractions(repaired, names))
   expect repair.missing == names.filter(name => not record.has(name))
-  expect repair.blamed == names.filter(name => record.has(name) and record[name] != repaired[name])
+  expect repair.blamed == changed(names, record, repaired)
   expect repair.weight == least
   expect repair.weight
     == List.filled_by(4, i => Int(repair.blamed.has(names[i])) * weights[i]).sum()
@@ -53,21 +54,9 @@ test "repairs and admissible values agree with the plain model" (seed: u64) {
   settled.retain((name, _) => not repair.blamed.has(name))
   while rng.choice(repair.open_fields()) is some(name) {
     admissible = repair.admissible(name)
-    interval = only_interval(admissible)
+    expect admissible is :numbers(ranges) and ranges.intervals.size == 1
 
-    // Just the ends decide an interval, so these are each end and a number on either side of it.
-    var candidates: List<Value> = [
-      repair.record()[name],
-      :number(Rational(-999)),
-      :number(Rational(999)),
-    ]
-    for end in [interval.lower, interval.upper] {
-      bound = end else continue
-      for nudge in -1..=1 {
-        candidates.push(:number(bound.value.add(Rational(nudge, 100))))
-      }
-    }
-
+    candidates = [repair.record()[name]] + edge_values(admissible)
     for candidate in candidates {
       settled[name] = candidate
       expect admissible.has(candidate) == is_solvable(linear, fractions(settled, names))

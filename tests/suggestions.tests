@@ -1,33 +1,12 @@
 // Compares each suggested value with the one that NOTES.md describes.
 import random { Rng }
-import repairs { Field, Rational, Record, Repair, Rule, Rules, Sum, Value }
+import repairs { Field, Rational, Record, Rule, Rules, Sum, Value }
+import ./answers { is_as_described, letters }
 
-const letters: List<Text> = ["p", "q", "r"]
-
-// The admissible number that's nearest the recorded one, or the first admissible category.
-fn described_value(repair: Repair, name: Str, record: Record) -> Value {
-  match repair.admissible(name) {
-    :categories(categories) => :category(categories[0])
-    :numbers(ranges) => {
-      target = if record.get(name) is some(:number(number)) { number } else { Rational(0) }
-      :number(ranges.nearest(target) else panic("some value is admissible"))
-    }
-  }
-}
-
-// Whether choosing the described values, in some order of the open fields, gives `suggested`.
-fn leads_to(suggested: Record, repair: Repair, record: Record) -> Bool {
-  repair.open_fields().is_empty() or repair.open_fields().any(name => {
-    if described_value(repair, name, record) != suggested[name] { return false }
-    var chosen = copy repair
-    chosen.choose(name, suggested[name])
-    leads_to(suggested, chosen, record)
-  })
-}
-
+// A blamed category becomes the first admissible one, so only the recorded numbers are targets.
 fn expect_described(fields: [Field], rules: [Rule], record: Record) {
   repair = Rules(fields, rules).repair(record)
-  expect leads_to(repair.record(), repair, record)
+  expect is_as_described(repair, repair.record(), record.filter((_, value) => value is :number(_)))
 }
 
 // A hidden record satisfies the rules. Most bounds are strict, so that an interval's width matters.
