@@ -4,6 +4,7 @@ import bitset { BitSet }
 import ../budget { Budget }
 import ./cells { Cell, Draft }
 import ./clauses { Clause }
+import ./prices { clause_bytes, comparing_steps, resolving_steps, searching_steps }
 
 // A field, and the clauses that mentioned it when it was eliminated.
 pub data Step { field: Size, clauses: List<Clause> }
@@ -231,19 +232,3 @@ fn allows(clause: Clause, field: Size, category: Size) -> Bool {
 fn is_always_met(clause: Clause, category_counts: [Size]) -> Bool {
   clause.options.any(option => option.categories.count() == category_counts[option.field])
 }
-
-fn comparing_steps(clause: Clause, other: Clause) -> Size {
-  1 + clause.options.sum(option => other.options.size + option.categories.key().size)
-}
-
-// For finding a field's option in each clause.
-fn searching_steps(clauses: [Clause]) -> Size { clauses.sum(clause => 1 + clause.options.size / 4) }
-
-// Each option that's added to the new clause is compared with those before it.
-pub fn resolving_steps(clause: Clause, other: Clause) -> Size {
-  width = clause.options.size + other.options.size
-  10 * comparing_steps(clause, other) + width * width / 16 + clause.words() + other.words()
-}
-
-// An estimate, with a share for the allocator and for lists that have room to grow.
-pub fn clause_bytes(clause: Clause) -> Int { 80 + 64 * clause.options.size + 16 * clause.words() }

@@ -1,10 +1,10 @@
 // Rules that mix numbers and categories, and how two of them imply a third.
 import ../budget { Budget }
-import ./categorical
 import ./cells { Cell, changes_at }
 import ./clauses { Clause }
 import ./numeric
 import ./positions
+import ./prices { clause_bytes, resolving_steps, row_bytes }
 import ./rows { Row }
 
 // The rule that the clause or one of the rows is met. So a conditional rule has its consequence,
@@ -80,9 +80,7 @@ pub fn Disjunction.length(self) -> Size { @clause.options.size + @rows.sum(row =
 pub fn Disjunction.words(self) -> Size { @clause.words() + @rows.sum(row => row.words()) }
 
 // An estimate of its memory.
-pub fn Disjunction.bytes(self) -> Int {
-  categorical.clause_bytes(@clause) + @rows.sum(numeric.row_bytes)
-}
+pub fn Disjunction.bytes(self) -> Int { clause_bytes(@clause) + @rows.sum(row_bytes) }
 
 // Returns a disjunction that the two imply: either a categorical field satisfies both, or something
 // else satisfies one. Both have to mention the field.
@@ -98,7 +96,7 @@ pub fn Disjunction.resolve(
     }
   }
 
-  budget.spend(categorical.resolving_steps(@clause, other.clause))
+  budget.spend(resolving_steps(@clause, other.clause))
   room = budget.bytes_left
   var resolved = Disjunction { clause: @clause.resolve(other.clause, field) }
   for row in @rows { resolved.allow(row, edit budget) }
@@ -124,7 +122,7 @@ pub fn Disjunction.cancel(
     }
   }
 
-  budget.spend(categorical.resolving_steps(@clause, other.clause))
+  budget.spend(resolving_steps(@clause, other.clause))
   room = budget.bytes_left
   var cancelled = Disjunction { clause: @clause.either(other.clause) }
   for position, row in @rows {
@@ -208,7 +206,7 @@ fn Disjunction.allow(edit self, row: Row, edit budget: Budget) {
   @rows.retain(own => not own.implies(row))
 
   // The disjunction that this one is derived from is still held too.
-  budget.hold(2 * numeric.row_bytes(row))
+  budget.hold(2 * row_bytes(row))
   @rows.push(row)
 }
 

@@ -5,6 +5,7 @@ import ../budget { Budget }
 import ../interval { Interval }
 import ./cells { Cell }
 import ./numeric { Step }
+import ./prices { row_bytes }
 import ./rows { Row }
 
 // The cells satisfy the rows. Returns an interval that has their number for `field`, and in which
@@ -22,7 +23,7 @@ pub fn interval(
     bounds = rows.filter(row => row.coefficient(other) is not none)
     rows.retain(row => row.coefficient(other) is none)
     implied = without_field(bounds, other, cells, edit budget)
-    budget.hold(implied.sum(numeric.row_bytes) - bounds.sum(numeric.row_bytes))
+    budget.hold(implied.sum(row_bytes) - bounds.sum(row_bytes))
     rows.append(implied)
   }
 
@@ -50,8 +51,8 @@ fn without_field(rows: [Row], field: Size, cells: [Cell], edit budget: Budget) -
       substituted.relation = if is_lower_bound(row, field) { :at_most } else { :below }
     }
 
-    budget.hold(numeric.row_bytes(substituted))
-    held += numeric.row_bytes(substituted)
+    budget.hold(row_bytes(substituted))
+    held += row_bytes(substituted)
     implied.push(substituted)
   }
 

@@ -7,6 +7,9 @@ import ../ranges { Ranges }
 import ../rational { Places, Rational }
 import ./cells { Cell, Draft, number_at }
 import ./positions
+import ./prices {
+  arithmetic_steps, digits, end_digits, fraction_digits, product_steps, row_bytes, term_bytes,
+}
 import ./rows { Row, Term, common_factor, divide_terms }
 
 // A field, and the rows that mentioned it when it was eliminated.
@@ -414,26 +417,7 @@ fn partial_total(
   total
 }
 
-// Numbers can't overflow, so the budget is what stops them from growing without end. Arithmetic is
-// paid for before it's done, by the length of its longest operand.
-fn arithmetic_steps(length: Size) -> Size { 10 + product_steps(length) }
-
-fn product_steps(length: Size) -> Size { length * length }
-
-fn digits(number: Integer) -> Size { number.magnitude.limbs.size }
-
-fn fraction_digits(number: Rational) -> Size {
-  max(digits(number.numerator), digits(number.denominator))
-}
-
-fn end_digits(end: Bound?) -> Size { end.map(bound => fraction_digits(bound.value)) else 0 }
-
-// These three estimate memory, with a share for the allocator and for lists that have room to grow.
-pub fn row_bytes(row: Row) -> Int { 160 + 16 * row.sources.size + row.terms.sum(term_bytes) }
-
 // What a limit takes besides its row, which stays in a step once the limit is removed.
 fn limit_bytes(row: Row, draft: Draft) -> Int {
   400 + row.terms.sum(term => if draft.is_free[term.field] { term_bytes(term) } else { 0 })
 }
-
-fn term_bytes(term: Term) -> Int { 64 + 8 * digits(term.coefficient) }
