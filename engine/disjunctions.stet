@@ -2,7 +2,7 @@
 import ../budget { Budget }
 import ./cells { Cell, changes_at }
 import ./clauses { Clause }
-import ./numeric
+import ./paid
 import ./positions
 import ./prices { clause_bytes, resolving_steps, row_bytes }
 import ./rows { Row }
@@ -61,7 +61,7 @@ pub fn Disjunction.is_met_without(
   @clause.options.any(option => not is_undecided(option.field) and option.is_met(cells))
     or @rows.any(row => {
       not row.terms.any(term => is_undecided(term.field))
-        and not numeric.breaks(row, cells, edit budget)
+        and not paid.breaks(row, cells, edit budget)
     })
 }
 
@@ -152,9 +152,9 @@ pub fn Disjunction.cancel(
     row = if not clashes[position] {
       copy theirs
     } else if ours.relation == :equal {
-      numeric.cancel(theirs, ours, field, edit budget)
+      paid.cancel(theirs, ours, field, edit budget)
     } else {
-      numeric.cancel(ours, theirs, field, edit budget)
+      paid.cancel(ours, theirs, field, edit budget)
     }
 
     cancelled.allow(row, edit budget)
@@ -184,7 +184,7 @@ pub fn Disjunction.loosened(self, cells: [Cell], edit budget: Budget) -> Disjunc
     var half = copy row
     half.relation = :at_most
     loose.allow(
-      if numeric.breaks(half, cells, edit budget) { half } else { row.flipped(:at_most) },
+      if paid.breaks(half, cells, edit budget) { half } else { row.flipped(:at_most) },
       edit budget,
     )
   }

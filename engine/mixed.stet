@@ -12,6 +12,7 @@ import ./cells { Cell, Draft, all_fit, number_at }
 import ./disjunctions { Disjunction, all_follow }
 import ./nearby
 import ./numeric
+import ./paid
 import ./positions
 import ./precision { Precision }
 import ./rows { Row }
@@ -225,7 +226,7 @@ fn Solver.take_turn(edit self, at: Size, edit budget: Budget) -> Disjunction? {
   turn = @turn(at, edit budget)
   cell = match @draft.cells[turn.field] {
     :number(recorded) => {
-      nearest = numeric.nearest(turn.numbers([], @cells, edit budget), recorded, edit budget)
+      nearest = paid.nearest(turn.numbers([], @cells, edit budget), recorded, edit budget)
       Cell.number(
         nearest else return @tidied(turn.without_number(@cells, edit budget), edit budget)
       )
@@ -269,7 +270,7 @@ fn Solver.make_nearest(edit self, at: Size, edit budget: Budget) {
     upper: Bound { value: target.add(radius), is_included: true },
   }
 
-  nearest = numeric.nearest(@explore(at, window, edit budget), target, edit budget)
+  nearest = paid.nearest(@explore(at, window, edit budget), target, edit budget)
     else panic("the present number is admissible")
   if not @works(at, :number(nearest), edit budget) {
     panic("an admissible number lets the later fields be filled")
@@ -286,7 +287,7 @@ fn Solver.round(edit self, at: Size, places: Places, most_tries: Size?, edit bud
   while tries != most_tries {
     tries += 1
     untried = @turn(at, edit budget).numbers([], @cells, edit budget)
-    number = numeric.rounded(untried, exact, places, edit budget) else break
+    number = paid.rounded(untried, exact, places, edit budget) else break
     if @works(at, :number(number), edit budget) { return }
   }
 
@@ -302,9 +303,9 @@ fn Solver.explore(edit self, at: Size, window: Interval, edit budget: Budget) ->
   loop {
     untried =
       @turn(at, edit budget).numbers(copy found.intervals + copy outside, @cells, edit budget)
-    number = numeric.nearest(untried, target, edit budget) else return found
+    number = paid.nearest(untried, target, edit budget) else return found
     if @works(at, :number(number), edit budget) {
-      found = numeric.joined(found.intervals + [@interval_around(at, edit budget)], edit budget)
+      found = paid.joined(found.intervals + [@interval_around(at, edit budget)], edit budget)
     }
   }
 }
@@ -324,7 +325,7 @@ fn Solver.interval_around(self, at: Size, edit budget: Budget) -> Interval {
   for rule in @given {
     if rule.is_met_without(field => @is_number_from(at, field), @cells, edit budget) { continue }
     rows.push(
-      rule.rows.first_where(row => not numeric.breaks(row, @cells, edit budget))
+      rule.rows.first_where(row => not paid.breaks(row, @cells, edit budget))
         else panic("the cells satisfy each rule")
     )
   }

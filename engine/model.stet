@@ -9,6 +9,7 @@ import ./clauses { Clause }
 import ./disjunctions { Disjunction }
 import ./mixed
 import ./numeric
+import ./paid
 import ./positions
 import ./precision { Precision }
 import ./rows { Row, mending_changes_a_term }
@@ -104,7 +105,7 @@ pub fn Model.complete(
 
   // A field that may be any number can go without a turn, so it has to start out rounded.
   for field in precision.misfits(cells, draft.is_free) {
-    rounded = numeric.rounded(
+    rounded = paid.rounded(
       Ranges.of([Interval {}]),
       number_at(cells, field),
       precision.places[field],
@@ -273,7 +274,7 @@ fn Model.fill_numbers(
     var number = interval.nearest(number_at(draft.cells, step.field))
       else panic("elimination leaves each field a number")
     if precision.places.get(step.field) is some(places) and not number.fits(places) {
-      number = numeric.rounded(Ranges.of([interval]), number, places, edit budget) else number
+      number = paid.rounded(Ranges.of([interval]), number, places, edit budget) else number
     }
 
     cells[step.field] = :number(number)

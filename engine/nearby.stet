@@ -5,6 +5,7 @@ import ../budget { Budget }
 import ../interval { Interval }
 import ./cells { Cell }
 import ./numeric { Step }
+import ./paid
 import ./prices { row_bytes }
 import ./rows { Row }
 
@@ -44,7 +45,7 @@ fn without_field(rows: [Row], field: Size, cells: [Cell], edit budget: Budget) -
   var implied = List<Row>(), held = 0
   for at, row in rows {
     if at == pivot { continue }
-    var substituted = numeric.cancel(row, equality, field, edit budget)
+    var substituted = paid.cancel(row, equality, field, edit budget)
 
     // The field then goes just above its bound.
     if is_strict {
@@ -68,9 +69,8 @@ fn pivot_of(rows: [Row], field: Size, cells: [Cell], edit budget: Budget) -> Siz
   var highest: Size? = none, tightest = Interval {}
   for at, row in rows {
     if not is_lower_bound(row, field) { continue }
-    allowed =
-      numeric.interval_of(row, field, cells, edit budget) else panic("it mentions the field")
-    numeric.pay_to_compare([copy tightest, copy allowed], edit budget)
+    allowed = paid.interval_of(row, field, cells, edit budget) else panic("it mentions the field")
+    paid.pay_to_compare([copy tightest, copy allowed], edit budget)
     if tightest.starts_before(allowed) { (highest, tightest) = (at, allowed) }
   }
 

@@ -2,14 +2,12 @@
 // otherwise by Fourier-Motzkin, which pairs each upper bound on a field with each lower bound.
 import big { Integer }
 import ../budget { Budget }
-import ../interval { Bound, Interval }
-import ../ranges { Ranges }
-import ../rational { Places, Rational }
-import ./cells { Cell, Draft, number_at }
+import ../interval { Interval }
+import ../rational { Rational }
+import ./cells { Cell, Draft }
+import ./paid
 import ./positions
-import ./prices {
-  arithmetic_steps, digits, end_digits, fraction_digits, product_steps, row_bytes, term_bytes,
-}
+import ./prices { digits, product_steps, row_bytes, term_bytes }
 import ./rows { Row, Term, common_factor, divide_terms }
 
 // A field, and the rows that mentioned it when it was eliminated.
@@ -88,7 +86,7 @@ pub fn eliminate(
     invariant all_follow(limits, rules), are_evidence(elimination.broken, rules, draft)
 
     if not has_free_field(row, draft) {
-      if breaks(row, draft.cells, edit budget) { elimination.broken.push(row) }
+      if paid.breaks(row, draft.cells, edit budget) { elimination.broken.push(row) }
     } else if row.relation == :equal {
       elimination.remaining.push(row)
     } else {
@@ -121,10 +119,10 @@ pub fn eliminate(
         budget.spend(1 + history.size)
         if history.size > pairings + 1 { continue }
 
-        row = cancel(upper.row, lower.row, field, edit budget)
+        row = paid.cancel(upper.row, lower.row, field, edit budget)
         if has_free_field(row, draft) {
           add_limit(edit limits, row, history, draft, edit budget)
-        } else if breaks(row, draft.cells, edit budget) {
+        } else if paid.breaks(row, draft.cells, edit budget) {
           budget.hold(row_bytes(row))
           elimination.broken.push(row)
         }
@@ -149,55 +147,8 @@ pub fn admissible(rules: [Row], draft: Draft, field: Size, edit budget: Budget) 
 // Returns the numbers that the step's field may take, with every other field as it is in `cells`.
 pub fn Step.interval(self, cells: [Cell], edit budget: Budget) -> Interval {
   var interval = Interval {}
-  for row in @rows { narrow(edit interval, row, @field, cells, edit budget) }
+  for row in @rows { paid.narrow(edit interval, row, @field, cells, edit budget) }
   interval
-}
-
-// Returns the numbers for a field that satisfy the row, or none if it doesn't mention the field.
-pub fn interval_of(row: Row, field: Size, cells: [Cell], edit budget: Budget) -> Interval? {
-  budget.spend(arithmetic_steps(max(digits(try row.coefficient(field)), digits(row.constant))))
-  var interval = Interval {}
-  narrow(edit interval, row, field, cells, edit budget)
-  interval
-}
-
-fn narrow(edit interval: Interval, row: Row, field: Size, cells: [Cell], edit budget: Budget) {
-  coefficient = row.coefficient(field) else panic("the row mentions the field")
-  rest = partial_total(row, cells, other => other != field, edit budget)
-  bound = Bound { value: rest.neg().div_integer(coefficient), is_included: row.relation != :below }
-  if row.relation == :equal or coefficient.sign() < 0 { interval.raise_lower(bound) }
-  if row.relation == :equal or coefficient.sign() > 0 { interval.reduce_upper(bound) }
-}
-
-// Returns the numbers that are in any of the intervals.
-pub fn joined(take intervals: List<Interval>, edit budget: Budget) -> Ranges {
-  // Each pass of the sort compares each interval about once.
-  var unsorted = intervals.size
-  while unsorted > 0 {
-    pay_to_compare(intervals, edit budget)
-    unsorted /= 2
-  }
-
-  Ranges.of(intervals)
-}
-
-pub fn nearest(ranges: Ranges, target: Rational, edit budget: Budget) -> Rational? {
-  pay_to_compare(ranges.intervals, edit budget)
-  for _ in ranges.intervals { budget.spend(arithmetic_steps(fraction_digits(target))) }
-  ranges.nearest(target)
-}
-
-// Returns the member with those places that's nearest to `number`, if any member has them.
-pub fn rounded(ranges: Ranges, number: Rational, places: Places, edit budget: Budget) -> Rational? {
-  pay_to_compare(ranges.intervals, edit budget)
-  for _ in ranges.intervals { budget.spend(arithmetic_steps(fraction_digits(number))) }
-  ranges.rounded(number, places)
-}
-
-pub fn pay_to_compare(intervals: [Interval], edit budget: Budget) {
-  for interval in intervals {
-    budget.spend(arithmetic_steps(end_digits(interval.lower) + end_digits(interval.upper)))
-  }
 }
 
 // Uses each equality to eliminate a field, and returns the rows that are left. Taking the shortest
@@ -227,7 +178,7 @@ fn substitute_equalities(
     for edit row in rows {
       if row.coefficient(field) is none { continue }
       before = row_bytes(row)
-      row = cancel(row, equality, field, edit budget)
+      row = paid.cancel(row, equality, field, edit budget)
       budget.hold(row_bytes(row) - before)
     }
 
@@ -311,7 +262,7 @@ fn add_limit(
   free_terms = row.terms.filter(term => draft.is_free[term.field])
   factor = common_factor(free_terms, Integer.from_int(0))
   direction = divide_terms(free_terms, factor)
-  fixed = partial_total(row, draft.cells, field => not draft.is_free[field], edit budget)
+  fixed = paid.partial_total(row, draft.cells, field => not draft.is_free[field], edit budget)
   keep_limit(
     edit limits,
     direction,
@@ -363,58 +314,6 @@ fn Limit.is_tighter_than(self, other: Limit) -> Bool {
 
 pub fn has_free_field(row: Row, draft: Draft) -> Bool {
   row.terms.any(term => draft.is_free[term.field])
-}
-
-pub fn breaks(row: Row, cells: [Cell], edit budget: Budget) -> Bool {
-  _ = partial_total(row, cells, _ => true, edit budget)  // This pays for the test.
-  not row.accepts(cells)
-}
-
-pub fn cancel(row: Row, other: Row, field: Size, edit budget: Budget) -> Row {
-  claim if succeeds {
-    every cells: List<Cell> {
-      if row.holds(cells) and other.holds(cells) { result.holds(cells) }
-    }
-  }
-
-  claim if succeeds {
-    every rules: List<Row> {
-      if row.follows_from(rules) and other.follows_from(rules) { result.follows_from(rules) }
-    }
-  }
-
-  ours = row.coefficient(field) else panic("the row mentions the field")
-  theirs = other.coefficient(field) else panic("the other row mentions the field")
-  pay_to_multiply(row, theirs, edit budget)
-  pay_to_multiply(other, ours, edit budget)
-  row.cancel(other, field)
-}
-
-fn pay_to_multiply(row: Row, factor: Integer, edit budget: Budget) {
-  budget.spend(row.sources.size + arithmetic_steps(max(digits(row.constant), digits(factor))))
-  for term in row.terms {
-    budget.spend(arithmetic_steps(max(digits(term.coefficient), digits(factor))))
-  }
-}
-
-// Adds up the row's constant and its terms for some of the fields.
-fn partial_total(
-  row: Row,
-  cells: [Cell],
-  counts: fn(Size) -> Bool,
-  edit budget: Budget,
-) -> Rational {
-  var total = Rational.whole(row.constant)
-  for term in row.terms {
-    if not counts(term.field) { continue }
-    number = number_at(cells, term.field)
-    top = max(digits(total.numerator), max(digits(number.numerator), digits(term.coefficient)))
-    bottom = max(digits(total.denominator), digits(number.denominator))
-    budget.spend(arithmetic_steps(top) + arithmetic_steps(bottom))
-    total = total.add(number.mul_integer(term.coefficient))
-  }
-
-  total
 }
 
 // What a limit takes besides its row, which stays in a step once the limit is removed.

@@ -1,6 +1,6 @@
 import random
 import ./rows { Relation }
-import ./samples { numbers, row }
+import ./samples { long_number, numbers, row }
 
 fn eliminated(rules: [Row], values: [Int], is_free: [Bool]) -> Elimination {
   var budget = Budget(100_000_000)
@@ -231,26 +231,9 @@ test "looking through the equalities is paid for" {
   expect substitute_equalities(rules, draft, none, edit steps, edit budget) fails :out_of_work
 }
 
-// It has 200 digits of 64 bits, so a product or a common divisor takes about 40,000 steps.
-fn long_number() -> Integer { Integer.from_int(3).pow(8000) }
-
 test "a long coefficient is paid for, even if its row is never added to another" {
   var rule = row([1, 1], :at_most, 0), budget = Budget(20_000)
   for edit term in rule.terms { term.coefficient = long_number().add_int(term.field) }
   draft = Draft { cells: numbers([0, 0]), is_free: [true, true] }
   expect eliminate([rule], draft, edit budget) fails :out_of_work
-}
-
-// Each term has to be as long as the factor before the budget can count its memory.
-test "multiplying a wide row by a long factor is paid for" {
-  var equality = row([1], :equal, 1), budget = Budget(100_000)
-  equality.terms[0].coefficient = long_number()
-  expect cancel(row([1; 1000], :at_most, 0), equality, 0, edit budget) fails :out_of_work
-}
-
-test "a long value is paid for, even if the total comes out short" {
-  var rule = row([1], :at_most, 0), budget = Budget(20_000)
-  rule.terms[0].coefficient = long_number()
-  cells = [Cell.number(Rational(1).div_integer(long_number()))]
-  expect partial_total(rule, cells, _ => true, edit budget) fails :out_of_work
 }

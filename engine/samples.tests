@@ -33,3 +33,6 @@ pub fn clause(allowed: [List<Size>]) -> Clause {
 }
 
 pub fn categories(values: [Size]) -> List<Cell> { values.map(value => Cell.category(value)) }
+
+// It has 200 digits of 64 bits, so a product or a common divisor takes about 40,000 steps.
+pub fn long_number() -> Integer { Integer.from_int(3).pow(8000) }

@@ -7,7 +7,7 @@ import ../ranges { Ranges }
 import ./categorical
 import ./cells { Cell }
 import ./disjunctions { Disjunction, all_follow }
-import ./numeric
+import ./paid
 import ./rows { Row }
 
 // The rules are those that only this field can still meet.
@@ -55,7 +55,7 @@ pub fn Turn.categories(self, category_count: Size, edit budget: Budget) -> BitSe
 // Returns the numbers that are left for a numeric field, apart from the unwanted ones.
 pub fn Turn.numbers(self, unwanted: [Interval], cells: [Cell], edit budget: Budget) -> Ranges {
   gaps = @rules.flat_map(rule => @ranges_of(rule, cells, edit budget).gaps())
-  Ranges.of(numeric.joined(gaps + unwanted, edit budget).gaps())
+  Ranges.of(paid.joined(gaps + unwanted, edit budget).gaps())
 }
 
 // Returns an implied rule without the field, which the cells break. No category may be left.
@@ -91,7 +91,7 @@ pub fn Turn.without_number(self, cells: [Cell], edit budget: Budget) -> Disjunct
   var implied = copy @rules[@starting_rule(allowed)]
   while @lowest_row(implied, cells, edit budget) is some((at, lowest)) {
     for ranges in allowed {
-      numeric.pay_to_compare(ranges.intervals + [copy lowest], edit budget)
+      paid.pay_to_compare(ranges.intervals + [copy lowest], edit budget)
     }
 
     // A rule that excludes all the higher numbers too adds no row with the field.
@@ -164,10 +164,10 @@ fn Turn.option_of(self, rule: Disjunction) -> read BitSet {
 }
 
 fn Turn.ranges_of(self, rule: Disjunction, cells: [Cell], edit budget: Budget) -> Ranges {
-  numeric.joined(rule.rows.filter_map(row => @interval_of(row, cells, edit budget)), edit budget)
+  paid.joined(rule.rows.filter_map(row => @interval_of(row, cells, edit budget)), edit budget)
 }
 
 // Returns none if the row doesn't mention the field.
 fn Turn.interval_of(self, row: Row, cells: [Cell], edit budget: Budget) -> Interval? {
-  numeric.interval_of(row, @field, cells, edit budget)
+  paid.interval_of(row, @field, cells, edit budget)
 }
