@@ -1,7 +1,7 @@
 // Lemmas for the lower bounds on covers.
 part of cover
 
-// Every field that `some` mentions is in `all` too.
+// Every field that `part` mentions is in `whole` too.
 spec fn stays_within(part: [Fields], whole: [Fields]) -> Bool {
   every fields in part {
     every field in fields { mentions(whole, field) }
