@@ -16,12 +16,22 @@ Undecided is Shown {
 // A step is about one look at a term of a rule, or one product of two 64-bit digits.
 // Steps alone would bound memory only loosely, since a single one can keep several bytes. So the
 // budget also has room for what the search holds at one time, which it gets back afterward.
-pub data Budget { steps_left: Size, bytes_left: Int }
+//
+// A function that holds bytes starts with `mark_room`, and calls `release_to` before it returns. If
+// it fails, it releases nothing. The failure either ends the user's call, whose budget is then
+// dropped, or is caught by `attempt`, which gives back all the room that its job held. So don't
+// catch an Undecided anywhere else and then go on with the same budget.
+pub type Budget { pub readonly steps_left: Size, pub readonly bytes_left: Int }
+
+// How much room a budget had at some point.
+pub type RoomMark { bytes_left: Int }
 
 const bytes_per_step = 2
 
-pub fn Budget.new(work: Size) -> Budget {
-  Budget { steps_left: work, bytes_left: work * bytes_per_step }
+pub fn Budget.new(work: Size) -> Budget { Budget.of(steps: work, bytes: work * bytes_per_step) }
+
+pub fn Budget.of(steps: Size, bytes: Int) -> Budget {
+  Budget { steps_left: steps, bytes_left: bytes }
 }
 
 pub fn Budget.spend(edit self, steps: Size) fails Undecided {
@@ -41,6 +51,11 @@ pub fn Budget.hold(edit self, bytes: Int) fails Undecided {
   if bytes > @bytes_left { fail :out_of_work }
   @bytes_left -= bytes
 }
+
+pub fn Budget.mark_room(self) -> RoomMark { RoomMark { bytes_left: @bytes_left } }
+
+// Gives back all the bytes that have been held since the mark.
+pub fn Budget.release_to(edit self, mark: RoomMark) { @bytes_left = mark.bytes_left }
 
 // Runs a job on what's left of this budget, or on at most `most_work` of it. Returns none if that
 // isn't enough, so a smaller budget may give a different answer. Only rounding is allowed that.

@@ -9,6 +9,16 @@ test "room that's given back can be used again, unlike steps" {
   expect budget.spend(1) fails :out_of_work
 }
 
+test "releasing to a mark gives back just what was held since then" {
+  var budget = Budget(50)
+  budget.hold(30)
+  mark = budget.mark_room()
+  budget.hold(45)
+  budget.spend(20)
+  budget.release_to(mark)
+  expect budget.bytes_left == 70 and budget.steps_left == 30
+}
+
 fn try_spending(edit budget: Budget, steps: [Size]) -> Bool? {
   budget.try_with(10, (edit share) => {
     for count in steps { share.spend(count) }

@@ -26,7 +26,7 @@ data Allowance {
 fn Allowance.new(work: Size, leftover: Budget, part_count: Size) -> Allowance {
   Allowance {
     for_full_tries: Budget(work),
-    for_each_quick_try: Budget { ..leftover, steps_left: leftover.steps_left / part_count },
+    for_each_quick_try: Budget.of(leftover.steps_left / part_count, leftover.bytes_left),
   }
 }
 

@@ -43,7 +43,7 @@ pub fn eliminate(
 
   // The fixed fields meet no option of the clauses that are left, nor of any that those imply.
   var pool = rules.filter(rule => not is_met_by_fixed_field(rule, draft)), steps = List<Step>()
-  room = budget.bytes_left
+  mark = budget.mark_room()
   budget.hold(pool.sum(clause_bytes))
   loop {
     invariant all_follow(pool, rules)
@@ -51,12 +51,12 @@ pub fn eliminate(
     broken = pool.filter(clause => not clause.options.any(option => draft.is_free[option.field]))
     if broken.any(clause => clause.accepts(draft.cells)) { panic("no fixed field meets an option") }
     if not broken.is_empty() {
-      budget.bytes_left = room
+      budget.release_to(mark)
       return Elimination { steps, broken }
     }
 
     field = rarest_field(pool, draft, spared, edit budget) else {
-      budget.bytes_left = room
+      budget.release_to(mark)
       return Elimination { steps, remaining: pool }
     }
 

@@ -77,8 +77,8 @@ pub fn lightest(
   if conflicts.is_empty() { return Cover { fields: [], weight: 0 } }
 
   // Each level of the search holds its own copies of the conflicts and the weights.
-  held = 4 * steps + 8 * weights.size
-  budget.hold(held)
+  mark = budget.mark_room()
+  budget.hold(4 * steps + 8 * weights.size)
   affordable = without_fields(conflicts, field => bound.rules_out(field, limit))
   answer = if affordable.any(fields => fields.is_empty()) {
     none
@@ -90,7 +90,7 @@ pub fn lightest(
     lightest_by_branching(affordable, weights, limit, edit budget)
   }
 
-  budget.hold(-held)
+  budget.release_to(mark)
   proof pruning_keeps_floor(conflicts, affordable, weights, bound, limit, floor_of(answer, limit))
   answer
 }

@@ -56,10 +56,10 @@ test "a greedy cover keeps what was chosen, and adds only for uncovered conflict
 test "the search stops when its levels outgrow the room, and gives the room back when it's done" {
   chain: List<Fields> = List.filled_by(200, at => [at, at + 1])
   weights: List<Weight> = List.filled(201, 1)
-  var cramped = Budget { steps_left: 100_000_000, bytes_left: 500_000 }
+  var cramped = Budget.of(steps: 100_000_000, bytes: 500_000)
   expect lightest(chain, weights, 1000, edit cramped) fails :out_of_work
 
-  var roomy = Budget { steps_left: 100_000_000, bytes_left: 5_000_000 }
+  var roomy = Budget.of(steps: 100_000_000, bytes: 5_000_000)
   expect lightest(chain, weights, 1000, edit roomy)?.weight == 100 and roomy.bytes_left == 5_000_000
 }
 

@@ -97,11 +97,11 @@ pub fn Disjunction.resolve(
   }
 
   budget.spend(resolving_steps(@clause, other.clause))
-  room = budget.bytes_left
+  mark = budget.mark_room()
   var resolved = Disjunction { clause: @clause.resolve(other.clause, field) }
   for row in @rows { resolved.allow(row, edit budget) }
   for row in other.rows { resolved.allow(row, edit budget) }
-  budget.bytes_left = room
+  budget.release_to(mark)
   resolved
 }
 
@@ -123,7 +123,7 @@ pub fn Disjunction.cancel(
   }
 
   budget.spend(resolving_steps(@clause, other.clause))
-  room = budget.bytes_left
+  mark = budget.mark_room()
   var cancelled = Disjunction { clause: @clause.either(other.clause) }
   for position, row in @rows {
     invariant every cells: List<Cell> {
@@ -160,7 +160,7 @@ pub fn Disjunction.cancel(
     cancelled.allow(row, edit budget)
   }
 
-  budget.bytes_left = room
+  budget.release_to(mark)
   cancelled
 }
 
@@ -173,7 +173,7 @@ pub fn Disjunction.loosened(self, cells: [Cell], edit budget: Budget) -> Disjunc
     }
   }
 
-  room = budget.bytes_left
+  mark = budget.mark_room()
   var loose = Disjunction { clause: copy @clause }
   for row in @rows {
     if row.relation != :equal {
@@ -189,7 +189,7 @@ pub fn Disjunction.loosened(self, cells: [Cell], edit budget: Budget) -> Disjunc
     )
   }
 
-  budget.bytes_left = room
+  budget.release_to(mark)
   loose
 }
 

@@ -69,10 +69,10 @@ test "a disjunction has to fit in the room while it's derived" {
     rows: List.filled_by(20, at => row([1, 2 + at], :at_most, 0)),
   }
 
-  var cramped = Budget { steps_left: 10_000_000, bytes_left: 100_000 }
+  var cramped = Budget.of(steps: 10_000_000, bytes: 100_000)
   expect total.cancel(0, other, 0, [true; 20], edit cramped) fails :out_of_work
 
-  var roomy = Budget { steps_left: 10_000_000, bytes_left: 1_000_000 }
+  var roomy = Budget.of(steps: 10_000_000, bytes: 1_000_000)
   expect total.cancel(0, other, 0, [true; 20], edit roomy).rows.size == 20
   expect roomy.bytes_left == 1_000_000
 }

@@ -67,7 +67,7 @@ pub fn fill(
     if free_fields(rule, draft).is_empty() and not rule.accepts(draft.cells) { return rule }
   }
 
-  room = budget.bytes_left
+  mark = budget.mark_room()
   var solver =
     Solver(rules, draft, category_counts, replace(edit cells, []), none, edit budget, precision)
   implied = solver.fill_from(0, edit budget)
@@ -81,7 +81,7 @@ pub fn fill(
     }
   }
 
-  budget.bytes_left = room
+  budget.release_to(mark)
   cells = take solver.cells
   implied
 }

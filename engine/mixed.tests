@@ -61,7 +61,7 @@ test "a rule with no free field is tested as it stands" {
 
 // The given rules take about 35,000 bytes, and the implied ones several times that.
 test "the implied rules have to fit in the room, which is then given back" {
-  var cramped = Budget { steps_left: 100_000_000, bytes_left: 60_000 }
+  var cramped = Budget.of(steps: 100_000_000, bytes: 60_000)
   expect fill_payroll(30, 0, edit cramped).1 is none and cramped.bytes_left == 60_000
   expect fill_payroll(30, 50, edit cramped) fails :out_of_work
 }

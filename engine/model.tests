@@ -113,7 +113,7 @@ test "what either kind of elimination derives fits in the room, which is then gi
 ) {
   var rng = random.new(seed)
   room = 1 << (8 + rng.below(14))
-  var budget = Budget { steps_left: 100_000_000, bytes_left: room }
+  var budget = Budget.of(steps: 100_000_000, bytes: room)
   kept = sources_kept(is_numeric, edit budget, edit rng) catch :out_of_work {
     expect room < 2_000_000
     return

@@ -18,7 +18,7 @@ pub fn interval(
   cells: [Cell],
   edit budget: Budget,
 ) -> Interval {
-  room = budget.bytes_left
+  mark = budget.mark_room()
   for other in moving {
     budget.spend(2 * rows.size)
     bounds = rows.filter(row => row.coefficient(other) is not none)
@@ -28,7 +28,7 @@ pub fn interval(
     rows.append(implied)
   }
 
-  budget.bytes_left = room
+  budget.release_to(mark)
   rows.retain(row => row.coefficient(field) is not none)
   Step { field, rows }.interval(cells, edit budget)
 }
@@ -42,7 +42,8 @@ fn without_field(rows: [Row], field: Size, cells: [Cell], edit budget: Budget) -
 
   is_strict = rows[pivot].relation == :below
   equality = Row { ..rows[pivot], relation: :equal }
-  var implied = List<Row>(), held = 0
+  mark = budget.mark_room()
+  var implied = List<Row>()
   for at, row in rows {
     if at == pivot { continue }
     var substituted = paid.cancel(row, equality, field, edit budget)
@@ -53,11 +54,10 @@ fn without_field(rows: [Row], field: Size, cells: [Cell], edit budget: Budget) -
     }
 
     budget.hold(row_bytes(substituted))
-    held += row_bytes(substituted)
     implied.push(substituted)
   }
 
-  budget.hold(-held)
+  budget.release_to(mark)
   implied
 }
 

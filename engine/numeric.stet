@@ -79,7 +79,7 @@ pub fn eliminate(
     for term in rule.terms { budget.spend(product_steps(digits(term.coefficient))) }
   }
 
-  room = budget.bytes_left
+  mark = budget.mark_room()
   var elimination = Elimination {}, limits = Limits()
   rows = substitute_equalities(rules, draft, spared, edit elimination.steps, edit budget)
   for row in take rows {
@@ -133,7 +133,7 @@ pub fn eliminate(
   }
 
   for _, limit in limits { elimination.remaining.push(limit.row) }
-  budget.bytes_left = room
+  budget.release_to(mark)
   elimination
 }
 

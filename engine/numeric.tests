@@ -194,16 +194,16 @@ fn largest_share() -> List<Row> {
 test "elimination stops when its rows outgrow the room, and gives the room back when it's done" {
   rules = each(shares(), largest_share())
   draft = Draft { cells: numbers([0; 60]), is_free: [true; 60] }
-  var cramped = Budget { steps_left: 100_000_000, bytes_left: 100_000 }
+  var cramped = Budget.of(steps: 100_000_000, bytes: 100_000)
   expect eliminate(rules, draft, edit cramped) fails :out_of_work
 
-  var roomy = Budget { steps_left: 100_000_000, bytes_left: 1_000_000 }
+  var roomy = Budget.of(steps: 100_000_000, bytes: 1_000_000)
   expect eliminate(rules, draft, edit roomy).broken.is_empty() and roomy.bytes_left == 1_000_000
 }
 
 test "substitution alone can outgrow the room" {
   draft = Draft { cells: numbers([0; 60]), is_free: [true; 60] }
-  var steps = List<Step>(), budget = Budget { steps_left: 100_000_000, bytes_left: 100_000 }
+  var steps = List<Step>(), budget = Budget.of(steps: 100_000_000, bytes: 100_000)
   expect substitute_equalities(
     largest_share(),
     draft,
@@ -217,7 +217,7 @@ test "substitution alone can outgrow the room" {
 // A visit takes as long as about 6 steps do elsewhere.
 test "going through the limits is paid for" {
   chain = List.filled_by(200, at => row(List.filled(at, 0) + [1, -1], :below, 0))
-  var budget = Budget { steps_left: 6 * 20_000, bytes_left: 10_000_000 }
+  var budget = Budget.of(steps: 6 * 20_000, bytes: 10_000_000)
   draft = Draft { cells: numbers([0; 201]), is_free: [true; 201] }
   expect eliminate(chain, draft, edit budget) fails :out_of_work
 }

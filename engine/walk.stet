@@ -125,7 +125,7 @@ fn Walk.explore(edit self, node: Node, spare: i128, edit budget: Budget) -> Outc
   proof branches_divide_node(node, branches, unmet, @model, @cells)
 
   // Each level holds its unmet sets, its branches and two copies of the weights.
-  room = budget.bytes_left
+  mark = budget.mark_room()
   budget.hold(48 * node.weights.size + unmet.sum(fields => 64 + 16 * fields.size))
 
   var floor = no_repair, rest = copy node
@@ -143,7 +143,7 @@ fn Walk.explore(edit self, node: Node, spare: i128, edit budget: Budget) -> Outc
       (child, weight) = (rest.choosing(branch.field, edit budget), node.weights[branch.field])
       outcome = @explore(child, spare - weight, edit budget)
       :floor(least) = outcome else {
-        budget.bytes_left = room
+        budget.release_to(mark)
         return outcome
       }
 
@@ -154,7 +154,7 @@ fn Walk.explore(edit self, node: Node, spare: i128, edit budget: Budget) -> Outc
     rest.passed.add(branch.field)
   }
 
-  budget.bytes_left = room
+  budget.release_to(mark)
   :floor(floor)
 }
 

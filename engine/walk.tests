@@ -75,10 +75,10 @@ test "the walk stops when its levels outgrow the room, and gives the room back w
   }
 
   (cells, weights) = (numbers([0; 200]), List.filled(200, Weight(1)))
-  var cramped = Budget { steps_left: 100_000_000, bytes_left: 1_000_000 }
+  var cramped = Budget.of(steps: 100_000_000, bytes: 1_000_000)
   expect lightest(model, cells, weights, [], 0, 1000, edit cramped) fails :out_of_work
 
-  var roomy = Budget { steps_left: 100_000_000, bytes_left: 20_000_000 }
+  var roomy = Budget.of(steps: 100_000_000, bytes: 20_000_000)
   expect lightest(model, cells, weights, [], 0, 1000, edit roomy)?.weight == 200
   expect roomy.bytes_left == 20_000_000
 }
