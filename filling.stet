@@ -11,10 +11,18 @@ pub type Filling {
   // Only the open fields are rounded.
   claim @rounded.is_like(@exact)
 
-pub fn Filling.unrounded(draft: Draft) -> Filling {
-  claim result.rounded == draft and result.exact == draft
+pub fn Filling.unrounded(take draft: Draft) -> Filling {
+  claim result.rounded == old draft and result.exact == old draft
 
   Filling { rounded: draft, exact: draft }
+}
+
+pub fn unrounded_fillings(take drafts: List<Draft>) -> List<Filling> {
+  claim rounded_drafts(result) == old drafts and exact_drafts(result) == old drafts
+
+  var fillings = List<Filling>()
+  for draft in take drafts { fillings.push(Filling.unrounded(draft)) }
+  fillings
 }
 
 pub fn Filling.round_to(edit self, take cells: List<Cell>) {

@@ -5,7 +5,7 @@ import ./engine/contradiction { Contradiction }
 import ./engine/costs { cost }
 import ./engine/model { Model }
 import ./engine/search
-import ./filling { Filling, exact_drafts, rounded_drafts }
+import ./filling { Filling, exact_drafts, rounded_drafts, unrounded_fillings }
 import ./parts { Partition }
 import ./readings { Reading, draft_describes, read_record, were_read_from }
 import ./rounding
@@ -61,9 +61,10 @@ pub fn cheapest(whole: Partition, record: Record, work: Size) -> Suggestion {
   proof valid_record_holds_already(whole, record, readings)
   proof valid_records_have_drafts(whole)
   (drafts, weight) = repair_parts(whole, readings, edit budget)
-  var fillings = drafts.map(draft => Filling.unrounded(draft))
+  spec exact = drafts
+  var fillings = unrounded_fillings(drafts)
   blamed = whole.free_fields(fillings).filter(name => record.has(name))
-  proof changed_fields_are_blamed(whole, record, readings, drafts, blamed)
+  proof changed_fields_are_blamed(whole, record, readings, exact, blamed)
   proof cheapest_drafts_bound_records(whole, record, readings, weight)
   rounding.round_repair(whole.parts, edit fillings, readings, work, leftover: budget)
   Suggestion { fillings, blamed, weight }
