@@ -67,7 +67,12 @@ spec fn are_located(
 spec fn Part.is_translated(self, rules: [Rule]) -> Bool {
   rule.translates(@model, rules, @rules, @schema)
     and (every at in @rules { at < rules.size })
-    and every cells: List<Cell> { @model.fits(cells) == @schema.fits(cells) }
+    and @agrees_on_kinds()
+}
+
+// The model and the schema allow the same cells for each field.
+pub spec fn Part.agrees_on_kinds(self) -> Bool {
+  every cells: List<Cell> { @model.fits(cells) == @schema.fits(cells) }
 }
 
 pub fn partition(fields: [Field], rules: [Rule]) -> Partition fails InvalidInput {

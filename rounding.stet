@@ -45,7 +45,8 @@ pub fn round_repair(
 ) {
   proved require fillings.size == parts.size and readings.size == parts.size
   proved require every at, part in parts {
-    is_sound(part, fillings[at])
+    part.agrees_on_kinds()
+      and is_sound(part, fillings[at])
       and part.schema.fits(readings[at].cells)
       and draft_describes(fillings[at].exact, part.model, readings[at])
   }
@@ -80,8 +81,8 @@ pub fn round_choice(
   work: Size,
   leftover: Budget,
 ) {
-  proved require is_sound(part, filling) and part.schema.fits(start.cells)
-  proved require start.is_like(filling.exact)
+  proved require part.agrees_on_kinds() and is_sound(part, filling)
+  proved require part.schema.fits(start.cells) and start.is_like(filling.exact)
 
   claim is_sound(part, filling) and filling.exact == old filling.exact
 
