@@ -1,7 +1,18 @@
 # repairs
-Minimal repairs for inconsistent records, by the Fellegi-Holt method. You give it fields with trust weights, and rules: linear equalities and inequalities over exact fractions, forbidden combinations of categories, and conditional rules that mix the two. For a record that breaks them, it finds the least trusted fields to change, and values that make the record consistent. Missing fields are always filled.
+This package repairs records that break their consistency rules, such as a bill whose lines don't add up to its total, or a census form that shows a married child. It finds the least trusted fields to change, and suggests values that make the record consistent. It also fills any fields that are missing. It uses the Fellegi-Holt method, and all of its arithmetic is exact.
 
-Add it to a program with `stet add DIR scope/repairs`, where DIR is this folder.
+You describe your fields, each of which holds a number or a category, and give each a weight. A weight is a positive whole number, and the more you trust a field, the more it should weigh. Only the ratios matter, so 1 and 1.5 can be given as 2 and 3. You then write the rules, which may be linear equalities and inequalities, forbidden combinations of categories, or conditional rules that mix the two.
+
+## Repairing a record
+The package is for other Stet programs to import. These commands make a program that uses it, where DIR is the full path of this folder:
+
+```sh
+stet new billing tool empty
+cd billing
+stet add DIR scope/repairs
+```
+
+Replace that program's src/main.stet with the code below, and enter `stet run`. Each line that prints has a comment that shows what you'll see.
 
 ```stet
 import scope/repairs { Field, Rational, Record, Rule, Rules, Sum }
@@ -40,6 +51,9 @@ fn main() {
 }
 ```
 
+The parts can't cost more than the total, so one of the two is wrong, and the lighter one is blamed. For a longer example, enter `stet run demo/main.stet` in this folder. It reconciles a stock count, cleans a census form and repairs a timesheet.
+
+## Conditional rules
 A conditional rule has a list of conditions and one consequence, and each is a `Test` of a category or of two sums. With such rules, a number's admissible values may lie in several ranges.
 
 ```stet
@@ -59,7 +73,8 @@ fn main() {
 }
 ```
 
-A numeric field may give its decimal places, from 0, for whole numbers, to 18. Its suggestions are then rounded, with halves going away from zero, and the fields filled after it are fitted to the rounded value. Recorded and chosen values are never rounded.
+## Decimal places
+Numbers are fractions, so a suggestion may be one such as 5/2. To avoid that, a numeric field may give its decimal places, from 0, for whole numbers, to 18. Its suggestions are then rounded, with halves going away from zero, and the fields filled after it are fitted to the rounded value. The same goes for the open fields that a choice adjusts. Recorded and chosen values are never rounded, and may have more places than their fields give.
 
 ```stet
 import scope/repairs { Field, Rational, Record, Rules, Sum }
@@ -81,9 +96,11 @@ fn main() {
 }
 ```
 
-Rounding never breaks a rule. Where it would, the suggestion is the nearest number that has the places and is admissible, given the fields filled before it, however far off that is. So a wage of 2450 gives 28 hours and not 27. If there's none, the number stays exact, and `too_many_places` lists its field. Fields are rounded one at a time, so where many open fields are linked, some may be listed even though other values would all have fit.
+Rounding never breaks a rule. Where it would, the suggestion is the nearest number that has the places and is admissible, given the fields filled before it, however far off that is. So a wage of 2450 gives 28 hours and not 27. If there's none, the number stays exact, and `too_many_places` lists its field.
 
-demo/main.stet reconciles a stock count, cleans a census form and repairs a timesheet.
+Fields are rounded one at a time, which sets two limits:
+- Even two linked fields can leave a listed fraction where whole values exist. Suppose that whole `hours` and `wage` are both missing, with wage = 12.5 × hours and wage >= 330. It suggests 132/5 and 330, and lists `hours`. If you then choose 28 hours, the wage becomes 350, and nothing is listed.
+- Where a field is already listed, accepting one suggestion with `choose` can turn other suggestions into fractions. Look at `too_many_places` again after each choice.
 
 ## Calls
 | Call | What it does |
@@ -109,39 +126,59 @@ demo/main.stet reconciles a stock count, cleans a census form and repairs a time
 |-|-|
 | `Contradiction` | No record can satisfy the rules. Its `rules` are the positions, from 0, of some that clash. |
 | `Undecided` | The call gave up: `:out_of_work`, `:overflow` if the blamed weights don't add up in an Int, or `:too_deep` if the search branched about 2,000 levels deep. |
-| `InvalidInput` | A field, rule or record makes no sense, as with an unknown name or category, or places that aren't from 0 to 18. |
+| `InvalidInput` | A field, rule or record makes no sense, as with an unknown name or category, or places that aren't from 0 to 18 or are on a categorical field. A misspelled category is never repaired, so leave its field out to have it filled. |
 | `InvalidChoice` | The field isn't open, or the value isn't admissible. |
 
-## Work
-The search can take exponential time or worse. So `check`, `repair`, `admissible` and `choose` take a budget of steps, as in `rules.repair(record, work: 1_000_000)`. A call also gives up if its search would hold more than about 2 bytes at once for each step of the budget, besides a few copies of the rules and the record. Numbers have no limit on their size. Long ones cost more steps, and so do wide rules and fields with many categories.
+## What's decided, and what may not be
+The search can take exponential time or worse, so each call has a budget of work. A call that runs out fails with `Undecided`, and never guesses. A larger budget may then decide it.
 
-If suggestions need rounding, `repair` and `choose` may take as many steps again for that, so that the search keeps its whole budget. Rounding never makes a call undecided. If it runs out of steps or memory, the numbers that it didn't manage to round stay exact, and `too_many_places` lists them.
+**The default budget has to decide these records.** That's only tested, on samples.
+- An ordinary form is decided, even with dozens of linked conditional rules and a few errors.
+- So is a form whose totals are wrong, even by a decimal place, if each weighs up to three times as much as its entries. That covers timesheets of up to 52 days and payrolls of up to 30 people, whether their rules are plain or conditional. The one exception is the first of the hard records below.
+- So is an address with long lists of codes, such as 16 regions, 400 districts and 10,000 towns, whether its rules are forbidden combinations or conditional ones. Its offers are decided too, but offering every town takes up to two thirds of the budget, so a longer list may need more.
 
-The default is 100 million steps. Each of the cases in test/hard_cases.stet ended on it within 2.5 s and 300 MB. Those are measurements, and another problem could take more. The budget doesn't cover these:
-- The first test of whether a record is valid as it is. One sum over 50,000 different denominators of 18 digits took 0.2 s.
-- `Rules(…)`. It makes each rule's coefficients whole, so one rule with 5,000 such denominators took 300 MB.
-- `Rational.parse` and other arithmetic. A decimal of a million digits took 7 s to read, so limit the length of text that comes from outside.
+**These records are hard, and `repair` may be undecided:**
 
-| From test/timing.stet | Errors | Time for a record |
+| What makes it hard | An example |
+|-|-|
+| A payroll with tax bands has a misplaced decimal point in all three totals. | About 1 in 20 such payrolls is undecided. |
+| A much trusted total, of over three times its entries' weight, is far off. | A timesheet of 52 days whose total weighs as much as nine days is undecided over a third of the time. |
+| A form has many errors. | A survey of 100 fields with 20 errors is occasionally undecided, and so is a payroll with a wrong total and eight or more wrong entries. A payroll with tax bands and a dozen errors may be too. |
+| One equality links hundreds of fields, and there are many errors. | A warehouse with one total over 200 items and 20 errors is undecided over half the time. |
+| A payroll of 100 people has several wages that are far off. | It may be undecided if they're ten times too high. |
+| Nearly every field of a sum has to change. | Twenty amounts of 5, none of which may be negative, are undecided against a trusted total of 7. |
+| A large form is nearly all missing, or a payroll with tax bands has many blanks. | A survey of 150 fields is undecided about a third of the time if it's all blank. |
+
+**Two other calls may be undecided where a repair is quick:**
+- `admissible` can be undecided when the offer has hundreds of separate values, as for the total of an invoice with eight optional extras.
+- `check` searches as if every field were missing, so it's hard for such large forms too, though it decided every drawn survey of 60 fields. It can also be undecided with a ratio limit on every pair of just eight numbers. Writing those limits as conditional rules with no conditions, as in `Rule.when([], then: Test.at_most(a, b.times(ratio)))`, decides it.
+
+## The budget
+`check`, `repair`, `admissible` and `choose` each take a budget of steps, as in `rules.repair(record, work: 1_000_000)`. A call also gives up if its search would hold more than about 2 bytes at once for each step of the budget, besides a few copies of the rules and the record. Numbers have no limit on their size. Long ones cost more steps, and so do wide rules and fields with many categories.
+
+If suggestions need rounding, `repair` and `choose` may take as many steps again for that, so that the search keeps its whole budget. Rounding never makes a call undecided. If it runs out of steps or memory, the repair is still a valid, cheapest one. The numbers that it didn't manage to round stay exact, and `too_many_places` lists those that don't fit. So a smaller budget may round fewer numbers.
+
+The default is 100 million steps. Each of the cases in test/hard_cases.stet ended on it within 2.5 s and 300 MB, though another problem could take more. Everyday records take far less, as these times from test/timing.stet show:
+
+| Form | Errors | Time for a record |
 |-|-|-|
 | A census form: 60 fields, 300 rules | 5 | 0.2 ms |
-| A business survey: 100 fields, 183 rules | 3, 10 or 20 | 0.5, 3 or 50 ms. With 20, about 3 records in 100 were undecided on a larger draw |
+| A business survey: 100 fields, 183 rules | 3, 10 or 20 | 0.5, 3 or 50 ms |
 | A longer one: 1,000 fields, 1,833 rules | 30 | 25 ms |
 | A warehouse with a total for every 20 items: 40,500 fields | 200 | 90 ms |
 | A warehouse with one total over 200 items: 801 fields | 5 | 110 ms |
 | A payroll of 30 people: 61 fields, 60 conditional rules and a total | 3 or 5 | 4 or 13 ms |
 | A survey with questions: 150 fields, 333 rules of which 150 are conditional | 10 | 2 ms |
 
-One equality that links hundreds of fields is hard for it once there are many errors: with 20, over half of the second warehouse's records were undecided. So is a sum in which nearly every field has to change: with 20 amounts of 5, none of which may be negative, and a trusted total of 7, the record is undecided.
+Three jobs take nothing from the budget, and have no limit:
+- `repair` first tests whether the record is valid as it is. One sum over 50,000 different denominators of 18 digits took 0.2 s.
+- `Rules(…)` makes each rule's coefficients whole. One rule with 5,000 such denominators took 300 MB.
+- `Rational.parse` and other arithmetic take longer on long numbers. A decimal of a million digits took 7 s to read, so limit the length of text that comes from outside.
 
-A wrong total of up to three times its entries' weight isn't hard, whether the rules are plain or conditional. With only plain rules, timesheets of up to 52 days took 10 to 60 ms on average, and payrolls of up to 30 people took 3 to 100 ms with one, two or three such totals wrong. With conditional rules, timesheets of up to 52 days, and payrolls of up to 30 people with four tax bands, took 1 to 40 ms with one or two wrong. With tax bands and a misplaced decimal point in all three totals, 3 payrolls of 60 were undecided.
+## What's proved, and what's only tested
+`stet prove` checks the proofs, and `stet test --scripts` runs the tests.
 
-A more trusted total can be hard. With a total that weighs as much as nine days, over a third of plain timesheets of 52 days were undecided. In the table's payroll, a wage weighs 2 and the total 5. If the total weighs 9, and is so low that four or more wages would have to change, the record is usually undecided. A payroll of 100 people with several wages ten times too high may stay undecided too, and so may one with tax bands and many blanks, or a dozen errors. Of plain payrolls with a wrong total, 1 in 40 was undecided with eight wrong entries too, and 4 in 40 with fifteen. A large form that's nearly all missing is also hard, and `check` is such a search: it was undecided for about a third of the surveys of 150 fields, and for none of those with 60.
-
-Long lists of codes are fine. An address of 16 regions, 400 districts and 10,000 towns is repaired in about a million steps. Offering every town takes up to two thirds of the default budget, so a larger list may need more `work`.
-
-## What's proved
-The proofs are about the fields, rules and record that you give, and the answers that you read. They cover conditional rules like any other, and fields with places. They hold for any budget, but say nothing about a call that panics. Nor do they promise an answer: apart from repairing a record that's already valid, any call that takes a budget may be undecided.
+**These are proved.** The proofs are about the fields, rules and record that you give, and the answers that you read. They cover conditional rules like any other, and fields with places. They hold for any budget, but say nothing about a call that panics. Nor do they promise an answer: apart from repairing a record that's already valid, any call that takes a budget may be undecided.
 - A rule means what you wrote: each way of building a sum, a test or a rule has its usual value in exact arithmetic. No field or rule is dropped or changed on the way to the search.
 - `record()` has just your fields, each with a number or one of its own categories.
 - `blamed` has just the fields whose recorded values `record()` changes, `missing` has just those that your record lacked, and `weight` is the total for the blamed ones.
@@ -155,9 +192,9 @@ The proofs are about the fields, rules and record that you give, and the answers
 - Rules are only called contradictory if no record satisfies them, and `check` only succeeds if one does.
 - A record is refused as invalid input just when it has an unknown field, or a value that its field doesn't allow.
 
-**Checked on every call:** a repair satisfies every rule in exact arithmetic, when it's suggested and after each choice. The check is proved to test your own rules, and a failed one would panic.
+**It's checked on every call** that a repair satisfies every rule in exact arithmetic, when it's suggested and after each choice. The check is proved to test your own rules, and a failed one would panic.
 
-**Only tested,** mostly against plain models that try every set of fields or every record:
+**These are only tested,** mostly against plain models that try every set of fields or every record:
 - The values that `admissible` offers are exactly those that leave the rest solvable. If a wrong value were offered, `choose` still couldn't make an invalid repair of it.
 - Giving fields places doesn't change which of several equally light sets of fields is blamed, or the values that are offered. A budget that decides a repair, an offer or a choice with no places does so with them.
 - Suggestions are rounded as described above.

@@ -221,3 +221,19 @@ test "a test that a field has one of no categories is never true" {
   expect lowered.blamed == ["price"] and lowered.weight == 1
   expect lowered.record() == record("size=large price=5")
 }
+
+// README.md suggests this, since the same limits as plain rules can leave `check` undecided.
+test "ratio limits on every pair of eight numbers are decided as rules with no conditions" {
+  var limits = List<Test>()
+  for a in 1..=8 {
+    limits.push(Test.above(Sum.field("{a}"), constant(0)))
+    for b in 1..=8 {
+      if a != b {
+        limits.push(Test.at_most(Sum.field("{a}"), Sum.field("{b}").times(Rational(a + b))))
+      }
+    }
+  }
+
+  fields = List.filled_by(8, at => Field.number("{at + 1}"))
+  expect Rules(fields, limits.map(limit => Rule.when([], then: limit))).check() succeeds
+}
