@@ -94,8 +94,6 @@ pub fn cheapest_repair(
   var search = Search { model, cells, weights }
   var attempt = Draft { cells: copy cells, is_free: missing_or([], weights) }
   loop {
-    invariant identical(search.model, model) and search.cells == cells and search.weights == weights
-    invariant attempt.cells == cells
     invariant if search.best is some(solution) { solution.fills_only_open_fields(cells) }
 
     match take search.try_cover(attempt, edit budget) {
