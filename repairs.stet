@@ -191,6 +191,15 @@ pub fn Repair.too_many_places(self) -> List<Text> {
     }
   }
 
+  // Without this step, the claim takes the prover's longest search.
+  prove every name, location in @partition.locations {
+    @partition.schema(location).fields.get(location.position) is some(field)
+      and @partition.fields.has(field)
+      and field.name == name
+      and @record().get(name) is some(value)
+      and names.has(name) == field.lacks_places_for(value)
+  }
+
   names
 }
 
