@@ -2,8 +2,8 @@
 // conditional rules of the extreme shapes.
 import random { Rng }
 import repairs { Field, Record, Rule, Rules, Sum, Test }
-import ../tests/shorthand { constant }
 import ./extremes { Shape, Values, budget, field_count, is_in_proportion, numeric_rules, report }
+import ./sums { constant }
 
 // The first group of rules has conditions on the hub. The second has lower bounds for it.
 fn try_conditionals(first: Shape, second: Shape, edit results: List<Bool>, edit rng: Rng) {

@@ -4,7 +4,7 @@ import big { Integer }
 import random { Rng }
 import repairs { Field, InvalidInput, Rational, Record, Rule, Rules, Sum, Value }
 import tasks
-import ../tests/shorthand { constant }
+import ./sums { constant }
 
 pub const budget = 5_000_000
 pub const field_count = 20_000

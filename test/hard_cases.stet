@@ -5,7 +5,7 @@
 import random { Rng }
 import repairs { Field, Rational, Record, Rule, Rules, Sum, Test, Undecided, Value }
 import tasks
-import ../tests/shorthand { constant }
+import ./sums { constant }
 
 // The time is ten times what the slowest case takes, to leave room for a slow machine.
 const limits = tasks.Limits { cpu: :total(25s), memory: 300_000_000 }

@@ -2,8 +2,8 @@
 // rules and forbidden combinations in every pair of the extreme shapes.
 import random { Rng }
 import repairs { Field, Record, Rule, Rules, Value }
-import ../tests/shorthand { constant }
 import ./extremes { Shape, Values, budget, field_count, is_in_proportion, numeric_rules, report }
+import ./sums { constant }
 
 // Between them, the rules forbid each of the hub's codes while the other fields are "a".
 fn combinations(shape: Shape, codes: [Text]) -> List<Rule> {

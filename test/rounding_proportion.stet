@@ -2,8 +2,8 @@
 // with places are rounded under rules of the extreme shapes.
 import random { Rng }
 import repairs { Rational, Record, Rule, Sum, Test }
-import ../tests/shorthand { constant }
 import ./extremes { Shape, Values, budget, is_in_proportion, numeric_rules, report }
+import ./sums { constant }
 
 type Relation = above | equal | conditional
 

@@ -3,7 +3,7 @@
 // is undecided.
 import random { Rng }
 import repairs { Field, Rational, Record, Rule, Rules, Sum, Test, Undecided, Value }
-import ../tests/shorthand { constant }
+import ./sums { constant }
 
 // Some rules, and a record that satisfies them.
 data World { fields: List<Field> = [], rules: List<Rule> = [], truth: Record = Record() }

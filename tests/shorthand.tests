@@ -1,4 +1,4 @@
-// Short ways for the tests and the scripts in test/ to write rules and records.
+// Short ways for the worked examples to write rules and records.
 import repairs { Rational, Record, Repair, Sum, Test, Value }
 
 pub fn number(value: Int) -> Value { :number(Rational(value)) }
